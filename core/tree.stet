@@ -1,0 +1,150 @@
+// The weighted hierarchy that a treemap shows.
+
+// Refers to a leaf or a group. Use it only with the tree that it came from.
+pub type Node = index of Hierarchy.entries
+
+pub type Weight = Int where it >= 0
+
+// A leaf has a weight and no children. A group has no weight of its own.
+type Entry { parent: Node?, weight: Weight?, children: List<Node> = [] }
+
+// A tree without its items, which is all that a layout needs. The root comes first, and every other
+// node comes after its parent, so no walk over it needs recursion.
+pub type Hierarchy { entries: List<Entry> = [], total_weight: Weight = 0 }
+
+// A tree whose leaves have weights. Each node holds an item of the user's, such as a name or an id.
+pub type Tree<Item: Owned> { items: List<Item>, hierarchy: Hierarchy }
+
+pub type WeightError = negative(Int) | total_too_large
+
+WeightError is Shown {
+  fn text(self) -> Text {
+    match self {
+      :negative(weight) => "a weight can't be negative, but one is {weight}"
+      :total_too_large => "the weights add up to more than {Int.max_value()}"
+    }
+  }
+}
+
+// Returns a tree that has only its root, which is a group.
+pub fn Tree.new(take root: Item) -> Tree<Item> {
+  var hierarchy = Hierarchy {}
+  _ = hierarchy.add(none, none)
+  Tree { items: [root], hierarchy }
+}
+
+// Copies the shape of a tree of your own. A node with no children is a leaf, and only leaves are
+// asked for a weight. `item` picks what to keep of each node.
+pub fn Tree.of<Item: Owned, Source>(
+  root: Source,
+  children: fn(Source) -> [Source],
+  weight: fn(Source) -> Int,
+  item: fn(Source) -> Item,
+) -> Tree<Item> fails WeightError {
+  var items = List<Item>(), hierarchy = Hierarchy {}
+  var waiting = Deque<(Node?, read Source)>()
+  waiting.push_back((none, root))
+  while waiting.pop_front() is some((parent, source)) {
+    below = children(source)
+    node = if below.is_empty() {
+      hierarchy.add_leaf(parent, weight(source))
+    } else {
+      hierarchy.add(parent, none)
+    }
+
+    items.push(item(source))
+    for child in below { waiting.push_back((node, child)) }
+  }
+
+  Tree { items, hierarchy }
+}
+
+// Adds a group as the last child of `parent`.
+pub fn Tree.add_group(edit self, parent: Node, take item: Item) -> Node {
+  require not @is_leaf(parent)
+
+  @items.push(item)
+  @hierarchy.add(parent, none)
+}
+
+// Adds a leaf as the last child of `parent`. If its weight is refused, nothing changes.
+pub fn Tree.add_leaf(edit self, parent: Node, take item: Item, weight: Int) -> Node
+    fails WeightError {
+  require not @is_leaf(parent)
+
+  leaf = @hierarchy.add_leaf(parent, weight)
+  @items.push(item)
+  leaf
+}
+
+// Gives a leaf a new weight. If that's refused, nothing changes.
+pub fn Tree.set_weight(edit self, leaf: Node, weight: Int) fails WeightError {
+  require @is_leaf(leaf)
+
+  @hierarchy.set_weight(leaf, weight)
+}
+
+pub fn Tree.root(self) -> Node { @hierarchy.root() }
+
+pub fn Tree.item(self, node: Node) -> read Item { @items[Int(node)] }
+
+pub fn Tree.parent(self, node: Node) -> Node? { @hierarchy.entries[node].parent }
+
+// Returns a group's children in the order that they were added. A leaf has none.
+pub fn Tree.children(self, node: Node) -> [Node] { @hierarchy.children(node) }
+
+pub fn Tree.is_leaf(self, node: Node) -> Bool { @hierarchy.is_leaf(node) }
+
+// Returns a leaf's weight, or none for a group.
+pub fn Tree.weight(self, node: Node) -> Weight? { @hierarchy.entries[node].weight }
+
+// Returns every leaf in a group, however deep, from first to last. For a leaf, that's just itself.
+pub fn Tree.leaves(self, node: Node) -> List<Node> {
+  var leaves = List<Node>(), waiting: List<Node> = [node]
+  while waiting.pop() is some(next) {
+    if @is_leaf(next) { leaves.push(next) }
+    for _, child in reverse @children(next) { waiting.push(child) }
+  }
+
+  leaves
+}
+
+pub fn Hierarchy.root(self) -> Node { Node.at(@entries, 0) }
+
+pub fn Hierarchy.children(self, node: Node) -> [Node] { @entries[node].children }
+
+pub fn Hierarchy.is_leaf(self, node: Node) -> Bool { @entries[node].weight is not none }
+
+// Returns the weight of each node by its number. A group weighs as much as its leaves.
+pub fn Hierarchy.weights(self) -> List<Weight> {
+  var weights: List<Weight> = @entries.map(entry => entry.weight else 0)
+  for number, entry in reverse @entries {
+    if entry.parent is some(parent) { weights[Int(parent)] += weights[number] }
+  }
+
+  weights
+}
+
+fn Hierarchy.add(edit self, parent: Node?, weight: Weight?) -> Node {
+  @entries.push(Entry { parent, weight })
+  node = Node.at(@entries, @entries.size - 1)
+  if parent is some(group) { @entries[group].children.push(node) }
+  node
+}
+
+fn Hierarchy.add_leaf(edit self, parent: Node?, weight: Int) -> Node fails WeightError {
+  @total_weight = total_with(@total_weight, weight)
+  @add(parent, weight)
+}
+
+fn Hierarchy.set_weight(edit self, leaf: Node, weight: Int) fails WeightError {
+  previous = @entries[leaf].weight else panic("only a leaf has a weight")
+  @total_weight = total_with(@total_weight - previous, weight)
+  @entries[leaf].weight = weight
+}
+
+// Checks a weight as it comes in. Since the total fits in an Int, so does every group's weight.
+fn total_with(others: Weight, weight: Int) -> Weight fails WeightError {
+  if weight < 0 { fail :negative(weight) }
+  others.checked_add(weight) else fail :total_too_large
+}
