@@ -9,6 +9,9 @@ import ./tree { Weight }
 // The least width and height that a tile needs in order to be seen.
 pub type MinSide = Int where it >= 1
 
+// The next `size` weights go side by side along this edge.
+pub data Row { edge: Edge, size: Size }
+
 pub type Space {
   pub readonly free: Rect,
   // The weight that `free` stands for: all that was passed over, and all that's still to come.
@@ -38,9 +41,13 @@ pub fn Space.add_row(edit self, edge: Edge, weights: [Weight]) {
   @free_weight -= row_weight
 }
 
+pub fn Space.is_thick_enough(self, edge: Edge, row_weight: Weight) -> Bool {
+  @thickness(edge, row_weight) >= @min_side
+}
+
 // Returns how thick a row of this weight would be. While any weight is left out of it, a line of
 // pixels is too, so that a remainder can't vanish.
-pub fn Space.thickness(self, edge: Edge, row_weight: Weight) -> Length {
+fn Space.thickness(self, edge: Edge, row_weight: Weight) -> Length {
   require row_weight <= @free_weight
 
   depth = @free.depth(edge)

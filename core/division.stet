@@ -1,0 +1,29 @@
+// Divides one group's content area among its children.
+
+import ./rect { Rect }
+import ./space { MinSide, Row, Space }
+import ./squarified
+import ./tree { Weight }
+
+pub type Tiling = squarified
+
+// Each weight has a place or none. If a positive weight has none, there's a remainder.
+pub data Division { places: List<Rect?>, remainder: Rect? }
+
+// For the squarified tiling, the weights should be sorted heaviest first.
+pub fn divide(content: Rect, weights: [Weight], tiling: Tiling, min_side: MinSide) -> Division {
+  var space = Space.new(content, weights.sum(), min_side)
+  while next_row(space, weights[space.places.size..], tiling) is some(row) {
+    space.add_row(row.edge, weights[space.places.size..][..row.size])
+  }
+
+  var places = space.places
+  places.grow_to(weights.size, none)
+  Division { places, remainder: if space.free_weight > 0 { space.free } else { none } }
+}
+
+fn next_row(space: Space, waiting: [Weight], tiling: Tiling) -> Row? {
+  match tiling {
+    :squarified => squarified.next_row(space, waiting)
+  }
+}
