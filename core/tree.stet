@@ -13,7 +13,7 @@ type Entry { parent: Node?, weight: Weight?, children: List<Node> = [] }
 pub type Hierarchy { entries: List<Entry> = [], total_weight: Weight = 0 }
 
 // A tree whose leaves have weights. Each node holds an item of the user's, such as a name or an id.
-pub type Tree<Item: Owned> { items: List<Item>, hierarchy: Hierarchy }
+pub type Tree<Item: Owned> { items: List<Item>, internal hierarchy: Hierarchy }
 
 pub type WeightError = negative(Int) | total_too_large
 

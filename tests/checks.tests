@@ -1,0 +1,85 @@
+// Checks a layout against the rules in NOTES.md, in the slowest and plainest way. It uses nothing
+// of the package but what a caller can read.
+
+import treemap { Layout, Node, Options, Rect, Tile, Tree }
+
+pub fn check_rules(tree: Tree<Int>, bounds: Rect, options: Options, layout: Layout) {
+  check_nesting(tree, bounds, layout)
+  check_each_leaf_is_shown_once(tree, layout)
+  check_sizes(bounds, options, layout)
+  for at, tile in layout.tiles {
+    if tile.kind is :group(_) { check_cover(tile.rect, tiles_in(layout, at)) }
+  }
+}
+
+pub fn tiles_in(layout: Layout, group: Int) -> List<Tile> {
+  layout.tiles.filter(tile => tile.parent == group)
+}
+
+pub fn nodes_of(tile: Tile) -> List<Node> {
+  match tile.kind {
+    :leaf(node) | :group(node) => [node]
+    :remainder(nodes) => nodes
+  }
+}
+
+fn weight_of(tree: Tree<Int>, node: Node) -> Int {
+  tree.weight(node) else tree.children(node).sum(child => weight_of(tree, child))
+}
+
+// The tiles nest as the tree does, and each says what it weighs.
+fn check_nesting(tree: Tree<Int>, bounds: Rect, layout: Layout) {
+  for at, tile in layout.tiles {
+    nodes = nodes_of(tile)
+    expect not nodes.is_empty() and nodes.all(node => weight_of(tree, node) > 0)
+    expect tile.weight == nodes.sum(node => weight_of(tree, node))
+    if tile.kind is :leaf(node) { expect tree.is_leaf(node) }
+    if tile.kind is :group(node) { expect not tree.is_leaf(node) }
+
+    if tile.parent is some(parent) {
+      around = layout.tiles[parent]
+      expect parent < at and tile.depth == around.depth + 1
+      expect around.kind is :group(group) and nodes.all(node => tree.parent(node) == group)
+    } else {
+      expect at == 0 and tile.depth == 0 and tile.rect == bounds and nodes == [tree.root()]
+    }
+  }
+}
+
+fn check_each_leaf_is_shown_once(tree: Tree<Int>, layout: Layout) {
+  ends = layout.tiles.filter(tile => tile.kind is not :group(_))
+  shown = ends.flat_map(tile => nodes_of(tile)).flat_map(node => tree.leaves(node))
+
+  // A group that's gathered whole may have leaves of weight 0 in it too.
+  for leaf in tree.leaves(tree.root()) {
+    if tree.weight(leaf) != 0 { expect shown.count(other => other == leaf) == 1 }
+  }
+}
+
+fn check_sizes(bounds: Rect, options: Options, layout: Layout) {
+  for tile in layout.tiles {
+    shorter_side = min(tile.rect.width, tile.rect.height)
+    if tile.kind is :remainder(_) {
+      expect shorter_side >= 1 or bounds.width == 0 or bounds.height == 0
+    } else {
+      expect shorter_side >= options.min_side or tile.parent is none
+    }
+  }
+}
+
+// Paints every tile, and expects each pixel to be painted once.
+fn check_cover(content: Rect, tiles: [Tile]) {
+  var coats = List.filled(content.width * content.height, 0)
+  for tile in tiles {
+    left = tile.rect.x - content.x
+    top = tile.rect.y - content.y
+    expect 0 <= left <= content.width - tile.rect.width
+    expect 0 <= top <= content.height - tile.rect.height
+    for y in top..top + tile.rect.height {
+      for x in left..left + tile.rect.width { coats[y * content.width + x] += 1 }
+    }
+  }
+
+  expect coats.all(count => count == 1)
+  expect tiles.count(tile => tile.kind is :remainder(_)) <= 1
+}

@@ -1,0 +1,59 @@
+import random
+import treemap { Layout, Options, Rect, Tiling, Tree }
+import ./checks { check_rules }
+import ./samples { flat_tree, random_bounds, random_options, random_tree }
+
+test "groups are divided in turn, and a group that's too small is gathered whole" {
+  var tree = Tree<Int>.new(0)
+  tiny = tree.add_group(tree.root(), 1)
+  large = tree.add_group(tree.root(), 2)
+  _ = tree.add_leaf(tiny, 3, 2)
+  light = tree.add_leaf(large, 4, 33)
+  heavy = tree.add_leaf(large, 5, 65)
+
+  tiles = Layout(tree, Rect { width: 100, height: 10 }).tiles
+  expect tiles.map(tile => (tile.rect.x, tile.rect.width, tile.weight, tile.depth))
+    == [(0, 100, 100, 0), (0, 98, 98, 1), (98, 2, 2, 1), (0, 65, 65, 2), (65, 33, 33, 2)]
+  expect tiles.map(tile => tile.kind)
+    == [:group(tree.root()), :group(large), :remainder([tiny]), :leaf(heavy), :leaf(light)]
+}
+
+test "a tree that weighs nothing has no tiles" {
+  expect Layout(flat_tree([]), Rect { width: 9, height: 9 }).tiles.is_empty()
+  expect Layout(flat_tree([0, 0]), Rect { width: 9, height: 9 }).tiles.is_empty()
+}
+
+test "a root that's a leaf gets the whole rectangle" {
+  nothing = List<Int>()
+  tree = Tree.of(0, _ => nothing, _ => 7, id => id)
+  bounds = Rect { x: 3, y: 4, width: 2, height: 2 }
+  expect Layout(tree, bounds).tiles.map(tile => (tile.kind, tile.rect))
+    == [(:leaf(tree.root()), bounds)]
+}
+
+test "with no pixels at all, the leaves are still in a remainder" {
+  tree = flat_tree([1, 2])
+  tiles = Layout(tree, Rect { width: 0, height: 9 }).tiles
+  expect tiles.size == 2 and tiles[1].kind == :remainder(tree.children(tree.root()).reversed())
+}
+
+test "the rules hold for three weights in every small rectangle" {
+  options = Options { tiling: each(Tiling.all), min_side: each(1, 2) }
+  tree = flat_tree([each(0, 1, 5), each(1, 2, 1000), each(1, 3)])
+  for width in 0..7 {
+    for height in 0..7 {
+      bounds = Rect { width, height }
+      check_rules(tree, bounds, options, Layout(tree, bounds, options))
+    }
+  }
+}
+
+test "the rules hold for random trees" (seed: u64) {
+  var rng = random.new(seed)
+  for _ in 0..5 {
+    tree = random_tree(edit rng)
+    bounds = random_bounds(edit rng)
+    options = random_options(edit rng)
+    check_rules(tree, bounds, options, Layout(tree, bounds, options))
+  }
+}

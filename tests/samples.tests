@@ -1,0 +1,46 @@
+// Trees, rectangles and options for the tests. Each node's item is its position in the order of
+// adding.
+
+import random
+import treemap { Options, Rect, Tiling, Tree }
+
+pub fn flat_tree(weights: [Int]) -> Tree<Int> {
+  var tree = Tree<Int>.new(0)
+  for at, weight in weights {
+    _ = tree.add_leaf(tree.root(), at + 1, weight) catch e { panic("{e}") }
+  }
+
+  tree
+}
+
+// Some weights are 0, and the others are all alike or differ by up to `2^spread` times.
+pub fn random_weight(edit rng: random.Rng, spread: Int) -> Int {
+  if rng.below(8) == 0 { 0 } else { 1 + rng.below(1 << rng.below(spread + 1)) }
+}
+
+pub fn random_tree(edit rng: random.Rng) -> Tree<Int> {
+  var tree = Tree<Int>.new(0)
+  var groups = List.filled(1, tree.root())
+  spread = [0, 3, 8, 14, 50][rng.below(5)]
+  leaves_per_group = [2, 6, 50][rng.below(3)]
+  for item in 1..=rng.below(80) {
+    parent = groups[rng.below(groups.size)]
+    if rng.below(leaves_per_group + 1) == 0 {
+      groups.push(tree.add_group(parent, item))
+    } else {
+      _ = tree.add_leaf(parent, item, random_weight(edit rng, spread)) catch e { panic("{e}") }
+    }
+  }
+
+  tree
+}
+
+pub fn random_bounds(edit rng: random.Rng) -> Rect {
+  width = rng.below([6, 40, 120][rng.below(3)])
+  height = rng.below([6, 40, 120][rng.below(3)])
+  Rect { x: rng.below(40) - 20, y: rng.below(40) - 20, width, height }
+}
+
+pub fn random_options(edit rng: random.Rng) -> Options {
+  Options { tiling: Tiling.all[rng.below(Tiling.all.size)], min_side: 1 + rng.below(6) }
+}
