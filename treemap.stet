@@ -3,10 +3,10 @@
 
 pub module
 
-import ./core/division
+import ./core/frame
 import ./core/layout
+import ./core/options
 import ./core/rect
-import ./core/space
 import ./core/tree
 
 pub type Tree<Item: Owned> = tree.Tree<Item>
@@ -17,10 +17,11 @@ pub type WeightError = tree.WeightError
 pub type Rect = rect.Rect
 pub type Length = rect.Length
 
-pub type Options = layout.Options
-pub type Tiling = division.Tiling
-pub type MinSide = space.MinSide
+pub type Options = options.Options
+pub type Tiling = options.Tiling
+pub type MinSide = options.MinSide
 
 pub type Layout = layout.Layout
 pub type Tile = layout.Tile
 pub type Kind = layout.Kind
+pub type Frame = frame.Frame

@@ -1,11 +1,10 @@
 // Divides one group's content area among its children.
 
+import ./options { MinSide, Tiling }
 import ./rect { Rect }
-import ./space { MinSide, Row, Space }
+import ./space { Row, Space }
 import ./squarified
 import ./tree { Weight }
-
-pub type Tiling = squarified
 
 // Each weight has a place or none. If a positive weight has none, there's a remainder.
 pub data Division { places: List<Rect?>, remainder: Rect? }

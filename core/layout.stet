@@ -1,15 +1,10 @@
 // Lays out a whole tree, by dividing each group that has a tile among its children.
 
-import ./division { Tiling, divide }
+import ./division { divide }
+import ./frame { Frame, frame_of }
+import ./options { Options, Tiling }
 import ./rect { Rect }
-import ./space { MinSide }
 import ./tree { Hierarchy, Node, Tree, Weight }
-
-pub data Options {
-  tiling: Tiling = :squarified,
-  // A child whose tile would be narrower or shorter than this goes into its group's remainder.
-  min_side: MinSide = 4,
-}
 
 pub data Tile {
   kind: Kind,
@@ -23,7 +18,7 @@ pub data Tile {
 }
 
 // A remainder holds those of a group's children, leaves or groups, that are too small to see.
-pub type Kind = leaf(Node) | group(Node) | remainder(List<Node>)
+pub type Kind = leaf(Node) | group(Node, Frame) | remainder(List<Node>)
 
 // A group's tile comes before the tiles in it, so they can be drawn in order.
 pub type Layout { pub readonly tiles: List<Tile> }
@@ -43,16 +38,17 @@ fn lay_out(hierarchy: Hierarchy, bounds: Rect, options: Options) -> Layout {
   root = hierarchy.root()
   var tiles = List<Tile>()
   if weights[Int(root)] > 0 {
-    kind = kind_of(hierarchy, root)
+    kind = kind_of(hierarchy, root, bounds, options)
     tiles.push(Tile { kind, rect: bounds, weight: weights[Int(root)], parent: none, depth: 0 })
   }
 
   // The list is its own queue, so a tree of any depth needs no stack.
   var at = 0
   while at < tiles.size {
-    if tiles[at].kind is :group(group) {
+    if tiles[at].kind is :group(group, frame) {
       order = line_up(hierarchy.children(group), weights, options.tiling)
-      tiles.append(tiles_inside(tiles[at], at, order, hierarchy, weights, options))
+      depth = tiles[at].depth + 1
+      tiles.append(tiles_inside(frame.content, at, depth, order, hierarchy, weights, options))
     }
 
     at += 1
@@ -69,21 +65,22 @@ fn line_up(children: [Node], weights: [Weight], tiling: Tiling) -> List<Node> {
 }
 
 fn tiles_inside(
-  group: Tile,
+  content: Rect,
   parent: Size,
+  depth: Size,
   order: [Node],
   hierarchy: Hierarchy,
   weights: [Weight],
   options: Options,
 ) -> List<Tile> {
   lined_up: List<Weight> = order.map(child => weights[Int(child)])
-  division = divide(group.rect, lined_up, options.tiling, options.min_side)
-  depth = group.depth + 1
+  division = divide(content, lined_up, options.tiling, options.min_side)
   var tiles = List<Tile>(), gathered = List<Node>(), gathered_weight = 0
   for at, child in order {
     weight = lined_up[at]
     if division.places[at] is some(rect) {
-      tiles.push(Tile { kind: kind_of(hierarchy, child), rect, weight, parent, depth })
+      kind = kind_of(hierarchy, child, rect, options)
+      tiles.push(Tile { kind, rect, weight, parent, depth })
     } else if weight > 0 {
       gathered.push(child)
       gathered_weight += weight
@@ -97,6 +94,6 @@ fn tiles_inside(
   tiles
 }
 
-fn kind_of(hierarchy: Hierarchy, node: Node) -> Kind {
-  if hierarchy.is_leaf(node) { :leaf(node) } else { :group(node) }
+fn kind_of(hierarchy: Hierarchy, node: Node, rect: Rect, options: Options) -> Kind {
+  if hierarchy.is_leaf(node) { :leaf(node) } else { :group(node, frame_of(rect, options)) }
 }

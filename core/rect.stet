@@ -43,6 +43,13 @@ internal fn Rect.cut(edit self, edge: Edge, depth: Length) -> Rect {
   }
 }
 
+// Returns what's inside a margin on all four sides.
+internal fn Rect.inset(self, margin: Length) -> Rect {
+  require margin <= min(@width, @height) / 2
+
+  Rect { x: @x + margin, y: @y + margin, width: @width - 2 * margin, height: @height - 2 * margin }
+}
+
 pub fn Edge.other(self) -> Edge {
   match self {
     :top => :left

@@ -3,11 +3,9 @@
 //
 // Any rows will do, so how they're chosen only affects how the result looks.
 
+import ./options { MinSide }
 import ./rect { Edge, Length, Rect }
 import ./tree { Weight }
-
-// The least width and height that a tile needs in order to be seen.
-pub type MinSide = Int where it >= 1
 
 // The next `size` weights go side by side along this edge.
 pub data Row { edge: Edge, size: Size }

@@ -1,14 +1,17 @@
 // Checks a layout against the rules in NOTES.md, in the slowest and plainest way. It uses nothing
 // of the package but what a caller can read.
 
-import treemap { Layout, Node, Options, Rect, Tile, Tree }
+import treemap { Frame, Layout, Node, Options, Rect, Tile, Tree }
 
 pub fn check_rules(tree: Tree<Int>, bounds: Rect, options: Options, layout: Layout) {
   check_nesting(tree, bounds, layout)
   check_each_leaf_is_shown_once(tree, layout)
   check_sizes(bounds, options, layout)
   for at, tile in layout.tiles {
-    if tile.kind is :group(_) { check_cover(tile.rect, tiles_in(layout, at)) }
+    if tile.kind is :group(_, frame) {
+      check_frame(tile.rect, frame, options)
+      check_cover(frame.content, tiles_in(layout, at))
+    }
   }
 }
 
@@ -18,7 +21,7 @@ pub fn tiles_in(layout: Layout, group: Int) -> List<Tile> {
 
 pub fn nodes_of(tile: Tile) -> List<Node> {
   match tile.kind {
-    :leaf(node) | :group(node) => [node]
+    :leaf(node) | :group(node, _) => [node]
     :remainder(nodes) => nodes
   }
 }
@@ -34,12 +37,12 @@ fn check_nesting(tree: Tree<Int>, bounds: Rect, layout: Layout) {
     expect not nodes.is_empty() and nodes.all(node => weight_of(tree, node) > 0)
     expect tile.weight == nodes.sum(node => weight_of(tree, node))
     if tile.kind is :leaf(node) { expect tree.is_leaf(node) }
-    if tile.kind is :group(node) { expect not tree.is_leaf(node) }
+    if tile.kind is :group(node, _) { expect not tree.is_leaf(node) }
 
     if tile.parent is some(parent) {
       around = layout.tiles[parent]
       expect parent < at and tile.depth == around.depth + 1
-      expect around.kind is :group(group) and nodes.all(node => tree.parent(node) == group)
+      expect around.kind is :group(group, _) and nodes.all(node => tree.parent(node) == group)
     } else {
       expect at == 0 and tile.depth == 0 and tile.rect == bounds and nodes == [tree.root()]
     }
@@ -47,7 +50,7 @@ fn check_nesting(tree: Tree<Int>, bounds: Rect, layout: Layout) {
 }
 
 fn check_each_leaf_is_shown_once(tree: Tree<Int>, layout: Layout) {
-  ends = layout.tiles.filter(tile => tile.kind is not :group(_))
+  ends = layout.tiles.filter(tile => tile.kind is not :group(..))
   shown = ends.flat_map(tile => nodes_of(tile)).flat_map(node => tree.leaves(node))
 
   // A group that's gathered whole may have leaves of weight 0 in it too.
@@ -64,6 +67,27 @@ fn check_sizes(bounds: Rect, options: Options, layout: Layout) {
     } else {
       expect shorter_side >= options.min_side or tile.parent is none
     }
+  }
+}
+
+// Only the header and the padding are kept from the children, and never all of their room.
+fn check_frame(tile: Rect, frame: Frame, options: Options) {
+  band = frame.header?.height else 0
+  margin = frame.content.x - tile.x
+  expect margin == 0 or margin == options.padding
+  expect frame.content == Rect {
+    x: tile.x + margin,
+    y: tile.y + band + margin,
+    width: tile.width - 2 * margin,
+    height: tile.height - band - 2 * margin,
+  }
+
+  if frame.header is some(header) {
+    expect header == Rect { ..tile, height: options.header_height }
+  }
+
+  if frame.content != tile {
+    expect min(frame.content.width, frame.content.height) >= options.min_side
   }
 }
 

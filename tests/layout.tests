@@ -14,8 +14,16 @@ test "groups are divided in turn, and a group that's too small is gathered whole
   tiles = Layout(tree, Rect { width: 100, height: 10 }).tiles
   expect tiles.map(tile => (tile.rect.x, tile.rect.width, tile.weight, tile.depth))
     == [(0, 100, 100, 0), (0, 98, 98, 1), (98, 2, 2, 1), (0, 65, 65, 2), (65, 33, 33, 2)]
-  expect tiles.map(tile => tile.kind)
-    == [:group(tree.root()), :group(large), :remainder([tiny]), :leaf(heavy), :leaf(light)]
+  expect tiles[1].kind is :group(group, _) and group == large
+  expect tiles[2..].map(tile => tile.kind) == [:remainder([tiny]), :leaf(heavy), :leaf(light)]
+}
+
+test "children go below the header and inside the padding" {
+  options = Options { header_height: 10, padding: 2 }
+  tiles = Layout(flat_tree([1, 1]), Rect { width: 64, height: 44 }, options).tiles
+  expect tiles[0].kind is :group(_, frame) and frame.header == Rect { width: 64, height: 10 }
+  expect tiles[1].rect == Rect { x: 2, y: 12, width: 30, height: 30 }
+  expect tiles[2].rect == Rect { x: 32, y: 12, width: 30, height: 30 }
 }
 
 test "a tree that weighs nothing has no tiles" {

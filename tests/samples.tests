@@ -42,5 +42,11 @@ pub fn random_bounds(edit rng: random.Rng) -> Rect {
 }
 
 pub fn random_options(edit rng: random.Rng) -> Options {
-  Options { tiling: Tiling.all[rng.below(Tiling.all.size)], min_side: 1 + rng.below(6) }
+  Options {
+    tiling: Tiling.all[rng.below(Tiling.all.size)],
+    min_side: 1 + rng.below(6),
+    header_height: rng.below(8),
+    header_min_width: rng.below(12),
+    padding: [0, 0, 1, 3][rng.below(4)],
+  }
 }

@@ -1,0 +1,20 @@
+// What a caller can choose about a layout. All lengths are in pixels.
+
+import ./rect { Length }
+
+pub type Tiling = squarified
+
+// The least width and height that a tile needs in order to be seen.
+pub type MinSide = Int where it >= 1
+
+pub data Options {
+  tiling: Tiling = :squarified,
+  // A child whose tile would be narrower or shorter than this goes into its group's remainder.
+  min_side: MinSide = 4,
+  // The height of a group's title band. With 0, no group gets one.
+  header_height: Length = 16,
+  // A narrower group gets no title band, since a title wouldn't fit.
+  header_min_width: Length = 32,
+  // The margin on all four sides of a group's children, in groups that have room for it.
+  padding: Length = 0,
+}
