@@ -32,3 +32,34 @@ test "weights of 0 get no place and no remainder" {
   division = divide(rect(0, 0, 9, 9), [3, 0, 0], :squarified, 1)
   expect division == Division { places: [rect(0, 0, 9, 9), none, none], remainder: none }
 }
+
+test "strips keep the order, and make squares when they can" {
+  division = divide(rect(0, 0, 40, 40), [1, 2, 1, 3, 1], :strips, 1)
+  expect division.places == [
+    rect(0, 0, 13, 15),
+    rect(13, 0, 27, 15),
+    rect(0, 15, 8, 25),
+    rect(8, 15, 24, 25),
+    rect(32, 15, 8, 25),
+  ]
+
+  even = divide(rect(0, 0, 40, 30), List.filled(12, 1), :strips, 1)
+  expect even.places == List.filled_by(12, at => some(rect(at % 4 * 10, at / 4 * 10, 10, 10)))
+}
+
+test "slivers between the tiles of a strip are gathered at the end of the last one" {
+  division = divide(rect(0, 0, 100, 20), [10, 490, 10, 0, 480, 10], :strips, 4)
+  expect division.places == [none, rect(0, 0, 49, 20), none, none, rect(49, 0, 48, 20), none]
+  expect division.remainder == rect(97, 0, 3, 20)
+}
+
+test "a last tile joins the strip above it, and doesn't get a thin one to itself" {
+  division = divide(rect(0, 0, 130, 40), [4, 4, 4, 1], :strips, 1)
+  expect division.places.all(place => place?.height == 40)
+}
+
+test "small tiles that follow a large one get strips of their own" {
+  weights: List<Weight> = [5000] + List.filled(200, 25)
+  division = divide(rect(0, 0, 100, 100), weights, :strips, 4)
+  expect division.places[0] == rect(0, 0, 100, 50) and division.remainder is none
+}

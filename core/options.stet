@@ -2,7 +2,9 @@
 
 import ./rect { Length }
 
-pub type Tiling = squarified
+// Squarified tiles are the closest to squares, and go from heaviest to lightest. Strips keep the
+// children in their own order, from left to right and then from top to bottom.
+pub type Tiling = squarified | strips
 
 // The least width and height that a tile needs in order to be seen.
 pub type MinSide = Int where it >= 1

@@ -11,6 +11,7 @@ pub fn check_rules(tree: Tree<Int>, bounds: Rect, options: Options, layout: Layo
     if tile.kind is :group(_, frame) {
       check_frame(tile.rect, frame, options)
       check_cover(frame.content, tiles_in(layout, at))
+      if options.tiling is :strips { check_reading_order(tree, tiles_in(layout, at)) }
     }
   }
 }
@@ -106,4 +107,21 @@ fn check_cover(content: Rect, tiles: [Tile]) {
 
   expect coats.all(count => count == 1)
   expect tiles.count(tile => tile.kind is :remainder(_)) <= 1
+}
+
+// A later child is further along the same strip or in a lower one, and the remainder is last.
+fn check_reading_order(tree: Tree<Int>, tiles: [Tile]) {
+  for at in 1..tiles.size {
+    earlier = tiles[at - 1].rect
+    later = tiles[at].rect
+    is_beside = later.x == earlier.x + earlier.width
+      and later.y == earlier.y
+      and later.height == earlier.height
+    is_below = later.x == tiles[0].rect.x and later.y == earlier.y + earlier.height
+    expect is_beside or is_below
+    expect tiles[at - 1].kind is not :remainder(_)
+  }
+
+  own_tiles = tiles.filter(tile => tile.kind is not :remainder(_))
+  expect own_tiles.map(tile => tree.item(nodes_of(tile)[0])).is_sorted()
 }
