@@ -25,3 +25,4 @@ pub type Layout = layout.Layout
 pub type Tile = layout.Tile
 pub type Kind = layout.Kind
 pub type Frame = frame.Frame
+pub type ShapeChanged = layout.ShapeChanged

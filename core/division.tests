@@ -2,8 +2,13 @@ import ./rect { Length }
 
 fn rect(x: Int, y: Int, width: Length, height: Length) -> Rect { Rect { x, y, width, height } }
 
+fn divide_afresh(content: Rect, weights: [Weight], tiling: Tiling, min_side: MinSide) -> Division {
+  var rows = List<Row>()
+  divide(content, weights, edit rows, tiling, min_side)
+}
+
 test "the example in the paper on squarified treemaps" {
-  division = divide(rect(0, 0, 600, 400), [6, 6, 4, 3, 2, 2, 1], :squarified, 1)
+  division = divide_afresh(rect(0, 0, 600, 400), [6, 6, 4, 3, 2, 2, 1], :squarified, 1)
   expect division.remainder is none
   expect division.places == [
     rect(0, 0, 300, 200),
@@ -17,24 +22,24 @@ test "the example in the paper on squarified treemaps" {
 }
 
 test "equal weights in a square make squares" {
-  division = divide(rect(0, 0, 30, 30), List.filled(9, 1), :squarified, 1)
+  division = divide_afresh(rect(0, 0, 30, 30), List.filled(9, 1), :squarified, 1)
   expect division.places.all(place => place?.width == 10 and place?.height == 10)
 }
 
 test "slivers share a remainder that's as large as they would be together" {
   weights: List<Weight> = [900] + List.filled(100, 1)
-  division = divide(rect(0, 0, 50, 20), weights, :squarified, 4)
+  division = divide_afresh(rect(0, 0, 50, 20), weights, :squarified, 4)
   expect division.places.filter_map(place => place) == [rect(0, 0, 45, 20)]
   expect division.remainder == rect(45, 0, 5, 20)
 }
 
 test "weights of 0 get no place and no remainder" {
-  division = divide(rect(0, 0, 9, 9), [3, 0, 0], :squarified, 1)
+  division = divide_afresh(rect(0, 0, 9, 9), [3, 0, 0], :squarified, 1)
   expect division == Division { places: [rect(0, 0, 9, 9), none, none], remainder: none }
 }
 
 test "strips keep the order, and make squares when they can" {
-  division = divide(rect(0, 0, 40, 40), [1, 2, 1, 3, 1], :strips, 1)
+  division = divide_afresh(rect(0, 0, 40, 40), [1, 2, 1, 3, 1], :strips, 1)
   expect division.places == [
     rect(0, 0, 13, 15),
     rect(13, 0, 27, 15),
@@ -43,23 +48,23 @@ test "strips keep the order, and make squares when they can" {
     rect(32, 15, 8, 25),
   ]
 
-  even = divide(rect(0, 0, 40, 30), List.filled(12, 1), :strips, 1)
+  even = divide_afresh(rect(0, 0, 40, 30), List.filled(12, 1), :strips, 1)
   expect even.places == List.filled_by(12, at => some(rect(at % 4 * 10, at / 4 * 10, 10, 10)))
 }
 
 test "slivers between the tiles of a strip are gathered at the end of the last one" {
-  division = divide(rect(0, 0, 100, 20), [10, 490, 10, 0, 480, 10], :strips, 4)
+  division = divide_afresh(rect(0, 0, 100, 20), [10, 490, 10, 0, 480, 10], :strips, 4)
   expect division.places == [none, rect(0, 0, 49, 20), none, none, rect(49, 0, 48, 20), none]
   expect division.remainder == rect(97, 0, 3, 20)
 }
 
 test "a last tile joins the strip above it, and doesn't get a thin one to itself" {
-  division = divide(rect(0, 0, 130, 40), [4, 4, 4, 1], :strips, 1)
+  division = divide_afresh(rect(0, 0, 130, 40), [4, 4, 4, 1], :strips, 1)
   expect division.places.all(place => place?.height == 40)
 }
 
 test "small tiles that follow a large one get strips of their own" {
   weights: List<Weight> = [5000] + List.filled(200, 25)
-  division = divide(rect(0, 0, 100, 100), weights, :strips, 4)
+  division = divide_afresh(rect(0, 0, 100, 100), weights, :strips, 4)
   expect division.places[0] == rect(0, 0, 100, 50) and division.remainder is none
 }

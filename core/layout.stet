@@ -4,6 +4,7 @@ import ./division { divide }
 import ./frame { Frame, frame_of }
 import ./options { Options, Tiling }
 import ./rect { Rect }
+import ./space { Row }
 import ./tree { Hierarchy, Node, Tree, Weight }
 
 pub data Tile {
@@ -20,8 +21,25 @@ pub data Tile {
 // A remainder holds those of a group's children, leaves or groups, that are too small to see.
 pub type Kind = leaf(Node) | group(Node, Frame) | remainder(List<Node>)
 
-// A group's tile comes before the tiles in it, so they can be drawn in order.
-pub type Layout { pub readonly tiles: List<Tile> }
+pub type Layout {
+  // A group's tile comes before the tiles in it, so they can be drawn in order.
+  pub readonly tiles: List<Tile>,
+  options: Options,
+  // A group keeps its cuts while it's out of sight, so that it comes back as it was.
+  cuts: Map<Node, Cuts>,
+  // The shape of the tree that the cuts were made for.
+  parents: List<Node?>,
+}
+
+// How a group was divided, in terms that depend on neither weights nor pixels. The rows take their
+// children from the front of `order`, and those that are left over aren't tied to a place yet.
+type Cuts { order: List<Node> = [], rows: List<Row> = [] }
+
+pub data ShapeChanged {}
+
+ShapeChanged is Shown {
+  fn text(self) -> Text { "the cuts were made for a tree of another shape" }
+}
 
 // Cuts `bounds` into tiles whose areas follow the tree's weights. Whatever weighs nothing gets no
 // tile, so there are none at all if the whole tree weighs nothing.
@@ -30,10 +48,24 @@ pub fn Layout.new<Item: Owned>(
   bounds: Rect,
   options: Options = Options {},
 ) -> Layout {
-  lay_out(tree.hierarchy, bounds, options)
+  lay_out(tree.hierarchy, bounds, options, Map())
 }
 
-fn lay_out(hierarchy: Hierarchy, bounds: Rect, options: Options) -> Layout {
+// Lays a tree out again with this layout's options and cuts, so that tiles change size but keep
+// their rows and their order. The weights and the bounds may differ, and nodes may have been added
+// after the old ones. Any other change to the tree's shape is refused.
+pub fn Layout.reuse<Item: Owned>(self, tree: Tree<Item>, bounds: Rect) -> Layout
+    fails ShapeChanged {
+  if not tree.hierarchy.has_grown_from(@parents) { fail ShapeChanged {} }
+  lay_out(tree.hierarchy, bounds, @options, @cuts)
+}
+
+fn lay_out(
+  hierarchy: Hierarchy,
+  bounds: Rect,
+  options: Options,
+  take cuts: Map<Node, Cuts>,
+) -> Layout {
   weights = hierarchy.weights()
   root = hierarchy.root()
   var tiles = List<Tile>()
@@ -46,37 +78,41 @@ fn lay_out(hierarchy: Hierarchy, bounds: Rect, options: Options) -> Layout {
   var at = 0
   while at < tiles.size {
     if tiles[at].kind is :group(group, frame) {
-      order = line_up(hierarchy.children(group), weights, options.tiling)
+      edit group_cuts = cuts.get_or_insert(group, Cuts {})
+      group_cuts.line_up(hierarchy.children(group), weights, options.tiling)
       depth = tiles[at].depth + 1
-      tiles.append(tiles_inside(frame.content, at, depth, order, hierarchy, weights, options))
+      tiles.append(
+        tiles_inside(frame.content, at, depth, edit group_cuts, hierarchy, weights, options)
+      )
     }
 
     at += 1
   }
 
-  Layout { tiles }
+  Layout { tiles, options, cuts, parents: hierarchy.parents() }
 }
 
-// Returns the order in which children are offered a place.
-fn line_up(children: [Node], weights: [Weight], tiling: Tiling) -> List<Node> {
-  var order = copy children
-  if tiling is :squarified { order.sort_by_int(child => -weights[Int(child)]) }
-  order
+// Adds the children that are new, and puts those that no row has taken in the tiling's order.
+fn Cuts.line_up(edit self, children: [Node], weights: [Weight], tiling: Tiling) {
+  @order.extend(children[@order.size..])
+  if tiling is :squarified {
+    @order[@rows.sum(row => row.size)..].sort_by_int(child => -weights[Int(child)])
+  }
 }
 
 fn tiles_inside(
   content: Rect,
   parent: Size,
   depth: Size,
-  order: [Node],
+  edit cuts: Cuts,
   hierarchy: Hierarchy,
   weights: [Weight],
   options: Options,
 ) -> List<Tile> {
-  lined_up: List<Weight> = order.map(child => weights[Int(child)])
-  division = divide(content, lined_up, options.tiling, options.min_side)
+  lined_up: List<Weight> = cuts.order.map(child => weights[Int(child)])
+  division = divide(content, lined_up, edit cuts.rows, options.tiling, options.min_side)
   var tiles = List<Tile>(), gathered = List<Node>(), gathered_weight = 0
-  for at, child in order {
+  for at, child in cuts.order {
     weight = lined_up[at]
     if division.places[at] is some(rect) {
       kind = kind_of(hierarchy, child, rect, options)

@@ -115,6 +115,13 @@ pub fn Hierarchy.children(self, node: Node) -> [Node] { @entries[node].children 
 
 pub fn Hierarchy.is_leaf(self, node: Node) -> Bool { @entries[node].weight is not none }
 
+pub fn Hierarchy.parents(self) -> List<Node?> { @entries.map(entry => entry.parent) }
+
+// Says whether this tree is one whose nodes had those parents, with at most some nodes added.
+pub fn Hierarchy.has_grown_from(self, parents: [Node?]) -> Bool {
+  parents.size <= @entries.size and every at, parent in parents { @entries[at].parent == parent }
+}
+
 // Returns the weight of each node by its number. A group weighs as much as its leaves.
 pub fn Hierarchy.weights(self) -> List<Weight> {
   var weights: List<Weight> = @entries.map(entry => entry.weight else 0)

@@ -1,0 +1,107 @@
+import random
+import treemap { Layout, Options, Rect, ShapeChanged, Tiling, Tree }
+import ./checks { check_rules, nodes_of }
+import ./samples { flat_tree, random_bounds, random_options, random_tree, random_weight }
+
+const bounds = Rect { width: 60, height: 40 }
+const plain = Options { header_height: 0 }
+
+// Returns the rectangle of each node that has a tile of its own, by its item.
+fn places(tree: Tree<Int>, layout: Layout) -> Map<Int, Rect> {
+  own_tiles = layout.tiles.filter(tile => tile.kind is not :remainder(_))
+  Map.of(own_tiles, tile => (tree.item(nodes_of(tile)[0]), tile.rect))
+}
+
+test "tiles stay where they are when a light one becomes the heaviest" {
+  first = Layout(flat_tree([2, 1, 1]), bounds, plain)
+  changed = flat_tree([1, 1, 4])
+  kept = places(changed, first.reuse(changed, bounds))
+  expect kept[1] == Rect { width: 10, height: 40 }
+  expect kept[2] == Rect { x: 10, width: 50, height: 8 }
+  expect kept[3] == Rect { x: 10, y: 8, width: 50, height: 32 }
+
+  expect places(changed, Layout(changed, bounds, plain))[3] == Rect { width: 40, height: 40 }
+}
+
+test "a tile that shrinks is gathered, and comes back where it was" {
+  options = Options { ..plain, tiling: each(Tiling.all) }
+  tree = flat_tree([600, 500, 400, 300])
+  first = Layout(tree, bounds, options)
+  shrunk = flat_tree([600, each(0, 1), 400, 300])
+  second = first.reuse(shrunk, bounds)
+  expect not places(shrunk, second).has(2)
+  expect second.reuse(tree, bounds).tiles == first.tiles
+}
+
+test "a leaf that was gathered, weighed nothing or is new gets a tile when it's large enough" {
+  options = Options { ..plain, tiling: each(Tiling.all) }
+  first = Layout(flat_tree([900, 1, 900, 0]), bounds, options)
+  grown = flat_tree([900, 900, 900, 900, 900])
+  expect places(grown, first.reuse(grown, bounds)).size == 6
+}
+
+test "a tree of another shape is refused" {
+  first = Layout(flat_tree([1, 1]), bounds)
+  expect first.reuse(flat_tree([1]), bounds) fails ShapeChanged {}
+
+  var nested = Tree<Int>.new(0)
+  _ = nested.add_leaf(nested.add_group(nested.root(), 1), 2, 1)
+  expect first.reuse(nested, bounds) fails ShapeChanged {}
+}
+
+fn change_at_random(edit tree: Tree<Int>, edit rng: random.Rng, new_item: Int) {
+  for leaf in tree.leaves(tree.root()) {
+    if rng.below(3) == 0 { tree.set_weight(leaf, random_weight(edit rng, 10)) }
+  }
+
+  if rng.below(2) == 0 {
+    _ = tree.add_leaf(tree.root(), new_item, random_weight(edit rng, 10))
+  }
+}
+
+// Two siblings that are seen in both layouts have a cut between them that runs the same way.
+fn check_nothing_swapped(tree: Tree<Int>, earlier: Layout, later: Layout) {
+  was = places(tree, earlier)
+  now = places(tree, later)
+  for tile in later.tiles {
+    :group(group, _) = tile.kind else continue
+    seen = tree.children(group)
+      .map(node => tree.item(node))
+      .filter(item => was.has(item) and now.has(item))
+    for at, a in seen {
+      for b in seen[..at] {
+        expect sides(was[a], was[b]).any(side => sides(now[a], now[b]).has(side))
+      }
+    }
+  }
+}
+
+type Side = left | right | above | below
+
+fn sides(a: Rect, b: Rect) -> List<Side> {
+  Side.all.filter(side => match side {
+    :left => a.x + a.width <= b.x
+    :right => b.x + b.width <= a.x
+    :above => a.y + a.height <= b.y
+    :below => b.y + b.height <= a.y
+  })
+}
+
+test "through random changes, the rules hold, nothing swaps, and nothing moves by itself" (
+  seed: u64,
+) {
+  var rng = random.new(seed)
+  var tree = random_tree(edit rng), area = random_bounds(edit rng)
+  options = random_options(edit rng)
+  var layout = Layout(tree, area, options)
+  for step in 0..4 {
+    expect layout.reuse(tree, area).tiles == layout.tiles
+
+    change_at_random(edit tree, edit rng, 100 + step)
+    if rng.below(3) == 0 { area = random_bounds(edit rng) }
+    next = layout.reuse(tree, area)
+    check_rules(tree, area, options, next)
+    check_nothing_swapped(tree, layout, next)
+    layout = next
+  }
+}
