@@ -2,7 +2,7 @@
 
 import ./options { MinSide, Tiling }
 import ./rect { Rect }
-import ./space { Row, Space }
+import ./space { Row, Space, all_visible, times_covered }
 import ./squarified
 import ./strips
 import ./tree { Weight }
@@ -19,14 +19,26 @@ pub fn divide(
   tiling: Tiling,
   min_side: MinSide,
 ) -> Division {
+  require weights.sum() > 0
   require rows.sum(row => row.size) <= weights.size
+  claim result.places.size == weights.size and all_visible(result.places, min_side)
+  claim every at, weight in weights { weight > 0 or result.places[at] is none }
+  claim (result.remainder is none) == all_placed(weights, result.places)
+  claim if result.remainder is some(rect) { rect.is_empty() == content.is_empty() }
+  claim every x: Int, y: Int {
+    times_covered(result.places + [result.remainder], x, y) == Int(content.contains(x, y))
+  }
 
   var space = Space.new(content, weights.sum(), min_side)
   for row in rows {
+    invariant is_part_way(space, content, weights, min_side)
+
     space.add_row(row.edge, weights[space.places.size..][..row.size])
   }
 
   while next_row(space, weights[space.places.size..], rows.last(), tiling) is some(row) {
+    invariant is_part_way(space, content, weights, min_side)
+
     space.add_row(row.edge, weights[space.places.size..][..row.size])
     rows.push(row)
   }
@@ -34,6 +46,22 @@ pub fn divide(
   var places = space.places
   places.grow_to(weights.size, none)
   Division { places, remainder: if space.free_weight > 0 { space.free } else { none } }
+}
+
+spec fn all_placed(weights: [Weight], places: [Rect?]) -> Bool {
+  weights.size <= places.size
+    and every at, weight in weights { weight == 0 or places[at] is not none }
+}
+
+// The free space stands for the weights to come, and for more only if some were passed over.
+spec fn is_part_way(space: Space, content: Rect, weights: [Weight], min_side: Int) -> Bool {
+  done = space.places.size
+  space.whole == content
+    and space.min_side == min_side
+    and done <= weights.size
+    and space.free_weight >= weights[done..].sum()
+    and (space.free_weight == weights[done..].sum()) == all_placed(weights[..done], space.places)
+    and every at, place in space.places { weights[at] > 0 or place is none }
 }
 
 fn next_row(space: Space, waiting: [Weight], previous: Row?, tiling: Tiling) -> Row? {

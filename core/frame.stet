@@ -6,8 +6,36 @@ import ./rect { Rect }
 // The header is a band across the top of the tile. The children cover the content area.
 pub data Frame { header: Rect?, content: Rect }
 
+// The header and the content are apart and inside the tile, and with no padding they fill it.
+// Whatever is taken from the children, they keep room for a visible tile.
+pub spec fn Frame.fits(self, tile: Rect, options: Options) -> Bool {
+  band = if @header is some(header) { header.height } else { 0 }
+  margin = @content.x - tile.x
+  has_room = min(@content.width, @content.height) >= options.min_side
+  (margin == 0 or (margin == options.padding and has_room))
+    and @content.y == tile.y + band + margin
+    and @content.width == tile.width - 2 * margin
+    and @content.height == tile.height - band - 2 * margin
+    and if @header is some(header) {
+      header.x == tile.x
+        and header.y == tile.y
+        and header.width == tile.width
+        and header.height == options.header_height
+        and has_room
+        and @content.height >= header.height
+    }
+}
+
 // A group that's short of room gives up its header first, and then its padding.
 pub fn frame_of(tile: Rect, options: Options) -> Frame {
+  claim result.fits(tile, options)
+  claim if options.padding == 0 {
+    (result.header is not none)
+      == (options.header_height > 0
+        and tile.width >= max(options.header_min_width, options.min_side)
+        and tile.height >= options.header_height + max(options.header_height, options.min_side))
+  }
+
   padding = if has_room_for_padding(tile, options) { options.padding } else { 0 }
   if not has_room_for_header(tile.inset(padding), tile.width, options) {
     return Frame { header: none, content: tile.inset(padding) }

@@ -17,15 +17,43 @@ pub type Space {
   pub readonly min_side: MinSide,
   // The place of each weight that has been in a row, or none if it was too small.
   pub readonly places: List<Rect?>,
+  pub readonly whole: Rect,
+}
+  // Each pixel of the whole is either free or in one place.
+  claim every x: Int, y: Int {
+    times_covered(@places, x, y) + Int(@free.contains(x, y)) == Int(@whole.contains(x, y))
+  }
+  // There are free pixels exactly as long as there's weight for them to show.
+  claim @free.is_empty() == (@free_weight == 0 or @whole.is_empty())
+  claim all_visible(@places, @min_side)
+
+pub spec fn times_covered(places: [Rect?], x: Int, y: Int) -> Int {
+  places.count(place => place is some(rect) and rect.contains(x, y))
+}
+
+pub spec fn all_visible(places: [Rect?], min_side: Int) -> Bool {
+  every place in places {
+    if place is some(rect) { min(rect.width, rect.height) >= min_side }
+  }
 }
 
 pub fn Space.new(whole: Rect, total_weight: Weight, min_side: MinSide) -> Space {
-  Space { free: whole, free_weight: total_weight, min_side, places: [] }
+  proved require total_weight > 0
+
+  Space { whole, free: whole, free_weight: total_weight, min_side, places: [] }
 }
 
 // Places the next weights side by side along an edge, and passes over those that would be slivers.
 pub fn Space.add_row(edit self, edge: Edge, weights: [Weight]) {
-  require weights.sum() <= @free_weight
+  proved require weights.sum() <= @free_weight
+  spec start = old @places.size
+
+  claim @places.size == start + weights.size and @places[..start] == old @places
+  claim every at, weight in weights { weight > 0 or @places[start + at] is none }
+  claim @free_weight >= old @free_weight - weights.sum()
+  claim (@free_weight == old @free_weight - weights.sum())
+    == every at, weight in weights { weight == 0 or @places[start + at] is not none }
+  claim identical(@whole, old @whole) and @min_side == old @min_side
 
   shown = without_slivers(weights, @free.breadth(edge), @min_side)
   row_weight = shown.sum()
@@ -57,13 +85,27 @@ fn Space.thickness(self, edge: Edge, row_weight: Weight) -> Length {
 // Returns the weights with a 0 for each that would be a sliver. The lightest are dropped first,
 // since each one that goes leaves more of the row's length for the others.
 pub fn without_slivers(weights: [Weight], row_length: Length, min_side: MinSide) -> List<Weight> {
+  claim result.size == weights.size and result.sum() <= weights.sum()
+  claim every at, weight in result { weight == 0 or weight == weights[at] }
+  claim every weight in result {
+    weight == 0 or weight * row_length >= min_side * result.sum()
+  }
+
   var heaviest_first = List.filled_by(weights.size, at => at)
   heaviest_first.sort_by_int(at => -weights[at])
 
   var shown = List<Weight>.filled(weights.size, 0), total = 0
-  for at in heaviest_first {
+  for done, at in heaviest_first {
+    invariant every each in shown {
+      each == 0 or every later in heaviest_first[done..] { weights[later] <= each }
+    }
+
+    invariant shown.sum() <= total
+    invariant every each in shown { each == 0 or each * row_length >= min_side * total }
+
     weight = weights[at]
     if is_sliver(weight, total + weight, row_length, min_side) { break }
+    prove every each in shown { each == 0 or each >= weight }
     shown[at] = weight
     total += weight
   }
@@ -84,10 +126,28 @@ pub fn is_sliver(
 // Cuts a row into a place for each positive weight. It's the running total that's rounded, so
 // rounding errors don't add up along the row.
 fn split(row: Rect, edge: Edge, weights: [Weight]) -> List<Rect?> {
+  proved require weights.sum() > 0
+  claim result.size == weights.size
+  claim every at, place in result { (place is none) == (weights[at] == 0) }
+  claim every x: Int, y: Int { times_covered(result, x, y) == Int(row.contains(x, y)) }
+  claim every at, place in result {
+    if place is some(rect) {
+      rect.breadth(edge) == row.breadth(edge)
+        and (rect.depth(edge) * weights.sum() - weights[at] * row.depth(edge)).abs() < weights.sum()
+    }
+  }
+
   length = row.depth(edge)
   total = weights.sum()
   var places = List<Rect?>(), rest = row, so_far = 0
-  for weight in weights {
+  for at, weight in weights {
+    invariant places.size == at and so_far == weights[..at].sum()
+    invariant rest.breadth(edge) == row.breadth(edge)
+    invariant length - rest.depth(edge) == (length * so_far + total / 2) / total
+    invariant every x: Int, y: Int {
+      times_covered(places, x, y) + Int(rest.contains(x, y)) == Int(row.contains(x, y))
+    }
+
     if weight == 0 {
       places.push(none)
     } else {
@@ -103,6 +163,7 @@ fn split(row: Rect, edge: Edge, weights: [Weight]) -> List<Rect?> {
 // Returns `part / whole` of a length, to the nearest pixel.
 fn share(length: Length, part: Weight, whole: Weight) -> Length {
   require part <= whole and whole > 0
+  claim 2 * (result * whole - length * part).abs() <= whole
 
   Int((i128(length) * part + whole / 2) / whole)
 }

@@ -11,6 +11,24 @@ type Entry { parent: Node?, weight: Weight?, children: List<Node> = [] }
 // A tree without its items, which is all that a layout needs. The root comes first, and every other
 // node comes after its parent, so no walk over it needs recursion.
 pub type Hierarchy { entries: List<Entry> = [], total_weight: Weight = 0 }
+  // A node's children come after it, and name it as their parent.
+  claim every number, entry in @entries {
+    every child in entry.children {
+      number < Int(child) < @entries.size
+        and @entries[child].parent is some(parent)
+        and Int(parent) == number
+    }
+  }
+  // Every node but the root is listed once, by its parent, which is a group.
+  claim every number, entry in @entries {
+    if entry.parent is some(parent) {
+      Int(parent) < number
+        and @entries[parent].weight is none
+        and @entries[parent].children.count(child => Int(child) == number) == 1
+    } else {
+      number == 0
+    }
+  }
 
 // A tree whose leaves have weights. Each node holds an item of the user's, such as a name or an id.
 pub type Tree<Item: Owned> { items: List<Item>, internal hierarchy: Hierarchy }
@@ -124,15 +142,26 @@ pub fn Hierarchy.has_grown_from(self, parents: [Node?]) -> Bool {
 
 // Returns the weight of each node by its number. A group weighs as much as its leaves.
 pub fn Hierarchy.weights(self) -> List<Weight> {
-  var weights: List<Weight> = @entries.map(entry => entry.weight else 0)
+  claim @weighs(result)
+
+  var weights = List<Weight>.filled(@entries.size, 0)
   for number, entry in reverse @entries {
-    if entry.parent is some(parent) { weights[Int(parent)] += weights[number] }
+    invariant weights.size == @entries.size
+    invariant every done in number..weights.size { @adds_up(weights, done) }
+
+    weights[number] = entry.weight else entry.children.sum(child => weights[Int(child)])
   }
 
   weights
 }
 
 fn Hierarchy.add(edit self, parent: Node?, weight: Weight?) -> Node {
+  require if parent is some(group) {
+    Int(group) < @entries.size and not @is_leaf(group)
+  } else {
+    @entries.is_empty()
+  }
+
   @entries.push(Entry { parent, weight })
   node = Node.at(@entries, @entries.size - 1)
   if parent is some(group) { @entries[group].children.push(node) }
@@ -154,4 +183,66 @@ fn Hierarchy.set_weight(edit self, leaf: Node, weight: Int) fails WeightError {
 fn total_with(others: Weight, weight: Int) -> Weight fails WeightError {
   if weight < 0 { fail :negative(weight) }
   others.checked_add(weight) else fail :total_too_large
+}
+
+// What follows is only for proofs.
+
+pub spec fn Hierarchy.has(self, node: Node) -> Bool { Int(node) < @entries.size }
+
+pub spec fn Hierarchy.has_weight(self, leaf: Node) -> Bool {
+  @has(leaf) and @entries[leaf].weight is some(weight) and weight > 0
+}
+
+// Says whether `node` is `outer`, or is somewhere inside it.
+pub spec fn Hierarchy.is_within(self, node: Node, outer: Node) -> Bool {
+  decreases Int(node)
+  claim if result { Int(outer) <= Int(node) }
+
+  node == outer
+    or (@has(node) and @entries[node].parent is some(parent) and @is_within(parent, outer))
+}
+
+pub spec fn Hierarchy.weighs(self, weights: [Weight]) -> Bool {
+  weights.size == @entries.size and every number in 0..weights.size { @adds_up(weights, number) }
+}
+
+spec fn Hierarchy.adds_up(self, weights: [Weight], number: Int) -> Bool {
+  @entries.get(number) is some(entry)
+    and weights.get(number) is some(weight)
+    and weight == (entry.weight else entry.children.sum(child => weights.get(Int(child)) else 0))
+}
+
+pub proof fn is_within_root(hierarchy: Hierarchy, node: Node, root: Node) {
+  require hierarchy.has(node) and Int(root) == 0
+  claim hierarchy.is_within(node, root)
+  decreases Int(node)
+
+  if hierarchy.entries[node].parent is some(parent) { is_within_root(hierarchy, parent, root) }
+}
+
+// Whatever is inside a group is within exactly one of its children.
+pub proof fn is_within_one_child(hierarchy: Hierarchy, node: Node, group: Node) {
+  require hierarchy.has(node) and hierarchy.has(group)
+  claim hierarchy.entries[group].children.count(child => hierarchy.is_within(node, child))
+    == Int(node != group and hierarchy.is_within(node, group))
+  decreases Int(node)
+
+  if hierarchy.entries[node].parent is some(parent) {
+    is_within_one_child(hierarchy, parent, group)
+  }
+}
+
+pub proof fn outweighs_what_it_holds(
+  hierarchy: Hierarchy,
+  weights: [Weight],
+  node: Node,
+  outer: Node,
+) {
+  require hierarchy.weighs(weights) and hierarchy.has(node) and hierarchy.is_within(node, outer)
+  claim weights[Int(outer)] >= weights[Int(node)]
+  decreases Int(node)
+
+  if node != outer and hierarchy.entries[node].parent is some(parent) {
+    outweighs_what_it_holds(hierarchy, weights, parent, outer)
+  }
 }
