@@ -19,7 +19,7 @@ pub fn divide(
   tiling: Tiling,
   min_side: MinSide,
 ) -> Division {
-  require weights.sum() > 0
+  proved require weights.sum() > 0
   require rows.sum(row => row.size) <= weights.size
   claim result.places.size == weights.size and all_visible(result.places, min_side)
   claim every at, weight in weights { weight > 0 or result.places[at] is none }

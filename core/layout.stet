@@ -1,11 +1,15 @@
 // Lays out a whole tree, by dividing each group that has a tile among its children.
 
+part layout_proofs
+
 import ./division { divide }
 import ./frame { Frame, frame_of }
 import ./options { Options, Tiling }
 import ./rect { Rect }
-import ./space { Row }
-import ./tree { Hierarchy, Node, Tree, Weight }
+import ./space { Row, times_covered }
+import ./tree {
+  Hierarchy, Node, Tree, Weight, is_within_one_child, is_within_root, outweighs_what_it_holds,
+}
 
 pub data Tile {
   kind: Kind,
@@ -30,10 +34,14 @@ pub type Layout {
   // The shape of the tree that the cuts were made for.
   parents: List<Node?>,
 }
+  claim every at in 0..@tiles.size { is_covered(@tiles, at) }
+  claim every tile in @tiles { tile.is_sound(@options) }
 
-// How a group was divided, in terms that depend on neither weights nor pixels. The rows take their
-// children from the front of `order`, and those that are left over aren't tied to a place yet.
-type Cuts { order: List<Node> = [], rows: List<Row> = [] }
+// How a group was divided, in terms that depend on neither weights nor pixels. `order` holds the
+// positions of its children. The rows take theirs from the front, and those that are left over
+// aren't tied to a place yet.
+type Cuts { order: List<Int> = [], rows: List<Row> = [] }
+  claim is_permutation(@order, range_list(0, @order.size))
 
 pub data ShapeChanged {}
 
@@ -48,6 +56,8 @@ pub fn Layout.new<Item: Owned>(
   bounds: Rect,
   options: Options = Options {},
 ) -> Layout {
+  claim result.shows(tree.hierarchy, bounds) and result.options == options
+
   lay_out(tree.hierarchy, bounds, options, Map())
 }
 
@@ -56,6 +66,11 @@ pub fn Layout.new<Item: Owned>(
 // after the old ones. Any other change to the tree's shape is refused.
 pub fn Layout.reuse<Item: Owned>(self, tree: Tree<Item>, bounds: Rect) -> Layout
     fails ShapeChanged {
+  claim fails == not tree.hierarchy.has_grown_from(@parents)
+  claim if succeeds {
+    result.shows(tree.hierarchy, bounds) and result.options == @options
+  }
+
   if not tree.hierarchy.has_grown_from(@parents) { fail ShapeChanged {} }
   lay_out(tree.hierarchy, bounds, @options, @cuts)
 }
@@ -66,6 +81,8 @@ fn lay_out(
   options: Options,
   take cuts: Map<Node, Cuts>,
 ) -> Layout {
+  claim result.shows(hierarchy, bounds) and result.options == options
+
   weights = hierarchy.weights()
   root = hierarchy.root()
   var tiles = List<Tile>()
@@ -74,16 +91,51 @@ fn lay_out(
     tiles.push(Tile { kind, rect: bounds, weight: weights[Int(root)], parent: none, depth: 0 })
   }
 
+  prove every leaf: Node {
+    if hierarchy.has_weight(leaf) { hierarchy.is_within(leaf, root) and weights[Int(root)] > 0 }
+  } by {
+    if hierarchy.has_weight(leaf) {
+      is_within_root(hierarchy, leaf, root)
+      outweighs_what_it_holds(hierarchy, weights, leaf, root)
+    }
+  }
+
   // The list is its own queue, so a tree of any depth needs no stack.
   var at = 0
   while at < tiles.size {
+    invariant 0 <= at <= tiles.size
+    invariant if tiles.first() is some(first) { first.rect == bounds and first.parent is none }
+    invariant every tile in tiles { tile.is_sound(options) and tile.is_from(hierarchy, weights) }
+    invariant every tile in tiles {
+      if tile.parent is some(parent) { parent < at }
+    }
+
+    invariant bounds.is_empty() or every tile in tiles { not tile.rect.is_empty() }
+    invariant every done in 0..at { is_covered(tiles, done) }
+    invariant every leaf: Node {
+      if hierarchy.has_weight(leaf) { times_so_far(tiles, at, hierarchy, leaf) == 1 }
+    }
+
     if tiles[at].kind is :group(group, frame) {
+      children = hierarchy.children(group)
       edit group_cuts = cuts.get_or_insert(group, Cuts {})
-      group_cuts.line_up(hierarchy.children(group), weights, options.tiling)
+      order = group_cuts.line_up(children, weights, options.tiling)
       depth = tiles[at].depth + 1
-      tiles.append(
-        tiles_inside(frame.content, at, depth, edit group_cuts, hierarchy, weights, options)
+      inside = tiles_inside(
+        frame.content,
+        at,
+        depth,
+        order,
+        edit group_cuts.rows,
+        hierarchy,
+        weights,
+        options,
       )
+      proof covers_one_more(tiles, at, inside)
+      proof hands_leaves_down(tiles, at, inside, order, hierarchy)
+      tiles.append(inside)
+    } else {
+      proof shows_what_it_holds(tiles, at, hierarchy, weights)
     }
 
     at += 1
@@ -92,28 +144,82 @@ fn lay_out(
   Layout { tiles, options, cuts, parents: hierarchy.parents() }
 }
 
-// Adds the children that are new, and puts those that no row has taken in the tiling's order.
-fn Cuts.line_up(edit self, children: [Node], weights: [Weight], tiling: Tiling) {
-  @order.extend(children[@order.size..])
-  if tiling is :squarified {
-    @order[@rows.sum(row => row.size)..].sort_by_int(child => -weights[Int(child)])
+// Returns the children in the order that they're offered a place. New ones join at the end, and
+// those that no row has taken are put in the tiling's order.
+fn Cuts.line_up(edit self, children: [Node], weights: [Weight], tiling: Tiling) -> List<Node> {
+  require @order.size <= children.size
+  claim is_permutation(result, children)
+
+  for position in @order.size..children.size {
+    invariant @order.size == position and is_permutation(@order, range_list(0, position))
+
+    @order.push(position)
   }
+
+  if tiling is :squarified {
+    @order[@rows.sum(row => row.size)..].sort_by_int(position => -weights[Int(children[position])])
+  }
+
+  proof permutation_map(@order, range_list(0, children.size), position => children[position])
+  @order.map(position => children[position])
 }
 
 fn tiles_inside(
   content: Rect,
   parent: Size,
   depth: Size,
-  edit cuts: Cuts,
+  order: [Node],
+  edit rows: List<Row>,
   hierarchy: Hierarchy,
   weights: [Weight],
   options: Options,
 ) -> List<Tile> {
-  lined_up: List<Weight> = cuts.order.map(child => weights[Int(child)])
-  division = divide(content, lined_up, edit cuts.rows, options.tiling, options.min_side)
+  proved require hierarchy.weighs(weights) and every child in order { hierarchy.has(child) }
+  proved require any child in order { weights[Int(child)] > 0 }
+  claim every tile in result {
+    tile.parent == parent and tile.is_sound(options) and tile.is_from(hierarchy, weights)
+  }
+
+  claim content.is_empty() or every tile in result { not tile.rect.is_empty() }
+  claim every x: Int, y: Int {
+    result.count(tile => tile.rect.contains(x, y)) == Int(content.contains(x, y))
+  }
+
+  claim every leaf: Node {
+    if hierarchy.has_weight(leaf) {
+      times_held(result, hierarchy, leaf) == order.count(child => hierarchy.is_within(leaf, child))
+    }
+  }
+
+  lined_up: List<Weight> = order.map(child => weights[Int(child)])
+  division = divide(content, lined_up, edit rows, options.tiling, options.min_side)
   var tiles = List<Tile>(), gathered = List<Node>(), gathered_weight = 0
-  for at, child in cuts.order {
+  for at, child in order {
+    invariant every tile in tiles {
+      tile.parent == parent and tile.is_sound(options) and tile.is_from(hierarchy, weights)
+    }
+
+    invariant every x: Int, y: Int {
+      tiles.count(tile => tile.rect.contains(x, y)) == times_covered(division.places[..at], x, y)
+    }
+
+    invariant division.remainder is not none or gathered.is_empty()
+    invariant every leaf: Node {
+      if hierarchy.has_weight(leaf) {
+        times_held(tiles, hierarchy, leaf) + gathered.count(node => hierarchy.is_within(leaf, node))
+          == order[..at].count(node => hierarchy.is_within(leaf, node))
+      }
+    }
+
     weight = lined_up[at]
+    prove every leaf: Node {
+      if hierarchy.has_weight(leaf) and hierarchy.is_within(leaf, child) { weight > 0 }
+    } by {
+      if hierarchy.has_weight(leaf) and hierarchy.is_within(leaf, child) {
+        outweighs_what_it_holds(hierarchy, weights, leaf, child)
+      }
+    }
+
     if division.places[at] is some(rect) {
       kind = kind_of(hierarchy, child, rect, options)
       tiles.push(Tile { kind, rect, weight, parent, depth })

@@ -1,0 +1,156 @@
+// The terms and lemmas that layout.stet's claims use. None of this runs.
+
+part of layout
+
+// The first tile is the whole rectangle, every tile has a pixel unless that has none, and each leaf
+// that has weight is shown once.
+spec fn Layout.shows(self, hierarchy: Hierarchy, bounds: Rect) -> Bool {
+  (if @tiles.first() is some(first) { first.rect == bounds and first.parent is none })
+    and (bounds.is_empty() or every tile in @tiles { not tile.rect.is_empty() })
+    and every leaf: Node {
+      if hierarchy.has_weight(leaf) { times_shown(@tiles, hierarchy, leaf) == 1 }
+    }
+}
+
+// If this tile is a group, each pixel of its content area is in exactly one of the group's tiles,
+// and no other pixel is in any.
+spec fn is_covered(tiles: [Tile], at: Int) -> Bool {
+  if tiles.get(at) is some(group) and group.kind is :group(_, frame) {
+    every x: Int, y: Int {
+      times_inside(tiles, at, x, y) == Int(frame.content.contains(x, y))
+    }
+  }
+}
+
+// A group's frame fits its tile, and only the root or a remainder can be a sliver.
+spec fn Tile.is_sound(self, options: Options) -> Bool {
+  (if @kind is :group(_, frame) { frame.fits(@rect, options) })
+    and (@parent is none
+      or @kind is :remainder(_)
+      or min(@rect.width, @rect.height) >= options.min_side)
+}
+
+spec fn Tile.is_from(self, hierarchy: Hierarchy, weights: [Weight]) -> Bool {
+  match @kind {
+    :leaf(node) => hierarchy.has(node) and hierarchy.is_leaf(node)
+    :group(node, _) =>
+      hierarchy.has(node) and not hierarchy.is_leaf(node) and (weights.get(Int(node)) else 0) > 0
+    :remainder(_) => true
+  }
+}
+
+// Counts a leaf's own tiles, and the nodes in remainders that are it or have it inside them.
+spec fn times_shown(tiles: [Tile], hierarchy: Hierarchy, leaf: Node) -> Int {
+  tiles.sum(tile => match tile.kind {
+    :leaf(node) => Int(node == leaf)
+    :group(..) => 0
+    :remainder(nodes) => nodes.count(node => hierarchy.is_within(leaf, node))
+  })
+}
+
+// The same for tiles that haven't been divided yet, when a group still stands for all that's in it.
+spec fn times_held(tiles: [Tile], hierarchy: Hierarchy, leaf: Node) -> Int {
+  tiles.sum(tile => match tile.kind {
+    :leaf(node) | :group(node, _) => Int(hierarchy.is_within(leaf, node))
+    :remainder(nodes) => nodes.count(node => hierarchy.is_within(leaf, node))
+  })
+}
+
+// Counts a leaf when only the first `done` tiles have been divided.
+spec fn times_so_far(tiles: [Tile], done: Int, hierarchy: Hierarchy, leaf: Node) -> Int {
+  require 0 <= done <= tiles.size
+
+  times_shown(tiles[..done], hierarchy, leaf) + times_held(tiles[done..], hierarchy, leaf)
+}
+
+// Adding one group's tiles covers that group, and leaves the earlier ones covered.
+proof fn covers_one_more(tiles: [Tile], at: Int, inside: [Tile]) {
+  require 0 <= at < tiles.size and every done in 0..at { is_covered(tiles, done) }
+  require every tile in tiles {
+    if tile.parent is some(parent) { parent < at }
+  }
+
+  require every tile in inside { tile.parent is some(parent) and parent == at }
+  require tiles[at].kind is :group(_, frame) and every x: Int, y: Int {
+    inside.count(tile => tile.rect.contains(x, y)) == Int(frame.content.contains(x, y))
+  }
+
+  claim every done in 0..at + 1 { is_covered(tiles + inside, done) }
+
+  prove every done in 0..at { is_covered(tiles + inside, done) } by {
+    prove every x: Int, y: Int { times_inside(inside, done, x, y) == 0 }
+    prove is_covered(tiles, done)
+  }
+
+  prove every x: Int, y: Int { times_inside(tiles, at, x, y) == 0 }
+  prove every x: Int, y: Int {
+    times_inside(inside, at, x, y) == inside.count(tile => tile.rect.contains(x, y))
+  }
+
+  prove is_covered(tiles + inside, at)
+}
+
+spec fn times_inside(tiles: [Tile], group: Int, x: Int, y: Int) -> Int {
+  tiles.count(tile => tile.parent is some(parent) and parent == group and tile.rect.contains(x, y))
+}
+
+// Dividing a group hands each leaf in it to exactly one of the new tiles.
+proof fn hands_leaves_down(
+  tiles: [Tile],
+  at: Int,
+  inside: [Tile],
+  order: [Node],
+  hierarchy: Hierarchy,
+) {
+  require 0 <= at < tiles.size
+  require tiles[at].kind is :group(group, _)
+    and hierarchy.has(group)
+    and not hierarchy.is_leaf(group)
+    and is_permutation(order, hierarchy.children(group))
+  require every leaf: Node {
+    if hierarchy.has_weight(leaf) {
+      times_held(inside, hierarchy, leaf) == order.count(child => hierarchy.is_within(leaf, child))
+    }
+  }
+
+  claim every leaf: Node {
+    if hierarchy.has_weight(leaf) {
+      times_so_far(tiles + inside, at + 1, hierarchy, leaf)
+        == times_so_far(tiles, at, hierarchy, leaf)
+    }
+  }
+
+  if tiles[at].kind is :group(group, _) {
+    prove every leaf: Node {
+      if hierarchy.has_weight(leaf) {
+        times_held(inside, hierarchy, leaf) == Int(hierarchy.is_within(leaf, group))
+      }
+    } by {
+      if hierarchy.has_weight(leaf) { is_within_one_child(hierarchy, leaf, group) }
+    }
+  }
+
+  prove (tiles + inside)[..at + 1] == tiles[..at] + [tiles[at]]
+  prove (tiles + inside)[at + 1..] == tiles[at + 1..] + inside
+  prove tiles[at..] == [tiles[at]] + tiles[at + 1..]
+}
+
+// A leaf or a remainder is never divided, so it shows whatever it holds.
+proof fn shows_what_it_holds(tiles: [Tile], at: Int, hierarchy: Hierarchy, weights: [Weight]) {
+  require 0 <= at < tiles.size
+    and tiles[at].kind is not :group(..)
+    and tiles[at].is_from(hierarchy, weights)
+  claim every leaf: Node {
+    if hierarchy.has_weight(leaf) {
+      times_so_far(tiles, at + 1, hierarchy, leaf) == times_so_far(tiles, at, hierarchy, leaf)
+    }
+  }
+
+  if tiles[at].kind is :leaf(node) {
+    prove every leaf: Node {
+      if hierarchy.has_weight(leaf) { hierarchy.is_within(leaf, node) == (leaf == node) }
+    } by {
+      if hierarchy.has_weight(leaf) { is_within_one_child(hierarchy, leaf, node) }
+    }
+  }
+}
