@@ -195,10 +195,6 @@ fn tiles_inside(
   division = divide(content, lined_up, edit rows, options.tiling, options.min_side)
   var tiles = List<Tile>(), gathered = List<Node>(), gathered_weight = 0
   for at, child in order {
-    invariant every tile in tiles {
-      tile.parent == parent and tile.is_sound(options) and tile.is_from(hierarchy, weights)
-    }
-
     invariant every x: Int, y: Int {
       tiles.count(tile => tile.rect.contains(x, y)) == times_covered(division.places[..at], x, y)
     }

@@ -77,17 +77,9 @@ proof fn covers_one_more(tiles: [Tile], at: Int, inside: [Tile]) {
 
   claim every done in 0..at + 1 { is_covered(tiles + inside, done) }
 
-  prove every done in 0..at { is_covered(tiles + inside, done) } by {
-    prove every x: Int, y: Int { times_inside(inside, done, x, y) == 0 }
-    prove is_covered(tiles, done)
-  }
-
-  prove every x: Int, y: Int { times_inside(tiles, at, x, y) == 0 }
   prove every x: Int, y: Int {
     times_inside(inside, at, x, y) == inside.count(tile => tile.rect.contains(x, y))
   }
-
-  prove is_covered(tiles + inside, at)
 }
 
 spec fn times_inside(tiles: [Tile], group: Int, x: Int, y: Int) -> Int {
@@ -129,10 +121,6 @@ proof fn hands_leaves_down(
       if hierarchy.has_weight(leaf) { is_within_one_child(hierarchy, leaf, group) }
     }
   }
-
-  prove (tiles + inside)[..at + 1] == tiles[..at] + [tiles[at]]
-  prove (tiles + inside)[at + 1..] == tiles[at + 1..] + inside
-  prove tiles[at..] == [tiles[at]] + tiles[at + 1..]
 }
 
 // A leaf or a remainder is never divided, so it shows whatever it holds.

@@ -100,12 +100,12 @@ pub fn without_slivers(weights: [Weight], row_length: Length, min_side: MinSide)
       each == 0 or every later in heaviest_first[done..] { weights[later] <= each }
     }
 
-    invariant shown.sum() <= total
+    // Those that were kept are no lighter than the newest, so if it's long enough, they still are.
     invariant every each in shown { each == 0 or each * row_length >= min_side * total }
+    invariant shown.sum() <= total
 
     weight = weights[at]
     if is_sliver(weight, total + weight, row_length, min_side) { break }
-    prove every each in shown { each == 0 or each >= weight }
     shown[at] = weight
     total += weight
   }

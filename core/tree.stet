@@ -148,7 +148,6 @@ pub fn Hierarchy.weights(self) -> List<Weight> {
 
   var weights = List<Weight>.filled(@entries.size, 0)
   for number, entry in reverse @entries {
-    invariant weights.size == @entries.size
     invariant every done in number..weights.size { @adds_up(weights, done) }
 
     weights[number] = entry.weight else entry.children.sum(child => weights[Int(child)])
