@@ -1,13 +1,36 @@
 # Notes
 
+## Open questions
+- **What is padding?** SPEC.md doesn't say. Here it's a margin around a group's children, and not a
+  gap between them, so they cover the content area exactly even with padding.
+- **When do children "still have room"?** Here, when the content area under the header is at least
+  `min_side` each way, and no shorter than the header. That doesn't promise any one child a tile of
+  its own, so a large folder of tiny files has a title over a single remainder.
+
 ## Rules that must always hold
 1. A group's tiles cover its content area exactly. No pixel is left out, and none is used twice.
 2. Nothing that has weight gets lost or counted twice. Each such leaf has its own tile, or is in
    exactly one remainder tile.
 3. A title band never crowds out what it names. A group gets one only if its children still have
    room.
-4. Size is shown as area. Each cut is at the whole pixel nearest to what the weights ask for.
+4. Size is shown as area. Each cut is at the whole pixel nearest to what the weights ask of the
+   space being cut, except that a line of pixels is always kept for a remainder.
 5. A tile is big enough to see. A sliver goes into the remainder, which has at least one pixel.
 6. Strips keep the children in the order that I gave them.
 7. When I reuse the cuts, tiles keep their rows and their order, and the rules above still hold. If
    nothing has changed, nothing moves.
+
+## Other rules that a user would notice
+- Headers and padding come out of a group's own tile, so areas compare exactly only among siblings.
+- The root is framed like any other group, and keeps its tile however small the bounds are.
+- If the bounds have no pixels, the root's children are all in a remainder that has none either.
+- A tree that weighs nothing has no tiles, not even the root's.
+- A group has at most one remainder, which comes after its other tiles. It may hold just one child,
+  and may be thinner than `min_side`.
+- It's a tile's shape that makes it a sliver. A child with enough area is still gathered if its row
+  would make it too thin, as happens to a small one between large ones in a strip.
+- In squarified tiles, children of equal weight keep their order.
+- A group that's short of room gives up its header first, and then all of its padding.
+- When cuts are reused, a tile that has become a sliver is gathered, and returns to its row if it
+  grows again. A child that had no row is placed after the old rows.
+- Reusing cuts matches nodes by their position in the tree, and doesn't look at their items.
