@@ -34,6 +34,7 @@ pub type Layout {
   // The shape of the tree that the cuts were made for.
   parents: List<Node?>,
 }
+  claim every at in 1..@tiles.size { is_in_a_group(@tiles, at) }
   claim every at in 0..@tiles.size { is_covered(@tiles, at) }
   claim every tile in @tiles { tile.is_sound(@options) }
 
@@ -111,6 +112,7 @@ fn lay_out(
     }
 
     invariant bounds.is_empty() or every tile in tiles { not tile.rect.is_empty() }
+    invariant every each in 1..tiles.size { is_in_a_group(tiles, each) }
     invariant every done in 0..at { is_covered(tiles, done) }
     invariant every leaf: Node {
       if hierarchy.has_weight(leaf) { times_so_far(tiles, at, hierarchy, leaf) == 1 }

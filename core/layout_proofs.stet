@@ -12,6 +12,13 @@ spec fn Layout.shows(self, hierarchy: Hierarchy, bounds: Rect) -> Bool {
     }
 }
 
+spec fn is_in_a_group(tiles: [Tile], at: Int) -> Bool {
+  tiles.get(at) is some(tile)
+    and tile.parent is some(parent)
+    and parent < at
+    and tiles[parent].kind is :group(..)
+}
+
 // If this tile is a group, each pixel of its content area is in exactly one of the group's tiles,
 // and no other pixel is in any.
 spec fn is_covered(tiles: [Tile], at: Int) -> Bool {

@@ -65,3 +65,23 @@ test "the rules hold for random trees" (seed: u64) {
     check_rules(tree, bounds, options, Layout(tree, bounds, options))
   }
 }
+
+test "any rectangle, options and weights add up, however large" (
+  bounds: Rect,
+  options: Options,
+  sizes: List<u32>,
+  is_heavy: Bool,
+) {
+  // The heavy leaf brings the total to the most that a tree can weigh.
+  var weights = sizes.map(size => Int(size))
+  weights.push(if is_heavy { Int.max_value() - weights.sum() } else { 1 })
+  tree = flat_tree(weights)
+  layout = Layout(tree, bounds, options)
+
+  var area = i128(0)
+  for tile in layout.tiles[1..] { area += i128(tile.rect.width) * tile.rect.height }
+  expect layout.tiles[0].kind is :group(_, frame)
+    and area == i128(frame.content.width) * frame.content.height
+  expect layout.tiles[1..].sum(tile => tile.weight) == weights.sum()
+  expect layout.reuse(tree, bounds).tiles == layout.tiles
+}
