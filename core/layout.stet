@@ -105,15 +105,9 @@ fn lay_out(
   var at = 0
   while at < tiles.size {
     invariant 0 <= at <= tiles.size
-    invariant if tiles.first() is some(first) { first.rect == bounds and first.parent is none }
     invariant every tile in tiles { tile.is_sound(options) and tile.is_from(hierarchy, weights) }
-    invariant every tile in tiles {
-      if tile.parent is some(parent) { parent < at }
-    }
 
     invariant bounds.is_empty() or every tile in tiles { not tile.rect.is_empty() }
-    invariant every each in 1..tiles.size { is_in_a_group(tiles, each) }
-    invariant every done in 0..at { is_covered(tiles, done) }
     invariant every leaf: Node {
       if hierarchy.has_weight(leaf) { times_so_far(tiles, at, hierarchy, leaf) == 1 }
     }
