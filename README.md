@@ -6,10 +6,10 @@ tile. When weights change it can reuse its cuts, so that tiles don't jump around
 is up to you.
 
 ## Using it
-Add it to your project with `stet add PATH/TO/THIS/FOLDER maps/treemap`.
+Add it to your project with `stet add PATH/TO/THIS/FOLDER local/treemap`.
 
 ```stet
-import maps/treemap { Layout, Options, Rect, Tree }
+import local/treemap { Layout, Options, Rect, Tree }
 
 data Entry { name: Text, bytes: Int = 0, inside: List<Entry> = [] }
 
@@ -57,7 +57,7 @@ fn show(tree: Tree<Text>, layout: Layout) {
 | `tree.set_weight(leaf, weight)` | Changes a leaf's weight. |
 | `tree.root()`, and `item`, `parent`, `children`, `leaves`, `weight` and `is_leaf` of a node | Read the tree. |
 | `Layout(tree, bounds, options)` | Makes `layout.tiles`. A group comes before what's in it, so draw them in order. |
-| `layout.reuse(tree, bounds)` | Makes a new layout with the same options and cuts. It fails with `ShapeChanged` unless the tree has its old nodes in their old places. Nodes may have been added after them. |
+| `layout.reuse(tree, bounds)` | Makes a new layout with the same options and cuts. It fails with `ShapeChanged` unless the tree has its old nodes in their old places. `add_leaf` and `add_group` keep that true, but a new `Tree.of` with other nodes usually doesn't. |
 
 A weight is an Int, so give money in cents. A negative one, or a total that doesn't fit in an Int,
 fails with a `WeightError`. Whatever weighs nothing gets no tile.
@@ -78,7 +78,8 @@ A tile has a `rect`, a `weight`, a `depth`, the position of its `parent` in `til
 | `padding` | 0 | The margin around a group's children, where there's room for it. |
 
 Reused cuts keep tiles in place at the cost of their shapes, so make a fresh layout once the weights
-have drifted far. A layout of a million nodes takes a quarter of a second or less.
+have drifted far. A layout of a million nodes took at most a quarter of a second
+when test/large.stet was timed.
 
 ## The demo
 demo/main.stet reads lines of a weight and a path, and draws them as SVG.
@@ -90,8 +91,8 @@ demo/main.stet reads lines of a weight and a path, and draws them as SVG.
 ## What's proved
 These hold for every layout that's returned, fresh or reused, with any options:
 - Each pixel of a group's content area is in exactly one of that group's tiles, and none of them
-  reaches outside it. The first tile is the whole of `bounds`. With no padding, a group's header and
-  content area make up its whole tile.
+  reaches outside it. The first tile is the whole of `bounds`, and every other is in a group that
+  comes before it. With no padding, a group's header and content area make up its whole tile.
 - Each leaf with a positive weight has exactly one tile of its own or is in exactly one remainder,
   and never both.
 - A group that has a header or padding still has `min_side` pixels each way for its children, and a
@@ -104,7 +105,8 @@ These hold for every layout that's returned, fresh or reused, with any options:
   squarified tiles are compared with a plain version of the published method.
 - That a group with room does get its header, and that strips are in order.
 - That reusing cuts swaps no tiles, and moves none if nothing has changed.
-- That a `Tree` matches what you put in it, and each tile's `weight` and `depth`.
+- That a `Tree` matches what you put in it, that tiles nest as its nodes do, and each tile's `weight`
+  and `depth`.
 - That a layout always finishes without a panic, on trees up to a million nodes wide or deep.
 
 Adding a child to a leaf, or setting a group's weight, is checked at run time and panics. A `Node`
