@@ -106,8 +106,11 @@ fn lay_out(
   while at < tiles.size {
     invariant 0 <= at <= tiles.size
     invariant every tile in tiles { tile.is_sound(options) and tile.is_from(hierarchy, weights) }
-
     invariant bounds.is_empty() or every tile in tiles { not tile.rect.is_empty() }
+
+    // The groups that have been divided are covered, and each leaf is either shown by now or inside
+    // one tile that's still waiting.
+    invariant every done in 0..at { is_covered(tiles, done) }
     invariant every leaf: Node {
       if hierarchy.has_weight(leaf) { times_so_far(tiles, at, hierarchy, leaf) == 1 }
     }
