@@ -30,7 +30,8 @@
 - It's a tile's shape that makes it a sliver. A child with enough area is still gathered if its row
   would make it too thin, as happens to a small one between large ones in a strip.
 - In squarified tiles, children of equal weight keep their order.
-- A group that's short of room gives up its header first, and then all of its padding.
+- A group that's short of room gives up its header first, and then all of its padding. One that has
+  no room for padding even without a header may have room for a header alone, and then gets it.
 - When cuts are reused, a tile that has become a sliver is gathered, and returns to its row if it
   grows again. A child that had no row is placed after the old rows.
 - Reusing cuts matches nodes by their position in the tree, and doesn't look at their items.

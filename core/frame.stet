@@ -26,15 +26,21 @@ pub spec fn Frame.fits(self, tile: Rect, options: Options) -> Bool {
     }
 }
 
+// A tile has its padding whenever there's room for that, and a header whenever there's room for
+// that too. It's the whole tile that has to be wide enough for a title.
+pub spec fn Frame.is_all_that_fits(self, tile: Rect, options: Options) -> Bool {
+  can_pad = min(tile.width, tile.height) >= options.min_side + 2 * options.padding
+  margin = if can_pad { options.padding } else { 0 }
+  can_title = options.header_height > 0
+    and tile.width >= max(options.header_min_width, options.min_side + 2 * margin)
+    and tile.height
+      >= options.header_height + max(options.header_height, options.min_side) + 2 * margin
+  @content.x == tile.x + margin and (@header is not none) == can_title
+}
+
 // A group that's short of room gives up its header first, and then its padding.
 pub fn frame_of(tile: Rect, options: Options) -> Frame {
-  claim result.fits(tile, options)
-  claim if options.padding == 0 {
-    (result.header is not none)
-      == (options.header_height > 0
-        and tile.width >= max(options.header_min_width, options.min_side)
-        and tile.height >= options.header_height + max(options.header_height, options.min_side))
-  }
+  claim result.fits(tile, options) and result.is_all_that_fits(tile, options)
 
   padding = if has_room_for_padding(tile, options) { options.padding } else { 0 }
   if not has_room_for_header(tile.inset(padding), tile.width, options) {

@@ -30,6 +30,12 @@ test "as a group shrinks, it loses its header and then its padding" {
   expect frame_of(Rect { width: 40, height: 9 }, options).content == Rect { width: 40, height: 9 }
 }
 
+test "a group with no room for its padding may still have room for a header" {
+  frame = frame_of(Rect { width: 43, height: 72 }, Options { padding: 20 })
+  expect frame.header == Rect { width: 43, height: 16 }
+  expect frame.content == Rect { y: 16, width: 43, height: 56 }
+}
+
 test "options that are larger than any tile are just not met" {
   most = Int.max_value()
   tile = Rect { width: most, height: most }

@@ -29,9 +29,12 @@ spec fn is_covered(tiles: [Tile], at: Int) -> Bool {
   }
 }
 
-// A group's frame fits its tile, and only the root or a remainder can be a sliver.
+// A group has the frame that its tile has room for, and only the root or a remainder can be a
+// sliver.
 spec fn Tile.is_sound(self, options: Options) -> Bool {
-  (if @kind is :group(_, frame) { frame.fits(@rect, options) })
+  (if @kind is :group(_, frame) {
+    frame.fits(@rect, options) and frame.is_all_that_fits(@rect, options)
+  })
     and (@parent is none
       or @kind is :remainder(_)
       or min(@rect.width, @rect.height) >= options.min_side)

@@ -90,6 +90,18 @@ fn check_frame(tile: Rect, frame: Frame, options: Options) {
   if frame.content != tile {
     expect min(frame.content.width, frame.content.height) >= options.min_side
   }
+
+  // Nothing is left out that there's room for.
+  if margin != options.padding {
+    expect min(tile.width, tile.height) - 2 * options.padding < options.min_side
+  }
+
+  height_below = frame.content.height + band - options.header_height
+  has_room = frame.content.width >= options.min_side
+    and height_below >= options.min_side
+    and height_below >= options.header_height
+  is_wanted = options.header_height > 0 and tile.width >= options.header_min_width
+  expect (frame.header is not none) == (is_wanted and has_room)
 }
 
 // Paints every tile, and expects each pixel to be painted once.

@@ -26,6 +26,12 @@ test "children go below the header and inside the padding" {
   expect tiles[2].rect == Rect { x: 32, y: 12, width: 30, height: 30 }
 }
 
+test "padding doesn't make a group too narrow for a header" {
+  tiles = Layout(flat_tree([1]), Rect { width: 32, height: 100 }, Options { padding: 2 }).tiles
+  expect tiles[0].kind is :group(_, frame) and frame.header == Rect { width: 32, height: 16 }
+  expect tiles[1].rect == Rect { x: 2, y: 18, width: 28, height: 80 }
+}
+
 test "a tree that weighs nothing has no tiles" {
   expect Layout(flat_tree([]), Rect { width: 9, height: 9 }).tiles.is_empty()
   expect Layout(flat_tree([0, 0]), Rect { width: 9, height: 9 }).tiles.is_empty()
