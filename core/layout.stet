@@ -147,7 +147,13 @@ fn lay_out(
 // those that no row has taken are put in the tiling's order.
 fn Cuts.line_up(edit self, children: [Node], weights: [Weight], tiling: Tiling) -> List<Node> {
   require @order.size <= children.size
+  proved require every child in children { Int(child) < weights.size }
   claim is_permutation(result, children)
+
+  // The squarified tiling stops at the first sliver, and would hide anything heavier behind it.
+  claim if tiling is :squarified {
+    result[@rows.sum(row => row.size)..].map(child => -weights[Int(child)]).is_sorted()
+  }
 
   for position in @order.size..children.size {
     invariant @order.size == position and is_permutation(@order, range_list(0, position))

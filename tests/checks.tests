@@ -2,16 +2,28 @@
 // of the package but what a caller can read.
 
 import treemap { Frame, Layout, Node, Options, Rect, Tile, Tree }
+import ./shares { check_shares }
 
 pub fn check_rules(tree: Tree<Int>, bounds: Rect, options: Options, layout: Layout) {
+  check_rules_but_cover(tree, bounds, options, layout)
+  for at, tile in layout.tiles {
+    if tile.kind is :group(_, frame) { check_cover(frame.content, tiles_in(layout, at)) }
+  }
+}
+
+// This visits no pixels, so it suits bounds of any size.
+pub fn check_rules_but_cover(tree: Tree<Int>, bounds: Rect, options: Options, layout: Layout) {
   check_nesting(tree, bounds, layout)
   check_each_leaf_is_shown_once(tree, layout)
   check_sizes(bounds, options, layout)
   for at, tile in layout.tiles {
     if tile.kind is :group(_, frame) {
+      inside = tiles_in(layout, at)
+      gathered = inside.filter(each => each.kind is :remainder(_)).flat_map(each => nodes_of(each))
+      gathered_weights = gathered.map(node => weight_of(tree, node))
       check_frame(tile.rect, frame, options)
-      check_cover(frame.content, tiles_in(layout, at))
-      if options.tiling is :strips { check_reading_order(tree, tiles_in(layout, at)) }
+      check_shares(frame.content, inside, gathered_weights, options.min_side)
+      if options.tiling is :strips { check_reading_order(tree, inside) }
     }
   }
 }

@@ -1,7 +1,9 @@
 import random
 import treemap { Layout, Options, Rect, ShapeChanged, Tiling, Tree }
-import ./checks { check_rules, nodes_of }
-import ./samples { flat_tree, random_bounds, random_options, random_tree, random_weight }
+import ./checks { check_rules, check_rules_but_cover, nodes_of }
+import ./samples {
+  flat_tree, random_bounds, random_large_bounds, random_options, random_tree, random_weight,
+}
 
 const bounds = Rect { width: 60, height: 40 }
 const plain = Options { header_height: 0 }
@@ -38,6 +40,15 @@ test "a leaf that was gathered, weighed nothing or is new gets a tile when it's 
   first = Layout(flat_tree([900, 1, 900, 0]), bounds, options)
   grown = flat_tree([900, 900, 900, 900, 900])
   expect places(grown, first.reuse(grown, bounds)).size == 6
+}
+
+test "a child that had no row gets a tile, whichever others stay out of sight" {
+  first = Layout(flat_tree([900, 0, 0]), bounds, Options { ..plain, tiling: each(Tiling.all) })
+  grown = flat_tree([900, 0, 900])
+  expect places(grown, first.reuse(grown, bounds))[3] == Rect { x: 30, width: 30, height: 40 }
+
+  beside_a_sliver = flat_tree([900, 1, 900])
+  expect places(beside_a_sliver, first.reuse(beside_a_sliver, bounds)).has(3)
 }
 
 test "a tree of another shape is refused" {
@@ -103,5 +114,19 @@ test "through random changes, the rules hold, nothing swaps, and nothing moves b
     check_rules(tree, area, options, next)
     check_nothing_swapped(tree, layout, next)
     layout = next
+  }
+}
+
+test "in large bounds, fresh and reused, areas follow weights and only slivers are gathered" {
+  var rng = random.new(each(0..150))
+  var tree = random_tree(edit rng), area = random_large_bounds(edit rng)
+  options = random_options(edit rng)
+  var layout = Layout(tree, area, options)
+  check_rules_but_cover(tree, area, options, layout)
+  for step in 0..4 {
+    change_at_random(edit tree, edit rng, 100 + step)
+    if rng.below(3) == 0 { area = random_large_bounds(edit rng) }
+    layout = layout.reuse(tree, area)
+    check_rules_but_cover(tree, area, options, layout)
   }
 }

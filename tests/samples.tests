@@ -41,6 +41,17 @@ pub fn random_bounds(edit rng: random.Rng) -> Rect {
   Rect { x: rng.below(40) - 20, y: rng.below(40) - 20, width, height }
 }
 
+// From a phone to a poster, where even deep groups have tiles.
+pub fn random_large_bounds(edit rng: random.Rng) -> Rect {
+  limit = [500, 4000, 1 << 40][rng.below(3)]
+  Rect {
+    x: rng.below(40) - 20,
+    y: rng.below(40) - 20,
+    width: rng.below(limit),
+    height: rng.below(limit),
+  }
+}
+
 pub fn random_options(edit rng: random.Rng) -> Options {
   Options {
     tiling: Tiling.all[rng.below(Tiling.all.size)],
