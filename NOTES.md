@@ -1,6 +1,11 @@
 # Notes
 
 ## Open questions
+- **May rounding add up from row to row?** Rule 4 measures each cut against the space that's left,
+  so what a row gains or loses passes to the rows after it. Many thin rows can all round the same
+  way. In 800x600 strips, a tile that follows 22,934 equal small ones is 12% too large, and with a
+  `min_side` of 1 one can be 55% too large. Measuring against the whole group would mend that, but
+  it changes rule 4 and moves tiles.
 - **What is padding?** SPEC.md doesn't say. Here it's a margin around a group's children, and not a
   gap between them, so they cover the content area exactly even with padding.
 - **When do children "still have room"?** Here, when the content area under the header is at least

@@ -37,6 +37,15 @@ test "a tile is within two pixels each way of its fair area, and only slivers ar
   }
 }
 
+// Rule 4 in NOTES.md allows this, and its first open question asks whether it should.
+test "many thin strips that all round down leave the pixels to the tile after them" {
+  weights = List.filled(22_934, 5) + [22_934]
+  tiles = tiles_for(weights, Rect { width: 800, height: 600 }, :strips)
+
+  // It's a sixth of the weight, so its fair height is 100.
+  expect tiles.last()?.rect == Rect { y: 488, width: 800, height: 112 }
+}
+
 test "with pixels to spare, nothing is gathered and areas are all but exact" {
   var rng = random.new(each(0..20))
   weights = List.filled_by(1 + rng.below(100), _ => 1 + rng.below(1000))
