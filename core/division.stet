@@ -21,6 +21,7 @@ pub fn divide(
 ) -> Division {
   proved require weights.sum() > 0
   require rows.sum(row => row.size) <= weights.size
+  claim (old rows).is_prefix_of(rows) and rows.sum(row => row.size) <= weights.size
   claim result.places.size == weights.size and all_visible(result.places, min_side)
   claim every at, weight in weights { weight > 0 or result.places[at] is none }
   claim (result.remainder is none) == all_placed(weights, result.places)
@@ -30,14 +31,16 @@ pub fn divide(
   }
 
   var space = Space.new(content, weights.sum(), min_side)
-  for row in rows {
+  for done, row in rows {
     invariant is_part_way(space, content, weights, min_side)
+    invariant space.places.size == rows[..done].sum(each => each.size)
 
     space.add_row(row.edge, weights[space.places.size..][..row.size])
   }
 
   while next_row(space, weights[space.places.size..], rows.last(), tiling) is some(row) {
     invariant is_part_way(space, content, weights, min_side)
+    invariant space.places.size == rows.sum(each => each.size) and (old rows).is_prefix_of(rows)
 
     space.add_row(row.edge, weights[space.places.size..][..row.size])
     rows.push(row)

@@ -43,6 +43,7 @@ pub type Layout {
 // aren't tied to a place yet.
 type Cuts { order: List<Int> = [], rows: List<Row> = [] }
   claim is_permutation(@order, range_list(0, @order.size))
+  claim @rows.sum(row => row.size) <= @order.size
 
 pub data ShapeChanged {}
 
@@ -69,7 +70,9 @@ pub fn Layout.reuse<Item: Owned>(self, tree: Tree<Item>, bounds: Rect) -> Layout
     fails ShapeChanged {
   claim fails == not tree.hierarchy.has_grown_from(@parents)
   claim if succeeds {
-    result.shows(tree.hierarchy, bounds) and result.options == @options
+    result.shows(tree.hierarchy, bounds)
+      and result.options == @options
+      and are_kept(@cuts, result.cuts)
   }
 
   if not tree.hierarchy.has_grown_from(@parents) { fail ShapeChanged {} }
@@ -83,6 +86,7 @@ fn lay_out(
   take cuts: Map<Node, Cuts>,
 ) -> Layout {
   claim result.shows(hierarchy, bounds) and result.options == options
+  claim are_kept(old cuts, result.cuts)
 
   weights = hierarchy.weights()
   root = hierarchy.root()
@@ -106,6 +110,7 @@ fn lay_out(
   while at < tiles.size {
     invariant 0 <= at <= tiles.size
     invariant every tile in tiles { tile.is_sound(options) and tile.is_from(hierarchy, weights) }
+    invariant are_kept(old cuts, cuts)
     invariant bounds.is_empty() or every tile in tiles { not tile.rect.is_empty() }
 
     // The groups that have been divided are covered, and each leaf is either shown by now or inside
@@ -117,6 +122,7 @@ fn lay_out(
 
     if tiles[at].kind is :group(group, frame) {
       children = hierarchy.children(group)
+      spec cuts_before = cuts
       edit group_cuts = cuts.get_or_insert(group, Cuts {})
       order = group_cuts.line_up(children, weights, options.tiling)
       depth = tiles[at].depth + 1
@@ -130,6 +136,7 @@ fn lay_out(
         weights,
         options,
       )
+      proof are_kept_in_turn(old cuts, cuts_before, cuts)
       proof covers_one_more(tiles, at, inside)
       proof hands_leaves_down(tiles, at, inside, order, hierarchy)
       tiles.append(inside)
@@ -149,6 +156,7 @@ fn Cuts.line_up(edit self, children: [Node], weights: [Weight], tiling: Tiling) 
   require @order.size <= children.size
   proved require every child in children { Int(child) < weights.size }
   claim is_permutation(result, children)
+  claim @order.size == children.size and @extends(old self)
 
   // The squarified tiling stops at the first sliver, and would hide anything heavier behind it.
   claim if tiling is :squarified {
@@ -157,6 +165,7 @@ fn Cuts.line_up(edit self, children: [Node], weights: [Weight], tiling: Tiling) 
 
   for position in @order.size..children.size {
     invariant @order.size == position and is_permutation(@order, range_list(0, position))
+    invariant (old @order).is_prefix_of(@order)
 
     @order.push(position)
   }
@@ -181,6 +190,7 @@ fn tiles_inside(
 ) -> List<Tile> {
   proved require hierarchy.weighs(weights) and every child in order { hierarchy.has(child) }
   proved require any child in order { weights[Int(child)] > 0 }
+  claim (old rows).is_prefix_of(rows) and rows.sum(row => row.size) <= order.size
   claim every tile in result {
     tile.parent == parent and tile.is_sound(options) and tile.is_from(hierarchy, weights)
   }

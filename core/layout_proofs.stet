@@ -12,6 +12,21 @@ spec fn Layout.shows(self, hierarchy: Hierarchy, bounds: Rect) -> Bool {
     }
 }
 
+// No group has lost its cuts, whether or not it has a tile now.
+spec fn are_kept(earlier: Map<Node, Cuts>, later: Map<Node, Cuts>) -> Bool {
+  every group: Node {
+    if earlier.get(group) is some(was) { later.get(group) is some(now) and now.extends(was) }
+  }
+}
+
+// The earlier rows come first, with the same children in the same order.
+spec fn Cuts.extends(self, earlier: Cuts) -> Bool {
+  taken = earlier.rows.sum(row => row.size)
+  earlier.rows.is_prefix_of(@rows)
+    and taken <= min(earlier.order.size, @order.size)
+    and every at in 0..taken { @order[at] == earlier.order[at] }
+}
+
 spec fn is_in_a_group(tiles: [Tile], at: Int) -> Bool {
   tiles.get(at) is some(tile)
     and tile.parent is some(parent)
@@ -149,6 +164,21 @@ proof fn shows_what_it_holds(tiles: [Tile], at: Int, hierarchy: Hierarchy, weigh
       if hierarchy.has_weight(leaf) { hierarchy.is_within(leaf, node) == (leaf == node) }
     } by {
       if hierarchy.has_weight(leaf) { is_within_one_child(hierarchy, leaf, node) }
+    }
+  }
+}
+
+// Cuts that each reuse keeps are kept through any number of them.
+proof fn are_kept_in_turn(first: Map<Node, Cuts>, second: Map<Node, Cuts>, third: Map<Node, Cuts>) {
+  require are_kept(first, second) and are_kept(second, third)
+  claim are_kept(first, third)
+
+  prove every group: Node {
+    if first.get(group) is some(a) { third.get(group) is some(c) and c.extends(a) }
+  } by {
+    if first.get(group) is some(a) and second.get(group) is some(b) {
+      prove b.rows == a.rows + b.rows[a.rows.size..]
+      prove a.rows.sum(row => row.size) <= b.rows.sum(row => row.size)
     }
   }
 }

@@ -35,6 +35,30 @@ test "a tile that shrinks is gathered, and comes back where it was" {
   expect second.reuse(tree, bounds).tiles == first.tiles
 }
 
+test "a group that's out of sight for a while keeps its cuts" {
+  wide = Rect { width: 120, height: 40 }
+  var tree = Tree<Int>.new(0)
+  group = tree.add_group(tree.root(), 1)
+  beside = tree.add_leaf(tree.root(), 2, 3)
+  first = tree.add_leaf(group, 3, 2)
+  second = tree.add_leaf(group, 4, 1)
+  var layout = Layout(tree, wide, plain)
+
+  // The group is gathered, or else it weighs nothing.
+  tree.set_weight(beside, 3000)
+  tree.set_weight(first, each(2, 0))
+  tree.set_weight(second, 0)
+  for _ in 0..each(1, 2) { layout = layout.reuse(tree, wide) }
+  expect not places(tree, layout).has(1)
+
+  tree.set_weight(beside, 3)
+  tree.set_weight(first, 1)
+  tree.set_weight(second, 2)
+  kept = places(tree, layout.reuse(tree, wide))
+  expect kept[3] == Rect { width: 20, height: 40 }
+  expect kept[4] == Rect { x: 20, width: 40, height: 40 }
+}
+
 test "a leaf that was gathered, weighed nothing or is new gets a tile when it's large enough" {
   options = Options { ..plain, tiling: each(Tiling.all) }
   first = Layout(flat_tree([900, 1, 900, 0]), bounds, options)
@@ -65,8 +89,16 @@ fn change_at_random(edit tree: Tree<Int>, edit rng: random.Rng, new_item: Int) {
     if rng.below(3) == 0 { tree.set_weight(leaf, random_weight(edit rng, 10)) }
   }
 
+  // A new leaf goes in the root, or beside another leaf at any depth.
   if rng.below(2) == 0 {
-    _ = tree.add_leaf(tree.root(), new_item, random_weight(edit rng, 10))
+    leaves = tree.leaves(tree.root())
+    parent = if leaves.get(rng.below(leaves.size + 3)) is some(leaf) {
+      tree.parent(leaf)
+    } else {
+      none
+    }
+
+    _ = tree.add_leaf(parent else tree.root(), new_item, random_weight(edit rng, 10))
   }
 }
 
@@ -104,16 +136,16 @@ test "through random changes, the rules hold, nothing swaps, and nothing moves b
   var rng = random.new(seed)
   var tree = random_tree(edit rng), area = random_bounds(edit rng)
   options = random_options(edit rng)
-  var layout = Layout(tree, area, options)
+  var layout = Layout(tree, area, options), history = List<Layout>()
   for step in 0..4 {
     expect layout.reuse(tree, area).tiles == layout.tiles
 
+    history.push(layout)
     change_at_random(edit tree, edit rng, 100 + step)
     if rng.below(3) == 0 { area = random_bounds(edit rng) }
-    next = layout.reuse(tree, area)
-    check_rules(tree, area, options, next)
-    check_nothing_swapped(tree, layout, next)
-    layout = next
+    layout = layout.reuse(tree, area)
+    check_rules(tree, area, options, layout)
+    for earlier in history { check_nothing_swapped(tree, earlier, layout) }
   }
 }
 
@@ -129,4 +161,23 @@ test "in large bounds, fresh and reused, areas follow weights and only slivers a
     layout = layout.reuse(tree, area)
     check_rules_but_cover(tree, area, options, layout)
   }
+}
+
+// A gathered child may have been given a row meanwhile, so the tiles are only sure to be the
+// same if none was gathered.
+test "after any detour, the old weights and bounds bring the old tiles back" {
+  var rng = random.new(each(0..150))
+  tree = random_tree(edit rng)
+  area = Rect { width: 1 << 40, height: 1 << 40 }
+  options = random_options(edit rng)
+  first = Layout(tree, area, options)
+  var layout = first, changed = copy tree
+  for _ in 0..3 {
+    for leaf in tree.leaves(tree.root()) { changed.set_weight(leaf, random_weight(edit rng, 30)) }
+    layout = layout.reuse(changed, random_bounds(edit rng))
+  }
+
+  back = layout.reuse(tree, area)
+  check_nothing_swapped(tree, first, back)
+  if first.tiles.all(tile => tile.kind is not :remainder(_)) { expect back.tiles == first.tiles }
 }
