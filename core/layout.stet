@@ -8,7 +8,8 @@ import ./options { Options, Tiling }
 import ./rect { Rect }
 import ./space { Row, times_covered }
 import ./tree {
-  Hierarchy, Node, Tree, Weight, is_within_one_child, is_within_root, outweighs_what_it_holds,
+  Hierarchy, Node, Tree, Weight, is_within_one_child, is_within_root, has_weight_around,
+  weighs_its_parts,
 }
 
 pub data Tile {
@@ -96,20 +97,19 @@ fn lay_out(
     tiles.push(Tile { kind, rect: bounds, weight: weights[Int(root)], parent: none, depth: 0 })
   }
 
+  proof has_weight_around(hierarchy, root)
   prove every leaf: Node {
-    if hierarchy.has_weight(leaf) { hierarchy.is_within(leaf, root) and weights[Int(root)] > 0 }
+    if hierarchy.has_weight(leaf) { hierarchy.is_within(leaf, root) }
   } by {
-    if hierarchy.has_weight(leaf) {
-      is_within_root(hierarchy, leaf, root)
-      outweighs_what_it_holds(hierarchy, weights, leaf, root)
-    }
+    if hierarchy.has_weight(leaf) { is_within_root(hierarchy, leaf, root) }
   }
 
   // The list is its own queue, so a tree of any depth needs no stack.
   var at = 0
   while at < tiles.size {
     invariant 0 <= at <= tiles.size
-    invariant every tile in tiles { tile.is_sound(options) and tile.is_from(hierarchy, weights) }
+    invariant every tile in tiles { tile.is_sound(options) and tile.is_from(hierarchy) }
+    invariant every later in 1..tiles.size { is_nested(tiles, later, hierarchy) }
     invariant are_kept(old cuts, cuts)
     invariant bounds.is_empty() or every tile in tiles { not tile.rect.is_empty() }
 
@@ -121,33 +121,45 @@ fn lay_out(
     }
 
     if tiles[at].kind is :group(group, frame) {
-      children = hierarchy.children(group)
       spec cuts_before = cuts
-      edit group_cuts = cuts.get_or_insert(group, Cuts {})
-      order = group_cuts.line_up(children, weights, options.tiling)
       depth = tiles[at].depth + 1
-      inside = tiles_inside(
-        frame.content,
-        at,
-        depth,
-        order,
-        edit group_cuts.rows,
-        hierarchy,
-        weights,
-        options,
-      )
+      inside = divide_group(group, frame.content, at, depth, edit cuts, hierarchy, weights, options)
       proof are_kept_in_turn(old cuts, cuts_before, cuts)
+      proof nests_one_more(tiles, at, inside, hierarchy)
       proof covers_one_more(tiles, at, inside)
-      proof hands_leaves_down(tiles, at, inside, order, hierarchy)
+      proof hands_leaves_down(tiles, at, inside, hierarchy)
       tiles.append(inside)
     } else {
-      proof shows_what_it_holds(tiles, at, hierarchy, weights)
+      proof shows_what_it_holds(tiles, at, hierarchy)
     }
 
     at += 1
   }
 
   Layout { tiles, options, cuts, parents: hierarchy.parents() }
+}
+
+// Returns the tiles in a group, and adds to its cuts if they don't reach all of its children.
+fn divide_group(
+  group: Node,
+  content: Rect,
+  parent: Size,
+  depth: Size,
+  edit cuts: Map<Node, Cuts>,
+  hierarchy: Hierarchy,
+  weights: [Weight],
+  options: Options,
+) -> List<Tile> {
+  proved require hierarchy.weighs(weights) and hierarchy.has(group)
+  proved require not hierarchy.is_leaf(group) and hierarchy.weight_of(group) > 0
+  claim are_kept(old cuts, cuts)
+  claim share_out(result, content, parent, depth, hierarchy.children(group), hierarchy, options)
+
+  edit group_cuts = cuts.get_or_insert(group, Cuts {})
+  order = group_cuts.line_up(hierarchy.children(group), weights, options.tiling)
+  proof weighs_its_parts(hierarchy, group)
+  prove any child in hierarchy.children(group) { hierarchy.weight_of(child) > 0 }
+  tiles_inside(content, parent, depth, order, edit group_cuts.rows, hierarchy, weights, options)
 }
 
 // Returns the children in the order that they're offered a place. New ones join at the end, and
@@ -191,20 +203,7 @@ fn tiles_inside(
   proved require hierarchy.weighs(weights) and every child in order { hierarchy.has(child) }
   proved require any child in order { weights[Int(child)] > 0 }
   claim (old rows).is_prefix_of(rows) and rows.sum(row => row.size) <= order.size
-  claim every tile in result {
-    tile.parent == parent and tile.is_sound(options) and tile.is_from(hierarchy, weights)
-  }
-
-  claim content.is_empty() or every tile in result { not tile.rect.is_empty() }
-  claim every x: Int, y: Int {
-    result.count(tile => tile.rect.contains(x, y)) == Int(content.contains(x, y))
-  }
-
-  claim every leaf: Node {
-    if hierarchy.has_weight(leaf) {
-      times_held(result, hierarchy, leaf) == order.count(child => hierarchy.is_within(leaf, child))
-    }
-  }
+  claim share_out(result, content, parent, depth, order, hierarchy, options)
 
   lined_up: List<Weight> = order.map(child => weights[Int(child)])
   division = divide(content, lined_up, edit rows, options.tiling, options.min_side)
@@ -214,7 +213,24 @@ fn tiles_inside(
       tiles.count(tile => tile.rect.contains(x, y)) == times_covered(division.places[..at], x, y)
     }
 
+    invariant every tile in tiles {
+      tile.parent == parent
+        and tile.depth == depth
+        and tile.is_sound(options)
+        and tile.is_from(hierarchy)
+    }
+
+    invariant every tile in tiles {
+      not tile.rect.is_empty() and every node in tile.nodes() { order.has(node) }
+    }
+
     invariant division.remainder is not none or gathered.is_empty()
+    invariant gathered_weight == gathered.sum(node => hierarchy.weight_of(node))
+    invariant every node in gathered { order.has(node) and hierarchy.weight_of(node) > 0 }
+    invariant every done in 0..at {
+      lined_up[done] == 0 or division.places[done] is not none or not gathered.is_empty()
+    }
+
     invariant every leaf: Node {
       if hierarchy.has_weight(leaf) {
         times_held(tiles, hierarchy, leaf) + gathered.count(node => hierarchy.is_within(leaf, node))
@@ -223,14 +239,7 @@ fn tiles_inside(
     }
 
     weight = lined_up[at]
-    prove every leaf: Node {
-      if hierarchy.has_weight(leaf) and hierarchy.is_within(leaf, child) { weight > 0 }
-    } by {
-      if hierarchy.has_weight(leaf) and hierarchy.is_within(leaf, child) {
-        outweighs_what_it_holds(hierarchy, weights, leaf, child)
-      }
-    }
-
+    proof has_weight_around(hierarchy, child)
     if division.places[at] is some(rect) {
       kind = kind_of(hierarchy, child, rect, options)
       tiles.push(Tile { kind, rect, weight, parent, depth })
@@ -241,6 +250,8 @@ fn tiles_inside(
   }
 
   if division.remainder is some(rect) {
+    prove not gathered.is_empty()
+    prove hierarchy.weight_of(gathered[0]) > 0 and gathered_weight > 0
     tiles.push(Tile { kind: :remainder(gathered), rect, weight: gathered_weight, parent, depth })
   }
 

@@ -2,14 +2,24 @@
 
 part of layout
 
-// The first tile is the whole rectangle, every tile has a pixel unless that has none, and each leaf
-// that has weight is shown once.
+// The tiles nest as the tree does, every tile has a pixel unless the bounds have none, and each
+// leaf that has weight is shown once.
 spec fn Layout.shows(self, hierarchy: Hierarchy, bounds: Rect) -> Bool {
-  (if @tiles.first() is some(first) { first.rect == bounds and first.parent is none })
+  (if @tiles.first() is some(first) { first.is_root(bounds) })
+    and (every tile in @tiles { tile.is_from(hierarchy) })
+    and (every at in 1..@tiles.size { is_nested(@tiles, at, hierarchy) })
     and (bounds.is_empty() or every tile in @tiles { not tile.rect.is_empty() })
     and every leaf: Node {
       if hierarchy.has_weight(leaf) { times_shown(@tiles, hierarchy, leaf) == 1 }
     }
+}
+
+spec fn Tile.is_root(self, bounds: Rect) -> Bool {
+  @kind is :leaf(node) | :group(node, _)
+    and Int(node) == 0
+    and @rect == bounds
+    and @parent is none
+    and @depth == 0
 }
 
 // No group has lost its cuts, whether or not it has a tile now.
@@ -55,13 +65,64 @@ spec fn Tile.is_sound(self, options: Options) -> Bool {
       or min(@rect.width, @rect.height) >= options.min_side)
 }
 
-spec fn Tile.is_from(self, hierarchy: Hierarchy, weights: [Weight]) -> Bool {
+spec fn Tile.nodes(self) -> [Node] {
   match @kind {
-    :leaf(node) => hierarchy.has(node) and hierarchy.is_leaf(node)
-    :group(node, _) =>
-      hierarchy.has(node) and not hierarchy.is_leaf(node) and (weights.get(Int(node)) else 0) > 0
-    :remainder(_) => true
+    :leaf(node) | :group(node, _) => [node]
+    :remainder(nodes) => nodes
   }
+}
+
+// A tile is of its node's kind, holds nothing that's weightless, and says what it weighs.
+spec fn Tile.is_from(self, hierarchy: Hierarchy) -> Bool {
+  @weight > 0 and match @kind {
+    :leaf(node) =>
+      hierarchy.has(node) and hierarchy.is_leaf(node) and @weight == hierarchy.weight_of(node)
+    :group(node, _) =>
+      hierarchy.has(node) and not hierarchy.is_leaf(node) and @weight == hierarchy.weight_of(node)
+    :remainder(nodes) => @weight == nodes.sum(node => hierarchy.weight_of(node))
+      and every node in nodes { hierarchy.weight_of(node) > 0 }
+  }
+}
+
+// The tile is one level below the tile of its nodes' parent.
+spec fn is_nested(tiles: [Tile], at: Int, hierarchy: Hierarchy) -> Bool {
+  tiles.get(at) is some(tile)
+    and tile.parent is some(parent)
+    and tiles.get(parent) is some(around)
+    and around.kind is :group(group, _)
+    and tile.depth == around.depth + 1
+    and every node in tile.nodes() { hierarchy.is_child_of(node, group) }
+}
+
+// These tiles cover one group's content area, and stand for its children.
+spec fn share_out(
+  tiles: [Tile],
+  content: Rect,
+  parent: Size,
+  depth: Size,
+  children: [Node],
+  hierarchy: Hierarchy,
+  options: Options,
+) -> Bool {
+  (every tile in tiles {
+    tile.parent == parent
+      and tile.depth == depth
+      and tile.is_sound(options)
+      and tile.is_from(hierarchy)
+  })
+    and (every tile in tiles {
+      every node in tile.nodes() { children.has(node) }
+    })
+    and (content.is_empty() or every tile in tiles { not tile.rect.is_empty() })
+    and (every x: Int, y: Int {
+      tiles.count(tile => tile.rect.contains(x, y)) == Int(content.contains(x, y))
+    })
+    and every leaf: Node {
+      if hierarchy.has_weight(leaf) {
+        times_held(tiles, hierarchy, leaf)
+          == children.count(child => hierarchy.is_within(leaf, child))
+      }
+    }
 }
 
 // Counts a leaf's own tiles, and the nodes in remainders that are it or have it inside them.
@@ -111,24 +172,31 @@ spec fn times_inside(tiles: [Tile], group: Int, x: Int, y: Int) -> Int {
   tiles.count(tile => tile.parent is some(parent) and parent == group and tile.rect.contains(x, y))
 }
 
+proof fn nests_one_more(tiles: [Tile], at: Int, inside: [Tile], hierarchy: Hierarchy) {
+  require 0 <= at < tiles.size
+    and every later in 1..tiles.size { is_nested(tiles, later, hierarchy) }
+  require tiles[at].kind is :group(group, _) and hierarchy.has(group) and every tile in inside {
+    tile.parent is some(parent)
+      and parent == at
+      and tile.depth == tiles[at].depth + 1
+      and every node in tile.nodes() { hierarchy.children(group).has(node) }
+  }
+
+  claim every later in 1..tiles.size + inside.size { is_nested(tiles + inside, later, hierarchy) }
+}
+
 // Dividing a group hands each leaf in it to exactly one of the new tiles.
-proof fn hands_leaves_down(
-  tiles: [Tile],
-  at: Int,
-  inside: [Tile],
-  order: [Node],
-  hierarchy: Hierarchy,
-) {
+proof fn hands_leaves_down(tiles: [Tile], at: Int, inside: [Tile], hierarchy: Hierarchy) {
   require 0 <= at < tiles.size
   require tiles[at].kind is :group(group, _)
     and hierarchy.has(group)
     and not hierarchy.is_leaf(group)
-    and is_permutation(order, hierarchy.children(group))
-  require every leaf: Node {
-    if hierarchy.has_weight(leaf) {
-      times_held(inside, hierarchy, leaf) == order.count(child => hierarchy.is_within(leaf, child))
+    and every leaf: Node {
+      if hierarchy.has_weight(leaf) {
+        times_held(inside, hierarchy, leaf)
+          == hierarchy.children(group).count(child => hierarchy.is_within(leaf, child))
+      }
     }
-  }
 
   claim every leaf: Node {
     if hierarchy.has_weight(leaf) {
@@ -149,10 +217,8 @@ proof fn hands_leaves_down(
 }
 
 // A leaf or a remainder is never divided, so it shows whatever it holds.
-proof fn shows_what_it_holds(tiles: [Tile], at: Int, hierarchy: Hierarchy, weights: [Weight]) {
-  require 0 <= at < tiles.size
-    and tiles[at].kind is not :group(..)
-    and tiles[at].is_from(hierarchy, weights)
+proof fn shows_what_it_holds(tiles: [Tile], at: Int, hierarchy: Hierarchy) {
+  require 0 <= at < tiles.size and tiles[at].kind is not :group(..) and tiles[at].is_from(hierarchy)
   claim every leaf: Node {
     if hierarchy.has_weight(leaf) {
       times_so_far(tiles, at + 1, hierarchy, leaf) == times_so_far(tiles, at, hierarchy, leaf)

@@ -148,8 +148,11 @@ pub fn Hierarchy.weights(self) -> List<Weight> {
 
   var weights = List<Weight>.filled(@entries.size, 0)
   for number, entry in reverse @entries {
-    invariant every done in number..weights.size { @adds_up(weights, done) }
+    invariant every done: Node {
+      if number <= Int(done) < weights.size { weights[Int(done)] == @weight_of(done) }
+    }
 
+    proof weighs_its_parts(self, Node.at(@entries, number))
     weights[number] = entry.weight else entry.children.sum(child => weights[Int(child)])
   }
 

@@ -17,14 +17,34 @@ pub spec fn Hierarchy.is_within(self, node: Node, outer: Node) -> Bool {
     or (@has(node) and @entries[node].parent is some(parent) and @is_within(parent, outer))
 }
 
-pub spec fn Hierarchy.weighs(self, weights: [Weight]) -> Bool {
-  weights.size == @entries.size and every number in 0..weights.size { @adds_up(weights, number) }
+pub spec fn Hierarchy.is_child_of(self, node: Node, group: Node) -> Bool {
+  @has(node) and @entries[node].parent is some(parent) and parent == group
 }
 
-spec fn Hierarchy.adds_up(self, weights: [Weight], number: Int) -> Bool {
-  @entries.get(number) is some(entry)
-    and weights.get(number) is some(weight)
-    and weight == (entry.weight else entry.children.sum(child => weights.get(Int(child)) else 0))
+// Returns the total weight of the leaves that are a node, or are somewhere inside it.
+pub spec fn Hierarchy.weight_of(self, node: Node) -> Int {
+  opaque
+
+  claim result >= 0
+
+  @weight_before(@entries.size, node)
+}
+
+// The same, but only of the leaves whose numbers are below `end`.
+spec fn Hierarchy.weight_before(self, end: Int, node: Node) -> Int {
+  decreases end
+  claim result >= 0
+
+  if not 0 < end <= @entries.size { return 0 }
+  last = Node.at(@entries, end - 1)
+  @weight_before(end - 1, node)
+    + if @is_within(last, node) { @entries[last].weight else 0 } else { 0 }
+}
+
+pub spec fn Hierarchy.weighs(self, weights: [Weight]) -> Bool {
+  weights.size == @entries.size and every node: Node {
+    if @has(node) { weights[Int(node)] == @weight_of(node) }
+  }
 }
 
 pub proof fn is_within_root(hierarchy: Hierarchy, node: Node, root: Node) {
@@ -47,17 +67,76 @@ pub proof fn is_within_one_child(hierarchy: Hierarchy, node: Node, group: Node) 
   }
 }
 
-pub proof fn outweighs_what_it_holds(
-  hierarchy: Hierarchy,
-  weights: [Weight],
-  node: Node,
-  outer: Node,
-) {
-  require hierarchy.weighs(weights) and hierarchy.has(node) and hierarchy.is_within(node, outer)
-  claim weights[Int(outer)] >= weights[Int(node)]
+// A leaf's weight is its own, and a group's is its children's.
+pub proof fn weighs_its_parts(hierarchy: Hierarchy, node: Node) {
+  require hierarchy.has(node)
+
+  spec entry = hierarchy.entries[node]
+  claim hierarchy.weight_of(node)
+    == (entry.weight else entry.children.sum(child => hierarchy.weight_of(child)))
+
+  weighs_its_children(hierarchy, hierarchy.entries.size, node)
+  prove entry.weight is none or entry.children.is_empty() by {
+    if not entry.children.is_empty() { prove hierarchy.is_child_of(entry.children[0], node) }
+  }
+
+  prove every child in entry.children {
+    hierarchy.weight_of(child) == hierarchy.weight_before(hierarchy.entries.size, child)
+  }
+}
+
+proof fn outweighs_what_it_holds(hierarchy: Hierarchy, node: Node, outer: Node) {
+  require hierarchy.has(node) and hierarchy.is_within(node, outer)
+  claim hierarchy.weight_of(outer) >= hierarchy.weight_of(node)
   decreases Int(node)
 
   if node != outer and hierarchy.entries[node].parent is some(parent) {
-    outweighs_what_it_holds(hierarchy, weights, parent, outer)
+    outweighs_what_it_holds(hierarchy, parent, outer)
+    weighs_its_parts(hierarchy, parent)
+    prove hierarchy.entries[parent].children.has(node)
   }
+}
+
+// Whatever holds a leaf that has weight has weight too.
+pub proof fn has_weight_around(hierarchy: Hierarchy, outer: Node) {
+  claim every leaf: Node {
+    if hierarchy.has_weight(leaf) and hierarchy.is_within(leaf, outer) {
+      hierarchy.weight_of(outer) > 0
+    }
+  } by {
+    if hierarchy.has_weight(leaf) and hierarchy.is_within(leaf, outer) {
+      weighs_its_parts(hierarchy, leaf)
+      outweighs_what_it_holds(hierarchy, leaf, outer)
+    }
+  }
+}
+
+proof fn weighs_its_children(hierarchy: Hierarchy, end: Int, node: Node) {
+  require hierarchy.has(node) and 0 <= end <= hierarchy.entries.size
+
+  spec entry = hierarchy.entries[node]
+  spec own_weight = if Int(node) < end { entry.weight else 0 } else { 0 }
+  claim hierarchy.weight_before(end, node)
+    == own_weight + entry.children.sum(child => hierarchy.weight_before(end, child))
+
+  decreases end
+
+  if end > 0 {
+    last = Node.at(hierarchy.entries, end - 1)
+    weighs_its_children(hierarchy, end - 1, node)
+    is_within_one_child(hierarchy, last, node)
+    weighs_one_more(hierarchy, last, entry.children)
+  }
+}
+
+proof fn weighs_one_more(hierarchy: Hierarchy, last: Node, nodes: [Node]) {
+  require hierarchy.has(last)
+  claim nodes.sum(node => hierarchy.weight_before(Int(last) + 1, node))
+    == nodes.sum(node => hierarchy.weight_before(Int(last), node))
+      + (hierarchy.entries[last].weight else 0) * nodes.count(
+        node => hierarchy.is_within(last, node)
+      )
+  decreases nodes.size
+
+  if not nodes.is_empty() { weighs_one_more(hierarchy, last, nodes[..nodes.size - 1]) }
 }
