@@ -5,6 +5,7 @@
 
 import ./options { MinSide }
 import ./rect { Edge, Length, Rect }
+import ./shares { free_of, nearest, placed }
 import ./tree { Weight }
 
 // The next `size` weights go side by side along this edge.
@@ -47,7 +48,11 @@ pub fn Space.new(whole: Rect, total_weight: Weight, min_side: MinSide) -> Space 
 pub fn Space.add_row(edit self, edge: Edge, weights: [Weight]) {
   proved require weights.sum() <= @free_weight
   spec start = old @places.size
+  spec before = free_of(old @free, old @free_weight)
 
+  claim before.has_fair_row(edge, placed(weights, @places[start..]), @places[start..])
+  claim free_of(@free, @free_weight)
+    == before.without_row(edge, placed(weights, @places[start..]).sum())
   claim @places.size == start + weights.size and @places[..start] == old @places
   claim every at, weight in weights { weight > 0 or @places[start + at] is none }
   claim @free_weight >= old @free_weight - weights.sum()
@@ -60,10 +65,16 @@ pub fn Space.add_row(edit self, edge: Edge, weights: [Weight]) {
   thickness = @thickness(edge, row_weight)
   if thickness < @min_side {
     @places.grow_by(weights.size, none)
+    prove every each in placed(weights, @places[start..]) { each == 0 }
     return
   }
 
-  @places.append(split(@free.cut(edge, thickness), edge.other(), shown))
+  row = @free.cut(edge, thickness)
+  places = split(row, edge.other(), shown)
+  prove all_visible(places, @min_side)
+  prove placed(weights, places) == shown
+  prove before.has_fair_row(edge, shown, places)
+  @places.append(places)
   @free_weight -= row_weight
 }
 
@@ -75,6 +86,7 @@ pub fn Space.is_thick_enough(self, edge: Edge, row_weight: Weight) -> Bool {
 // pixels is too, so that a remainder can't vanish.
 fn Space.thickness(self, edge: Edge, row_weight: Weight) -> Length {
   require row_weight <= @free_weight
+  claim result == free_of(@free, @free_weight).thickness(edge, row_weight)
 
   depth = @free.depth(edge)
   if row_weight == 0 or depth == 0 { return 0 }
@@ -137,6 +149,12 @@ fn split(row: Rect, edge: Edge, weights: [Weight]) -> List<Rect?> {
     }
   }
 
+  claim every at, place in result {
+    if place is some(rect) {
+      is_slice(rect, row, edge, weights[..at].sum(), weights[at], weights.sum())
+    }
+  }
+
   length = row.depth(edge)
   total = weights.sum()
   var places = List<Rect?>(), rest = row, so_far = 0
@@ -144,6 +162,15 @@ fn split(row: Rect, edge: Edge, weights: [Weight]) -> List<Rect?> {
     invariant places.size == at and so_far == weights[..at].sum()
     invariant rest.breadth(edge) == row.breadth(edge)
     invariant length - rest.depth(edge) == (length * so_far + total / 2) / total
+    invariant length - rest.depth(edge) == nearest(length, so_far, total)
+    invariant rest.x + rest.width == row.x + row.width
+      and rest.y + rest.height == row.y + row.height
+    invariant every done, place in places {
+      if place is some(rect) {
+        is_slice(rect, row, edge, weights[..done].sum(), weights[done], total)
+      }
+    }
+
     invariant every x: Int, y: Int {
       times_covered(places, x, y) + Int(rest.contains(x, y)) == Int(row.contains(x, y))
     }
@@ -160,10 +187,27 @@ fn split(row: Rect, edge: Edge, weights: [Weight]) -> List<Rect?> {
   places
 }
 
+// `rect` goes right across the row, from the share of the weight before it to the end of its own.
+spec fn is_slice(rect: Rect, row: Rect, edge: Edge, before: Int, weight: Int, total: Int) -> Bool {
+  from = nearest(row.depth(edge), before, total)
+  to = nearest(row.depth(edge), before + weight, total)
+  match edge {
+    :top => rect.x == row.x
+      and rect.width == row.width
+      and rect.y == row.y + from
+      and rect.height == to - from
+    :left => rect.y == row.y
+      and rect.height == row.height
+      and rect.x == row.x + from
+      and rect.width == to - from
+  }
+}
+
 // Returns `part / whole` of a length, to the nearest pixel.
 fn share(length: Length, part: Weight, whole: Weight) -> Length {
   require part <= whole and whole > 0
   claim 2 * (result * whole - length * part).abs() <= whole
+  claim result == nearest(length, part, whole)
 
   Int((i128(length) * part + whole / 2) / whole)
 }

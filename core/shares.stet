@@ -1,0 +1,80 @@
+// The terms in which claims say that size is shown as area. None of this runs.
+
+import ./rect { Edge, Rect }
+import ./tree { Weight }
+
+// A space that's still to be cut, and the weight that it stands for.
+pub spec data Free { x: Int, y: Int, width: Int, height: Int, weight: Int }
+
+pub spec fn free_of(rect: Rect, weight: Int) -> Free {
+  Free { x: rect.x, y: rect.y, width: rect.width, height: rect.height, weight }
+}
+
+// Returns the whole number that's nearest to `part / whole` of a length. A half rounds up.
+pub spec fn nearest(length: Int, part: Int, whole: Int) -> Int {
+  opaque
+
+  if whole > 0 { (2 * length * part + whole) / (2 * whole) } else { 0 }
+}
+
+pub proof fn is_within_half_a_pixel(length: Int, part: Int, whole: Int) {
+  require length >= 0 and part >= 0 and whole > 0
+  claim 2 * (nearest(length, part, whole) * whole - length * part).abs() <= whole
+}
+
+// Returns how thick a row of this weight should be. It leaves a line of pixels for any other
+// weight.
+pub spec fn Free.thickness(self, edge: Edge, row_weight: Int) -> Int {
+  depth = if edge is :top { @height } else { @width }
+  if row_weight <= 0 or depth <= 0 { return 0 }
+  if row_weight >= @weight { depth } else { min(nearest(depth, row_weight, @weight), depth - 1) }
+}
+
+pub spec fn Free.without_row(self, edge: Edge, row_weight: Int) -> Free {
+  thickness = @thickness(edge, row_weight)
+  weight = @weight - row_weight
+  match edge {
+    :top => Free { ..self, y: @y + thickness, height: @height - thickness, weight }
+    :left => Free { ..self, x: @x + thickness, width: @width - thickness, weight }
+  }
+}
+
+// Returns the weights, with a 0 for each that has no place.
+pub spec fn placed(weights: [Weight], places: [Rect?]) -> [Int] {
+  claim result.size == weights.size
+
+  range_list(0, weights.size)
+    .map(at => if at < places.size and places[at] is not none { weights[at] } else { 0 })
+}
+
+// The places lie side by side along an edge. The row is as thick as their weights ask, and each cut
+// across it is where the weights so far ask.
+pub spec fn Free.has_fair_row(self, edge: Edge, shown: [Int], places: [Rect?]) -> Bool {
+  total = shown.sum()
+  shown.size == places.size and every at, place in places {
+    if place is some(rect) {
+      shown[at] > 0 and @has_fair_place(edge, rect, shown[..at].sum(), shown[at], total)
+    }
+  }
+}
+
+// `before` is the weight that comes earlier in the row.
+pub spec fn Free.has_fair_place(
+  self,
+  edge: Edge,
+  rect: Rect,
+  before: Int,
+  weight: Int,
+  row_weight: Int,
+) -> Bool {
+  match edge {
+    :top => rect.y == @y
+      and rect.height == @thickness(edge, row_weight)
+      and rect.x == @x + nearest(@width, before, row_weight)
+      and rect.x + rect.width == @x + nearest(@width, before + weight, row_weight)
+    :left => rect.x == @x
+      and rect.width == @thickness(edge, row_weight)
+      and rect.y == @y + nearest(@height, before, row_weight)
+      and rect.y + rect.height == @y + nearest(@height, before + weight, row_weight)
+  }
+}
