@@ -2,6 +2,7 @@
 
 import ./options { MinSide, Tiling }
 import ./rect { Rect }
+import ./shares { are_fair, are_fair_so_far, free_after, free_of, placed }
 import ./space { Row, Space, all_visible, times_covered }
 import ./squarified
 import ./strips
@@ -23,6 +24,7 @@ pub fn divide(
   require rows.sum(row => row.size) <= weights.size
   claim (old rows).is_prefix_of(rows) and rows.sum(row => row.size) <= weights.size
   claim result.places.size == weights.size and all_visible(result.places, min_side)
+  claim are_fair(content, weights, rows, result.places)
   claim every at, weight in weights { weight > 0 or result.places[at] is none }
   claim (result.remainder is none) == all_placed(weights, result.places)
   claim if result.remainder is some(rect) { rect.is_empty() == content.is_empty() }
@@ -33,16 +35,20 @@ pub fn divide(
   var space = Space.new(content, weights.sum(), min_side)
   for done, row in rows {
     invariant is_part_way(space, content, weights, min_side)
-    invariant space.places.size == rows[..done].sum(each => each.size)
+    invariant has_followed(space, content, weights, rows[..done])
 
+    spec before = space
     space.add_row(row.edge, weights[space.places.size..][..row.size])
+    proof follows_one_more(before, space, content, weights, rows[..done], row)
   }
 
   while next_row(space, weights[space.places.size..], rows.last(), tiling) is some(row) {
     invariant is_part_way(space, content, weights, min_side)
-    invariant space.places.size == rows.sum(each => each.size) and (old rows).is_prefix_of(rows)
+    invariant has_followed(space, content, weights, rows) and (old rows).is_prefix_of(rows)
 
+    spec before = space
     space.add_row(row.edge, weights[space.places.size..][..row.size])
+    proof follows_one_more(before, space, content, weights, rows, row)
     rows.push(row)
   }
 
@@ -65,6 +71,37 @@ spec fn is_part_way(space: Space, content: Rect, weights: [Weight], min_side: In
     and space.free_weight >= weights[done..].sum()
     and (space.free_weight == weights[done..].sum()) == all_placed(weights[..done], space.places)
     and every at, place in space.places { weights[at] > 0 or place is none }
+}
+
+spec fn has_followed(space: Space, content: Rect, weights: [Weight], rows: [Row]) -> Bool {
+  space.places.size == rows.sum(row => row.size)
+    and are_fair_so_far(content, weights, rows, space.places)
+    and free_of(space.free, space.free_weight) == free_after(content, weights, rows, space.places)
+}
+
+proof fn follows_one_more(
+  before: Space,
+  after: Space,
+  content: Rect,
+  weights: [Weight],
+  rows: [Row],
+  row: Row,
+) {
+  spec start = before.places.size
+
+  require has_followed(before, content, weights, rows)
+  require start + row.size == after.places.size <= weights.size
+    and after.places[..start] == before.places
+
+  spec free = free_of(before.free, before.free_weight)
+  spec shown = placed(weights[start..after.places.size], after.places[start..])
+
+  require free.has_fair_row(row.edge, shown, after.places[start..])
+  require free_of(after.free, after.free_weight) == free.without_row(row.edge, shown.sum())
+
+  claim has_followed(after, content, weights, rows + [row])
+
+  prove (rows + [row])[..rows.size] == rows
 }
 
 fn next_row(space: Space, waiting: [Weight], previous: Row?, tiling: Tiling) -> Row? {

@@ -1,6 +1,7 @@
 // The terms in which claims say that size is shown as area. None of this runs.
 
 import ./rect { Edge, Rect }
+import ./space { Row }
 import ./tree { Weight }
 
 // A space that's still to be cut, and the weight that it stands for.
@@ -45,6 +46,46 @@ pub spec fn placed(weights: [Weight], places: [Rect?]) -> [Int] {
 
   range_list(0, weights.size)
     .map(at => if at < places.size and places[at] is not none { weights[at] } else { 0 })
+}
+
+// The places are what comes of cutting these rows fairly, one after another, from a content area.
+// The weights after the last row have none.
+pub spec fn are_fair(content: Rect, weights: [Weight], rows: [Row], places: [Rect?]) -> Bool {
+  taken = rows.sum(row => row.size)
+  taken <= places.size
+    and places.size == weights.size
+    and are_fair_so_far(content, weights, rows, places[..taken])
+    and every at in taken..places.size { places[at] is none }
+}
+
+// The same, for just the places in the rows.
+pub spec fn are_fair_so_far(
+  content: Rect,
+  weights: [Weight],
+  rows: [Row],
+  places: [Rect?],
+) -> Bool {
+  last = rows.last() else return places.is_empty()
+  start = places.size - last.size
+  if start < 0 or places.size > weights.size { return false }
+
+  earlier = rows[..rows.size - 1]
+  shown = placed(weights[start..places.size], places[start..])
+  are_fair_so_far(content, weights, earlier, places[..start])
+    and free_after(content, weights, earlier, places[..start])
+      .has_fair_row(last.edge, shown, places[start..])
+}
+
+// Returns what those rows leave. It stands for every weight that has no place in them.
+pub spec fn free_after(content: Rect, weights: [Weight], rows: [Row], places: [Rect?]) -> Free {
+  whole = free_of(content, weights.sum())
+  last = rows.last() else return whole
+  start = places.size - last.size
+  if start < 0 or places.size > weights.size { return whole }
+
+  shown = placed(weights[start..places.size], places[start..])
+  free_after(content, weights, rows[..rows.size - 1], places[..start])
+    .without_row(last.edge, shown.sum())
 }
 
 // The places lie side by side along an edge. The row is as thick as their weights ask, and each cut
