@@ -1,15 +1,16 @@
 // Lays out a whole tree, by dividing each group that has a tile among its children.
 
-part layout_proofs
+part layout_proofs, cuts_proofs
 
 import ./division { divide }
 import ./frame { Frame, frame_of }
 import ./options { Options, Tiling }
 import ./rect { Rect }
+import ./shares { are_fair }
 import ./space { Row, times_covered }
 import ./tree {
   Hierarchy, Node, Tree, Weight, is_within_one_child, is_within_root, has_weight_around,
-  weighs_its_parts,
+  is_listed_once, weighs_its_parts,
 }
 
 pub data Tile {
@@ -110,7 +111,8 @@ fn lay_out(
     invariant 0 <= at <= tiles.size
     invariant every tile in tiles { tile.is_sound(options) and tile.is_from(hierarchy) }
     invariant every later in 1..tiles.size { is_nested(tiles, later, hierarchy) }
-    invariant are_kept(old cuts, cuts)
+    invariant are_kept(old cuts, cuts) and no_node_has_two(tiles)
+    invariant every done in 0..at { follows_its_cuts(tiles, done, cuts, hierarchy) }
     invariant bounds.is_empty() or every tile in tiles { not tile.rect.is_empty() }
 
     // The groups that have been divided are covered, and each leaf is either shown by now or inside
@@ -126,6 +128,7 @@ fn lay_out(
       inside = divide_group(group, frame.content, at, depth, edit cuts, hierarchy, weights, options)
       proof are_kept_in_turn(old cuts, cuts_before, cuts)
       proof nests_one_more(tiles, at, inside, hierarchy)
+      proof follows_one_more(tiles, at, inside, cuts_before, cuts, hierarchy)
       proof covers_one_more(tiles, at, inside)
       proof hands_leaves_down(tiles, at, inside, hierarchy)
       tiles.append(inside)
@@ -153,10 +156,13 @@ fn divide_group(
   proved require hierarchy.weighs(weights) and hierarchy.has(group)
   proved require not hierarchy.is_leaf(group) and hierarchy.weight_of(group) > 0
   claim are_kept(old cuts, cuts)
+  claim every other: Node { other == group or cuts.get(other) == (old cuts).get(other) }
+  claim cuts.get(group) is some(own) and own.are_followed(result, content, group, hierarchy)
   claim share_out(result, content, parent, depth, hierarchy.children(group), hierarchy, options)
 
   edit group_cuts = cuts.get_or_insert(group, Cuts {})
   order = group_cuts.line_up(hierarchy.children(group), weights, options.tiling)
+  proof children_are_distinct(hierarchy, group, order)
   proof weighs_its_parts(hierarchy, group)
   prove any child in hierarchy.children(group) { hierarchy.weight_of(child) > 0 }
   tiles_inside(content, parent, depth, order, edit group_cuts.rows, hierarchy, weights, options)
@@ -168,7 +174,7 @@ fn Cuts.line_up(edit self, children: [Node], weights: [Weight], tiling: Tiling) 
   require @order.size <= children.size
   proved require every child in children { Int(child) < weights.size }
   claim is_permutation(result, children)
-  claim @order.size == children.size and @extends(old self)
+  claim @order.size == children.size and @extends(old self) and result == @applied_to(children)
 
   // The squarified tiling stops at the first sliver, and would hide anything heavier behind it.
   claim if tiling is :squarified {
@@ -201,7 +207,8 @@ fn tiles_inside(
   options: Options,
 ) -> List<Tile> {
   proved require hierarchy.weighs(weights) and every child in order { hierarchy.has(child) }
-  proved require any child in order { weights[Int(child)] > 0 }
+  proved require are_distinct(order) and any child in order { weights[Int(child)] > 0 }
+  claim follow_rows(result, content, order, rows, hierarchy)
   claim (old rows).is_prefix_of(rows) and rows.sum(row => row.size) <= order.size
   claim share_out(result, content, parent, depth, order, hierarchy, options)
 
@@ -222,6 +229,11 @@ fn tiles_inside(
 
     invariant every tile in tiles {
       not tile.rect.is_empty() and every node in tile.nodes() { order.has(node) }
+    }
+
+    invariant no_node_has_two(tiles)
+    invariant every each in 0..order.size {
+      place_of(tiles, order[each]) == if each < at { division.places[each] } else { none }
     }
 
     invariant division.remainder is not none or gathered.is_empty()
@@ -255,6 +267,8 @@ fn tiles_inside(
     tiles.push(Tile { kind: :remainder(gathered), rect, weight: gathered_weight, parent, depth })
   }
 
+  prove order.map(child => place_of(tiles, child)) == division.places
+  prove order.map(child => hierarchy.weight_of(child)) == lined_up
   tiles
 }
 

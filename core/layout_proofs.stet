@@ -7,6 +7,8 @@ part of layout
 spec fn Layout.shows(self, hierarchy: Hierarchy, bounds: Rect) -> Bool {
   (if @tiles.first() is some(first) { first.is_root(bounds) })
     and (every tile in @tiles { tile.is_from(hierarchy) })
+    and no_node_has_two(@tiles)
+    and (every at in 0..@tiles.size { follows_its_cuts(@tiles, at, @cuts, hierarchy) })
     and (every at in 1..@tiles.size { is_nested(@tiles, at, hierarchy) })
     and (bounds.is_empty() or every tile in @tiles { not tile.rect.is_empty() })
     and every leaf: Node {
@@ -113,6 +115,7 @@ spec fn share_out(
     and (every tile in tiles {
       every node in tile.nodes() { children.has(node) }
     })
+    and no_node_has_two(tiles)
     and (content.is_empty() or every tile in tiles { not tile.rect.is_empty() })
     and (every x: Int, y: Int {
       tiles.count(tile => tile.rect.contains(x, y)) == Int(content.contains(x, y))

@@ -2,7 +2,6 @@
 
 import ./rect { Edge, Rect }
 import ./space { Row }
-import ./tree { Weight }
 
 // A space that's still to be cut, and the weight that it stands for.
 pub spec data Free { x: Int, y: Int, width: Int, height: Int, weight: Int }
@@ -41,7 +40,7 @@ pub spec fn Free.without_row(self, edge: Edge, row_weight: Int) -> Free {
 }
 
 // Returns the weights, with a 0 for each that has no place.
-pub spec fn placed(weights: [Weight], places: [Rect?]) -> [Int] {
+pub spec fn placed(weights: [Int], places: [Rect?]) -> [Int] {
   claim result.size == weights.size
 
   range_list(0, weights.size)
@@ -50,7 +49,7 @@ pub spec fn placed(weights: [Weight], places: [Rect?]) -> [Int] {
 
 // The places are what comes of cutting these rows fairly, one after another, from a content area.
 // The weights after the last row have none.
-pub spec fn are_fair(content: Rect, weights: [Weight], rows: [Row], places: [Rect?]) -> Bool {
+pub spec fn are_fair(content: Rect, weights: [Int], rows: [Row], places: [Rect?]) -> Bool {
   taken = rows.sum(row => row.size)
   taken <= places.size
     and places.size == weights.size
@@ -59,12 +58,7 @@ pub spec fn are_fair(content: Rect, weights: [Weight], rows: [Row], places: [Rec
 }
 
 // The same, for just the places in the rows.
-pub spec fn are_fair_so_far(
-  content: Rect,
-  weights: [Weight],
-  rows: [Row],
-  places: [Rect?],
-) -> Bool {
+pub spec fn are_fair_so_far(content: Rect, weights: [Int], rows: [Row], places: [Rect?]) -> Bool {
   last = rows.last() else return places.is_empty()
   start = places.size - last.size
   if start < 0 or places.size > weights.size { return false }
@@ -77,7 +71,7 @@ pub spec fn are_fair_so_far(
 }
 
 // Returns what those rows leave. It stands for every weight that has no place in them.
-pub spec fn free_after(content: Rect, weights: [Weight], rows: [Row], places: [Rect?]) -> Free {
+pub spec fn free_after(content: Rect, weights: [Int], rows: [Row], places: [Rect?]) -> Free {
   whole = free_of(content, weights.sum())
   last = rows.last() else return whole
   start = places.size - last.size

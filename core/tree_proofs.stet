@@ -140,3 +140,8 @@ proof fn weighs_one_more(hierarchy: Hierarchy, last: Node, nodes: [Node]) {
 
   if not nodes.is_empty() { weighs_one_more(hierarchy, last, nodes[..nodes.size - 1]) }
 }
+
+pub proof fn is_listed_once(hierarchy: Hierarchy, group: Node) {
+  require hierarchy.has(group)
+  claim every child in hierarchy.children(group) { hierarchy.children(group).count_of(child) == 1 }
+}

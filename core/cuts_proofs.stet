@@ -1,0 +1,184 @@
+// The terms and lemmas that tie a layout's tiles to its cuts. None of this runs.
+
+part of layout
+
+spec fn Tile.is_of(self, node: Node) -> Bool {
+  @kind is :leaf(own) | :group(own, _) and own == node
+}
+
+// Returns the rectangle of a node's own tile, if it has one.
+spec fn place_of(tiles: [Tile], node: Node) -> Rect? {
+  claim (result is none) == every tile in tiles { not tile.is_of(node) }
+
+  last = try tiles.last()
+  if last.is_of(node) { last.rect } else { place_of(tiles[..tiles.size - 1], node) }
+}
+
+spec fn no_node_has_two(tiles: [Tile]) -> Bool {
+  every at, tile in tiles {
+    if tile.kind is :leaf(node) | :group(node, _) {
+      every earlier in 0..at { not tiles[earlier].is_of(node) }
+    }
+  }
+}
+
+spec fn are_distinct(nodes: [Node]) -> Bool {
+  every at in 0..nodes.size {
+    every earlier in 0..at { nodes[earlier] != nodes[at] }
+  }
+}
+
+// The tiles of these children are what comes of cutting the rows fairly, by their weights.
+spec fn follow_rows(
+  tiles: [Tile],
+  content: Rect,
+  order: [Node],
+  rows: [Row],
+  hierarchy: Hierarchy,
+) -> Bool {
+  are_fair(
+    content,
+    order.map(child => hierarchy.weight_of(child)),
+    rows,
+    order.map(child => place_of(tiles, child)),
+  )
+}
+
+spec fn Cuts.applied_to(self, children: [Node]) -> [Node] {
+  require every position in @order { 0 <= position < children.size }
+
+  @order.map(position => children[position])
+}
+
+spec fn Cuts.are_followed(
+  self,
+  tiles: [Tile],
+  content: Rect,
+  group: Node,
+  hierarchy: Hierarchy,
+) -> Bool {
+  hierarchy.has(group)
+    and @order.size == hierarchy.children(group).size
+    and (every position in @order { 0 <= position < @order.size })
+    and follow_rows(tiles, content, @applied_to(hierarchy.children(group)), @rows, hierarchy)
+}
+
+// If this tile is a group, the tiles in it follow its cuts.
+spec fn follows_its_cuts(
+  tiles: [Tile],
+  at: Int,
+  cuts: Map<Node, Cuts>,
+  hierarchy: Hierarchy,
+) -> Bool {
+  if tiles.get(at) is some(tile) and tile.kind is :group(group, frame) {
+    cuts.get(group) is some(own) and own.are_followed(tiles, frame.content, group, hierarchy)
+  }
+}
+
+proof fn place_in_either(a: [Tile], b: [Tile], node: Node) {
+  claim place_of(a + b, node) == (place_of(b, node) else place_of(a, node))
+  decreases b.size
+
+  if not b.is_empty() {
+    place_in_either(a, b[..b.size - 1], node)
+    prove (a + b)[..a.size + b.size - 1] == a + b[..b.size - 1]
+  }
+}
+
+// Only the places of a group's own children decide whether its cuts are followed.
+proof fn are_still_followed(
+  cuts: Cuts,
+  was: [Tile],
+  now: [Tile],
+  content: Rect,
+  group: Node,
+  hierarchy: Hierarchy,
+) {
+  require cuts.are_followed(was, content, group, hierarchy)
+  require every child in hierarchy.children(group) { place_of(now, child) == place_of(was, child) }
+  claim cuts.are_followed(now, content, group, hierarchy)
+
+  order = cuts.applied_to(hierarchy.children(group))
+  prove order.map(child => place_of(now, child)) == order.map(child => place_of(was, child))
+}
+
+// A group is divided only once, so its tiles and its cuts leave those of other groups alone.
+proof fn follows_one_more(
+  tiles: [Tile],
+  at: Int,
+  inside: [Tile],
+  was: Map<Node, Cuts>,
+  now: Map<Node, Cuts>,
+  hierarchy: Hierarchy,
+) {
+  require 0 <= at < tiles.size and no_node_has_two(tiles) and no_node_has_two(inside)
+  require every done in 0..at { follows_its_cuts(tiles, done, was, hierarchy) }
+  require every node: Node {
+    if tiles[0].is_of(node) { Int(node) == 0 }
+  }
+
+  require every later in 1..tiles.size { is_nested(tiles, later, hierarchy) }
+  require every tile in tiles {
+    if tile.parent is some(parent) { parent < at }
+  }
+
+  require tiles[at].kind is :group(group, frame)
+    and now.get(group) is some(own)
+    and own.are_followed(inside, frame.content, group, hierarchy)
+    and (every other: Node { other == group or now.get(other) == was.get(other) })
+    and every tile in inside {
+      every node in tile.nodes() { hierarchy.children(group).has(node) }
+    }
+
+  claim no_node_has_two(tiles + inside)
+  claim every done in 0..at + 1 { follows_its_cuts(tiles + inside, done, now, hierarchy) }
+
+  if tiles[at].kind is :group(group, frame) and now.get(group) is some(own) {
+    prove every node: Node {
+      if place_of(inside, node) is not none { hierarchy.is_child_of(node, group) }
+    }
+
+    prove every node: Node {
+      if hierarchy.is_child_of(node, group) { place_of(tiles, node) is none }
+    } by {
+      prove every earlier in 1..tiles.size {
+        not (hierarchy.is_child_of(node, group) and tiles[earlier].is_of(node))
+      } by {
+        prove is_nested(tiles, earlier, hierarchy)
+      }
+    }
+
+    prove every node: Node {
+      place_of(tiles + inside, node)
+        == place_of(if hierarchy.is_child_of(node, group) { inside } else { tiles }, node)
+    } by {
+      place_in_either(tiles, inside, node)
+    }
+
+    prove every tile in inside {
+      if tile.kind is :leaf(node) | :group(node, _) {
+        hierarchy.is_child_of(node, group) and place_of(tiles, node) is none
+      }
+    }
+
+    prove no_node_has_two(tiles + inside)
+    are_still_followed(own, inside, tiles + inside, frame.content, group, hierarchy)
+    prove every done in 0..at { follows_its_cuts(tiles + inside, done, now, hierarchy) } by {
+      prove follows_its_cuts(tiles, done, was, hierarchy)
+      if tiles[done].kind is :group(other, its_frame) and was.get(other) is some(its_cuts) {
+        prove other != group
+        are_still_followed(its_cuts, tiles, tiles + inside, its_frame.content, other, hierarchy)
+      }
+    }
+  }
+}
+
+proof fn children_are_distinct(hierarchy: Hierarchy, group: Node, order: [Node]) {
+  require hierarchy.has(group) and is_permutation(order, hierarchy.children(group))
+  claim are_distinct(order)
+
+  is_listed_once(hierarchy, group)
+  prove every child in order { order.count_of(child) == 1 } by {
+    permutation_count_of(order, hierarchy.children(group), child)
+  }
+}
