@@ -1,5 +1,7 @@
 // The terms in which claims say that size is shown as area. None of this runs.
 
+part shares_proofs
+
 import ./rect { Edge, Rect }
 import ./space { Row }
 
@@ -15,11 +17,6 @@ pub spec fn nearest(length: Int, part: Int, whole: Int) -> Int {
   opaque
 
   if whole > 0 { (2 * length * part + whole) / (2 * whole) } else { 0 }
-}
-
-pub proof fn is_within_half_a_pixel(length: Int, part: Int, whole: Int) {
-  require length >= 0 and part >= 0 and whole > 0
-  claim 2 * (nearest(length, part, whole) * whole - length * part).abs() <= whole
 }
 
 // Returns how thick a row of this weight should be. It leaves a line of pixels for any other
@@ -86,7 +83,7 @@ pub spec fn free_after(content: Rect, weights: [Int], rows: [Row], places: [Rect
 // across it is where the weights so far ask.
 pub spec fn Free.has_fair_row(self, edge: Edge, shown: [Int], places: [Rect?]) -> Bool {
   total = shown.sum()
-  shown.size == places.size and every at, place in places {
+  total <= @weight and shown.size == places.size and every at, place in places {
     if place is some(rect) {
       shown[at] > 0 and @has_fair_place(edge, rect, shown[..at].sum(), shown[at], total)
     }
