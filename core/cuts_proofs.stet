@@ -182,3 +182,127 @@ proof fn children_are_distinct(hierarchy: Hierarchy, group: Node, order: [Node])
     permutation_count_of(order, hierarchy.children(group), child)
   }
 }
+
+// Two siblings that have tiles both before and after any number of reuses haven't swapped. One was
+// wholly above the other and still is, or was wholly to its left and still is.
+pub proof fn nothing_swaps(
+  earlier: Layout,
+  was: Hierarchy,
+  old_bounds: Rect,
+  later: Layout,
+  now: Hierarchy,
+  bounds: Rect,
+  group: Node,
+  a: Node,
+  b: Node,
+) {
+  require earlier.shows(was, old_bounds) and later.shows(now, bounds)
+  require are_kept(earlier.cuts, later.cuts) and now.extends(was)
+  require a != b and was.is_child_of(a, group) and was.is_child_of(b, group)
+  claim if place_of(earlier.tiles, a) is some(old_a)
+      and place_of(earlier.tiles, b) is some(old_b)
+      and place_of(later.tiles, a) is some(new_a)
+      and place_of(later.tiles, b) is some(new_b) {
+    both_lie_before(old_a, old_b, new_a, new_b) or both_lie_before(old_b, old_a, new_b, new_a)
+  }
+
+  if place_of(earlier.tiles, a) is not none
+      and place_of(earlier.tiles, b) is not none
+      and place_of(later.tiles, a) is not none
+      and place_of(later.tiles, b) is not none {
+    prove now.is_child_of(a, group)
+    has_followed_cuts(earlier, was, old_bounds, group, a)
+    has_followed_cuts(later, now, bounds, group, a)
+    if earlier.cuts.get(group) is some(old_cuts)
+        and later.cuts.get(group) is some(new_cuts)
+        and content_of(earlier.tiles, group) is some(old_content)
+        and content_of(later.tiles, group) is some(new_content) {
+      old_order = old_cuts.applied_to(was.children(group))
+      new_order = new_cuts.applied_to(now.children(group))
+      lines_up_each(old_cuts, was, group, a)
+      lines_up_each(old_cuts, was, group, b)
+      if old_order.find(a) is some(at_a) and old_order.find(b) is some(at_b) {
+        (first, second) = (min(at_a, at_b), max(at_a, at_b))
+        lie_as_cuts_say(earlier.tiles, old_content, old_order, old_cuts.rows, was, first, second)
+        keeps_position(was, now, group, old_cuts.order[first])
+        keeps_position(was, now, group, old_cuts.order[second])
+        prove new_cuts.extends(old_cuts)
+        prove new_order[first] == old_order[first] and new_order[second] == old_order[second]
+        lie_as_cuts_say(later.tiles, new_content, new_order, new_cuts.rows, now, first, second)
+        later_rows_change_no_edge(old_cuts.rows, new_cuts.rows, first, second)
+      }
+    }
+  }
+}
+
+spec fn both_lie_before(old_a: Rect, old_b: Rect, new_a: Rect, new_b: Rect) -> Bool {
+  (old_a.y + old_a.height <= old_b.y and new_a.y + new_a.height <= new_b.y)
+    or (old_a.x + old_a.width <= old_b.x and new_a.x + new_a.width <= new_b.x)
+}
+
+spec fn content_of(tiles: [Tile], group: Node) -> Rect? {
+  at = try tiles.find_where(tile => tile.is_of(group))
+  if tiles[at].kind is :group(_, frame) { frame.content } else { none }
+}
+
+// If a child has a tile, so has its group, and the tiles in that follow its cuts.
+proof fn has_followed_cuts(
+  layout: Layout,
+  hierarchy: Hierarchy,
+  bounds: Rect,
+  group: Node,
+  child: Node,
+) {
+  require layout.shows(hierarchy, bounds) and hierarchy.is_child_of(child, group)
+  require place_of(layout.tiles, child) is not none
+  claim layout.cuts.get(group) is some(cuts)
+    and content_of(layout.tiles, group) is some(content)
+    and cuts.are_followed(layout.tiles, content, group, hierarchy)
+
+  if layout.tiles.find_where(tile => tile.is_of(child)) is some(at) {
+    prove at > 0
+    prove is_nested(layout.tiles, at, hierarchy)
+    if layout.tiles[at].parent is some(parent) {
+      prove layout.tiles[parent].is_of(group)
+      prove layout.tiles.find_where(tile => tile.is_of(group)) == parent
+      prove follows_its_cuts(layout.tiles, parent, layout.cuts, hierarchy)
+    }
+  }
+}
+
+proof fn lines_up_each(cuts: Cuts, hierarchy: Hierarchy, group: Node, child: Node) {
+  require hierarchy.is_child_of(child, group) and hierarchy.has(group)
+  require cuts.order.size == hierarchy.children(group).size
+    and every position in cuts.order { 0 <= position < cuts.order.size }
+  claim cuts.applied_to(hierarchy.children(group)).has(child)
+
+  prove hierarchy.children(group).has(child)
+
+  if hierarchy.children(group).find(child) is some(position) {
+    prove range_list(0, cuts.order.size)[position] == position
+    prove cuts.order.has(position)
+  }
+}
+
+proof fn lie_as_cuts_say(
+  tiles: [Tile],
+  content: Rect,
+  order: [Node],
+  rows: [Row],
+  hierarchy: Hierarchy,
+  at: Int,
+  later: Int,
+) {
+  require follow_rows(tiles, content, order, rows, hierarchy) and 0 <= at < later < order.size
+  claim if place_of(tiles, order[at]) is some(rect)
+      and place_of(tiles, order[later]) is some(other) {
+    later < rows.sum(row => row.size)
+      and ends_before(rect, edge_between(rows, at, later), other.x, other.y)
+  }
+
+  weights = order.map(child => hierarchy.weight_of(child))
+  places = order.map(child => place_of(tiles, child))
+  if places[at] is not none and places[later] is not none {
+    lie_as_rows_say(content, weights, rows, places[..rows.sum(row => row.size)], at, later)
+  }
+}

@@ -6,11 +6,11 @@ import ./division { divide }
 import ./frame { Frame, frame_of }
 import ./options { Options, Tiling }
 import ./rect { Rect }
-import ./shares { are_fair }
+import ./shares { are_fair, edge_between, ends_before, later_rows_change_no_edge, lie_as_rows_say }
 import ./space { Row, times_covered }
 import ./tree {
-  Hierarchy, Node, Tree, Weight, is_within_one_child, is_within_root, has_weight_around,
-  is_listed_once, weighs_its_parts,
+  Hierarchy, Node, Tree, Weight, is_within_one_child, is_within_root, keeps_position,
+  has_weight_around, is_listed_once, weighs_its_parts,
 }
 
 pub data Tile {
@@ -71,6 +71,10 @@ pub fn Layout.new<Item: Owned>(
 pub fn Layout.reuse<Item: Owned>(self, tree: Tree<Item>, bounds: Rect) -> Layout
     fails ShapeChanged {
   claim fails == not tree.hierarchy.has_grown_from(@parents)
+  claim every was: Hierarchy {
+    if was.has_parents(@parents) { succeeds == tree.hierarchy.extends(was) }
+  }
+
   claim if succeeds {
     result.shows(tree.hierarchy, bounds)
       and result.options == @options

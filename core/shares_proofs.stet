@@ -43,3 +43,159 @@ proof fn shares_multiply(a: Int, factor: Int, b: Int, c: Int, d: Int) {
   prove a * c <= a * (d * factor)
   prove (a * factor) * d <= b * d
 }
+
+// Says whether `rect` ends before x or y, going away from an edge.
+pub spec fn ends_before(rect: Rect, edge: Edge, x: Int, y: Int) -> Bool {
+  match edge {
+    :top => rect.y + rect.height <= y
+    :left => rect.x + rect.width <= x
+  }
+}
+
+// Returns the edge that the rows put a place nearer to than a later one.
+pub spec fn edge_between(rows: [Row], at: Int, later: Int) -> Edge {
+  last = rows.last() else return :top
+  earlier = rows[..rows.size - 1]
+  start = earlier.sum(row => row.size)
+  if at < start { return edge_between(earlier, at, later) }
+  if later < start + last.size { last.edge.other() } else { last.edge }
+}
+
+pub proof fn later_rows_change_no_edge(rows: [Row], more: [Row], at: Int, later: Int) {
+  require rows.is_prefix_of(more) and at < rows.sum(row => row.size)
+  claim edge_between(more, at, later) == edge_between(rows, at, later)
+  decreases more.size
+
+  if more.size > rows.size {
+    earlier = more[..more.size - 1]
+    later_rows_change_no_edge(rows, earlier, at, later)
+    prove earlier == rows + earlier[rows.size..]
+    prove rows.sum(row => row.size) <= earlier.sum(row => row.size)
+  } else {
+    prove more == rows
+  }
+}
+
+// Whatever the weights and the pixels are, the rows alone decide which way two places lie.
+pub proof fn lie_as_rows_say(
+  content: Rect,
+  weights: [Int],
+  rows: [Row],
+  places: [Rect?],
+  at: Int,
+  later: Int,
+) {
+  require are_fair_so_far(content, weights, rows, places)
+    and every weight in weights { weight >= 0 }
+  require 0 <= at < places.size and at < later and places[at] is not none
+
+  spec free = free_after(content, weights, rows, places)
+  spec edge = edge_between(rows, at, later)
+  claim places[at] is some(rect) and match places.get(later) {
+    some(some(other)) => ends_before(rect, edge, other.x, other.y)
+    some(none) => true
+    none => ends_before(rect, edge, free.x, free.y)
+  }
+
+  decreases rows.size
+
+  if rows.last() is some(last) {
+    earlier = rows[..rows.size - 1]
+    start = places.size - last.size
+    before = free_after(content, weights, earlier, places[..start])
+    shown = placed(weights[start..places.size], places[start..])
+    stay_in_content(content, weights, earlier, places[..start])
+    prove every each in shown { each >= 0 }
+    prove before.thickness(last.edge, shown.sum()) >= 0 by {
+      fits_in_depth(before, last.edge, shown.sum())
+    }
+
+    if at < start {
+      lie_as_rows_say(content, weights, earlier, places[..start], at, later)
+    }
+
+    if at >= start {
+      lies_in_row(before, last.edge, shown, places[start..], at - start)
+    }
+
+    if start <= later < places.size {
+      lies_in_row(before, last.edge, shown, places[start..], later - start)
+      if at >= start {
+        lie_along_row(before, last.edge, shown, places[start..], at - start, later - start)
+      }
+    }
+  }
+}
+
+proof fn stay_in_content(content: Rect, weights: [Int], rows: [Row], places: [Rect?]) {
+  require are_fair_so_far(content, weights, rows, places)
+
+  spec free = free_after(content, weights, rows, places)
+  claim free.width >= 0 and free.height >= 0 and places.size == rows.sum(row => row.size)
+
+  decreases rows.size
+
+  if rows.last() is some(last) {
+    earlier = rows[..rows.size - 1]
+    start = places.size - last.size
+    stay_in_content(content, weights, earlier, places[..start])
+    fits_in_depth(
+      free_after(content, weights, earlier, places[..start]),
+      last.edge,
+      placed(weights[start..places.size], places[start..]).sum(),
+    )
+  }
+}
+
+proof fn fits_in_depth(free: Free, edge: Edge, row_weight: Int) {
+  require free.width >= 0 and free.height >= 0
+
+  spec depth = if edge is :top { free.height } else { free.width }
+  claim 0 <= free.thickness(edge, row_weight) <= depth
+
+  if 0 < row_weight < free.weight { grows_with_part(depth, 0, row_weight, free.weight) }
+}
+
+proof fn lies_in_row(free: Free, edge: Edge, shown: [Int], places: [Rect?], at: Int) {
+  require free.has_fair_row(edge, shown, places) and free.width >= 0 and free.height >= 0
+  require 0 <= at < places.size and every each in shown { each >= 0 }
+
+  spec rest = free.without_row(edge, shown.sum())
+  claim if places[at] is some(rect) {
+    rect.x >= free.x and rect.y >= free.y and ends_before(rect, edge, rest.x, rest.y)
+  }
+
+  if places[at] is not none {
+    prove shown[..at].sum() >= 0 and shown.sum() > 0
+    grows_with_part(
+      if edge is :top { free.width } else { free.height },
+      0,
+      shown[..at].sum(),
+      shown.sum(),
+    )
+  }
+}
+
+proof fn lie_along_row(free: Free, edge: Edge, shown: [Int], places: [Rect?], at: Int, later: Int) {
+  require free.has_fair_row(edge, shown, places) and free.width >= 0 and free.height >= 0
+  require 0 <= at < later < places.size and every each in shown { each >= 0 }
+  claim if places[at] is some(rect) and places[later] is some(other) {
+    ends_before(rect, edge.other(), other.x, other.y)
+  }
+
+  if places[at] is not none and places[later] is not none {
+    prove shown[..later] == shown[..at] + [shown[at]] + shown[at + 1..later]
+    prove 0 <= shown[..at].sum() + shown[at] <= shown[..later].sum() and shown.sum() > 0
+    grows_with_part(
+      if edge is :top { free.width } else { free.height },
+      shown[..at].sum() + shown[at],
+      shown[..later].sum(),
+      shown.sum(),
+    )
+  }
+}
+
+proof fn grows_with_part(length: Int, part: Int, more: Int, whole: Int) {
+  require length >= 0 and 0 <= part <= more and whole > 0
+  claim 0 <= nearest(length, part, whole) <= nearest(length, more, whole)
+}

@@ -21,6 +21,8 @@ pub type Hierarchy { entries: List<Entry> = [], total_weight: Weight = 0 }
         and Int(parent) == number
     }
   }
+  // Children are listed in the order that they were added.
+  claim every entry in @entries { is_ascending(entry.children) }
   // Every node but the root is listed once, by its parent, which is a group.
   claim every number, entry in @entries {
     if entry.parent is some(parent) {

@@ -21,6 +21,16 @@ pub spec fn Hierarchy.is_child_of(self, node: Node, group: Node) -> Bool {
   @has(node) and @entries[node].parent is some(parent) and parent == group
 }
 
+pub spec fn Hierarchy.has_parents(self, parents: [Node?]) -> Bool {
+  parents.size == @entries.size and every at, entry in @entries { entry.parent == parents[at] }
+}
+
+// Every node of the earlier tree is in this one, with the same number and the same parent.
+pub spec fn Hierarchy.extends(self, earlier: Hierarchy) -> Bool {
+  earlier.entries.size <= @entries.size
+    and every at, entry in earlier.entries { @entries[at].parent == entry.parent }
+}
+
 // Returns the total weight of the leaves that are a node, or are somewhere inside it.
 pub spec fn Hierarchy.weight_of(self, node: Node) -> Int {
   opaque
@@ -144,4 +154,32 @@ proof fn weighs_one_more(hierarchy: Hierarchy, last: Node, nodes: [Node]) {
 pub proof fn is_listed_once(hierarchy: Hierarchy, group: Node) {
   require hierarchy.has(group)
   claim every child in hierarchy.children(group) { hierarchy.children(group).count_of(child) == 1 }
+}
+
+spec fn is_ascending(nodes: [Node]) -> Bool {
+  every at in 0..nodes.size {
+    every earlier in 0..at { Int(nodes[earlier]) < Int(nodes[at]) }
+  }
+}
+
+// In a tree that has only grown, each child keeps its position among its siblings.
+pub proof fn keeps_position(was: Hierarchy, now: Hierarchy, group: Node, position: Int) {
+  require now.extends(was) and was.has(group)
+  require 0 <= position < was.children(group).size
+  claim now.has(group)
+    and position < now.children(group).size
+    and now.children(group)[position] == was.children(group)[position]
+  decreases position
+
+  (earlier, later) = (was.children(group), now.children(group))
+  if position > 0 { keeps_position(was, now, group, position - 1) }
+  prove every node: Node {
+    if was.has(node) { was.is_child_of(node, group) == now.is_child_of(node, group) }
+  }
+
+  prove now.is_child_of(earlier[position], group)
+  prove later.has(earlier[position])
+  prove position < later.size and Int(later[position]) <= Int(earlier[position])
+  prove was.is_child_of(later[position], group)
+  prove earlier.has(later[position])
 }
