@@ -306,3 +306,52 @@ proof fn lie_as_cuts_say(
     lie_as_rows_say(content, weights, rows, places[..rows.sum(row => row.size)], at, later)
   }
 }
+
+spec fn suit_tiling(cuts: Map<Node, Cuts>, tiling: Tiling) -> Bool {
+  tiling is :squarified or every group: Node {
+    if cuts.get(group) is some(own) { own.are_strips() }
+  }
+}
+
+spec fn Cuts.are_strips(self) -> Bool {
+  are_strips(@rows) and every at, position in @order { position == at }
+}
+
+// In strips, fresh or reused, the tiles of a group's children are in the order that they were
+// added.
+pub proof fn strips_keep_order(
+  layout: Layout,
+  hierarchy: Hierarchy,
+  bounds: Rect,
+  group: Node,
+  at: Int,
+  later: Int,
+) {
+  require layout.shows(hierarchy, bounds) and layout.options.tiling is :strips
+  require hierarchy.has(group) and 0 <= at < later < hierarchy.children(group).size
+
+  spec children = hierarchy.children(group)
+  claim if place_of(layout.tiles, children[at]) is some(rect)
+      and place_of(layout.tiles, children[later]) is some(other) {
+    reads_before(rect, other.x, other.y, other.height)
+  }
+
+  if place_of(layout.tiles, children[at]) is not none
+      and place_of(layout.tiles, children[later]) is not none {
+    has_followed_cuts(layout, hierarchy, bounds, group, children[at])
+    if layout.cuts.get(group) is some(cuts) and content_of(layout.tiles, group) is some(content) {
+      prove cuts.applied_to(children) == children
+      weights = children.map(child => hierarchy.weight_of(child))
+      places = children.map(child => place_of(layout.tiles, child))
+      prove are_fair(content, weights, cuts.rows, places) and places[later] is not none
+      lie_in_reading_order(
+        content,
+        weights,
+        cuts.rows,
+        places[..cuts.rows.sum(row => row.size)],
+        at,
+        later,
+      )
+    }
+  }
+}

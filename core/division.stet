@@ -5,7 +5,7 @@ import ./rect { Rect }
 import ./shares { are_fair, are_fair_so_far, free_after, free_of, placed }
 import ./space { Row, Space, all_visible, times_covered }
 import ./squarified
-import ./strips
+import ./strips { are_strips }
 import ./tree { Weight }
 
 // Each weight has a place or none. If a positive weight has none, there's a remainder.
@@ -24,6 +24,7 @@ pub fn divide(
   require rows.sum(row => row.size) <= weights.size
   claim (old rows).is_prefix_of(rows) and rows.sum(row => row.size) <= weights.size
   claim result.places.size == weights.size and all_visible(result.places, min_side)
+  claim if tiling is :strips and are_strips(old rows) { are_strips(rows) }
   claim are_fair(content, weights, rows, result.places)
   claim every at, weight in weights { weight > 0 or result.places[at] is none }
   claim (result.remainder is none) == all_placed(weights, result.places)
@@ -45,6 +46,7 @@ pub fn divide(
   while next_row(space, weights[space.places.size..], rows.last(), tiling) is some(row) {
     invariant is_part_way(space, content, weights, min_side)
     invariant has_followed(space, content, weights, rows) and (old rows).is_prefix_of(rows)
+    invariant if tiling is :strips and are_strips(old rows) { are_strips(rows) }
 
     spec before = space
     space.add_row(row.edge, weights[space.places.size..][..row.size])

@@ -6,8 +6,12 @@ import ./division { divide }
 import ./frame { Frame, frame_of }
 import ./options { Options, Tiling }
 import ./rect { Rect }
-import ./shares { are_fair, edge_between, ends_before, later_rows_change_no_edge, lie_as_rows_say }
+import ./shares {
+  are_fair, edge_between, ends_before, later_rows_change_no_edge, lie_as_rows_say,
+  lie_in_reading_order, reads_before,
+}
 import ./space { Row, times_covered }
+import ./strips { are_strips }
 import ./tree {
   Hierarchy, Node, Tree, Weight, is_within_one_child, is_within_root, keeps_position,
   has_weight_around, is_listed_once, weighs_its_parts,
@@ -39,6 +43,7 @@ pub type Layout {
   claim every at in 1..@tiles.size { is_in_a_group(@tiles, at) }
   claim every at in 0..@tiles.size { is_covered(@tiles, at) }
   claim every tile in @tiles { tile.is_sound(@options) }
+  claim suit_tiling(@cuts, @options.tiling)
 
 // How a group was divided, in terms that depend on neither weights nor pixels. `order` holds the
 // positions of its children. The rows take theirs from the front, and those that are left over
@@ -91,6 +96,7 @@ fn lay_out(
   options: Options,
   take cuts: Map<Node, Cuts>,
 ) -> Layout {
+  proved require suit_tiling(cuts, options.tiling)
   claim result.shows(hierarchy, bounds) and result.options == options
   claim are_kept(old cuts, result.cuts)
 
@@ -115,7 +121,9 @@ fn lay_out(
     invariant 0 <= at <= tiles.size
     invariant every tile in tiles { tile.is_sound(options) and tile.is_from(hierarchy) }
     invariant every later in 1..tiles.size { is_nested(tiles, later, hierarchy) }
-    invariant are_kept(old cuts, cuts) and no_node_has_two(tiles)
+    invariant are_kept(old cuts, cuts)
+      and suit_tiling(cuts, options.tiling)
+      and no_node_has_two(tiles)
     invariant every done in 0..at { follows_its_cuts(tiles, done, cuts, hierarchy) }
     invariant bounds.is_empty() or every tile in tiles { not tile.rect.is_empty() }
 
@@ -159,7 +167,8 @@ fn divide_group(
 ) -> List<Tile> {
   proved require hierarchy.weighs(weights) and hierarchy.has(group)
   proved require not hierarchy.is_leaf(group) and hierarchy.weight_of(group) > 0
-  claim are_kept(old cuts, cuts)
+  proved require suit_tiling(cuts, options.tiling)
+  claim are_kept(old cuts, cuts) and suit_tiling(cuts, options.tiling)
   claim every other: Node { other == group or cuts.get(other) == (old cuts).get(other) }
   claim cuts.get(group) is some(own) and own.are_followed(result, content, group, hierarchy)
   claim share_out(result, content, parent, depth, hierarchy.children(group), hierarchy, options)
@@ -179,6 +188,8 @@ fn Cuts.line_up(edit self, children: [Node], weights: [Weight], tiling: Tiling) 
   proved require every child in children { Int(child) < weights.size }
   claim is_permutation(result, children)
   claim @order.size == children.size and @extends(old self) and result == @applied_to(children)
+
+  claim if tiling is :strips and (old self).are_strips() { @are_strips() }
 
   // The squarified tiling stops at the first sliver, and would hide anything heavier behind it.
   claim if tiling is :squarified {
@@ -212,6 +223,7 @@ fn tiles_inside(
 ) -> List<Tile> {
   proved require hierarchy.weighs(weights) and every child in order { hierarchy.has(child) }
   proved require are_distinct(order) and any child in order { weights[Int(child)] > 0 }
+  claim if options.tiling is :strips and are_strips(old rows) { are_strips(rows) }
   claim follow_rows(result, content, order, rows, hierarchy)
   claim (old rows).is_prefix_of(rows) and rows.sum(row => row.size) <= order.size
   claim share_out(result, content, parent, depth, order, hierarchy, options)

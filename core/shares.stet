@@ -4,6 +4,7 @@ part shares_proofs
 
 import ./rect { Edge, Rect }
 import ./space { Row }
+import ./strips { are_strips }
 
 // A space that's still to be cut, and the weight that it stands for.
 pub spec data Free { x: Int, y: Int, width: Int, height: Int, weight: Int }

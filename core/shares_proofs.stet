@@ -127,6 +127,73 @@ pub proof fn lie_as_rows_say(
   }
 }
 
+// Says whether something at x and y, of this height, is further along a place's strip or below it.
+pub spec fn reads_before(rect: Rect, x: Int, y: Int, height: Int) -> Bool {
+  (rect.y == y and rect.height == height and rect.x + rect.width <= x) or rect.y + rect.height <= y
+}
+
+pub proof fn lie_in_reading_order(
+  content: Rect,
+  weights: [Int],
+  rows: [Row],
+  places: [Rect?],
+  at: Int,
+  later: Int,
+) {
+  require are_fair_so_far(content, weights, rows, places)
+    and every weight in weights { weight >= 0 }
+  require are_strips(rows) and 0 <= at < places.size and at < later and places[at] is not none
+
+  spec free = free_after(content, weights, rows, places)
+  claim places[at] is some(rect) and match places.get(later) {
+    some(some(other)) => reads_before(rect, other.x, other.y, other.height)
+    some(none) => true
+    none => if rows.last()?.edge == :left {
+      reads_before(rect, free.x, free.y, free.height)
+    } else {
+      ends_before(rect, :top, free.x, free.y)
+    }
+  }
+
+  decreases rows.size
+
+  if rows.last() is some(last) {
+    earlier = rows[..rows.size - 1]
+    start = places.size - last.size
+    before = free_after(content, weights, earlier, places[..start])
+    shown = placed(weights[start..places.size], places[start..])
+    stay_in_content(content, weights, earlier, places[..start])
+    fits_in_depth(before, last.edge, shown.sum())
+    prove every each in shown { each >= 0 }
+    if last.edge is :left { fills_its_row(before, shown, places[start..]) }
+    if at < start {
+      lie_in_reading_order(content, weights, earlier, places[..start], at, later)
+    }
+
+    if at >= start {
+      lies_in_row(before, last.edge, shown, places[start..], at - start)
+    }
+
+    if start <= later < places.size {
+      lies_in_row(before, last.edge, shown, places[start..], later - start)
+      if at >= start {
+        lie_along_row(before, last.edge, shown, places[start..], at - start, later - start)
+      }
+    }
+  }
+}
+
+proof fn fills_its_row(free: Free, shown: [Int], places: [Rect?]) {
+  require free.has_fair_row(:left, shown, places) and places.size == 1 and free.height >= 0
+  claim if places[0] is some(rect) { rect.y == free.y and rect.height == free.height }
+
+  if places[0] is not none {
+    prove shown == [shown[0]] and shown[..0].sum() == 0
+    prove nearest(free.height, 0, shown[0]) == 0
+      and nearest(free.height, shown[0], shown[0]) == free.height
+  }
+}
+
 proof fn stay_in_content(content: Rect, weights: [Int], rows: [Row], places: [Rect?]) {
   require are_fair_so_far(content, weights, rows, places)
 

@@ -7,8 +7,19 @@
 import ./space { Row, Space, without_slivers }
 import ./tree { Weight }
 
+// Any rows from the left come last, and hold one weight each.
+pub spec fn are_strips(rows: [Row]) -> Bool {
+  every at, row in rows {
+    if row.edge is :left { row.size == 1 } else { at == 0 or rows[at - 1].edge is :top }
+  }
+}
+
 // Returns the row that follows `previous`, or none if only slivers are left.
 pub fn next_row(space: Space, waiting: [Weight], previous: Row?) -> Row? {
+  claim if result is some(row) {
+    if row.edge is :left { row.size == 1 } else { previous?.edge != :left }
+  }
+
   if waiting.is_empty() { return none }
 
   one_tile = Row { edge: :left, size: 1 }
