@@ -28,20 +28,20 @@ spec fn are_distinct(nodes: [Node]) -> Bool {
   }
 }
 
-// The tiles of these children are what comes of cutting the rows fairly, by their weights.
+// The tiles of these children are what comes of cutting the rows fairly, by their weights, and only
+// slivers are left without one.
 spec fn follow_rows(
   tiles: [Tile],
   content: Rect,
   order: [Node],
   rows: [Row],
   hierarchy: Hierarchy,
+  options: Options,
 ) -> Bool {
-  are_fair(
-    content,
-    order.map(child => hierarchy.weight_of(child)),
-    rows,
-    order.map(child => place_of(tiles, child)),
-  )
+  weights = order.map(child => hierarchy.weight_of(child))
+  places = order.map(child => place_of(tiles, child))
+  are_fair(content, weights, rows, places)
+    and hide_only_slivers(content, weights, rows, places, options.tiling, options.min_side)
 }
 
 spec fn Cuts.applied_to(self, children: [Node]) -> [Node] {
@@ -56,11 +56,19 @@ spec fn Cuts.are_followed(
   content: Rect,
   group: Node,
   hierarchy: Hierarchy,
+  options: Options,
 ) -> Bool {
   hierarchy.has(group)
     and @order.size == hierarchy.children(group).size
     and (every position in @order { 0 <= position < @order.size })
-    and follow_rows(tiles, content, @applied_to(hierarchy.children(group)), @rows, hierarchy)
+    and follow_rows(
+      tiles,
+      content,
+      @applied_to(hierarchy.children(group)),
+      @rows,
+      hierarchy,
+      options,
+    )
 }
 
 // If this tile is a group, the tiles in it follow its cuts.
@@ -69,9 +77,11 @@ spec fn follows_its_cuts(
   at: Int,
   cuts: Map<Node, Cuts>,
   hierarchy: Hierarchy,
+  options: Options,
 ) -> Bool {
   if tiles.get(at) is some(tile) and tile.kind is :group(group, frame) {
-    cuts.get(group) is some(own) and own.are_followed(tiles, frame.content, group, hierarchy)
+    cuts.get(group) is some(own)
+      and own.are_followed(tiles, frame.content, group, hierarchy, options)
   }
 }
 
@@ -93,10 +103,11 @@ proof fn are_still_followed(
   content: Rect,
   group: Node,
   hierarchy: Hierarchy,
+  options: Options,
 ) {
-  require cuts.are_followed(was, content, group, hierarchy)
+  require cuts.are_followed(was, content, group, hierarchy, options)
   require every child in hierarchy.children(group) { place_of(now, child) == place_of(was, child) }
-  claim cuts.are_followed(now, content, group, hierarchy)
+  claim cuts.are_followed(now, content, group, hierarchy, options)
 
   order = cuts.applied_to(hierarchy.children(group))
   prove order.map(child => place_of(now, child)) == order.map(child => place_of(was, child))
@@ -110,9 +121,10 @@ proof fn follows_one_more(
   was: Map<Node, Cuts>,
   now: Map<Node, Cuts>,
   hierarchy: Hierarchy,
+  options: Options,
 ) {
   require 0 <= at < tiles.size and no_node_has_two(tiles) and no_node_has_two(inside)
-  require every done in 0..at { follows_its_cuts(tiles, done, was, hierarchy) }
+  require every done in 0..at { follows_its_cuts(tiles, done, was, hierarchy, options) }
   require every node: Node {
     if tiles[0].is_of(node) { Int(node) == 0 }
   }
@@ -124,14 +136,16 @@ proof fn follows_one_more(
 
   require tiles[at].kind is :group(group, frame)
     and now.get(group) is some(own)
-    and own.are_followed(inside, frame.content, group, hierarchy)
+    and own.are_followed(inside, frame.content, group, hierarchy, options)
     and (every other: Node { other == group or now.get(other) == was.get(other) })
     and every tile in inside {
       every node in tile.nodes() { hierarchy.children(group).has(node) }
     }
 
   claim no_node_has_two(tiles + inside)
-  claim every done in 0..at + 1 { follows_its_cuts(tiles + inside, done, now, hierarchy) }
+  claim every done in 0..at + 1 {
+    follows_its_cuts(tiles + inside, done, now, hierarchy, options)
+  }
 
   if tiles[at].kind is :group(group, frame) and now.get(group) is some(own) {
     prove every node: Node {
@@ -162,12 +176,22 @@ proof fn follows_one_more(
     }
 
     prove no_node_has_two(tiles + inside)
-    are_still_followed(own, inside, tiles + inside, frame.content, group, hierarchy)
-    prove every done in 0..at { follows_its_cuts(tiles + inside, done, now, hierarchy) } by {
-      prove follows_its_cuts(tiles, done, was, hierarchy)
+    are_still_followed(own, inside, tiles + inside, frame.content, group, hierarchy, options)
+    prove every done in 0..at {
+      follows_its_cuts(tiles + inside, done, now, hierarchy, options)
+    } by {
+      prove follows_its_cuts(tiles, done, was, hierarchy, options)
       if tiles[done].kind is :group(other, its_frame) and was.get(other) is some(its_cuts) {
         prove other != group
-        are_still_followed(its_cuts, tiles, tiles + inside, its_frame.content, other, hierarchy)
+        are_still_followed(
+          its_cuts,
+          tiles,
+          tiles + inside,
+          its_frame.content,
+          other,
+          hierarchy,
+          options,
+        )
       }
     }
   }
@@ -223,12 +247,16 @@ pub proof fn nothing_swaps(
       lines_up_each(old_cuts, was, group, b)
       if old_order.find(a) is some(at_a) and old_order.find(b) is some(at_b) {
         (first, second) = (min(at_a, at_b), max(at_a, at_b))
-        lie_as_cuts_say(earlier.tiles, old_content, old_order, old_cuts.rows, was, first, second)
+        lie_as_cuts_say(
+          earlier.tiles, old_content, old_order, old_cuts.rows, was, earlier.options, first, second,
+        )
         keeps_position(was, now, group, old_cuts.order[first])
         keeps_position(was, now, group, old_cuts.order[second])
         prove new_cuts.extends(old_cuts)
         prove new_order[first] == old_order[first] and new_order[second] == old_order[second]
-        lie_as_cuts_say(later.tiles, new_content, new_order, new_cuts.rows, now, first, second)
+        lie_as_cuts_say(
+          later.tiles, new_content, new_order, new_cuts.rows, now, later.options, first, second,
+        )
         later_rows_change_no_edge(old_cuts.rows, new_cuts.rows, first, second)
       }
     }
@@ -257,7 +285,7 @@ proof fn has_followed_cuts(
   require place_of(layout.tiles, child) is not none
   claim layout.cuts.get(group) is some(cuts)
     and content_of(layout.tiles, group) is some(content)
-    and cuts.are_followed(layout.tiles, content, group, hierarchy)
+    and cuts.are_followed(layout.tiles, content, group, hierarchy, layout.options)
 
   if layout.tiles.find_where(tile => tile.is_of(child)) is some(at) {
     prove at > 0
@@ -265,7 +293,7 @@ proof fn has_followed_cuts(
     if layout.tiles[at].parent is some(parent) {
       prove layout.tiles[parent].is_of(group)
       prove layout.tiles.find_where(tile => tile.is_of(group)) == parent
-      prove follows_its_cuts(layout.tiles, parent, layout.cuts, hierarchy)
+      prove follows_its_cuts(layout.tiles, parent, layout.cuts, hierarchy, layout.options)
     }
   }
 }
@@ -290,10 +318,12 @@ proof fn lie_as_cuts_say(
   order: [Node],
   rows: [Row],
   hierarchy: Hierarchy,
+  options: Options,
   at: Int,
   later: Int,
 ) {
-  require follow_rows(tiles, content, order, rows, hierarchy) and 0 <= at < later < order.size
+  require follow_rows(tiles, content, order, rows, hierarchy, options)
+    and 0 <= at < later < order.size
   claim if place_of(tiles, order[at]) is some(rect)
       and place_of(tiles, order[later]) is some(other) {
     later < rows.sum(row => row.size)

@@ -2,9 +2,11 @@
 
 import ./options { MinSide, Tiling }
 import ./rect { Rect }
-import ./shares { are_fair, are_fair_so_far, free_after, free_of, placed }
+import ./shares {
+  are_fair, are_fair_so_far, free_after, free_of, placed, hide_only_slivers, pass_only_slivers,
+}
 import ./space { Row, Space, all_visible, times_covered }
-import ./squarified
+import ./squarified { is_heaviest_first }
 import ./strips { are_strips }
 import ./tree { Weight }
 
@@ -22,10 +24,12 @@ pub fn divide(
 ) -> Division {
   proved require weights.sum() > 0
   require rows.sum(row => row.size) <= weights.size
+  proved require tiling is :strips or is_heaviest_first(weights[rows.sum(row => row.size)..])
   claim (old rows).is_prefix_of(rows) and rows.sum(row => row.size) <= weights.size
   claim result.places.size == weights.size and all_visible(result.places, min_side)
   claim if tiling is :strips and are_strips(old rows) { are_strips(rows) }
   claim are_fair(content, weights, rows, result.places)
+  claim hide_only_slivers(content, weights, rows, result.places, tiling, min_side)
   claim every at, weight in weights { weight > 0 or result.places[at] is none }
   claim (result.remainder is none) == all_placed(weights, result.places)
   claim if result.remainder is some(rect) { rect.is_empty() == content.is_empty() }
@@ -46,6 +50,7 @@ pub fn divide(
   while next_row(space, weights[space.places.size..], rows.last(), tiling) is some(row) {
     invariant is_part_way(space, content, weights, min_side)
     invariant has_followed(space, content, weights, rows) and (old rows).is_prefix_of(rows)
+    invariant tiling is :strips or is_heaviest_first(weights[space.places.size..])
     invariant if tiling is :strips and are_strips(old rows) { are_strips(rows) }
 
     spec before = space
@@ -78,6 +83,7 @@ spec fn is_part_way(space: Space, content: Rect, weights: [Weight], min_side: In
 spec fn has_followed(space: Space, content: Rect, weights: [Weight], rows: [Row]) -> Bool {
   space.places.size == rows.sum(row => row.size)
     and are_fair_so_far(content, weights, rows, space.places)
+    and pass_only_slivers(content, weights, rows, space.places, space.min_side)
     and free_of(space.free, space.free_weight) == free_after(content, weights, rows, space.places)
 }
 
@@ -100,6 +106,10 @@ proof fn follows_one_more(
 
   require free.has_fair_row(row.edge, shown, after.places[start..])
   require free_of(after.free, after.free_weight) == free.without_row(row.edge, shown.sum())
+
+  require after.min_side == before.min_side and every at in start..after.places.size {
+    after.places[at] is not none or free.is_sliver(weights[at], after.min_side)
+  }
 
   claim has_followed(after, content, weights, rows + [row])
 

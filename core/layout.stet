@@ -7,10 +7,11 @@ import ./frame { Frame, frame_of }
 import ./options { Options, Tiling }
 import ./rect { Rect }
 import ./shares {
-  are_fair, edge_between, ends_before, later_rows_change_no_edge, lie_as_rows_say,
-  lie_in_reading_order, reads_before,
+  are_fair, hide_only_slivers, edge_between, ends_before, later_rows_change_no_edge,
+  lie_as_rows_say, lie_in_reading_order, reads_before,
 }
 import ./space { Row, times_covered }
+import ./squarified { is_heaviest_first }
 import ./strips { are_strips }
 import ./tree {
   Hierarchy, Node, Tree, Weight, is_within_one_child, is_within_root, keeps_position,
@@ -124,7 +125,7 @@ fn lay_out(
     invariant are_kept(old cuts, cuts)
       and suit_tiling(cuts, options.tiling)
       and no_node_has_two(tiles)
-    invariant every done in 0..at { follows_its_cuts(tiles, done, cuts, hierarchy) }
+    invariant every done in 0..at { follows_its_cuts(tiles, done, cuts, hierarchy, options) }
     invariant bounds.is_empty() or every tile in tiles { not tile.rect.is_empty() }
 
     // The groups that have been divided are covered, and each leaf is either shown by now or inside
@@ -140,7 +141,7 @@ fn lay_out(
       inside = divide_group(group, frame.content, at, depth, edit cuts, hierarchy, weights, options)
       proof are_kept_in_turn(old cuts, cuts_before, cuts)
       proof nests_one_more(tiles, at, inside, hierarchy)
-      proof follows_one_more(tiles, at, inside, cuts_before, cuts, hierarchy)
+      proof follows_one_more(tiles, at, inside, cuts_before, cuts, hierarchy, options)
       proof covers_one_more(tiles, at, inside)
       proof hands_leaves_down(tiles, at, inside, hierarchy)
       tiles.append(inside)
@@ -170,7 +171,8 @@ fn divide_group(
   proved require suit_tiling(cuts, options.tiling)
   claim are_kept(old cuts, cuts) and suit_tiling(cuts, options.tiling)
   claim every other: Node { other == group or cuts.get(other) == (old cuts).get(other) }
-  claim cuts.get(group) is some(own) and own.are_followed(result, content, group, hierarchy)
+  claim cuts.get(group) is some(own)
+    and own.are_followed(result, content, group, hierarchy, options)
   claim share_out(result, content, parent, depth, hierarchy.children(group), hierarchy, options)
 
   edit group_cuts = cuts.get_or_insert(group, Cuts {})
@@ -193,7 +195,7 @@ fn Cuts.line_up(edit self, children: [Node], weights: [Weight], tiling: Tiling) 
 
   // The squarified tiling stops at the first sliver, and would hide anything heavier behind it.
   claim if tiling is :squarified {
-    result[@rows.sum(row => row.size)..].map(child => -weights[Int(child)]).is_sorted()
+    is_heaviest_first(result.map(child => weights[Int(child)])[@rows.sum(row => row.size)..])
   }
 
   for position in @order.size..children.size {
@@ -223,8 +225,11 @@ fn tiles_inside(
 ) -> List<Tile> {
   proved require hierarchy.weighs(weights) and every child in order { hierarchy.has(child) }
   proved require are_distinct(order) and any child in order { weights[Int(child)] > 0 }
+  proved require rows.sum(row => row.size) <= order.size
+  proved require options.tiling is :strips
+    or is_heaviest_first(order.map(child => weights[Int(child)])[rows.sum(row => row.size)..])
   claim if options.tiling is :strips and are_strips(old rows) { are_strips(rows) }
-  claim follow_rows(result, content, order, rows, hierarchy)
+  claim follow_rows(result, content, order, rows, hierarchy, options)
   claim (old rows).is_prefix_of(rows) and rows.sum(row => row.size) <= order.size
   claim share_out(result, content, parent, depth, order, hierarchy, options)
 

@@ -9,7 +9,7 @@ spec fn Layout.shows(self, hierarchy: Hierarchy, bounds: Rect) -> Bool {
     and (every tile in @tiles { tile.is_from(hierarchy) })
     and no_node_has_two(@tiles)
     and hierarchy.has_parents(@parents)
-    and (every at in 0..@tiles.size { follows_its_cuts(@tiles, at, @cuts, hierarchy) })
+    and (every at in 0..@tiles.size { follows_its_cuts(@tiles, at, @cuts, hierarchy, @options) })
     and (every at in 1..@tiles.size { is_nested(@tiles, at, hierarchy) })
     and (bounds.is_empty() or every tile in @tiles { not tile.rect.is_empty() })
     and every leaf: Node {

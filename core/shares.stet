@@ -2,6 +2,7 @@
 
 part shares_proofs
 
+import ./options { Tiling }
 import ./rect { Edge, Rect }
 import ./space { Row }
 import ./strips { are_strips }
@@ -110,4 +111,48 @@ pub spec fn Free.has_fair_place(
       and rect.y == @y + nearest(@height, before, row_weight)
       and rect.y + rect.height == @y + nearest(@height, before + weight, row_weight)
   }
+}
+
+// A weight's share of this space is no more than a tile of the least thickness along its longer
+// side.
+pub spec fn Free.is_sliver(self, weight: Int, min_side: Int) -> Bool {
+  weight * min(@width, @height) <= min_side * @weight
+}
+
+// Each weight that has no place was a sliver of the space that it was offered. That leaves out
+// those after the last row of strips, since strips decide where to stop in floating point.
+pub spec fn hide_only_slivers(
+  content: Rect,
+  weights: [Int],
+  rows: [Row],
+  places: [Rect?],
+  tiling: Tiling,
+  min_side: Int,
+) -> Bool {
+  taken = rows.sum(row => row.size)
+  if taken > places.size or places.size != weights.size { return false }
+
+  left = free_after(content, weights, rows, places[..taken])
+  pass_only_slivers(content, weights, rows, places[..taken], min_side)
+    and (tiling is :strips or every weight in weights[taken..] { left.is_sliver(weight, min_side) })
+}
+
+// The same, for just the places in the rows.
+pub spec fn pass_only_slivers(
+  content: Rect,
+  weights: [Int],
+  rows: [Row],
+  places: [Rect?],
+  min_side: Int,
+) -> Bool {
+  last = rows.last() else return true
+  start = places.size - last.size
+  if start < 0 or places.size > weights.size { return false }
+
+  earlier = rows[..rows.size - 1]
+  free = free_after(content, weights, earlier, places[..start])
+  pass_only_slivers(content, weights, earlier, places[..start], min_side)
+    and every at in start..places.size {
+      places[at] is not none or free.is_sliver(weights[at], min_side)
+    }
 }

@@ -44,6 +44,23 @@ proof fn shares_multiply(a: Int, factor: Int, b: Int, c: Int, d: Int) {
   prove (a * factor) * d <= b * d
 }
 
+// If a row is too thin, then each weight in it is a sliver.
+pub proof fn thin_row_is_of_slivers(free: Free, edge: Edge, row_weight: Int, min_side: Int) {
+  require free.width >= 0 and free.height >= 0 and 0 <= row_weight <= free.weight
+  require free.thickness(edge, row_weight) < min_side
+  claim every weight in 0..=row_weight { free.is_sliver(weight, min_side) }
+
+  depth = if edge is :top { free.height } else { free.width }
+  if row_weight > 0 { is_within_half_a_pixel(depth, row_weight, free.weight) }
+  prove row_weight * depth <= min_side * free.weight by { cases depth <= min_side }
+  are_slivers_up_to(free, row_weight, depth, min_side)
+}
+
+pub proof fn are_slivers_up_to(free: Free, most: Int, side: Int, min_side: Int) {
+  require 0 <= min(free.width, free.height) <= side and most * side <= min_side * free.weight
+  claim every weight in 0..=most { free.is_sliver(weight, min_side) }
+}
+
 // Says whether `rect` ends before x or y, going away from an edge.
 pub spec fn ends_before(rect: Rect, edge: Edge, x: Int, y: Int) -> Bool {
   match edge {

@@ -5,7 +5,7 @@
 
 import ./options { MinSide }
 import ./rect { Edge, Length, Rect }
-import ./shares { free_of, nearest, placed }
+import ./shares { free_of, nearest, placed, are_slivers_up_to, thin_row_is_of_slivers }
 import ./tree { Weight }
 
 // The next `size` weights go side by side along this edge.
@@ -53,6 +53,10 @@ pub fn Space.add_row(edit self, edge: Edge, weights: [Weight]) {
   claim before.has_fair_row(edge, placed(weights, @places[start..]), @places[start..])
   claim free_of(@free, @free_weight)
     == before.without_row(edge, placed(weights, @places[start..]).sum())
+  claim every at, weight in weights {
+    @places[start + at] is not none or before.is_sliver(weight, @min_side)
+  }
+
   claim @places.size == start + weights.size and @places[..start] == old @places
   claim every at, weight in weights { weight > 0 or @places[start + at] is none }
   claim @free_weight >= old @free_weight - weights.sum()
@@ -63,7 +67,19 @@ pub fn Space.add_row(edit self, edge: Edge, weights: [Weight]) {
   shown = without_slivers(weights, @free.breadth(edge), @min_side)
   row_weight = shown.sum()
   thickness = @thickness(edge, row_weight)
+  prove @min_side * weights.sum() <= @min_side * @free_weight
+  prove every at, weight in weights {
+    shown[at] == weight or before.is_sliver(weight, @min_side)
+  } by {
+    if shown[at] != weight {
+      are_slivers_up_to(before, weight, @free.breadth(edge), @min_side)
+    }
+  }
+
   if thickness < @min_side {
+    proof thin_row_is_of_slivers(before, edge, row_weight, @min_side)
+    prove every weight in shown { weight <= row_weight }
+    prove every weight in weights { before.is_sliver(weight, @min_side) }
     @places.grow_by(weights.size, none)
     prove every each in placed(weights, @places[start..]) { each == 0 }
     return
@@ -103,6 +119,10 @@ pub fn without_slivers(weights: [Weight], row_length: Length, min_side: MinSide)
     weight == 0 or weight * row_length >= min_side * result.sum()
   }
 
+  claim every at, weight in weights {
+    result[at] == weight or weight * row_length <= min_side * weights.sum()
+  }
+
   var heaviest_first = List.filled_by(weights.size, at => at)
   heaviest_first.sort_by_int(at => -weights[at])
 
@@ -115,13 +135,26 @@ pub fn without_slivers(weights: [Weight], row_length: Length, min_side: MinSide)
     // Those that were kept are no lighter than the newest, so if it's long enough, they still are.
     invariant every each in shown { each == 0 or each * row_length >= min_side * total }
     invariant shown.sum() <= total
+    invariant total == heaviest_first[..done].sum(each => weights[each])
+    invariant every kept in heaviest_first[..done] { shown[kept] == weights[kept] }
 
     weight = weights[at]
-    if is_sliver(weight, total + weight, row_length, min_side) { break }
+    if is_sliver(weight, total + weight, row_length, min_side) {
+      prove heaviest_first.sum(each => weights[each]) == weights.sum()
+      prove total + weight <= weights.sum()
+      prove weight * row_length <= min_side * weights.sum()
+      prove every later in heaviest_first[done..] {
+        weights[later] * row_length <= weight * row_length
+      }
+
+      break
+    }
+
     shown[at] = weight
     total += weight
   }
 
+  prove every at in 0..weights.size { heaviest_first.has(at) }
   shown
 }
 

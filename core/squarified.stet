@@ -1,16 +1,31 @@
 // Chooses rows by the squarified method of Bruls, Huizing and van Wijk (2000).
 
 import ./rect { Edge }
+import ./shares { are_slivers_up_to, free_of, thin_row_is_of_slivers }
 import ./space { Row, Space, is_sliver }
 import ./tree { Weight }
+
+pub spec fn is_heaviest_first(weights: [Weight]) -> Bool {
+  every at in 0..weights.size {
+    every earlier in 0..at { weights[earlier] >= weights[at] }
+  }
+}
 
 // Returns the next row for weights that are sorted heaviest first, or none if only slivers are
 // left. A row lies along the shorter side, and grows for as long as that makes it squarer.
 pub fn next_row(space: Space, waiting: [Weight]) -> Row? {
+  spec free = free_of(space.free, space.free_weight)
+  claim if result is none and is_heaviest_first(waiting) and waiting.sum() <= space.free_weight {
+    every weight in waiting { free.is_sliver(weight, space.min_side) }
+  }
+
   edge: Edge = if space.free.width >= space.free.height { :left } else { :top }
   length = space.free.breadth(edge)
   var size = 0, row_weight = 0, worst = F64.infinity()
-  for weight in waiting {
+  for at, weight in waiting {
+    invariant size == at and (at == 0 or row_weight >= waiting[0])
+    invariant at > 0 or (row_weight == 0 and worst == F64.infinity())
+
     grown = row_weight + weight
     if weight == 0 or is_sliver(weight, grown, length, space.min_side) { break }
 
@@ -26,5 +41,17 @@ pub fn next_row(space: Space, waiting: [Weight]) -> Row? {
     worst = aspect
   }
 
-  if space.is_thick_enough(edge, row_weight) { Row { edge, size } } else { none }
+  if space.is_thick_enough(edge, row_weight) { return Row { edge, size } }
+
+  // Either the heaviest was in a row that's too thin, or it's too short for a row even by itself.
+  proof thin_row_is_of_slivers(free, edge, row_weight, space.min_side)
+  prove if size == 0 and waiting.first() is some(heaviest) and heaviest <= space.free_weight {
+    heaviest * length <= space.min_side * space.free_weight
+      and every weight in 0..=heaviest { free.is_sliver(weight, space.min_side) }
+  } by {
+    prove waiting[0] * length <= space.min_side * waiting[0]
+    are_slivers_up_to(free, waiting[0], length, space.min_side)
+  }
+
+  none
 }
