@@ -21,6 +21,7 @@ pub type Hierarchy { entries: List<Entry> = [], total_weight: Weight = 0 }
         and Int(parent) == number
     }
   }
+  claim @total_weight == @entries.sum(entry => entry.weight else 0)
   // Children are listed in the order that they were added.
   claim every entry in @entries { is_ascending(entry.children) }
   // Every node but the root is listed once, by its parent, which is a group.
@@ -35,7 +36,8 @@ pub type Hierarchy { entries: List<Entry> = [], total_weight: Weight = 0 }
   }
 
 // A tree whose leaves have weights. Each node holds an item of the user's, such as a name or an id.
-pub type Tree<Item: Owned> { items: List<Item>, internal hierarchy: Hierarchy }
+pub type Tree<Item: Owned> { items: List<Item>, internal readonly hierarchy: Hierarchy }
+  claim @items.size == @hierarchy.entries.size
 
 pub type WeightError = negative(Int) | total_too_large
 
@@ -84,6 +86,8 @@ pub fn Tree.of<Item: Owned, Source>(
 // Adds a group as the last child of `parent`.
 pub fn Tree.add_group(edit self, parent: Node, take item: Item) -> Node {
   require not @is_leaf(parent)
+  claim @hierarchy.adds_one_to(old @hierarchy, result, parent, none)
+  claim identical(@items, old @items + [old item])
 
   @items.push(item)
   @hierarchy.add(parent, none)
@@ -93,6 +97,13 @@ pub fn Tree.add_group(edit self, parent: Node, take item: Item) -> Node {
 pub fn Tree.add_leaf(edit self, parent: Node, take item: Item, weight: Int) -> Node
     fails WeightError {
   require not @is_leaf(parent)
+  claim fails == not is_acceptable(weight, old @hierarchy.total_weight)
+  claim if fails { identical(self, old self) }
+  claim if succeeds {
+    weight >= 0
+      and @hierarchy.adds_one_to(old @hierarchy, result, parent, weight)
+      and identical(@items, old @items + [old item])
+  }
 
   leaf = @hierarchy.add_leaf(parent, weight)
   @items.push(item)
@@ -102,6 +113,13 @@ pub fn Tree.add_leaf(edit self, parent: Node, take item: Item, weight: Int) -> N
 // Gives a leaf a new weight. If that's refused, nothing changes.
 pub fn Tree.set_weight(edit self, leaf: Node, weight: Int) fails WeightError {
   require @is_leaf(leaf)
+  claim fails == not is_acceptable(weight, old @hierarchy.total_weight - (old @weight(leaf) else 0))
+  claim if fails { identical(self, old self) }
+  claim if succeeds {
+    weight >= 0
+      and @hierarchy.reweighs(old @hierarchy, leaf, weight)
+      and identical(@items, old @items)
+  }
 
   @hierarchy.set_weight(leaf, weight)
 }
@@ -169,24 +187,27 @@ fn Hierarchy.add(edit self, parent: Node?, weight: Weight?) -> Node {
   }
 
   @entries.push(Entry { parent, weight })
+  @total_weight += weight else 0
   node = Node.at(@entries, @entries.size - 1)
   if parent is some(group) { @entries[group].children.push(node) }
   node
 }
 
 fn Hierarchy.add_leaf(edit self, parent: Node?, weight: Int) -> Node fails WeightError {
-  @total_weight = total_with(@total_weight, weight)
+  check_weight(weight, @total_weight)
   @add(parent, weight)
 }
 
 fn Hierarchy.set_weight(edit self, leaf: Node, weight: Int) fails WeightError {
   previous = @entries[leaf].weight else panic("only a leaf has a weight")
-  @total_weight = total_with(@total_weight - previous, weight)
+  others = @total_weight - previous
+  check_weight(weight, others)
+  @total_weight = others + weight
   @entries[leaf].weight = weight
 }
 
 // Checks a weight as it comes in. Since the total fits in an Int, so does every group's weight.
-fn total_with(others: Weight, weight: Int) -> Weight fails WeightError {
+fn check_weight(weight: Int, others: Weight) fails WeightError {
   if weight < 0 { fail :negative(weight) }
-  others.checked_add(weight) else fail :total_too_large
+  if weight > Int.max_value() - others { fail :total_too_large }
 }

@@ -25,6 +25,35 @@ test "a tree can be given as ids" {
   expect tree.hierarchy.weights() == [30, 20, 10]
 }
 
+// Each node after the first picks an earlier one as its parent, and has a weight in case it's a
+// leaf.
+test "a copied tree has the shape, the items and the weights of any source" (
+  picks: List<(u8, u8)>,
+) {
+  var below = List.filled(picks.size + 1, List<Int>())
+  for at, (pick, _) in picks { below[Int(pick) % (at + 1)].insert(0, at + 1) }
+  weights: List<Int> = [7] + picks.map(((_, weight)) => Int(weight))
+
+  tree = Tree.of(0, id => below[id], id => weights[id], id => id)
+  var waiting: List<Node> = [tree.root()], count = 0
+  expect tree.item(tree.root()) == 0 and tree.parent(tree.root()) is none
+  while waiting.pop() is some(node) {
+    id = tree.item(node)
+    expect tree.items_of(tree.children(node)) == below[id]
+    expect tree.children(node).all(child => tree.parent(child) == node)
+    expect tree.weight(node) == if below[id].is_empty() { some(weights[id]) } else { none }
+    expect tree.items_of(tree.leaves(node)) == leaves_below(below, id)
+    waiting.extend(tree.children(node))
+    count += 1
+  }
+
+  expect count == below.size
+}
+
+fn leaves_below(below: [List<Int>], id: Int) -> List<Int> {
+  if below[id].is_empty() { [id] } else { below[id].flat_map(child => leaves_below(below, child)) }
+}
+
 test "the root can be a leaf" {
   tree = tree_of(Folder { name: "only", bytes: 5 })
   expect tree.is_leaf(tree.root()) and tree.weight(tree.root()) == 5

@@ -31,6 +31,36 @@ pub spec fn Hierarchy.extends(self, earlier: Hierarchy) -> Bool {
     and every at, entry in earlier.entries { @entries[at].parent == entry.parent }
 }
 
+// This is the earlier tree with one more node, which is the last child of `parent`.
+spec fn Hierarchy.adds_one_to(
+  self,
+  earlier: Hierarchy,
+  node: Node,
+  parent: Node,
+  weight: Weight?,
+) -> Bool {
+  Int(node) == earlier.entries.size
+    and @entries.size == earlier.entries.size + 1
+    and @entries[node] == Entry { parent, weight }
+    and every at, entry in earlier.entries {
+      @entries[at].parent == entry.parent
+        and @entries[at].weight == entry.weight
+        and @entries[at].children
+          == if at == Int(parent) { entry.children + [node] } else { entry.children }
+    }
+}
+
+// This is the earlier tree with another weight for one leaf.
+spec fn Hierarchy.reweighs(self, earlier: Hierarchy, leaf: Node, weight: Weight) -> Bool {
+  @entries.size == earlier.entries.size and every at, entry in earlier.entries {
+    @entries[at] == if at == Int(leaf) { Entry { ..entry, weight } } else { entry }
+  }
+}
+
+spec fn is_acceptable(weight: Int, others: Int) -> Bool {
+  weight >= 0 and others + weight <= Int.max_value()
+}
+
 // Returns the total weight of the leaves that are a node, or are somewhere inside it.
 pub spec fn Hierarchy.weight_of(self, node: Node) -> Int {
   opaque
