@@ -34,7 +34,8 @@
   and may be thinner than `min_side`.
 - It's a tile's shape that makes it a sliver. A child with enough area is still gathered if its row
   would make it too thin, as happens to a small one between large ones in a strip.
-- In squarified tiles, children of equal weight keep their order.
+- In squarified tiles, children of equal weight keep their order. When cuts are reused, that's the
+  order that they had in the last layout.
 - A group that's short of room gives up its header first, and then all of its padding. One that has
   no room for padding even without a header may have room for a header alone, and then gets it.
 - When cuts are reused, a tile that has become a sliver is gathered, and returns to its row if it

@@ -63,8 +63,28 @@ test "a last tile joins the strip above it, and doesn't get a thin one to itself
   expect division.places.all(place => place?.height == 40)
 }
 
+test "a strip isn't cut if the one below it would be too thin to see" {
+  division = divide_afresh(rect(0, 0, 12, 10), [1, 1, 1], :strips, 4)
+  expect division.places == [rect(0, 0, 4, 10), rect(4, 0, 4, 10), rect(8, 0, 4, 10)]
+}
+
 test "small tiles that follow a large one get strips of their own" {
   weights: List<Weight> = [5000] + List.filled(200, 25)
   division = divide_afresh(rect(0, 0, 100, 100), weights, :strips, 4)
   expect division.places[0] == rect(0, 0, 100, 50) and division.remainder is none
+}
+
+test "a weight that makes exactly the smallest visible square gets it" {
+  division = divide_afresh(rect(0, 0, 8, 8), [1, 1, 1, 1], each(Tiling.all), 4)
+  expect division.places.all(place => place?.width == 4 and place?.height == 4)
+}
+
+test "a squarified row stops before a weight that it would make a sliver" {
+  division = divide_afresh(rect(0, 0, 8, 8), [5, 3, 3], :squarified, 4)
+  expect division.places == [rect(0, 0, 4, 8), rect(4, 0, 4, 4), rect(4, 4, 4, 4)]
+}
+
+test "a strip grows until it's thick enough to see" {
+  division = divide_afresh(rect(0, 0, 10, 8), [2, 2, 3, 3], :strips, 4)
+  expect division.places == [rect(0, 0, 4, 4), none, rect(4, 0, 6, 4), rect(0, 4, 6, 4)]
 }

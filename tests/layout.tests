@@ -1,7 +1,7 @@
 import random
 import treemap { Layout, Options, Rect, Tiling, Tree }
-import ./checks { check_rules }
-import ./samples { flat_tree, random_bounds, random_options, random_tree }
+import ./checks { check_rules, nodes_of, tiles_in }
+import ./samples { flat_tree, random_bounds, random_large_bounds, random_options, random_tree }
 
 test "groups are divided in turn, and a group that's too small is gathered whole" {
   var tree = Tree<Int>.new(0)
@@ -69,6 +69,18 @@ test "the rules hold for random trees" (seed: u64) {
     bounds = random_bounds(edit rng)
     options = random_options(edit rng)
     check_rules(tree, bounds, options, Layout(tree, bounds, options))
+  }
+}
+
+test "fresh squarified tiles go from heaviest to lightest, and equal ones keep their order" (
+  seed: u64,
+) {
+  var rng = random.new(seed)
+  tree = random_tree(edit rng)
+  layout = Layout(tree, random_large_bounds(edit rng))
+  for at in 0..layout.tiles.size {
+    own_tiles = tiles_in(layout, at).filter(tile => tile.kind is not :remainder(_))
+    expect own_tiles.map(tile => (-tile.weight, tree.item(nodes_of(tile)[0]))).is_sorted()
   }
 }
 

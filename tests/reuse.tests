@@ -75,6 +75,14 @@ test "a child that had no row gets a tile, whichever others stay out of sight" {
   expect places(beside_a_sliver, first.reuse(beside_a_sliver, bounds)).has(3)
 }
 
+test "children with no row that come to weigh the same keep the order that they had" {
+  first = Layout(flat_tree([900, 1, 2]), bounds, plain)
+  even = flat_tree([900, 450, 450])
+  kept = places(even, first.reuse(even, bounds))
+  expect kept[3] == Rect { x: 30, width: 30, height: 20 }
+  expect kept[2] == Rect { x: 30, y: 20, width: 30, height: 20 }
+}
+
 test "a tree of another shape is refused" {
   first = Layout(flat_tree([1, 1]), bounds)
   expect first.reuse(flat_tree([1]), bounds) fails ShapeChanged {}
