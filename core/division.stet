@@ -14,7 +14,7 @@ import ./tree { Weight }
 pub data Division { places: List<Rect?>, remainder: Rect? }
 
 // Follows the rows that were chosen before, and then adds rows for the weights that come after
-// them. For the squarified tiling, those should be sorted heaviest first.
+// them. For the squarified tiling, those have to be sorted heaviest first.
 pub fn divide(
   content: Rect,
   weights: [Weight],
@@ -59,8 +59,12 @@ pub fn divide(
     rows.push(row)
   }
 
+  spec in_rows = space.places
   var places = space.places
   places.grow_to(weights.size, none)
+
+  // The places that were added are none, and so cover nothing.
+  prove every x: Int, y: Int { times_covered(places, x, y) == times_covered(in_rows, x, y) }
   Division { places, remainder: if space.free_weight > 0 { space.free } else { none } }
 }
 
