@@ -89,10 +89,7 @@ proof fn place_in_either(a: [Tile], b: [Tile], node: Node) {
   claim place_of(a + b, node) == (place_of(b, node) else place_of(a, node))
   decreases b.size
 
-  if not b.is_empty() {
-    place_in_either(a, b[..b.size - 1], node)
-    prove (a + b)[..a.size + b.size - 1] == a + b[..b.size - 1]
-  }
+  if not b.is_empty() { place_in_either(a, b[..b.size - 1], node) }
 }
 
 // Only the places of a group's own children decide whether its cuts are followed.
@@ -108,9 +105,6 @@ proof fn are_still_followed(
   require cuts.are_followed(was, content, group, hierarchy, options)
   require every child in hierarchy.children(group) { place_of(now, child) == place_of(was, child) }
   claim cuts.are_followed(now, content, group, hierarchy, options)
-
-  order = cuts.applied_to(hierarchy.children(group))
-  prove order.map(child => place_of(now, child)) == order.map(child => place_of(was, child))
 }
 
 // A group is divided only once, so its tiles and its cuts leave those of other groups alone.
@@ -154,12 +148,6 @@ proof fn follows_one_more(
 
     prove every node: Node {
       if hierarchy.is_child_of(node, group) { place_of(tiles, node) is none }
-    } by {
-      prove every earlier in 1..tiles.size {
-        not (hierarchy.is_child_of(node, group) and tiles[earlier].is_of(node))
-      } by {
-        prove is_nested(tiles, earlier, hierarchy)
-      }
     }
 
     prove every node: Node {
@@ -175,7 +163,6 @@ proof fn follows_one_more(
       }
     }
 
-    prove no_node_has_two(tiles + inside)
     are_still_followed(own, inside, tiles + inside, frame.content, group, hierarchy, options)
     prove every done in 0..at {
       follows_its_cuts(tiles + inside, done, now, hierarchy, options)
@@ -194,16 +181,6 @@ proof fn follows_one_more(
         )
       }
     }
-  }
-}
-
-proof fn children_are_distinct(hierarchy: Hierarchy, group: Node, order: [Node]) {
-  require hierarchy.has(group) and is_permutation(order, hierarchy.children(group))
-  claim are_distinct(order)
-
-  is_listed_once(hierarchy, group)
-  prove every child in order { order.count_of(child) == 1 } by {
-    permutation_count_of(order, hierarchy.children(group), child)
   }
 }
 
@@ -234,7 +211,6 @@ pub proof fn nothing_swaps(
       and place_of(earlier.tiles, b) is not none
       and place_of(later.tiles, a) is not none
       and place_of(later.tiles, b) is not none {
-    prove now.is_child_of(a, group)
     has_followed_cuts(earlier, was, old_bounds, group, a)
     has_followed_cuts(later, now, bounds, group, a)
     if earlier.cuts.get(group) is some(old_cuts)
@@ -288,13 +264,7 @@ proof fn has_followed_cuts(
     and cuts.are_followed(layout.tiles, content, group, hierarchy, layout.options)
 
   if layout.tiles.find_where(tile => tile.is_of(child)) is some(at) {
-    prove at > 0
     prove is_nested(layout.tiles, at, hierarchy)
-    if layout.tiles[at].parent is some(parent) {
-      prove layout.tiles[parent].is_of(group)
-      prove layout.tiles.find_where(tile => tile.is_of(group)) == parent
-      prove follows_its_cuts(layout.tiles, parent, layout.cuts, hierarchy, layout.options)
-    }
   }
 }
 
@@ -303,13 +273,6 @@ proof fn lines_up_each(cuts: Cuts, hierarchy: Hierarchy, group: Node, child: Nod
   require cuts.order.size == hierarchy.children(group).size
     and every position in cuts.order { 0 <= position < cuts.order.size }
   claim cuts.applied_to(hierarchy.children(group)).has(child)
-
-  prove hierarchy.children(group).has(child)
-
-  if hierarchy.children(group).find(child) is some(position) {
-    prove range_list(0, cuts.order.size)[position] == position
-    prove cuts.order.has(position)
-  }
 }
 
 proof fn lie_as_cuts_say(

@@ -3,7 +3,7 @@
 import ./options { MinSide, Tiling }
 import ./rect { Rect }
 import ./shares {
-  are_fair, are_fair_so_far, free_after, free_of, placed, hide_only_slivers, pass_only_slivers,
+  are_fair, are_fair_so_far, free_after, free_of, hide_only_slivers, pass_only_slivers, placed,
 }
 import ./space { Row, Space, all_visible, times_covered }
 import ./squarified { is_heaviest_first }
@@ -55,6 +55,8 @@ pub fn divide(
 
     spec before = space
     space.add_row(row.edge, weights[space.places.size..][..row.size])
+
+    // A new row is cut just as an old one is, so it's fair for the same reason.
     proof follows_one_more(before, space, content, weights, rows, row)
     rows.push(row)
   }
@@ -116,8 +118,6 @@ proof fn follows_one_more(
   }
 
   claim has_followed(after, content, weights, rows + [row])
-
-  prove (rows + [row])[..rows.size] == rows
 }
 
 fn next_row(space: Space, waiting: [Weight], previous: Row?, tiling: Tiling) -> Row? {

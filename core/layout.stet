@@ -7,15 +7,15 @@ import ./frame { Frame, frame_of }
 import ./options { Options, Tiling }
 import ./rect { Rect }
 import ./shares {
-  are_fair, hide_only_slivers, edge_between, ends_before, later_rows_change_no_edge,
+  are_fair, edge_between, ends_before, hide_only_slivers, later_rows_change_no_edge,
   lie_as_rows_say, lie_in_reading_order, reads_before,
 }
 import ./space { Row, times_covered }
 import ./squarified { is_heaviest_first }
 import ./strips { are_strips }
 import ./tree {
-  Hierarchy, Node, Tree, Weight, is_within_one_child, is_within_root, keeps_position,
-  has_weight_around, is_listed_once, weighs_its_parts,
+  Hierarchy, Node, Tree, Weight, has_weight_around, is_within_one_child, is_within_root,
+  keeps_position, weighs_its_parts,
 }
 
 pub data Tile {
@@ -177,7 +177,6 @@ fn divide_group(
 
   edit group_cuts = cuts.get_or_insert(group, Cuts {})
   order = group_cuts.line_up(hierarchy.children(group), weights, options.tiling)
-  proof children_are_distinct(hierarchy, group, order)
   proof weighs_its_parts(hierarchy, group)
   prove any child in hierarchy.children(group) { hierarchy.weight_of(child) > 0 }
   tiles_inside(content, parent, depth, order, edit group_cuts.rows, hierarchy, weights, options)
@@ -200,7 +199,6 @@ fn Cuts.line_up(edit self, children: [Node], weights: [Weight], tiling: Tiling) 
 
   for position in @order.size..children.size {
     invariant @order.size == position and is_permutation(@order, range_list(0, position))
-    invariant (old @order).is_prefix_of(@order)
 
     @order.push(position)
   }

@@ -2,8 +2,8 @@
 
 part of layout
 
-// The tiles nest as the tree does, every tile has a pixel unless the bounds have none, and each
-// leaf that has weight is shown once.
+// The tiles nest as the tree does and follow the cuts, every tile has a pixel unless the bounds
+// have none, and each leaf that has weight is shown once.
 spec fn Layout.shows(self, hierarchy: Hierarchy, bounds: Rect) -> Bool {
   (if @tiles.first() is some(first) { first.is_root(bounds) })
     and (every tile in @tiles { tile.is_from(hierarchy) })
@@ -242,13 +242,4 @@ proof fn shows_what_it_holds(tiles: [Tile], at: Int, hierarchy: Hierarchy) {
 proof fn are_kept_in_turn(first: Map<Node, Cuts>, second: Map<Node, Cuts>, third: Map<Node, Cuts>) {
   require are_kept(first, second) and are_kept(second, third)
   claim are_kept(first, third)
-
-  prove every group: Node {
-    if first.get(group) is some(a) { third.get(group) is some(c) and c.extends(a) }
-  } by {
-    if first.get(group) is some(a) and second.get(group) is some(b) {
-      prove b.rows == a.rows + b.rows[a.rows.size..]
-      prove a.rows.sum(row => row.size) <= b.rows.sum(row => row.size)
-    }
-  }
 }

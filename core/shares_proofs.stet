@@ -7,8 +7,8 @@ proof fn is_within_half_a_pixel(length: Int, part: Int, whole: Int) {
   claim 2 * (nearest(length, part, whole) * whole - length * part).abs() <= whole
 }
 
-// No place misleads. Its weight's share of the space that its row was cut from is more than it
-// would be a pixel smaller each way, and less than it would be a pixel larger.
+// No place misleads. Its weight's share of the space that its row was cut from is between what
+// its area would be if it were a pixel smaller each way, and a pixel larger.
 pub proof fn is_within_a_pixel_each_way(
   free: Free,
   edge: Edge,
@@ -30,8 +30,6 @@ pub proof fn is_within_a_pixel_each_way(
   is_within_half_a_pixel(length, before, row_weight)
   is_within_half_a_pixel(length, before + weight, row_weight)
   is_within_half_a_pixel(depth, row_weight, free.weight)
-  prove (long - 1) * row_weight <= length * weight <= (long + 1) * row_weight
-  prove (thick - 1) * free.weight <= depth * row_weight <= (thick + 1) * free.weight
   shares_multiply(long - 1, row_weight, length * weight, (thick - 1) * free.weight, depth)
   shares_multiply(depth, row_weight, (thick + 1) * free.weight, length * weight, long + 1)
 }
@@ -39,9 +37,6 @@ pub proof fn is_within_a_pixel_each_way(
 proof fn shares_multiply(a: Int, factor: Int, b: Int, c: Int, d: Int) {
   require a >= 0 and d >= 0 and a * factor <= b and c <= d * factor
   claim a * c <= b * d
-
-  prove a * c <= a * (d * factor)
-  prove (a * factor) * d <= b * d
 }
 
 // If a row is too thin, then each weight in it is a sliver.
@@ -49,16 +44,6 @@ pub proof fn thin_row_is_of_slivers(free: Free, edge: Edge, row_weight: Int, min
   require free.width >= 0 and free.height >= 0 and 0 <= row_weight <= free.weight
   require free.thickness(edge, row_weight) < min_side
   claim every weight in 0..=row_weight { free.is_sliver(weight, min_side) }
-
-  depth = if edge is :top { free.height } else { free.width }
-  if row_weight > 0 { is_within_half_a_pixel(depth, row_weight, free.weight) }
-  prove row_weight * depth <= min_side * free.weight by { cases depth <= min_side }
-  are_slivers_up_to(free, row_weight, depth, min_side)
-}
-
-pub proof fn are_slivers_up_to(free: Free, most: Int, side: Int, min_side: Int) {
-  require 0 <= min(free.width, free.height) <= side and most * side <= min_side * free.weight
-  claim every weight in 0..=most { free.is_sliver(weight, min_side) }
 }
 
 // Says whether `rect` ends before x or y, going away from an edge.
@@ -86,10 +71,6 @@ pub proof fn later_rows_change_no_edge(rows: [Row], more: [Row], at: Int, later:
   if more.size > rows.size {
     earlier = more[..more.size - 1]
     later_rows_change_no_edge(rows, earlier, at, later)
-    prove earlier == rows + earlier[rows.size..]
-    prove rows.sum(row => row.size) <= earlier.sum(row => row.size)
-  } else {
-    prove more == rows
   }
 }
 
@@ -122,17 +103,10 @@ pub proof fn lie_as_rows_say(
     before = free_after(content, weights, earlier, places[..start])
     shown = placed(weights[start..places.size], places[start..])
     stay_in_content(content, weights, earlier, places[..start])
-    prove every each in shown { each >= 0 }
-    prove before.thickness(last.edge, shown.sum()) >= 0 by {
-      fits_in_depth(before, last.edge, shown.sum())
-    }
+    prove before.thickness(last.edge, shown.sum()) >= 0
 
     if at < start {
       lie_as_rows_say(content, weights, earlier, places[..start], at, later)
-    }
-
-    if at >= start {
-      lies_in_row(before, last.edge, shown, places[start..], at - start)
     }
 
     if start <= later < places.size {
@@ -180,19 +154,12 @@ pub proof fn lie_in_reading_order(
     before = free_after(content, weights, earlier, places[..start])
     shown = placed(weights[start..places.size], places[start..])
     stay_in_content(content, weights, earlier, places[..start])
-    fits_in_depth(before, last.edge, shown.sum())
-    prove every each in shown { each >= 0 }
     if last.edge is :left { fills_its_row(before, shown, places[start..]) }
     if at < start {
       lie_in_reading_order(content, weights, earlier, places[..start], at, later)
     }
 
-    if at >= start {
-      lies_in_row(before, last.edge, shown, places[start..], at - start)
-    }
-
     if start <= later < places.size {
-      lies_in_row(before, last.edge, shown, places[start..], later - start)
       if at >= start {
         lie_along_row(before, last.edge, shown, places[start..], at - start, later - start)
       }
@@ -203,12 +170,6 @@ pub proof fn lie_in_reading_order(
 proof fn fills_its_row(free: Free, shown: [Int], places: [Rect?]) {
   require free.has_fair_row(:left, shown, places) and places.size == 1 and free.height >= 0
   claim if places[0] is some(rect) { rect.y == free.y and rect.height == free.height }
-
-  if places[0] is not none {
-    prove shown == [shown[0]] and shown[..0].sum() == 0
-    prove nearest(free.height, 0, shown[0]) == 0
-      and nearest(free.height, shown[0], shown[0]) == free.height
-  }
 }
 
 proof fn stay_in_content(content: Rect, weights: [Int], rows: [Row], places: [Rect?]) {
@@ -223,21 +184,7 @@ proof fn stay_in_content(content: Rect, weights: [Int], rows: [Row], places: [Re
     earlier = rows[..rows.size - 1]
     start = places.size - last.size
     stay_in_content(content, weights, earlier, places[..start])
-    fits_in_depth(
-      free_after(content, weights, earlier, places[..start]),
-      last.edge,
-      placed(weights[start..places.size], places[start..]).sum(),
-    )
   }
-}
-
-proof fn fits_in_depth(free: Free, edge: Edge, row_weight: Int) {
-  require free.width >= 0 and free.height >= 0
-
-  spec depth = if edge is :top { free.height } else { free.width }
-  claim 0 <= free.thickness(edge, row_weight) <= depth
-
-  if 0 < row_weight < free.weight { grows_with_part(depth, 0, row_weight, free.weight) }
 }
 
 proof fn lies_in_row(free: Free, edge: Edge, shown: [Int], places: [Rect?], at: Int) {
@@ -247,16 +194,6 @@ proof fn lies_in_row(free: Free, edge: Edge, shown: [Int], places: [Rect?], at: 
   spec rest = free.without_row(edge, shown.sum())
   claim if places[at] is some(rect) {
     rect.x >= free.x and rect.y >= free.y and ends_before(rect, edge, rest.x, rest.y)
-  }
-
-  if places[at] is not none {
-    prove shown[..at].sum() >= 0 and shown.sum() > 0
-    grows_with_part(
-      if edge is :top { free.width } else { free.height },
-      0,
-      shown[..at].sum(),
-      shown.sum(),
-    )
   }
 }
 
@@ -268,8 +205,6 @@ proof fn lie_along_row(free: Free, edge: Edge, shown: [Int], places: [Rect?], at
   }
 
   if places[at] is not none and places[later] is not none {
-    prove shown[..later] == shown[..at] + [shown[at]] + shown[at + 1..later]
-    prove 0 <= shown[..at].sum() + shown[at] <= shown[..later].sum() and shown.sum() > 0
     grows_with_part(
       if edge is :top { free.width } else { free.height },
       shown[..at].sum() + shown[at],

@@ -5,7 +5,7 @@
 
 import ./options { MinSide }
 import ./rect { Edge, Length, Rect }
-import ./shares { free_of, nearest, placed, are_slivers_up_to, thin_row_is_of_slivers }
+import ./shares { free_of, nearest, placed, thin_row_is_of_slivers }
 import ./tree { Weight }
 
 // The next `size` weights go side by side along this edge.
@@ -68,18 +68,9 @@ pub fn Space.add_row(edit self, edge: Edge, weights: [Weight]) {
   row_weight = shown.sum()
   thickness = @thickness(edge, row_weight)
   prove @min_side * weights.sum() <= @min_side * @free_weight
-  prove every at, weight in weights {
-    shown[at] == weight or before.is_sliver(weight, @min_side)
-  } by {
-    if shown[at] != weight {
-      are_slivers_up_to(before, weight, @free.breadth(edge), @min_side)
-    }
-  }
 
   if thickness < @min_side {
     proof thin_row_is_of_slivers(before, edge, row_weight, @min_side)
-    prove every weight in shown { weight <= row_weight }
-    prove every weight in weights { before.is_sliver(weight, @min_side) }
     @places.grow_by(weights.size, none)
     prove every each in placed(weights, @places[start..]) { each == 0 }
     return
@@ -89,7 +80,6 @@ pub fn Space.add_row(edit self, edge: Edge, weights: [Weight]) {
   places = split(row, edge.other(), shown)
   prove all_visible(places, @min_side)
   prove placed(weights, places) == shown
-  prove before.has_fair_row(edge, shown, places)
   @places.append(places)
   @free_weight -= row_weight
 }
@@ -140,7 +130,6 @@ pub fn without_slivers(weights: [Weight], row_length: Length, min_side: MinSide)
 
     weight = weights[at]
     if is_sliver(weight, total + weight, row_length, min_side) {
-      prove heaviest_first.sum(each => weights[each]) == weights.sum()
       prove total + weight <= weights.sum()
       prove weight * row_length <= min_side * weights.sum()
       prove every later in heaviest_first[done..] {

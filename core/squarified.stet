@@ -1,7 +1,7 @@
 // Chooses rows by the squarified method of Bruls, Huizing and van Wijk (2000).
 
 import ./rect { Edge }
-import ./shares { are_slivers_up_to, free_of, thin_row_is_of_slivers }
+import ./shares { free_of, thin_row_is_of_slivers }
 import ./space { Row, Space, is_sliver }
 import ./tree { Weight }
 
@@ -48,9 +48,6 @@ pub fn next_row(space: Space, waiting: [Weight]) -> Row? {
   prove if size == 0 and waiting.first() is some(heaviest) and heaviest <= space.free_weight {
     heaviest * length <= space.min_side * space.free_weight
       and every weight in 0..=heaviest { free.is_sliver(weight, space.min_side) }
-  } by {
-    prove waiting[0] * length <= space.min_side * waiting[0]
-    are_slivers_up_to(free, waiting[0], length, space.min_side)
   }
 
   none

@@ -116,24 +116,9 @@ pub proof fn weighs_its_parts(hierarchy: Hierarchy, node: Node) {
     == (entry.weight else entry.children.sum(child => hierarchy.weight_of(child)))
 
   weighs_its_children(hierarchy, hierarchy.entries.size, node)
-  prove entry.weight is none or entry.children.is_empty() by {
-    if not entry.children.is_empty() { prove hierarchy.is_child_of(entry.children[0], node) }
-  }
 
   prove every child in entry.children {
     hierarchy.weight_of(child) == hierarchy.weight_before(hierarchy.entries.size, child)
-  }
-}
-
-proof fn outweighs_what_it_holds(hierarchy: Hierarchy, node: Node, outer: Node) {
-  require hierarchy.has(node) and hierarchy.is_within(node, outer)
-  claim hierarchy.weight_of(outer) >= hierarchy.weight_of(node)
-  decreases Int(node)
-
-  if node != outer and hierarchy.entries[node].parent is some(parent) {
-    outweighs_what_it_holds(hierarchy, parent, outer)
-    weighs_its_parts(hierarchy, parent)
-    prove hierarchy.entries[parent].children.has(node)
   }
 }
 
@@ -142,11 +127,6 @@ pub proof fn has_weight_around(hierarchy: Hierarchy, outer: Node) {
   claim every leaf: Node {
     if hierarchy.has_weight(leaf) and hierarchy.is_within(leaf, outer) {
       hierarchy.weight_of(outer) > 0
-    }
-  } by {
-    if hierarchy.has_weight(leaf) and hierarchy.is_within(leaf, outer) {
-      weighs_its_parts(hierarchy, leaf)
-      outweighs_what_it_holds(hierarchy, leaf, outer)
     }
   }
 }
@@ -181,11 +161,6 @@ proof fn weighs_one_more(hierarchy: Hierarchy, last: Node, nodes: [Node]) {
   if not nodes.is_empty() { weighs_one_more(hierarchy, last, nodes[..nodes.size - 1]) }
 }
 
-pub proof fn is_listed_once(hierarchy: Hierarchy, group: Node) {
-  require hierarchy.has(group)
-  claim every child in hierarchy.children(group) { hierarchy.children(group).count_of(child) == 1 }
-}
-
 spec fn is_ascending(nodes: [Node]) -> Bool {
   every at in 0..nodes.size {
     every earlier in 0..at { Int(nodes[earlier]) < Int(nodes[at]) }
@@ -201,15 +176,5 @@ pub proof fn keeps_position(was: Hierarchy, now: Hierarchy, group: Node, positio
     and now.children(group)[position] == was.children(group)[position]
   decreases position
 
-  (earlier, later) = (was.children(group), now.children(group))
   if position > 0 { keeps_position(was, now, group, position - 1) }
-  prove every node: Node {
-    if was.has(node) { was.is_child_of(node, group) == now.is_child_of(node, group) }
-  }
-
-  prove now.is_child_of(earlier[position], group)
-  prove later.has(earlier[position])
-  prove position < later.size and Int(later[position]) <= Int(earlier[position])
-  prove was.is_child_of(later[position], group)
-  prove earlier.has(later[position])
 }
