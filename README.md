@@ -78,8 +78,8 @@ A tile has a `rect`, a `weight`, a `depth`, the position of its `parent` in `til
 | `padding` | 0 | The margin around a group's children, where there's room for it. |
 
 Reused cuts keep tiles in place at the cost of their shapes, so make a fresh layout once the weights
-have drifted far. A layout of a million nodes took at most a quarter of a second
-when test/large.stet was timed.
+have drifted far. A layout of a million nodes takes a few tenths of a second at most, as
+timed by test/large.stet.
 
 ## The demo
 demo/main.stet reads lines of a weight and a path, and draws them as SVG.
@@ -95,18 +95,45 @@ These hold for every layout that's returned, fresh or reused, with any options:
   comes before it. With no padding, a group's header and content area make up its whole tile.
 - Each leaf with a positive weight has exactly one tile of its own or is in exactly one remainder,
   and never both.
-- A group that has a header or padding still has `min_side` pixels each way for its children, and a
-  header is never taller than the content area.
+- Tiles nest as the tree's nodes do. Each has the right `depth`, and its `weight` is the total of the
+  leaves that it stands for, which is never 0.
+- A group gets its padding, and then its header, exactly when there's room. So one that has either
+  still has `min_side` pixels each way for its children, and a header is never taller than the
+  content area.
 - Every tile but the root's or a remainder is at least `min_side` pixels each way. Every tile has at
   least one pixel, unless `bounds` has none.
+- Size is shown as area. A group is cut a row at a time, and each cut is at the whole pixel nearest
+  to what the weights ask of the space being cut, except that a line of pixels is kept for whatever
+  is left. So a child's own tile is within a pixel each way of its share of the space that was left
+  for its row. That isn't its share of the whole group, since rounding can add up over many thin
+  rows. NOTES.md has an example.
+- In squarified tiles, only slivers are gathered. A gathered child's share of the space that it was
+  offered is at most `min_side` times that space's longer side. In strips, that's proved only of a
+  child that a strip passes over, and not of those after the last strip.
+- In strips, a later child's tile is further along the same strip, or in a lower one.
+
+These hold for `reuse`:
+- It fails exactly when a node of the last layout's tree is missing or has another parent.
+- Every group keeps its rows and the order of the children in them, even while it's out of sight.
+- Two siblings never swap, however many reuses apart. If both have tiles in two layouts, one is
+  above the other in both, or to its left in both.
+
+`add_leaf`, `add_group` and `set_weight` are proved to make just the change that's asked for. A
+weight is refused exactly when it's negative or the total wouldn't fit, and then nothing changes.
+
+The proofs are about calls that return. The code is generic, and is proved for a `Tree<Int>`. A
+layout never looks at the items.
 
 ## What's only tested
-- That areas follow weights, that tiles are nearly square, and that only slivers are gathered. The
-  squarified tiles are compared with a plain version of the published method.
-- That a group with room does get its header, and that strips are in order.
-- That reusing cuts swaps no tiles, and moves none if nothing has changed.
-- That a `Tree` matches what you put in it, that tiles nest as its nodes do, and each tile's `weight`
-  and `depth`.
+- That reusing cuts moves no tile if nothing has changed.
+- That tiles are nearly square. The squarified ones are compared with a plain version of the
+  published method, and in a fresh layout go from heaviest to lightest, with ties in order.
+- That only slivers are left after the last strip. Close calls between a tile and a sliver, in
+  either tiling, have only examples.
+- That a tile's area is close to its share of the whole group, on flat trees of up to 400 leaves.
+- That a group has at most one remainder, which comes last, and that strips are listed in `tiles` in
+  reading order.
+- That `Tree.of` copies your tree faithfully, and that the calls which read a tree are right.
 - That a layout always finishes without a panic, on trees up to a million nodes wide or deep.
 
 Adding a child to a leaf, or setting a group's weight, is checked at run time and panics. A `Node`
