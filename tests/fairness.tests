@@ -37,13 +37,27 @@ test "a tile is within two pixels each way of its fair area, and only slivers ar
   }
 }
 
-// Rule 4 in NOTES.md allows this, and its first open question asks whether it should.
-test "many thin strips that all round down leave the pixels to the tile after them" {
+test "a tile that follows many thin strips is no larger than its share" {
   weights = List.filled(22_934, 5) + [22_934]
   tiles = tiles_for(weights, Rect { width: 800, height: 600 }, :strips)
 
   // It's a sixth of the weight, so its fair height is 100.
-  expect tiles.last()?.rect == Rect { y: 488, width: 800, height: 112 }
+  expect tiles.last() is some(last) and last.rect.width == 800 and 99 <= last.rect.height <= 101
+}
+
+test "equal weights at the two ends of a crowded bar get equal tiles" {
+  weights: List<Int> = [500] + List.filled(220, 42) + [500]
+  tiles = tiles_for(weights, Rect { width: 1000, height: 7 }, :strips)
+  expect tiles.filter(tile => tile.weight == 500).map(tile => tile.rect.width) == [49, 49]
+}
+
+test "a remainder that follows many thin rows is within a line of pixels of its share" {
+  weights = List.filled(25_000, 10) + List.filled(20_000, 1)
+  bounds = Rect { width: 800, height: 600 }
+  remainder = tiles_for(weights, bounds, :squarified).last() else panic("there are tiles")
+  fair = area(bounds) * F64(remainder.weight) / F64(weights.sum())
+  expect remainder.kind is :remainder(_)
+  expect (area(remainder.rect) - fair).abs() <= 800.0
 }
 
 test "with pixels to spare, nothing is gathered and areas are all but exact" {
