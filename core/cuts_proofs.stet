@@ -28,8 +28,8 @@ spec fn are_distinct(nodes: [Node]) -> Bool {
   }
 }
 
-// The tiles of these children are what comes of cutting the rows fairly, by their weights, and only
-// slivers are left without one.
+// The tiles of these children are what comes of cutting the rows fairly, by their weights. They
+// keep in proportion to the whole, and only slivers are left without one.
 spec fn follow_rows(
   tiles: [Tile],
   content: Rect,
@@ -41,6 +41,7 @@ spec fn follow_rows(
   weights = order.map(child => hierarchy.weight_of(child))
   places = order.map(child => place_of(tiles, child))
   are_fair(content, weights, rows, places)
+    and keep_in_proportion(content, weights, rows, places[..rows.sum(row => row.size)])
     and hide_only_slivers(content, weights, rows, places, options.tiling, options.min_side)
 }
 

@@ -3,7 +3,8 @@
 import ./options { MinSide, Tiling }
 import ./rect { Rect }
 import ./shares {
-  are_fair, are_fair_so_far, free_after, free_of, hide_only_slivers, pass_only_slivers, placed,
+  are_fair, are_fair_so_far, free_after, free_of, hide_only_slivers, keep_in_proportion,
+  pass_only_slivers, placed,
 }
 import ./space { Row, Space, all_visible, times_covered }
 import ./squarified { is_heaviest_first }
@@ -29,6 +30,7 @@ pub fn divide(
   claim result.places.size == weights.size and all_visible(result.places, min_side)
   claim if tiling is :strips and are_strips(old rows) { are_strips(rows) }
   claim are_fair(content, weights, rows, result.places)
+  claim keep_in_proportion(content, weights, rows, result.places[..rows.sum(row => row.size)])
   claim hide_only_slivers(content, weights, rows, result.places, tiling, min_side)
   claim every at, weight in weights { weight > 0 or result.places[at] is none }
   claim (result.remainder is none) == all_placed(weights, result.places)
@@ -89,6 +91,7 @@ spec fn is_part_way(space: Space, content: Rect, weights: [Weight], min_side: In
 spec fn has_followed(space: Space, content: Rect, weights: [Weight], rows: [Row]) -> Bool {
   space.places.size == rows.sum(row => row.size)
     and are_fair_so_far(content, weights, rows, space.places)
+    and keep_in_proportion(content, weights, rows, space.places)
     and pass_only_slivers(content, weights, rows, space.places, space.min_side)
     and free_of(space.free, space.free_weight) == free_after(content, weights, rows, space.places)
 }

@@ -7,8 +7,8 @@ import ./frame { Frame, frame_of }
 import ./options { Options, Tiling }
 import ./rect { Rect }
 import ./shares {
-  are_fair, edge_between, ends_before, hide_only_slivers, later_rows_change_no_edge,
-  lie_as_rows_say, lie_in_reading_order, reads_before,
+  are_fair, edge_between, ends_before, hide_only_slivers, keep_in_proportion,
+  later_rows_change_no_edge, lie_as_rows_say, lie_in_reading_order, reads_before,
 }
 import ./space { Row, times_covered }
 import ./squarified { is_heaviest_first }

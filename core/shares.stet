@@ -113,6 +113,36 @@ pub spec fn Free.has_fair_place(
   }
 }
 
+// Rounding doesn't add up. After each row, what's left has its weight's share of the whole content
+// area, give or take one line of pixels along the longest row so far.
+pub spec fn keep_in_proportion(
+  content: Rect,
+  weights: [Int],
+  rows: [Row],
+  places: [Rect?],
+) -> Bool {
+  last = rows.last() else return true
+  start = places.size - last.size
+  if start < 0 or places.size > weights.size { return false }
+
+  left = free_after(content, weights, rows, places)
+  keep_in_proportion(content, weights, rows[..rows.size - 1], places[..start])
+    and (
+      left.width * left.height * weights.sum() - content.width * content.height * left.weight
+    ).abs() <= longest_row(content, weights, rows, places) * weights.sum()
+}
+
+pub spec fn longest_row(content: Rect, weights: [Int], rows: [Row], places: [Rect?]) -> Int {
+  last = rows.last() else return 0
+  start = places.size - last.size
+  if start < 0 or places.size > weights.size { return 0 }
+
+  earlier = rows[..rows.size - 1]
+  free = free_after(content, weights, earlier, places[..start])
+  length = if last.edge is :top { free.width } else { free.height }
+  max(length, longest_row(content, weights, earlier, places[..start]))
+}
+
 // A weight's share of this space is no more than a tile of the least thickness along its longer
 // side.
 pub spec fn Free.is_sliver(self, weight: Int, min_side: Int) -> Bool {
