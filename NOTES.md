@@ -1,11 +1,6 @@
 # Notes
 
 ## Open questions
-- **May rounding add up from row to row?** Rule 4 measures each cut against the space that's left,
-  so what a row gains or loses passes to the rows after it. Many thin rows can all round the same
-  way. In 800x600 strips, a tile that follows 22,934 equal small ones is 12% too large, and with a
-  `min_side` of 1 one can be 55% too large. Measuring against the whole group would mend that, but
-  it changes rule 4 and moves tiles.
 - **What is padding?** SPEC.md doesn't say. Here it's a margin around a group's children, and not a
   gap between them, so they cover the content area exactly even with padding.
 - **When do children "still have room"?** Here, when the content area under the header is at least
@@ -18,8 +13,9 @@
    exactly one remainder tile.
 3. A title band never crowds out what it names. A group gets one only if its children still have
    room.
-4. Size is shown as area. Each cut is at the whole pixel nearest to what the weights ask of the
-   space being cut, except that a line of pixels is always kept for a remainder.
+4. Size is shown as area. Each cut is within a pixel of what the weights ask of the space being cut,
+   and rounding never adds up: what's left after a row is within a line of pixels of its share of
+   the whole group.
 5. A tile is big enough to see. A sliver goes into the remainder, which has at least one pixel.
 6. Strips keep the children in the order that I gave them.
 7. When I reuse the cuts, tiles keep their rows and their order, and the rules above still hold. If
@@ -27,6 +23,10 @@
 
 ## Other rules that a user would notice
 - Headers and padding come out of a group's own tile, so areas compare exactly only among siblings.
+- A cut is at the nearest pixel, unless a row has to be rounded the other way to keep rule 4. So a
+  child whose share is less than a pixel short of `min_side` may get a tile or be gathered.
+- A row always leaves a line of pixels for whatever comes after it. With a `min_side` of 1, even the
+  lightest children can have tiles in that line.
 - The root is framed like any other group, and keeps its tile however small the bounds are.
 - If the bounds have no pixels, the root's children are all in a remainder that has none either.
 - A tree that weighs nothing has no tiles, not even the root's.

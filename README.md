@@ -102,11 +102,11 @@ These hold for every layout that's returned, fresh or reused, with any options:
   content area.
 - Every tile but the root's or a remainder is at least `min_side` pixels each way. Every tile has at
   least one pixel, unless `bounds` has none.
-- Size is shown as area. A group is cut a row at a time, and each cut is at the whole pixel nearest
-  to what the weights ask of the space being cut, except that a line of pixels is kept for whatever
-  is left. So a child's own tile is within a pixel each way of its share of the space that was left
-  for its row. That isn't its share of the whole group, since rounding can add up over many thin
-  rows. NOTES.md has an example.
+- Size is shown as area. A group is cut a row at a time, and a child's own tile is within a pixel
+  each way of its share of the space that was left for its row.
+- Rounding doesn't add up. The space that's left after each row, which in the end is the remainder,
+  has its share of the whole content area, give or take a line of pixels along the longest row so
+  far.
 - In squarified tiles, only slivers are gathered. A gathered child's share of the space that it was
   offered is at most `min_side` times that space's longer side. In strips, that's proved only of a
   child that a strip passes over, and not of those after the last strip.
@@ -130,7 +130,6 @@ layout never looks at the items.
   published method, and in a fresh layout go from heaviest to lightest, with ties in order.
 - That only slivers are left after the last strip. Close calls between a tile and a sliver, in
   either tiling, have only examples.
-- That a tile's area is close to its share of the whole group, on flat trees of up to 400 leaves.
 - That a group has at most one remainder, which comes last, and that strips are listed in `tiles` in
   reading order.
 - That `Tree.of` copies your tree faithfully, and that the calls which read a tree are right.

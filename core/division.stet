@@ -3,8 +3,8 @@
 import ./options { MinSide, Tiling }
 import ./rect { Rect }
 import ./shares {
-  are_fair, are_fair_so_far, free_after, free_of, hide_only_slivers, keep_in_proportion,
-  pass_only_slivers, placed,
+  are_fair, are_fair_so_far, free_after, hide_only_slivers, keep_in_proportion, longest_row,
+  pass_only_slivers, placed, row_keeps_proportion,
 }
 import ./space { Row, Space, all_visible, times_covered }
 import ./squarified { is_heaviest_first }
@@ -81,6 +81,7 @@ spec fn all_placed(weights: [Weight], places: [Rect?]) -> Bool {
 spec fn is_part_way(space: Space, content: Rect, weights: [Weight], min_side: Int) -> Bool {
   done = space.places.size
   space.whole == content
+    and space.whole_weight == weights.sum()
     and space.min_side == min_side
     and done <= weights.size
     and space.free_weight >= weights[done..].sum()
@@ -93,7 +94,7 @@ spec fn has_followed(space: Space, content: Rect, weights: [Weight], rows: [Row]
     and are_fair_so_far(content, weights, rows, space.places)
     and keep_in_proportion(content, weights, rows, space.places)
     and pass_only_slivers(content, weights, rows, space.places, space.min_side)
-    and free_of(space.free, space.free_weight) == free_after(content, weights, rows, space.places)
+    and space.as_free() == free_after(content, weights, rows, space.places)
 }
 
 proof fn follows_one_more(
@@ -107,20 +108,27 @@ proof fn follows_one_more(
   spec start = before.places.size
 
   require has_followed(before, content, weights, rows)
+  require before.whole == content and before.whole_weight == weights.sum()
   require start + row.size == after.places.size <= weights.size
     and after.places[..start] == before.places
 
-  spec free = free_of(before.free, before.free_weight)
+  spec free = before.as_free()
   spec shown = placed(weights[start..after.places.size], after.places[start..])
 
   require free.has_fair_row(row.edge, shown, after.places[start..])
-  require free_of(after.free, after.free_weight) == free.without_row(row.edge, shown.sum())
+  require after.as_free() == free.without_row(row.edge, shown.sum())
 
   require after.min_side == before.min_side and every at in start..after.places.size {
     after.places[at] is not none or free.is_sliver(weights[at], after.min_side)
   }
 
   claim has_followed(after, content, weights, rows + [row])
+
+  longest = longest_row(content, weights, rows + [row], after.places)
+  prove free.is_within(longest_row(content, weights, rows, before.places))
+  prove longest >= longest_row(content, weights, rows, before.places)
+  prove free.is_within(longest)
+  row_keeps_proportion(free, row.edge, shown.sum(), longest)
 }
 
 fn next_row(space: Space, waiting: [Weight], previous: Row?, tiling: Tiling) -> Row? {

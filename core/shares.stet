@@ -7,11 +7,21 @@ import ./rect { Edge, Rect }
 import ./space { Row }
 import ./strips { are_strips }
 
-// A space that's still to be cut, and the weight that it stands for.
-pub spec data Free { x: Int, y: Int, width: Int, height: Int, weight: Int }
+// A space that's still to be cut and the weight that it stands for, with the area and the weight
+// that there were before any row.
+pub spec data Free {
+  x: Int,
+  y: Int,
+  width: Int,
+  height: Int,
+  weight: Int,
+  whole_area: Int,
+  whole_weight: Int,
+}
 
-pub spec fn free_of(rect: Rect, weight: Int) -> Free {
-  Free { x: rect.x, y: rect.y, width: rect.width, height: rect.height, weight }
+spec fn uncut(content: Rect, weight: Int) -> Free {
+  Rect { x, y, width, height } = content
+  Free { x, y, width, height, weight, whole_area: width * height, whole_weight: weight }
 }
 
 // Returns the whole number that's nearest to `part / whole` of a length. A half rounds up.
@@ -26,7 +36,19 @@ pub spec fn nearest(length: Int, part: Int, whole: Int) -> Int {
 pub spec fn Free.thickness(self, edge: Edge, row_weight: Int) -> Int {
   depth = if edge is :top { @height } else { @width }
   if row_weight <= 0 or depth <= 0 { return 0 }
-  if row_weight >= @weight { depth } else { min(nearest(depth, row_weight, @weight), depth - 1) }
+  if row_weight >= @weight { depth } else { min(@rounded_thickness(edge, row_weight), depth - 1) }
+}
+
+// Returns the nearest pixel to a row's share, or the one on the other side of its share if the
+// nearest would leave the rest a line away from their share of the whole.
+pub spec fn Free.rounded_thickness(self, edge: Edge, row_weight: Int) -> Int {
+  (length, depth) = if edge is :top { (@width, @height) } else { (@height, @width) }
+  near = nearest(depth, row_weight, @weight)
+  fair = @whole_area * (@weight - row_weight)
+  leaves_too_much = length * (depth - near - 1) * @whole_weight > fair
+  leaves_too_little = length * (depth - near + 1) * @whole_weight <= fair
+  if near > 0 and near * @weight < depth * row_weight and leaves_too_much { return near + 1 }
+  if near * @weight > depth * row_weight and leaves_too_little { near - 1 } else { near }
 }
 
 pub spec fn Free.without_row(self, edge: Edge, row_weight: Int) -> Free {
@@ -71,7 +93,7 @@ pub spec fn are_fair_so_far(content: Rect, weights: [Int], rows: [Row], places: 
 
 // Returns what those rows leave. It stands for every weight that has no place in them.
 pub spec fn free_after(content: Rect, weights: [Int], rows: [Row], places: [Rect?]) -> Free {
-  whole = free_of(content, weights.sum())
+  whole = uncut(content, weights.sum())
   last = rows.last() else return whole
   start = places.size - last.size
   if start < 0 or places.size > weights.size { return whole }
@@ -85,7 +107,8 @@ pub spec fn free_after(content: Rect, weights: [Int], rows: [Row], places: [Rect
 // across it is where the weights so far ask.
 pub spec fn Free.has_fair_row(self, edge: Edge, shown: [Int], places: [Rect?]) -> Bool {
   total = shown.sum()
-  total <= @weight and shown.size == places.size and every at, place in places {
+  has_room = total <= @weight and (total == 0 or @thickness(edge, total) > 0)
+  has_room and shown.size == places.size and every at, place in places {
     if place is some(rect) {
       shown[at] > 0 and @has_fair_place(edge, rect, shown[..at].sum(), shown[at], total)
     }

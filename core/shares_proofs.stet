@@ -39,6 +39,51 @@ proof fn shares_multiply(a: Int, factor: Int, b: Int, c: Int, d: Int) {
   claim a * c <= b * d
 }
 
+// Says whether this space is within so many pixels of its share of the whole.
+pub spec fn Free.is_within(self, pixels: Int) -> Bool {
+  (@width * @height * @whole_weight - @whole_area * @weight).abs() <= pixels * @whole_weight
+}
+
+// An exact cut would only shrink the error that a space has, and a cut is never rounded so as to
+// take the error past one line.
+pub proof fn row_keeps_proportion(free: Free, edge: Edge, row_weight: Int, longest: Int) {
+  require free.width >= 0 and free.height >= 0 and 0 <= row_weight <= free.weight
+  require free.whole_area >= 0 and free.whole_weight > 0 and free.is_within(longest)
+  require longest >= if edge is :top { free.width } else { free.height }
+  require row_weight == 0 or free.thickness(edge, row_weight) > 0
+  claim free.without_row(edge, row_weight).is_within(longest)
+
+  (length, depth) = if edge is :top { (free.width, free.height) } else { (free.height, free.width) }
+  if 0 < row_weight < free.weight {
+    thickness = free.thickness(edge, row_weight)
+    limit = longest * free.whole_weight
+    line = length * free.whole_weight
+    was = line * depth - free.whole_area * free.weight
+    now = line * (depth - thickness) - free.whole_area * (free.weight - row_weight)
+    short = depth * row_weight - thickness * free.weight
+    is_within_half_a_pixel(depth, row_weight, free.weight)
+    prove 0 <= line <= limit
+    prove now * free.weight == was * (free.weight - row_weight) + line * short
+    error_shrinks(was, now, limit, free.weight - row_weight, free.weight, line, short)
+    prove if short > 0 { now <= line }
+    prove if short < 0 { now >= -line }
+  }
+}
+
+proof fn error_shrinks(
+  was: Int,
+  now: Int,
+  limit: Int,
+  part: Int,
+  whole: Int,
+  line: Int,
+  short: Int,
+) {
+  require was.abs() <= limit and 0 < part <= whole and line >= 0
+  require now * whole == was * part + line * short
+  claim (short < 0 or now >= -limit) and (short > 0 or now <= limit)
+}
+
 // If a row is too thin, then each weight in it is a sliver.
 pub proof fn thin_row_is_of_slivers(free: Free, edge: Edge, row_weight: Int, min_side: Int) {
   require free.width >= 0 and free.height >= 0 and 0 <= row_weight <= free.weight

@@ -5,7 +5,7 @@
 
 import ./options { MinSide }
 import ./rect { Edge, Length, Rect }
-import ./shares { free_of, nearest, placed, thin_row_is_of_slivers }
+import ./shares { Free, nearest, placed, thin_row_is_of_slivers }
 import ./tree { Weight }
 
 // The next `size` weights go side by side along this edge.
@@ -19,6 +19,7 @@ pub type Space {
   // The place of each weight that has been in a row, or none if it was too small.
   pub readonly places: List<Rect?>,
   pub readonly whole: Rect,
+  pub readonly whole_weight: Weight,
 }
   // Each pixel of the whole is either free or in one place.
   claim every x: Int, y: Int {
@@ -27,6 +28,7 @@ pub type Space {
   // There are free pixels exactly as long as there's weight for them to show.
   claim @free.is_empty() == (@free_weight == 0 or @whole.is_empty())
   claim all_visible(@places, @min_side)
+  claim @whole_weight > 0 and @free_weight <= @whole_weight
 
 pub spec fn times_covered(places: [Rect?], x: Int, y: Int) -> Int {
   places.count(place => place is some(rect) and rect.contains(x, y))
@@ -38,21 +40,32 @@ pub spec fn all_visible(places: [Rect?], min_side: Int) -> Bool {
   }
 }
 
-pub fn Space.new(whole: Rect, total_weight: Weight, min_side: MinSide) -> Space {
-  proved require total_weight > 0
+pub spec fn Space.as_free(self) -> Free {
+  Free {
+    x: @free.x,
+    y: @free.y,
+    width: @free.width,
+    height: @free.height,
+    weight: @free_weight,
+    whole_area: @whole.width * @whole.height,
+    whole_weight: @whole_weight,
+  }
+}
 
-  Space { whole, free: whole, free_weight: total_weight, min_side, places: [] }
+pub fn Space.new(whole: Rect, whole_weight: Weight, min_side: MinSide) -> Space {
+  proved require whole_weight > 0
+
+  Space { whole, whole_weight, free: whole, free_weight: whole_weight, min_side, places: [] }
 }
 
 // Places the next weights side by side along an edge, and passes over those that would be slivers.
 pub fn Space.add_row(edit self, edge: Edge, weights: [Weight]) {
   proved require weights.sum() <= @free_weight
   spec start = old @places.size
-  spec before = free_of(old @free, old @free_weight)
+  spec before = (old self).as_free()
 
   claim before.has_fair_row(edge, placed(weights, @places[start..]), @places[start..])
-  claim free_of(@free, @free_weight)
-    == before.without_row(edge, placed(weights, @places[start..]).sum())
+  claim @as_free() == before.without_row(edge, placed(weights, @places[start..]).sum())
   claim every at, weight in weights {
     @places[start + at] is not none or before.is_sliver(weight, @min_side)
   }
@@ -62,7 +75,9 @@ pub fn Space.add_row(edit self, edge: Edge, weights: [Weight]) {
   claim @free_weight >= old @free_weight - weights.sum()
   claim (@free_weight == old @free_weight - weights.sum())
     == every at, weight in weights { weight == 0 or @places[start + at] is not none }
-  claim identical(@whole, old @whole) and @min_side == old @min_side
+  claim identical(@whole, old @whole)
+    and @whole_weight == old @whole_weight
+    and @min_side == old @min_side
 
   shown = without_slivers(weights, @free.breadth(edge), @min_side)
   row_weight = shown.sum()
@@ -92,12 +107,39 @@ pub fn Space.is_thick_enough(self, edge: Edge, row_weight: Weight) -> Bool {
 // pixels is too, so that a remainder can't vanish.
 fn Space.thickness(self, edge: Edge, row_weight: Weight) -> Length {
   require row_weight <= @free_weight
-  claim result == free_of(@free, @free_weight).thickness(edge, row_weight)
+  claim result == @as_free().thickness(edge, row_weight)
 
   depth = @free.depth(edge)
   if row_weight == 0 or depth == 0 { return 0 }
   if row_weight == @free_weight { return depth }
-  min(share(depth, row_weight, @free_weight), depth - 1)
+  min(@rounded_thickness(edge, row_weight), depth - 1)
+}
+
+// Rounds a row's share of the depth to the nearest pixel. Many rows could all round the same way
+// and distort whatever comes after them, so a row is rounded the other way if it would leave the
+// rest a whole line of pixels from their share of the whole. A row that rounds to nothing stays so.
+fn Space.rounded_thickness(self, edge: Edge, row_weight: Weight) -> Int {
+  claim result == @as_free().rounded_thickness(edge, row_weight)
+
+  depth = @free.depth(edge)
+  thickness = share(depth, row_weight, @free_weight)
+  if thickness == 0 { return 0 }
+
+  line = @free.breadth(edge)
+  surplus = i128(line) * (depth - thickness) - @fair_area(@free_weight - row_weight)
+  rounding = i128(thickness) * @free_weight - i128(depth) * row_weight
+  spec fair = @whole.width * @whole.height * (@free_weight - row_weight)
+  prove (surplus > line) == (line * (depth - thickness - 1) * @whole_weight > fair)
+  prove (surplus <= -line) == (line * (depth - thickness + 1) * @whole_weight <= fair)
+  if rounding < 0 and surplus > line { return thickness + 1 }
+  if rounding > 0 and surplus <= -line { return thickness - 1 }
+  thickness
+}
+
+// Returns how many of the whole's pixels a weight stands for, rounded down.
+fn Space.fair_area(self, weight: Weight) -> i128 {
+  (i128(@whole.width) * @whole.height).mul_div(weight, @whole_weight, :floor)
+    else panic("no weight is more than the whole's")
 }
 
 // Returns the weights with a 0 for each that would be a sliver. The lightest are dropped first,

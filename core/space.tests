@@ -48,3 +48,18 @@ test "the largest rectangle and the largest weights don't overflow" {
   space.add_row(:top, [most - 1, 1])
   expect space.places.filter_map(place => place?.width) == [most - 1, 1]
 }
+
+test "a row is rounded the other way before the rest is more than a line from its share" {
+  // Each row's share is 1.4 or 1.6 pixels.
+  (weight, widths) = each((14, [1, 1, 2, 1, 1, 2]), (16, [2, 2, 1, 2, 1, 2]))
+  var space = Space.new(rect(0, 0, 1000, 10), 10_000, 1)
+  for _ in 0..6 { space.add_row(:left, [weight]) }
+  expect space.places.filter_map(place => place?.width) == widths
+}
+
+test "a speck isn't given pixels to make up for an earlier row" {
+  var space = Space.new(rect(0, 0, 1000, 10), 10_000, 1)
+  space.add_row(:top, [5400])
+  space.add_row(:left, [1])
+  expect space.places == [rect(0, 0, 1000, 5), none]
+}

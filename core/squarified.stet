@@ -1,7 +1,7 @@
 // Chooses rows by the squarified method of Bruls, Huizing and van Wijk (2000).
 
 import ./rect { Edge }
-import ./shares { free_of, thin_row_is_of_slivers }
+import ./shares { thin_row_is_of_slivers }
 import ./space { Row, Space, is_sliver }
 import ./tree { Weight }
 
@@ -14,7 +14,7 @@ pub spec fn is_heaviest_first(weights: [Weight]) -> Bool {
 // Returns the next row for weights that are sorted heaviest first, or none if only slivers are
 // left. A row lies along the shorter side, and grows for as long as that makes it squarer.
 pub fn next_row(space: Space, waiting: [Weight]) -> Row? {
-  spec free = free_of(space.free, space.free_weight)
+  spec free = space.as_free()
   claim if result is none and is_heaviest_first(waiting) and waiting.sum() <= space.free_weight {
     every weight in waiting { free.is_sliver(weight, space.min_side) }
   }

@@ -8,7 +8,8 @@ data Stage { free: Rect, weight: Int }
 
 // `gathered` holds the weight of each child in the remainder.
 pub fn check_shares(content: Rect, tiles: [Tile], gathered: [Int], min_side: Int) {
-  stages = stages_of(content, tiles)
+  whole = Stage { free: content, weight: tiles.sum(tile => tile.weight) }
+  stages = stages_of(whole, content, tiles)
   expect stages is not none
 
   for weight in gathered {
@@ -22,7 +23,7 @@ fn is_sliver(weight: Int, stage: Stage, min_side: Int) -> Bool {
 }
 
 // Returns the space before each row and the remainder, or none if the tiles aren't fair rows.
-fn stages_of(free: Rect, tiles: [Tile]) -> List<Stage>? {
+fn stages_of(whole: Stage, free: Rect, tiles: [Tile]) -> List<Stage>? {
   if tiles.is_empty() { return List<Stage>() }
 
   stage = Stage { free, weight: tiles.sum(tile => tile.weight) }
@@ -30,11 +31,11 @@ fn stages_of(free: Rect, tiles: [Tile]) -> List<Stage>? {
     return if tiles.size == 1 and tiles[0].rect == free { List.filled(1, stage) } else { none }
   }
 
-  if stages_from_top(free, tiles) is some(later) { return later + [stage] }
+  if stages_from_top(whole, free, tiles) is some(later) { return later + [stage] }
 
   // A row along the left is one along the top, with x and y swapped.
   swapped = tiles.map(tile => Tile { ..tile, rect: transposed(tile.rect) })
-  (try stages_from_top(transposed(free), swapped)) + [stage]
+  (try stages_from_top(whole, transposed(free), swapped)) + [stage]
 }
 
 fn transposed(rect: Rect) -> Rect {
@@ -42,7 +43,7 @@ fn transposed(rect: Rect) -> Rect {
 }
 
 // Takes a fair row from the top, and returns the stages after it.
-fn stages_from_top(free: Rect, tiles: [Tile]) -> List<Stage>? {
+fn stages_from_top(whole: Stage, free: Rect, tiles: [Tile]) -> List<Stage>? {
   size = 1 + try tiles.find_where(tile => tile.rect.x + tile.rect.width == free.x + free.width)
   row_weight = tiles[..size].sum(tile => tile.weight)
   free_weight = tiles.sum(tile => tile.weight)
@@ -54,9 +55,8 @@ fn stages_from_top(free: Rect, tiles: [Tile]) -> List<Stage>? {
     and height == free.height - 1
     and i128(height) * free_weight < i128(free.height) * row_weight
   if height == free.height and not is_last { return none }
-  if not is_held_back and not is_nearest(height, free.height, row_weight, free_weight) {
-    return none
-  }
+  stage = Stage { free, weight: free_weight }
+  if not is_held_back and not is_fair_height(height, row_weight, stage, whole) { return none }
 
   var used = 0, so_far = 0
   for tile in tiles[..size] {
@@ -70,7 +70,24 @@ fn stages_from_top(free: Rect, tiles: [Tile]) -> List<Stage>? {
     if not is_nearest(used, free.width, so_far, row_weight) { return none }
   }
 
-  stages_of(Rect { ..free, y: free.y + height, height: free.height - height }, tiles[size..])
+  stages_of(whole, Rect { ..free, y: free.y + height, height: free.height - height }, tiles[size..])
+}
+
+// A row's height is the nearest to its share, unless that would leave the rest a line or more from
+// their share of the whole. Then it's rounded the other way.
+fn is_fair_height(height: Int, row_weight: Int, stage: Stage, whole: Stage) -> Bool {
+  Rect { width, height: depth, .. } = stage.free
+  exact = i128(depth) * row_weight
+  down = exact.div_round(stage.weight, :floor) else panic("a stage has weight")
+  up = exact.div_round(stage.weight, :ceiling) else panic("a stage has weight")
+  whole_area = i128(whole.free.width) * whole.free.height
+  fair = whole_area.mul_div(stage.weight - row_weight, whole.weight, :floor) else panic("it fits")
+
+  if is_nearest(Int(up), depth, row_weight, stage.weight) {
+    height == if (depth - up) * width <= fair - width { down } else { up }
+  } else {
+    height == if down > 0 and (depth - down) * width > fair + width { up } else { down }
+  }
 }
 
 fn is_nearest(pixels: Int, length: Int, part: Int, whole: Int) -> Bool {
