@@ -1,3 +1,5 @@
+import server/scenarios { run_command }
+
 test "paths that share a folder share a group" {
   tree = read_tree("3 a/x\n\n 4 b\n5 a/y z\n")
   expect tree.children(tree.root()).map(node => tree.item(node)) == ["a", "b"]
@@ -15,4 +17,12 @@ test "each tile is drawn, with its name escaped" {
   svg = draw(tree, Layout(tree, canvas)).text()
   expect svg.count("<rect ") == 3
   expect svg.contains(">R&amp;D</text>") and svg.contains("<title>2 more: 2</title>")
+}
+
+// XML forbids most control characters, and a file's name may have any of them.
+test "a control character in a name doesn't spoil the picture" with scenarios {
+  scenarios.run(main, autostart: false, () => {
+    svg = run_command("", input: "5 a\u{1b}b/c\u{1}d\n").stdout
+    expect svg.contains(">a\u{fffd}b</text>") and svg.contains("<title>c\u{fffd}d: 5</title>")
+  })
 }
