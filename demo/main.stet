@@ -28,7 +28,7 @@ fn main() -> u8 {
 
   tree = read_tree(io.read_stdin().utf8_lossy())
   layout = Layout(tree, canvas, Options { tiling, header_height: label_height, padding: 2 })
-  Console.print(draw(tree, layout).text())
+  Console.print(draw(tree, layout).xml())
   0
 }
 
