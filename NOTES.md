@@ -1,18 +1,31 @@
 # Notes
 
 ## Open questions
+- **Should `reuse` cut a group afresh when its old rows would hide most of it?** It never does now,
+  because of rule 7. In 800x600 strips, lay out 1,000 leaves of which only the first has weight, and
+  reuse that when all weigh the same: they're tied to one strip, so the whole map is one remainder.
+  A fresh layout gives each 22x22. Squarified tiles hide 9 in 10 if those leaves are added one
+  reuse at a time. Cutting afresh would show them, but tiles would jump.
+- **May a remainder be something other than one rectangle?** It's one now, so rows have to go right
+  across, and a child is gathered if its row would be too thin. In 1920x1080, a file worth 60x60
+  pixels is gathered if all of the others are specks. In 800x600 strips, so are seven worth 40x40
+  that come just before a very large one. Showing them needs an L-shaped remainder, or several.
+- **Should `reuse` match nodes by their items?** It goes by the order in which they were added,
+  which is enough when only weights change. After a rescan with `Tree.of`, a new file is usually
+  refused with `ShapeChanged`. In the folder that's copied last it's accepted, and each file after
+  it takes over its neighbor's place.
 - **What is padding?** SPEC.md doesn't say. Here it's a margin around a group's children, and not a
   gap between them, so they cover the content area exactly even with padding.
 - **When do children "still have room"?** Here, when the content area under the header is at least
   `min_side` each way, and no shorter than the header. That doesn't promise any one child a tile of
-  its own, so a large folder of tiny files has a title over a single remainder.
+  its own. In a 32x32 group, 49 equal children all have tiles with no header, and are one remainder
+  under the default one. The header could be dropped then, but would come and go with the weights.
 
 ## Rules that must always hold
 1. A group's tiles cover its content area exactly. No pixel is left out, and none is used twice.
 2. Nothing that has weight gets lost or counted twice. Each such leaf has its own tile, or is in
    exactly one remainder tile.
-3. A title band never crowds out what it names. A group gets one only if its children still have
-   room.
+3. A group gets a title band only if its children still have room.
 4. Size is shown as area. Each cut is within a pixel of what the weights ask of the space being cut,
    and rounding never adds up: what's left after a row is within a line of pixels of its share of
    the whole group.
@@ -40,4 +53,3 @@
   no room for padding even without a header may have room for a header alone, and then gets it.
 - When cuts are reused, a tile that has become a sliver is gathered, and returns to its row if it
   grows again. A child that had no row is placed after the old rows.
-- Reusing cuts matches nodes by their position in the tree, and doesn't look at their items.

@@ -57,7 +57,7 @@ fn show(tree: Tree<Text>, layout: Layout) {
 | `tree.set_weight(leaf, weight)` | Changes a leaf's weight. |
 | `tree.root()`, and `item`, `parent`, `children`, `leaves`, `weight` and `is_leaf` of a node | Read the tree. |
 | `Layout(tree, bounds, options)` | Makes `layout.tiles`. A group comes before what's in it, so draw them in order. |
-| `layout.reuse(tree, bounds)` | Makes a new layout with the same options and cuts. It fails with `ShapeChanged` unless the tree has its old nodes in their old places. `add_leaf` and `add_group` keep that true, but a new `Tree.of` with other nodes usually doesn't. |
+| `layout.reuse(tree, bounds)` | Makes a new layout with the same options and cuts. It fails with `ShapeChanged` unless the tree has its old nodes in their old places. |
 
 A weight is an Int, so give money in cents. A negative one, or a total that doesn't fit in an Int,
 fails with a `WeightError`. Whatever weighs nothing gets no tile.
@@ -77,9 +77,15 @@ A tile has a `rect`, a `weight`, a `depth`, the position of its `parent` in `til
 | `header_min_width` | 32 | A narrower group gets no title band. |
 | `padding` | 0 | The margin around a group's children, where there's room for it. |
 
-Reused cuts keep tiles in place at the cost of their shapes, so make a fresh layout once the weights
-have drifted far. A layout of a million nodes takes a few tenths of a second at most, as
-timed by test/large.stet.
+Reused cuts keep tiles in place at the cost of their shapes, and a tile that gets too thin is
+gathered however much it weighs. That can hide a whole group, so make a fresh layout once the
+weights or the bounds have drifted far, or many nodes have been added.
+
+`reuse` knows a node by the order in which it was added, and not by its item. So it suits the same
+tree after `set_weight`, `add_leaf` or `add_group`, or a new `Tree.of` of the same nodes in the same
+order. With any other tree it fails, or gives a node the place that another had.
+
+A layout of a million nodes takes about half a second at most, as timed by test/large.stet.
 
 ## The demo
 demo/main.stet reads lines of a weight and a path, and draws them as SVG.
@@ -107,12 +113,13 @@ These hold for every layout that's returned, fresh or reused, with any options:
 - Rounding doesn't add up. The space that's left after each row, which in the end is the remainder,
   has its share of the whole content area, give or take a line of pixels along the longest row so
   far.
-- In squarified tiles, only slivers are gathered. A gathered child's share of the space that it was
-  offered is at most `min_side` times that space's longer side. In strips, that's proved only of a
-  child that a strip passes over, and not of those after the last strip.
+- A gathered child's share of the space that it was offered is at most `min_side` times that space's
+  longer side. That can be a lot: 87x87 pixels of a 1920x1080 screen, or all of a space that's only
+  `min_side` thick. In strips, it's proved only of a child that a strip passes over, and not of
+  those after the last strip.
 - In strips, a later child's tile is further along the same strip, or in a lower one.
 
-These hold for `reuse`:
+These hold for `reuse`, where the nth node added to one tree counts as the nth of the other:
 - It fails exactly when a node of the last layout's tree is missing or has another parent.
 - Every group keeps its rows and the order of the children in them, even while it's out of sight.
 - Two siblings never swap, however many reuses apart. If both have tiles in two layouts, one is
@@ -128,8 +135,8 @@ layout never looks at the items.
 - That reusing cuts moves no tile if nothing has changed.
 - That tiles are nearly square. The squarified ones are compared with a plain version of the
   published method, and in a fresh layout go from heaviest to lightest, with ties in order.
-- That only slivers are left after the last strip. Close calls between a tile and a sliver, in
-  either tiling, have only examples.
+- That the limit on a gathered child's share holds after the last strip too. That a smaller child
+  gets a tile when there's room for one, in either tiling, has only examples.
 - That a group has at most one remainder, which comes last, and that strips are listed in `tiles` in
   reading order.
 - That `Tree.of` copies your tree faithfully, and that the calls which read a tree are right.
