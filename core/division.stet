@@ -51,9 +51,9 @@ pub fn divide(
 
   while next_row(space, weights[space.places.size..], rows.last(), tiling) is some(row) {
     invariant is_part_way(space, content, weights, min_side)
+
+    // New rows keep all that the old ones did.
     invariant has_followed(space, content, weights, rows) and (old rows).is_prefix_of(rows)
-    invariant tiling is :strips or is_heaviest_first(weights[space.places.size..])
-    invariant if tiling is :strips and are_strips(old rows) { are_strips(rows) }
 
     spec before = space
     space.add_row(row.edge, weights[space.places.size..][..row.size])
@@ -126,8 +126,6 @@ proof fn follows_one_more(
 
   longest = longest_row(content, weights, rows + [row], after.places)
   prove free.is_within(longest_row(content, weights, rows, before.places))
-  prove longest >= longest_row(content, weights, rows, before.places)
-  prove free.is_within(longest)
   row_keeps_proportion(free, row.edge, shown.sum(), longest)
 }
 

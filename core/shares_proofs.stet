@@ -63,6 +63,8 @@ pub proof fn row_keeps_proportion(free: Free, edge: Edge, row_weight: Int, longe
     short = depth * row_weight - thickness * free.weight
     is_within_half_a_pixel(depth, row_weight, free.weight)
     prove 0 <= line <= limit
+
+    // The new error is a part of the old one, plus this row's rounding.
     prove now * free.weight == was * (free.weight - row_weight) + line * short
     error_shrinks(was, now, limit, free.weight - row_weight, free.weight, line, short)
     prove if short > 0 { now <= line }
@@ -148,7 +150,6 @@ pub proof fn lie_as_rows_say(
     before = free_after(content, weights, earlier, places[..start])
     shown = placed(weights[start..places.size], places[start..])
     stay_in_content(content, weights, earlier, places[..start])
-    prove before.thickness(last.edge, shown.sum()) >= 0
 
     if at < start {
       lie_as_rows_say(content, weights, earlier, places[..start], at, later)

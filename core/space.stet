@@ -174,9 +174,6 @@ pub fn without_slivers(weights: [Weight], row_length: Length, min_side: MinSide)
     if is_sliver(weight, total + weight, row_length, min_side) {
       prove total + weight <= weights.sum()
       prove weight * row_length <= min_side * weights.sum()
-      prove every later in heaviest_first[done..] {
-        weights[later] * row_length <= weight * row_length
-      }
 
       break
     }

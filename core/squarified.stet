@@ -43,8 +43,10 @@ pub fn next_row(space: Space, waiting: [Weight]) -> Row? {
 
   if space.is_thick_enough(edge, row_weight) { return Row { edge, size } }
 
-  // Either the heaviest was in a row that's too thin, or it's too short for a row even by itself.
+  // Either the heaviest was in a row that's too thin,
   proof thin_row_is_of_slivers(free, edge, row_weight, space.min_side)
+
+  // or it's too short for a row even by itself.
   prove if size == 0 and waiting.first() is some(heaviest) and heaviest <= space.free_weight {
     heaviest * length <= space.min_side * space.free_weight
       and every weight in 0..=heaviest { free.is_sliver(weight, space.min_side) }
