@@ -189,3 +189,25 @@ test "after any detour, the old weights and bounds bring the old tiles back" {
   check_nothing_swapped(tree, first, back)
   if first.tiles.all(tile => tile.kind is not :remainder(_)) { expect back.tiles == first.tiles }
 }
+
+test "leaves that were tied to one strip while they weighed nothing don't stay hidden" {
+  screen = Rect { width: 800, height: 600 }
+  options = Options { ..plain, tiling: :strips }
+  first = Layout(flat_tree([100] + List.filled(999, 0)), screen, options)
+  even = flat_tree(List.filled(1000, 100))
+  second = first.reuse(even, screen)
+  expect second.tiles.size == 1001 and second.tiles[1].rect == Rect { width: 22, height: 22 }
+  expect second.tiles == Layout(even, screen, options).tiles
+}
+
+test "leaves that are added one reuse at a time never leave over a tenth hidden" {
+  screen = Rect { width: 800, height: 600 }
+  var tree = flat_tree([100])
+  var layout = Layout(tree, screen, plain)
+  for count in 2..=1000 {
+    _ = tree.add_leaf(tree.root(), count, 100)
+    layout = layout.reuse(tree, screen)
+    gathered = layout.tiles.filter(tile => tile.kind is :remainder(_)).sum(tile => tile.weight)
+    expect gathered * 10 <= count * 100
+  }
+}
