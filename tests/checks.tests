@@ -39,7 +39,7 @@ pub fn nodes_of(tile: Tile) -> List<Node> {
   }
 }
 
-fn weight_of(tree: Tree<Int>, node: Node) -> Int {
+pub fn weight_of(tree: Tree<Int>, node: Node) -> Int {
   tree.weight(node) else tree.children(node).sum(child => weight_of(tree, child))
 }
 

@@ -2,7 +2,8 @@ import random
 import treemap { Layout, Options, Rect, ShapeChanged, Tiling, Tree }
 import ./checks { check_rules, check_rules_but_cover, nodes_of }
 import ./samples {
-  flat_tree, random_bounds, random_large_bounds, random_options, random_tree, random_weight,
+  change_at_random, flat_tree, random_bounds, random_large_bounds, random_options, random_tree,
+  random_weight,
 }
 
 const bounds = Rect { width: 60, height: 40 }
@@ -90,24 +91,6 @@ test "a tree of another shape is refused" {
   var nested = Tree<Int>.new(0)
   _ = nested.add_leaf(nested.add_group(nested.root(), 1), 2, 1)
   expect first.reuse(nested, bounds) fails ShapeChanged {}
-}
-
-fn change_at_random(edit tree: Tree<Int>, edit rng: random.Rng, new_item: Int) {
-  for leaf in tree.leaves(tree.root()) {
-    if rng.below(3) == 0 { tree.set_weight(leaf, random_weight(edit rng, 10)) }
-  }
-
-  // A new leaf goes in the root, or beside another leaf at any depth.
-  if rng.below(2) == 0 {
-    leaves = tree.leaves(tree.root())
-    parent = if leaves.get(rng.below(leaves.size + 3)) is some(leaf) {
-      tree.parent(leaf)
-    } else {
-      none
-    }
-
-    _ = tree.add_leaf(parent else tree.root(), new_item, random_weight(edit rng, 10))
-  }
 }
 
 // Two siblings that are seen in both layouts have a cut between them that runs the same way.

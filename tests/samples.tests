@@ -35,6 +35,24 @@ pub fn random_tree(edit rng: random.Rng) -> Tree<Int> {
   tree
 }
 
+pub fn change_at_random(edit tree: Tree<Int>, edit rng: random.Rng, new_item: Int) {
+  for leaf in tree.leaves(tree.root()) {
+    if rng.below(3) == 0 { tree.set_weight(leaf, random_weight(edit rng, 10)) }
+  }
+
+  // A new leaf goes in the root, or beside another leaf at any depth.
+  if rng.below(2) == 0 {
+    leaves = tree.leaves(tree.root())
+    parent = if leaves.get(rng.below(leaves.size + 3)) is some(leaf) {
+      tree.parent(leaf)
+    } else {
+      none
+    }
+
+    _ = tree.add_leaf(parent else tree.root(), new_item, random_weight(edit rng, 10))
+  }
+}
+
 pub fn random_bounds(edit rng: random.Rng) -> Rect {
   width = rng.below([6, 40, 120][rng.below(3)])
   height = rng.below([6, 40, 120][rng.below(3)])
