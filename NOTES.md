@@ -1,11 +1,6 @@
 # Notes
 
 ## Open questions
-- **Should `reuse` cut a group afresh when its old rows would hide most of it?** It never does now,
-  because of rule 7. In 800x600 strips, lay out 1,000 leaves of which only the first has weight, and
-  reuse that when all weigh the same: they're tied to one strip, so the whole map is one remainder.
-  A fresh layout gives each 22x22. Squarified tiles hide 9 in 10 if those leaves are added one
-  reuse at a time. Cutting afresh would show them, but tiles would jump.
 - **May a remainder be something other than one rectangle?** It's one now, so rows have to go right
   across, and a child is gathered if its row would be too thin. In 1920x1080, a file worth 60x60
   pixels is gathered if all of the others are specks. In 800x600 strips, so are seven worth 40x40
@@ -31,8 +26,13 @@
    the whole group.
 5. A tile is big enough to see. A sliver goes into the remainder, which has at least one pixel.
 6. Strips keep the children in the order that I gave them.
-7. When I reuse the cuts, tiles keep their rows and their order, and the rules above still hold. If
-   nothing has changed, nothing moves.
+7. When I reuse the cuts, the rules above still hold, and tiles keep their rows and their order in
+   every group that isn't listed as cut afresh.
+8. Reusing the cuts never hides more of a group than a fresh cut of the same area would, beyond my
+   allowance.
+9. A group is cut afresh only when rule 8 needs it, and I'm always told.
+10. If nothing has changed, nothing moves and nothing is listed, even just after a group was cut
+    afresh.
 
 ## Other rules that a user would notice
 - Headers and padding come out of a group's own tile, so areas compare exactly only among siblings.

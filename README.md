@@ -58,6 +58,7 @@ fn show(tree: Tree<Text>, layout: Layout) {
 | `tree.root()`, and `item`, `parent`, `children`, `leaves`, `weight` and `is_leaf` of a node | Read the tree. |
 | `Layout(tree, bounds, options)` | Makes `layout.tiles`. A group comes before what's in it, so draw them in order. |
 | `layout.reuse(tree, bounds)` | Makes a new layout with the same options and cuts. It fails with `ShapeChanged` unless the tree has its old nodes in their old places. |
+| `layout.recut` | Lists the groups that `reuse` cut afresh to make this layout, in the order of their tiles. |
 
 A weight is an Int, so give money in cents. A negative one, or a total that doesn't fit in an Int,
 fails with a `WeightError`. Whatever weighs nothing gets no tile.
@@ -76,10 +77,17 @@ A tile has a `rect`, a `weight`, a `depth`, the position of its `parent` in `til
 | `header_height` | 16 | The height of a title band, or 0 for none. The children keep at least as much. |
 | `header_min_width` | 32 | A narrower group gets no title band. |
 | `padding` | 0 | The margin around a group's children, where there's room for it. |
+| `allowance` | 10 | How much more of a group reused cuts may gather than a fresh cut would, as a percentage of its weight, from 0 to 100. |
 
 Reused cuts keep tiles in place at the cost of their shapes, and a tile that gets too thin is
-gathered however much it weighs. That can hide a whole group, so make a fresh layout once the
-weights or the bounds have drifted far, or many nodes have been added.
+gathered however much it weighs. So `reuse` judges each group that has a tile, from the root down.
+If its old cuts would put more weight in its own remainder than a fresh cut of its content area
+would, by over the allowance, it's cut afresh and keeps the new cuts. The groups inside it keep their
+own, and are judged in turn. Fade the groups in `layout.recut`, and slide the rest.
+
+A group can still hide as much as the allowance more than a fresh cut, and that can add up from level
+to level. A tile that's thin but not gathered is left so. With an allowance of 100, no group is ever
+cut afresh, and a whole one can be hidden.
 
 `reuse` knows a node by the order in which it was added, and not by its item. So it suits the same
 tree after `set_weight`, `add_leaf` or `add_group`, or a new `Tree.of` of the same nodes in the same
@@ -121,9 +129,10 @@ These hold for every layout that's returned, fresh or reused, with any options:
 
 These hold for `reuse`, where the nth node added to one tree counts as the nth of the other:
 - It fails exactly when a node of the last layout's tree is missing or has another parent.
-- Every group keeps its rows and the order of the children in them, even while it's out of sight.
-- Two siblings never swap, however many reuses apart. If both have tiles in two layouts, one is
-  above the other in both, or to its left in both.
+- Every group that isn't in `recut` keeps its rows and the order of the children in them, even while
+  it's out of sight.
+- Two siblings never swap, however many reuses apart, unless one of those listed their group. If both
+  have tiles in two layouts, one is above the other in both, or to its left in both.
 
 `add_leaf`, `add_group` and `set_weight` are proved to make just the change that's asked for. A
 weight is refused exactly when it's negative or the total wouldn't fit, and then nothing changes.
@@ -132,7 +141,8 @@ The proofs are about calls that return. The code is generic, and is proved for a
 layout never looks at the items.
 
 ## What's only tested
-- That reusing cuts moves no tile if nothing has changed.
+- That reusing cuts moves no tile and lists no group if nothing has changed.
+- That a group hides no more than its allowance, and is cut afresh only when it would.
 - That tiles are nearly square. The squarified ones are compared with a plain version of the
   published method, and in a fresh layout go from heaviest to lightest, with ties in order.
 - That the limit on a gathered child's share holds after the last strip too. That a smaller child

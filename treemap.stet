@@ -20,6 +20,7 @@ pub type Length = rect.Length
 pub type Options = options.Options
 pub type Tiling = options.Tiling
 pub type MinSide = options.MinSide
+pub type Allowance = options.Allowance
 
 pub type Layout = layout.Layout
 pub type Tile = layout.Tile

@@ -186,7 +186,8 @@ proof fn follows_one_more(
 }
 
 // Two siblings that have tiles both before and after any number of reuses haven't swapped. One was
-// wholly above the other and still is, or was wholly to its left and still is.
+// wholly above the other and still is, or was wholly to its left and still is. `recut` is all that
+// those reuses listed, and may hold any group but the siblings' own.
 pub proof fn nothing_swaps(
   earlier: Layout,
   was: Hierarchy,
@@ -194,12 +195,13 @@ pub proof fn nothing_swaps(
   later: Layout,
   now: Hierarchy,
   bounds: Rect,
+  recut: [Node],
   group: Node,
   a: Node,
   b: Node,
 ) {
   require earlier.shows(was, old_bounds) and later.shows(now, bounds)
-  require are_kept(earlier.cuts, later.cuts) and now.extends(was)
+  require are_kept(earlier.cuts, later.cuts, recut) and not recut.has(group) and now.extends(was)
   require a != b and was.is_child_of(a, group) and was.is_child_of(b, group)
   claim if place_of(earlier.tiles, a) is some(old_a)
       and place_of(earlier.tiles, b) is some(old_b)

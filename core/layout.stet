@@ -4,7 +4,7 @@ part layout_proofs, cuts_proofs
 
 import ./division { divide }
 import ./frame { Frame, frame_of }
-import ./options { Options, Tiling }
+import ./options { Allowance, Options, Tiling }
 import ./rect { Rect }
 import ./shares {
   are_fair, edge_between, ends_before, hide_only_slivers, keep_in_proportion,
@@ -35,6 +35,8 @@ pub type Kind = leaf(Node) | group(Node, Frame) | remainder(List<Node>)
 pub type Layout {
   // A group's tile comes before the tiles in it, so they can be drawn in order.
   pub readonly tiles: List<Tile>,
+  // The groups that `reuse` cut afresh to make this layout, in the order of their tiles.
+  pub readonly recut: List<Node>,
   options: Options,
   // A group keeps its cuts while it's out of sight, so that it comes back as it was.
   cuts: Map<Node, Cuts>,
@@ -74,6 +76,9 @@ pub fn Layout.new<Item: Owned>(
 // Lays a tree out again with this layout's options and cuts, so that tiles change size but keep
 // their rows and their order. The weights and the bounds may differ, and nodes may have been added
 // after the old ones. Any other change to the tree's shape is refused.
+//
+// If a group's cuts would gather more of it than a fresh cut would, by over the allowance, that
+// group alone is cut afresh, and is listed in `recut`.
 pub fn Layout.reuse<Item: Owned>(self, tree: Tree<Item>, bounds: Rect) -> Layout
     fails ShapeChanged {
   claim fails == not tree.hierarchy.has_grown_from(@parents)
@@ -84,7 +89,7 @@ pub fn Layout.reuse<Item: Owned>(self, tree: Tree<Item>, bounds: Rect) -> Layout
   claim if succeeds {
     result.shows(tree.hierarchy, bounds)
       and result.options == @options
-      and are_kept(@cuts, result.cuts)
+      and are_kept(@cuts, result.cuts, result.recut)
   }
 
   if not tree.hierarchy.has_grown_from(@parents) { fail ShapeChanged {} }
@@ -99,11 +104,11 @@ fn lay_out(
 ) -> Layout {
   proved require suit_tiling(cuts, options.tiling)
   claim result.shows(hierarchy, bounds) and result.options == options
-  claim are_kept(old cuts, result.cuts)
+  claim are_kept(old cuts, result.cuts, result.recut)
 
   weights = hierarchy.weights()
   root = hierarchy.root()
-  var tiles = List<Tile>()
+  var tiles = List<Tile>(), recut = List<Node>()
   if weights[Int(root)] > 0 {
     kind = kind_of(hierarchy, root, bounds, options)
     tiles.push(Tile { kind, rect: bounds, weight: weights[Int(root)], parent: none, depth: 0 })
@@ -122,7 +127,7 @@ fn lay_out(
     invariant 0 <= at <= tiles.size
     invariant every tile in tiles { tile.is_sound(options) and tile.is_from(hierarchy) }
     invariant every later in 1..tiles.size { is_nested(tiles, later, hierarchy) }
-    invariant are_kept(old cuts, cuts)
+    invariant are_kept(old cuts, cuts, recut)
       and suit_tiling(cuts, options.tiling)
       and no_node_has_two(tiles)
     invariant every done in 0..at { follows_its_cuts(tiles, done, cuts, hierarchy, options) }
@@ -138,13 +143,21 @@ fn lay_out(
     if tiles[at].kind is :group(group, frame) {
       spec cuts_before = cuts
       depth = tiles[at].depth + 1
-      inside = divide_group(group, frame.content, at, depth, edit cuts, hierarchy, weights, options)
-      proof are_kept_in_turn(old cuts, cuts_before, cuts)
+      (inside, is_recut) =
+        divide_group(group, frame.content, at, depth, edit cuts, hierarchy, weights, options)
+      proof are_kept_in_turn(
+        old cuts,
+        cuts_before,
+        cuts,
+        recut,
+        if is_recut { [group] } else { [] },
+      )
       proof nests_one_more(tiles, at, inside, hierarchy)
       proof follows_one_more(tiles, at, inside, cuts_before, cuts, hierarchy, options)
       proof covers_one_more(tiles, at, inside)
       proof hands_leaves_down(tiles, at, inside, hierarchy)
       tiles.append(inside)
+      if is_recut { recut.push(group) }
     } else {
       proof shows_what_it_holds(tiles, at, hierarchy)
     }
@@ -152,10 +165,10 @@ fn lay_out(
     at += 1
   }
 
-  Layout { tiles, options, cuts, parents: hierarchy.parents() }
+  Layout { tiles, recut, options, cuts, parents: hierarchy.parents() }
 }
 
-// Returns the tiles in a group, and adds to its cuts if they don't reach all of its children.
+// Returns the tiles in a group, and whether its cuts hid so much that fresh ones replaced them.
 fn divide_group(
   group: Node,
   content: Rect,
@@ -165,21 +178,66 @@ fn divide_group(
   hierarchy: Hierarchy,
   weights: [Weight],
   options: Options,
-) -> List<Tile> {
+) -> (List<Tile>, Bool) {
   proved require hierarchy.weighs(weights) and hierarchy.has(group)
   proved require not hierarchy.is_leaf(group) and hierarchy.weight_of(group) > 0
   proved require suit_tiling(cuts, options.tiling)
-  claim are_kept(old cuts, cuts) and suit_tiling(cuts, options.tiling)
+  spec tiles = result.0
+  spec is_recut = result.1
+
+  claim are_kept(old cuts, cuts, if is_recut { [group] } else { [] })
+  claim suit_tiling(cuts, options.tiling)
   claim every other: Node { other == group or cuts.get(other) == (old cuts).get(other) }
-  claim cuts.get(group) is some(own)
-    and own.are_followed(result, content, group, hierarchy, options)
-  claim share_out(result, content, parent, depth, hierarchy.children(group), hierarchy, options)
+  claim cuts.get(group) is some(own) and own.are_followed(tiles, content, group, hierarchy, options)
+  claim share_out(tiles, content, parent, depth, hierarchy.children(group), hierarchy, options)
 
   edit group_cuts = cuts.get_or_insert(group, Cuts {})
-  order = group_cuts.line_up(hierarchy.children(group), weights, options.tiling)
+  is_first_time = group_cuts == Cuts {}
+  kept = group_cuts.follow(group, content, parent, depth, hierarchy, weights, options)
+  if is_first_time { return (kept, false) }
+
+  // A fresh cut can show no more than these hide, so most groups needn't try one.
+  hidden = remainder_weight(kept)
+  if is_allowed(hidden, weights[Int(group)], options.allowance) { return (kept, false) }
+
+  var fresh_cuts = Cuts {}
+  fresh = fresh_cuts.follow(group, content, parent, depth, hierarchy, weights, options)
+  extra = hidden - remainder_weight(fresh)
+  if is_allowed(extra, weights[Int(group)], options.allowance) { return (kept, false) }
+
+  group_cuts = fresh_cuts
+  (fresh, true)
+}
+
+fn remainder_weight(tiles: [Tile]) -> Int {
+  tiles.sum(tile => if tile.kind is :remainder(_) { tile.weight } else { 0 })
+}
+
+fn is_allowed(hidden: Int, group_weight: Weight, allowance: Allowance) -> Bool {
+  i128(hidden) * 100 <= i128(group_weight) * allowance
+}
+
+// Returns the tiles in a group, and adds to the cuts if they don't reach all of its children.
+fn Cuts.follow(
+  edit self,
+  group: Node,
+  content: Rect,
+  parent: Size,
+  depth: Size,
+  hierarchy: Hierarchy,
+  weights: [Weight],
+  options: Options,
+) -> List<Tile> {
+  proved require hierarchy.weighs(weights) and hierarchy.has(group)
+  proved require not hierarchy.is_leaf(group) and hierarchy.weight_of(group) > 0
+  claim @extends(old self) and @are_followed(result, content, group, hierarchy, options)
+  claim if options.tiling is :strips and (old self).are_strips() { @are_strips() }
+  claim share_out(result, content, parent, depth, hierarchy.children(group), hierarchy, options)
+
+  order = @line_up(hierarchy.children(group), weights, options.tiling)
   proof weighs_its_parts(hierarchy, group)
   prove any child in hierarchy.children(group) { hierarchy.weight_of(child) > 0 }
-  tiles_inside(content, parent, depth, order, edit group_cuts.rows, hierarchy, weights, options)
+  tiles_inside(content, parent, depth, order, edit @rows, hierarchy, weights, options)
 }
 
 // Returns the children in the order that they're offered a place. New ones join at the end, and

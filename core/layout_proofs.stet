@@ -25,10 +25,12 @@ spec fn Tile.is_root(self, bounds: Rect) -> Bool {
     and @depth == 0
 }
 
-// No group has lost its cuts, whether or not it has a tile now.
-spec fn are_kept(earlier: Map<Node, Cuts>, later: Map<Node, Cuts>) -> Bool {
+// No group but those in `recut` has lost its cuts, whether or not it has a tile now.
+spec fn are_kept(earlier: Map<Node, Cuts>, later: Map<Node, Cuts>, recut: [Node]) -> Bool {
   every group: Node {
-    if earlier.get(group) is some(was) { later.get(group) is some(now) and now.extends(was) }
+    if earlier.get(group) is some(was) and not recut.has(group) {
+      later.get(group) is some(now) and now.extends(was)
+    }
   }
 }
 
@@ -238,8 +240,14 @@ proof fn shows_what_it_holds(tiles: [Tile], at: Int, hierarchy: Hierarchy) {
   }
 }
 
-// Cuts that each reuse keeps are kept through any number of them.
-proof fn are_kept_in_turn(first: Map<Node, Cuts>, second: Map<Node, Cuts>, third: Map<Node, Cuts>) {
-  require are_kept(first, second) and are_kept(second, third)
-  claim are_kept(first, third)
+// A group keeps its cuts through any number of reuses, if none of them lists it.
+proof fn are_kept_in_turn(
+  first: Map<Node, Cuts>,
+  second: Map<Node, Cuts>,
+  third: Map<Node, Cuts>,
+  recut: [Node],
+  recut_next: [Node],
+) {
+  require are_kept(first, second, recut) and are_kept(second, third, recut_next)
+  claim are_kept(first, third, recut + recut_next)
 }

@@ -9,6 +9,9 @@ pub type Tiling = squarified | strips
 // The least width and height that a tile needs in order to be seen.
 pub type MinSide = Int where it >= 1
 
+// A whole percentage of a group's weight.
+pub type Allowance = Int where 0 <= it <= 100
+
 pub data Options {
   tiling: Tiling = :squarified,
   // A child whose tile would be narrower or shorter than this goes into its group's remainder.
@@ -19,4 +22,7 @@ pub data Options {
   header_min_width: Length = 32,
   // The margin on all four sides of a group's children, in groups that have room for it.
   padding: Length = 0,
+  // How much more of a group reused cuts may gather than a fresh cut would. Beyond that, the group
+  // is cut afresh. With 100, none ever is.
+  allowance: Allowance = 10,
 }

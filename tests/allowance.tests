@@ -1,10 +1,122 @@
 // Reused cuts may hide only so much more of a group than a fresh cut would.
 
 import random
-import treemap { Layout, Node, Options, Rect, Tile, Tree }
+import treemap { Allowance, Layout, Node, Options, Rect, Tile, Tree }
 import ./checks { tiles_in, weight_of }
 import ./samples {
   change_at_random, flat_tree, random_bounds, random_large_bounds, random_options, random_tree,
+}
+
+const plain = Options { header_height: 0 }
+const card = Rect { width: 30, height: 20 }
+
+fn rect(x: Int, y: Int, width: Int, height: Int) -> Rect { Rect { x, y, width, height } }
+
+// Returns the item and the rectangle of each tile but the root's. A remainder has no item.
+fn drawn(tree: Tree<Int>, layout: Layout) -> List<(Int?, Rect)> {
+  layout.tiles[1..].map(tile => match tile.kind {
+    :leaf(node) | :group(node, _) => (some(tree.item(node)), tile.rect)
+    :remainder(_) => (none, tile.rect)
+  })
+}
+
+// A is on the left, and B is above C on the right.
+fn trio(allowance: Allowance = 10) -> Layout {
+  Layout(flat_tree([50, 25, 25]), card, Options { ..plain, allowance })
+}
+
+// B is on the left, and C is above A on the right.
+const recut_trio: List<(Int?, Rect)> = [
+  (2, rect(0, 0, 15, 20)),
+  (3, rect(15, 0, 15, 16)),
+  (1, rect(15, 16, 15, 4)),
+]
+
+test "a group keeps its cuts if they hide exactly the allowance" {
+  tree = flat_tree([10, 50, 40])
+  kept = trio().reuse(tree, card)
+  expect kept.recut.is_empty()
+  expect drawn(tree, kept)
+    == [(2, rect(0, 0, 30, 10)), (3, rect(0, 10, 24, 10)), (none, rect(24, 10, 6, 10))]
+
+  strict = trio(each(0, 9)).reuse(tree, card)
+  expect strict.recut == [tree.root()] and drawn(tree, strict) == recut_trio
+}
+
+test "a group that would hide more is cut afresh, and later reuses follow the new cuts" {
+  tree = flat_tree([11, 50, 39])
+  second = Layout(flat_tree([50, 25, 25]), card, plain).reuse(tree, card)
+  expect second.recut == [tree.root()] and drawn(tree, second) == recut_trio
+
+  third = second.reuse(flat_tree([50, 25, 25]), card)
+  expect third.recut.is_empty()
+  expect drawn(tree, third)
+    == [(2, rect(0, 0, 8, 20)), (3, rect(8, 0, 22, 7)), (1, rect(8, 7, 22, 13))]
+}
+
+test "new bounds alone can have a group cut afresh" {
+  tree = flat_tree([50, 25, 25])
+  narrow = trio().reuse(tree, Rect { width: 6, height: 100 })
+  expect narrow.recut == [tree.root()]
+  expect drawn(tree, narrow)
+    == [(1, rect(0, 0, 6, 50)), (2, rect(0, 50, 6, 25)), (3, rect(0, 75, 6, 25))]
+}
+
+test "what a fresh cut would gather too doesn't count" {
+  bounds = Rect { width: 60, height: 40 }
+  specks = List.filled(500, 1)
+  tree = flat_tree([200, 300] + specks)
+  kept = Layout(flat_tree([300, 200] + specks), bounds, plain).reuse(tree, bounds)
+  expect kept.recut.is_empty()
+  expect drawn(tree, kept)
+    == [(1, rect(0, 0, 30, 16)), (2, rect(0, 16, 30, 24)), (none, rect(30, 0, 30, 40))]
+}
+
+test "with an allowance of 100, the cuts are kept though they hide everything" {
+  screen = Rect { width: 800, height: 600 }
+  options = Options { ..plain, tiling: :strips, allowance: 100 }
+  even = flat_tree(List.filled(1000, 100))
+  kept = Layout(flat_tree([100] + List.filled(999, 0)), screen, options).reuse(even, screen)
+  expect kept.recut.is_empty() and drawn(even, kept) == [(none, screen)]
+}
+
+// P's item is 10 and its leaves' are 1 to 3. Q's is 20 and its leaves' are 4 to 6.
+fn two_groups(p: [Int], q: [Int]) -> Tree<Int> {
+  var tree = Tree<Int>.new(0)
+  for number, weights in [p, q] {
+    group = tree.add_group(tree.root(), 10 * (number + 1))
+    for at, weight in weights { _ = tree.add_leaf(group, 3 * number + at + 1, weight) }
+  }
+
+  tree
+}
+
+test "a group that's cut afresh leaves the one beside it alone" {
+  bounds = Rect { width: 60, height: 20 }
+  tree = two_groups([11, 50, 39], [20, 40, 40])
+  layout = Layout(two_groups([50, 25, 25], [50, 25, 25]), bounds, plain).reuse(tree, bounds)
+  expect layout.recut.map(group => tree.item(group)) == [10]
+  expect drawn(tree, layout)[2..5] == recut_trio
+  expect drawn(tree, layout)[5..]
+    == [(4, rect(30, 0, 6, 20)), (5, rect(36, 0, 24, 10)), (6, rect(36, 10, 24, 10))]
+}
+
+// The trio, with B as a group of D and E.
+fn nested_trio(a: Int, c: Int, d: Int, e: Int) -> Tree<Int> {
+  var tree = Tree<Int>.new(0)
+  _ = tree.add_leaf(tree.root(), 1, a)
+  b = tree.add_group(tree.root(), 2)
+  _ = tree.add_leaf(tree.root(), 3, c)
+  _ = tree.add_leaf(b, 4, d)
+  _ = tree.add_leaf(b, 5, e)
+  tree
+}
+
+test "a group inside one that's cut afresh keeps its own rows" {
+  tree = nested_trio(11, 39, 20, 30)
+  layout = Layout(nested_trio(50, 25, 15, 10), card, plain).reuse(tree, card)
+  expect layout.recut == [tree.root()]
+  expect drawn(tree, layout) == recut_trio + [(4, rect(0, 0, 6, 20)), (5, rect(6, 0, 9, 20))]
 }
 
 fn gathered_weight(tiles: [Tile]) -> Int {
@@ -18,16 +130,18 @@ fn alone(tree: Tree<Int>, group: Node) -> Tree<Int> {
 
 fn unframed(options: Options) -> Options { Options { ..options, header_height: 0, padding: 0 } }
 
+fn random_allowance(edit rng: random.Rng) -> Allowance { [0, 10, rng.below(101)][rng.below(3)] }
+
 fn any_bounds(edit rng: random.Rng) -> Rect {
   if rng.below(4) == 0 { random_large_bounds(edit rng) } else { random_bounds(edit rng) }
 }
 
-test "after any changes, no group hides much more than it would in a fresh layout of its area" (
+test "after any changes, no group hides more than a fresh cut would, beyond the allowance" (
   seed: u64,
 ) {
   var rng = random.new(seed)
   var tree = random_tree(edit rng), area = any_bounds(edit rng)
-  options = random_options(edit rng)
+  options = Options { ..random_options(edit rng), allowance: random_allowance(edit rng) }
   var layout = Layout(tree, area, options)
   for step in 0..6 {
     if rng.below(4) > 0 { change_at_random(edit tree, edit rng, 100 + step) }
@@ -37,7 +151,7 @@ test "after any changes, no group hides much more than it would in a fresh layou
       :group(group, frame) = tile.kind else continue
       fresh = Layout(alone(tree, group), frame.content, unframed(options))
       extra = gathered_weight(tiles_in(layout, at)) - gathered_weight(fresh.tiles)
-      expect i128(extra) * 100 <= i128(tile.weight) * 10
+      expect i128(extra) * 100 <= i128(tile.weight) * options.allowance
     }
   }
 }

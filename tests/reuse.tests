@@ -1,5 +1,5 @@
 import random
-import treemap { Layout, Options, Rect, ShapeChanged, Tiling, Tree }
+import treemap { Layout, Node, Options, Rect, ShapeChanged, Tiling, Tree }
 import ./checks { check_rules, check_rules_but_cover, nodes_of }
 import ./samples {
   change_at_random, flat_tree, random_bounds, random_large_bounds, random_options, random_tree,
@@ -93,12 +93,14 @@ test "a tree of another shape is refused" {
   expect first.reuse(nested, bounds) fails ShapeChanged {}
 }
 
-// Two siblings that are seen in both layouts have a cut between them that runs the same way.
-fn check_nothing_swapped(tree: Tree<Int>, earlier: Layout, later: Layout) {
+// Two siblings that are seen in both layouts have a cut between them that runs the same way, unless
+// their group was cut afresh in between.
+fn check_nothing_swapped(tree: Tree<Int>, earlier: Layout, later: Layout, recut: [Node]) {
   was = places(tree, earlier)
   now = places(tree, later)
   for tile in later.tiles {
     :group(group, _) = tile.kind else continue
+    if recut.has(group) { continue }
     seen = tree.children(group)
       .map(node => tree.item(node))
       .filter(item => was.has(item) and now.has(item))
@@ -126,17 +128,21 @@ test "through random changes, the rules hold, nothing swaps, and nothing moves b
 ) {
   var rng = random.new(seed)
   var tree = random_tree(edit rng), area = random_bounds(edit rng)
-  options = random_options(edit rng)
-  var layout = Layout(tree, area, options), history = List<Layout>()
+  options = Options { ..random_options(edit rng), allowance: each(10, 100) }
+  var layout = Layout(tree, area, options)
+  var history: List<Layout> = [layout]
   for step in 0..4 {
-    expect layout.reuse(tree, area).tiles == layout.tiles
+    again = layout.reuse(tree, area)
+    expect again.tiles == layout.tiles and again.recut.is_empty()
 
-    history.push(layout)
     change_at_random(edit tree, edit rng, 100 + step)
     if rng.below(3) == 0 { area = random_bounds(edit rng) }
     layout = layout.reuse(tree, area)
     check_rules(tree, area, options, layout)
-    for earlier in history { check_nothing_swapped(tree, earlier, layout) }
+    history.push(layout)
+    for at, earlier in history[..step + 1] {
+      check_nothing_swapped(tree, earlier, layout, history[at + 1..].flat_map(later => later.recut))
+    }
   }
 }
 
@@ -156,21 +162,26 @@ test "in large bounds, fresh and reused, areas follow weights and only slivers a
 
 // A gathered child may have been given a row meanwhile, so the tiles are only sure to be the
 // same if none was gathered.
-test "after any detour, the old weights and bounds bring the old tiles back" {
+test "after any detour that cuts nothing afresh, the old weights and bounds bring the old tiles back" {
   var rng = random.new(each(0..150))
   tree = random_tree(edit rng)
   area = Rect { width: 1 << 40, height: 1 << 40 }
-  options = random_options(edit rng)
+  options = Options { ..random_options(edit rng), allowance: each(10, 100) }
   first = Layout(tree, area, options)
-  var layout = first, changed = copy tree
+  var layout = first, changed = copy tree, recut = List<Node>()
   for _ in 0..3 {
     for leaf in tree.leaves(tree.root()) { changed.set_weight(leaf, random_weight(edit rng, 30)) }
     layout = layout.reuse(changed, random_bounds(edit rng))
+    recut.extend(layout.recut)
   }
 
   back = layout.reuse(tree, area)
-  check_nothing_swapped(tree, first, back)
-  if first.tiles.all(tile => tile.kind is not :remainder(_)) { expect back.tiles == first.tiles }
+  recut.extend(back.recut)
+  expect options.allowance < 100 or recut.is_empty()
+  check_nothing_swapped(tree, first, back, recut)
+  if recut.is_empty() and first.tiles.all(tile => tile.kind is not :remainder(_)) {
+    expect back.tiles == first.tiles
+  }
 }
 
 test "leaves that were tied to one strip while they weighed nothing don't stay hidden" {
@@ -180,7 +191,10 @@ test "leaves that were tied to one strip while they weighed nothing don't stay h
   even = flat_tree(List.filled(1000, 100))
   second = first.reuse(even, screen)
   expect second.tiles.size == 1001 and second.tiles[1].rect == Rect { width: 22, height: 22 }
-  expect second.tiles == Layout(even, screen, options).tiles
+  expect second.tiles == Layout(even, screen, options).tiles and second.recut == [even.root()]
+
+  third = second.reuse(even, screen)
+  expect third.tiles == second.tiles and third.recut.is_empty()
 }
 
 test "leaves that are added one reuse at a time never leave over a tenth hidden" {
