@@ -4,6 +4,8 @@ import random
 import treemap { Layout, Options, Rect, Tiling, Tree }
 
 const node_count = 1_000_000
+const screen = Rect { width: 1920, height: 1080 }
+const poster = Rect { width: 1_000_000, height: 1_000_000 }
 
 fn main() {
   var rng = random.new(1)
@@ -13,6 +15,8 @@ fn main() {
   try_tree("large leaves among slivers", flat_tree(at => if at % 1000 == 0 { 1 << 30 } else { 1 }))
   try_tree("ten children in each group", nested_tree(10))
   try_tree("one child in each group", nested_tree(1))
+  try_recutting("rising leaves", flat_tree(at => at))
+  try_recutting("ten children in each group", nested_tree(10))
 }
 
 fn flat_tree(weight: fn(Int) -> Int) -> Tree<Int> {
@@ -33,8 +37,6 @@ fn nested_tree(fanout: Int) -> Tree<Int> {
 
 // On a screen, most leaves are gathered. On the poster, most have tiles of their own.
 fn try_tree(name: Str, tree: Tree<Int>) {
-  screen = Rect { width: 1920, height: 1080 }
-  poster = Rect { width: 1_000_000, height: 1_000_000 }
   for tiling in Tiling.all {
     for bounds in [screen, poster] {
       start = Clock.monotonic()
@@ -45,9 +47,31 @@ fn try_tree(name: Str, tree: Tree<Int>) {
       )
 
       check_totals(tree, bounds, layout)
-      if layout.reuse(tree, bounds).tiles != layout.tiles { panic("reusing the cuts moved a tile") }
+      check_settled(tree, bounds, layout)
     }
   }
+}
+
+// Cuts that were made for the poster are the wrong ones for a thin bar, so many are replaced.
+fn try_recutting(name: Str, tree: Tree<Int>) {
+  bar = Rect { width: 1 << 30, height: 6 }
+  for tiling in Tiling.all {
+    first = Layout(tree, poster, Options { tiling, header_height: 0 })
+    start = Clock.monotonic()
+    layout = first.reuse(tree, bar)
+    took = Clock.monotonic() - start
+    Console.print("{name}, {tiling.name}: {layout.recut.size} cut afresh, {took.ms()} ms")
+
+    if layout.recut.is_empty() { panic("no group was cut afresh") }
+    check_totals(tree, bar, layout)
+    check_settled(tree, bar, layout)
+  }
+}
+
+fn check_settled(tree: Tree<Int>, bounds: Rect, layout: Layout) {
+  again = layout.reuse(tree, bounds)
+  if again.tiles != layout.tiles { panic("reusing the cuts moved a tile") }
+  if not again.recut.is_empty() { panic("a group was cut afresh though nothing had changed") }
 }
 
 fn check_totals(tree: Tree<Int>, bounds: Rect, layout: Layout) {

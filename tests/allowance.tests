@@ -2,7 +2,7 @@
 
 import random
 import treemap { Allowance, Layout, Node, Options, Rect, Tile, Tree }
-import ./checks { tiles_in, weight_of }
+import ./checks { check_rules_but_cover, nodes_of, tiles_in, weight_of }
 import ./samples {
   change_at_random, flat_tree, random_bounds, random_large_bounds, random_options, random_tree,
 }
@@ -54,6 +54,20 @@ test "a group that would hide more is cut afresh, and later reuses follow the ne
     == [(2, rect(0, 0, 8, 20)), (3, rect(8, 0, 22, 7)), (1, rect(8, 7, 22, 13))]
 }
 
+test "the allowance is exact, however large the weights are" {
+  unit = Int.max_value() / 100
+  (over, count) = each((0, 0), (1, 1))
+  tree = flat_tree([10 * unit + over, 50 * unit, 40 * unit - over])
+  expect trio().reuse(tree, card).recut.size == count
+}
+
+test "a fresh cut orders equal weights as a fresh layout does, and not as the old cuts did" {
+  narrow = Rect { width: 6, height: 100 }
+  tree = flat_tree([25, 25, 50])
+  layout = Layout(flat_tree([24, 26, 50]), card, plain).reuse(tree, narrow)
+  expect layout.recut == [tree.root()] and layout.tiles == Layout(tree, narrow, plain).tiles
+}
+
 test "new bounds alone can have a group cut afresh" {
   tree = flat_tree([50, 25, 25])
   narrow = trio().reuse(tree, Rect { width: 6, height: 100 })
@@ -99,6 +113,16 @@ test "a group that's cut afresh leaves the one beside it alone" {
   expect drawn(tree, layout)[2..5] == recut_trio
   expect drawn(tree, layout)[5..]
     == [(4, rect(30, 0, 6, 20)), (5, rect(36, 0, 24, 10)), (6, rect(36, 10, 24, 10))]
+}
+
+test "a group that's out of sight is judged when it comes back, unless it was never divided" {
+  bounds = Rect { width: 60, height: 20 }
+  away = two_groups([11, 50, 39], [100_000, 0, 0])
+  back = two_groups([11, 50, 39], [100, 0, 0])
+  hidden = Layout(two_groups([50, 25, 25], [100, 0, 0]), bounds, plain).reuse(away, bounds)
+  expect hidden.recut.is_empty()
+  expect hidden.reuse(back, bounds).recut.map(group => back.item(group)) == [10]
+  expect Layout(away, bounds, plain).reuse(back, bounds).recut.is_empty()
 }
 
 // The trio, with B as a group of D and E.
@@ -153,5 +177,62 @@ test "after any changes, no group hides more than a fresh cut would, beyond the 
       extra = gathered_weight(tiles_in(layout, at)) - gathered_weight(fresh.tiles)
       expect i128(extra) * 100 <= i128(tile.weight) * options.allowance
     }
+  }
+}
+
+// Judges every group in the plainest way. The model keeps each group's cuts in a layout of that
+// group alone, whose allowance of 100 means that it's never cut afresh.
+fn check_against_model(
+  tree: Tree<Int>,
+  options: Options,
+  layout: Layout,
+  edit model: Map<Node, Layout>,
+) {
+  var recut = List<Node>()
+  for at, tile in layout.tiles {
+    :group(group, frame) = tile.kind else continue
+    children = alone(tree, group)
+    fresh = Layout(children, frame.content, Options { ..unframed(options), allowance: 100 })
+    kept = if model.get(group) is some(last) { last.reuse(children, frame.content) } else { fresh }
+    extra = gathered_weight(kept.tiles) - gathered_weight(fresh.tiles)
+    is_recut = i128(extra) * 100 > i128(tile.weight) * options.allowance
+    if is_recut { recut.push(group) }
+
+    model[group] = if is_recut { fresh } else { kept }
+    expect by_position(tree, group, tiles_in(layout, at))
+      == by_position(children, children.root(), tiles_in(model[group], 0))
+  }
+
+  expect layout.recut == recut
+}
+
+// Describes a group's tiles so that those of two trees can be compared.
+fn by_position(tree: Tree<Int>, group: Node, tiles: [Tile]) -> List<(Rect, Bool, List<Int?>)> {
+  tiles.map(
+    tile => (
+      tile.rect,
+      tile.kind is :remainder(_),
+      nodes_of(tile).map(node => tree.children(group).find(node)),
+    )
+  )
+}
+
+test "through random changes, just the groups that need it are cut afresh, and then they settle" (
+  seed: u64,
+) {
+  var rng = random.new(seed)
+  var tree = random_tree(edit rng), area = any_bounds(edit rng)
+  options = Options { ..random_options(edit rng), allowance: random_allowance(edit rng) }
+  var layout = Layout(tree, area, options), model = Map<Node, Layout>()
+  check_against_model(tree, options, layout, edit model)
+  for step in 0..6 {
+    if rng.below(4) > 0 { change_at_random(edit tree, edit rng, 100 + step) }
+    if rng.below(3) == 0 { area = any_bounds(edit rng) }
+    layout = layout.reuse(tree, area)
+    check_rules_but_cover(tree, area, options, layout)
+    check_against_model(tree, options, layout, edit model)
+
+    again = layout.reuse(tree, area)
+    expect again.tiles == layout.tiles and again.recut.is_empty()
   }
 }
