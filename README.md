@@ -129,6 +129,12 @@ These hold for every layout that's returned, fresh or reused, with any options:
 
 These hold for `reuse`, where the nth node added to one tree counts as the nth of the other:
 - It fails exactly when a node of the last layout's tree is missing or has another parent.
+- No group's own remainder weighs more than it would after a fresh cut of the same content area, by
+  over the allowance. A fresh cut is what a fresh layout makes in each group.
+- A group is in `recut` exactly when it has a tile and its old cuts would have broken that limit. It
+  then has the fresh cut's tiles and rows. Every other group's tiles come of its old cuts.
+- With an allowance of 100, `recut` is empty, as it is in a fresh layout. A group that's divided for
+  the first time is never in it.
 - Every group that isn't in `recut` keeps its rows and the order of the children in them, even while
   it's out of sight.
 - Two siblings never swap, however many reuses apart, unless one of those listed their group. If both
@@ -142,7 +148,7 @@ layout never looks at the items.
 
 ## What's only tested
 - That reusing cuts moves no tile and lists no group if nothing has changed.
-- That a group hides no more than its allowance, and is cut afresh only when it would.
+- That `recut` lists each group once, in the order of their tiles.
 - That tiles are nearly square. The squarified ones are compared with a plain version of the
   published method, and in a fresh layout go from heaviest to lightest, with ties in order.
 - That the limit on a gathered child's share holds after the last strip too. That a smaller child

@@ -1,6 +1,6 @@
 // Lays out a whole tree, by dividing each group that has a tile among its children.
 
-part layout_proofs, cuts_proofs
+part layout_proofs, cuts_proofs, allowance_proofs
 
 import ./division { divide }
 import ./frame { Frame, frame_of }
@@ -69,6 +69,8 @@ pub fn Layout.new<Item: Owned>(
   options: Options = Options {},
 ) -> Layout {
   claim result.shows(tree.hierarchy, bounds) and result.options == options
+  claim result.has_judged(Map(), tree.hierarchy, tree.hierarchy.weights())
+  claim result.recut.is_empty()
 
   lay_out(tree.hierarchy, bounds, options, Map())
 }
@@ -90,6 +92,8 @@ pub fn Layout.reuse<Item: Owned>(self, tree: Tree<Item>, bounds: Rect) -> Layout
     result.shows(tree.hierarchy, bounds)
       and result.options == @options
       and are_kept(@cuts, result.cuts, result.recut)
+      and result.has_judged(@cuts, tree.hierarchy, tree.hierarchy.weights())
+      and (@options.allowance < 100 or result.recut.is_empty())
   }
 
   if not tree.hierarchy.has_grown_from(@parents) { fail ShapeChanged {} }
@@ -105,6 +109,8 @@ fn lay_out(
   proved require suit_tiling(cuts, options.tiling)
   claim result.shows(hierarchy, bounds) and result.options == options
   claim are_kept(old cuts, result.cuts, result.recut)
+  claim result.has_judged(old cuts, hierarchy, hierarchy.weights())
+  claim every group in result.recut { (old cuts).has(group) and options.allowance < 100 }
 
   weights = hierarchy.weights()
   root = hierarchy.root()
@@ -131,6 +137,12 @@ fn lay_out(
       and suit_tiling(cuts, options.tiling)
       and no_node_has_two(tiles)
     invariant every done in 0..at { follows_its_cuts(tiles, done, cuts, hierarchy, options) }
+    invariant every done in 0..at {
+      is_judged_at(tiles, done, old cuts, cuts, recut, hierarchy, weights, options)
+    }
+
+    invariant leaves_others_alone(tiles[..at], old cuts, cuts, recut)
+    invariant every group in recut { (old cuts).has(group) and options.allowance < 100 }
     invariant bounds.is_empty() or every tile in tiles { not tile.rect.is_empty() }
 
     // The groups that have been divided are covered, and each leaf is either shown by now or inside
@@ -154,6 +166,19 @@ fn lay_out(
       )
       proof nests_one_more(tiles, at, inside, hierarchy)
       proof follows_one_more(tiles, at, inside, cuts_before, cuts, hierarchy, options)
+      proof judges_one_more(
+        tiles,
+        at,
+        inside,
+        old cuts,
+        cuts_before,
+        cuts,
+        recut,
+        is_recut,
+        hierarchy,
+        weights,
+        options,
+      )
       proof covers_one_more(tiles, at, inside)
       proof hands_leaves_down(tiles, at, inside, hierarchy)
       tiles.append(inside)
@@ -190,6 +215,21 @@ fn divide_group(
   claim every other: Node { other == group or cuts.get(other) == (old cuts).get(other) }
   claim cuts.get(group) is some(own) and own.are_followed(tiles, content, group, hierarchy, options)
   claim share_out(tiles, content, parent, depth, hierarchy.children(group), hierarchy, options)
+  claim cuts.get(group) is some(own)
+    and is_judged(
+      tiles,
+      own,
+      is_recut,
+      (old cuts).get(group) else Cuts {},
+      group,
+      content,
+      parent,
+      depth,
+      hierarchy,
+      weights,
+      options,
+    )
+  claim if is_recut { (old cuts).has(group) and options.allowance < 100 }
 
   edit group_cuts = cuts.get_or_insert(group, Cuts {})
   is_first_time = group_cuts == Cuts {}
@@ -210,6 +250,8 @@ fn divide_group(
 }
 
 fn remainder_weight(tiles: [Tile]) -> Int {
+  claim result == hidden_in(tiles)
+
   tiles.sum(tile => if tile.kind is :remainder(_) { tile.weight } else { 0 })
 }
 
@@ -233,6 +275,7 @@ fn Cuts.follow(
   claim @extends(old self) and @are_followed(result, content, group, hierarchy, options)
   claim if options.tiling is :strips and (old self).are_strips() { @are_strips() }
   claim share_out(result, content, parent, depth, hierarchy.children(group), hierarchy, options)
+  claim hidden_in(result) <= hierarchy.weight_of(group)
 
   order = @line_up(hierarchy.children(group), weights, options.tiling)
   proof weighs_its_parts(hierarchy, group)
@@ -288,6 +331,7 @@ fn tiles_inside(
   claim follow_rows(result, content, order, rows, hierarchy, options)
   claim (old rows).is_prefix_of(rows) and rows.sum(row => row.size) <= order.size
   claim share_out(result, content, parent, depth, order, hierarchy, options)
+  claim hidden_in(result) <= order.sum(child => hierarchy.weight_of(child))
 
   lined_up: List<Weight> = order.map(child => weights[Int(child)])
   division = divide(content, lined_up, edit rows, options.tiling, options.min_side)
@@ -314,6 +358,8 @@ fn tiles_inside(
     }
 
     invariant division.remainder is not none or gathered.is_empty()
+    invariant hidden_in(tiles) == 0
+      and gathered_weight <= order[..at].sum(node => hierarchy.weight_of(node))
     invariant gathered_weight == gathered.sum(node => hierarchy.weight_of(node))
     invariant every node in gathered { order.has(node) and hierarchy.weight_of(node) > 0 }
     invariant every done in 0..at {
