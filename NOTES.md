@@ -1,20 +1,7 @@
 # Notes
 
 ## Open questions
-- **May a remainder be something other than one rectangle?** It's one now, so rows have to go right
-  across, and a child is gathered if its row would be too thin. In 1920x1080, a file worth 60x60
-  pixels is gathered if all of the others are specks. In 800x600 strips, so are seven worth 40x40
-  that come just before a very large one. Showing them needs an L-shaped remainder, or several.
-- **Should `reuse` match nodes by their items?** It goes by the order in which they were added,
-  which is enough when only weights change. After a rescan with `Tree.of`, a new file is usually
-  refused with `ShapeChanged`. In the folder that's copied last it's accepted, and each file after
-  it takes over its neighbor's place.
-- **What is padding?** SPEC.md doesn't say. Here it's a margin around a group's children, and not a
-  gap between them, so they cover the content area exactly even with padding.
-- **When do children "still have room"?** Here, when the content area under the header is at least
-  `min_side` each way, and no shorter than the header. That doesn't promise any one child a tile of
-  its own. In a 32x32 group, 49 equal children all have tiles with no header, and are one remainder
-  under the default one. The header could be dropped then, but would come and go with the weights.
+None.
 
 ## Rules that must always hold
 1. A group's tiles cover its content area exactly. No pixel is left out, and none is used twice.
@@ -45,11 +32,25 @@
 - A tree that weighs nothing has no tiles, not even the root's.
 - A group has at most one remainder, which comes after its other tiles. It may hold just one child,
   and may be thinner than `min_side`.
+- A remainder is one rectangle, so rows go right across, even where that gathers a child with enough
+  area. In 1920x1080, a file worth 60x60 pixels is gathered if all of the others are specks. In
+  800x600 strips, so are seven worth 40x40 that come just before a very large one.
 - It's a tile's shape that makes it a sliver. A child with enough area is still gathered if its row
   would make it too thin, as happens to a small one between large ones in a strip.
 - In squarified tiles, children of equal weight keep their order. When cuts are reused, that's the
-  order that they had in the last layout.
+  order that they had in the last layout. When a group is cut afresh, it's the tree's order again.
+- Padding is a margin around a group's children, and not a gap between them, so they cover the
+  content area exactly even with padding.
+- Children "have room" when the content area under the header is at least `min_side` each way, and no
+  shorter than the header. A header doesn't come and go with the weights inside it, so it can cost
+  children their tiles. In a 32x32 group, 49 equal children all have tiles with no header, and are one
+  remainder under the default one.
 - A group that's short of room gives up its header first, and then all of its padding. One that has
   no room for padding even without a header may have room for a header alone, and then gets it.
 - When cuts are reused, a tile that has become a sliver is gathered, and returns to its row if it
-  grows again. A child that had no row is placed after the old rows.
+  grows again, unless its group has been cut afresh since. A child that had no row is placed after
+  the old rows, and those new rows count when the group is judged.
+- `reuse` matches nodes by the order in which they were added. After a rescan with `Tree.of`, a new
+  file is usually refused with `ShapeChanged`. In the folder that's copied last it's accepted, and
+  each file after it takes over its neighbor's place.
+- A group that's out of sight keeps its cuts, and is judged when it comes back.
