@@ -41,10 +41,10 @@ None.
   order that they had in the last layout. When a group is cut afresh, it's the tree's order again.
 - Padding is a margin around a group's children, and not a gap between them, so they cover the
   content area exactly even with padding.
-- Children "have room" when the content area under the header is at least `min_side` each way, and no
-  shorter than the header. A header doesn't come and go with the weights inside it, so it can cost
-  children their tiles. In a 32x32 group, 49 equal children all have tiles with no header, and are one
-  remainder under the default one.
+- Children "have room" when the content area under the header is at least `min_side` each way, and
+  no shorter than the header. A header doesn't come and go with the weights inside it, so it can
+  cost children their tiles. In a 32x32 group, 49 equal children all have tiles with no header, and
+  are one remainder under the default one.
 - A group that's short of room gives up its header first, and then all of its padding. One that has
   no room for padding even without a header may have room for a header alone, and then gets it.
 - When cuts are reused, a tile that has become a sliver is gathered, and returns to its row if it

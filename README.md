@@ -82,12 +82,12 @@ A tile has a `rect`, a `weight`, a `depth`, the position of its `parent` in `til
 Reused cuts keep tiles in place at the cost of their shapes, and a tile that gets too thin is
 gathered however much it weighs. So `reuse` judges each group that has a tile, from the root down.
 If its old cuts would put more weight in its own remainder than a fresh cut of its content area
-would, by over the allowance, it's cut afresh and keeps the new cuts. The groups inside it keep their
-own, and are judged in turn. Fade the groups in `layout.recut`, and slide the rest.
+would, by over the allowance, it's cut afresh and keeps the new cuts. The groups inside it keep
+their own, and are judged in turn. Fade the groups in `layout.recut`, and slide the rest.
 
-A group can still hide as much as the allowance more than a fresh cut, and that can add up from level
-to level. A tile that's thin but not gathered is left so. With an allowance of 100, no group is ever
-cut afresh, and a whole one can be hidden.
+A group can still hide as much as the allowance more than a fresh cut, and that can add up from
+level to level. A tile that's thin but not gathered is left so. With an allowance of 100, no group
+is ever cut afresh, and a whole one can be hidden.
 
 `reuse` knows a node by the order in which it was added, and not by its item. So it suits the same
 tree after `set_weight`, `add_leaf` or `add_group`, or a new `Tree.of` of the same nodes in the same
@@ -137,8 +137,8 @@ These hold for `reuse`, where the nth node added to one tree counts as the nth o
   the first time is never in it.
 - Every group that isn't in `recut` keeps its rows and the order of the children in them, even while
   it's out of sight.
-- Two siblings never swap, however many reuses apart, unless one of those listed their group. If both
-  have tiles in two layouts, one is above the other in both, or to its left in both.
+- Two siblings never swap, however many reuses apart, unless one of those listed their group. If
+  both have tiles in two layouts, one is above the other in both, or to its left in both.
 
 `add_leaf`, `add_group` and `set_weight` are proved to make just the change that's asked for. A
 weight is refused exactly when it's negative or the total wouldn't fit, and then nothing changes.
