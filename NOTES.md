@@ -6,7 +6,8 @@ None.
 ## Rules that must always hold
 1. A group's tiles cover its content area exactly. No pixel is left out, and none is used twice.
 2. Nothing that has weight gets lost or counted twice. Each such leaf has its own tile, or is in
-   exactly one remainder tile.
+   exactly one remainder tile. An opened layout has each such leaf of the open part, and no leaf
+   from outside it.
 3. A group gets a title band only if its children still have room.
 4. Size is shown as area. Each cut is within a pixel of what the weights ask of the space being cut,
    and rounding never adds up: what's left after a row is within a line of pixels of its share of
@@ -20,6 +21,12 @@ None.
 9. A group is cut afresh only when rule 8 needs it, and I'm always told.
 10. If nothing has changed, nothing moves and nothing is listed, even just after a group was cut
     afresh.
+11. Whatever I did meanwhile, going back with the tree and bounds that a layout was made from shows
+    exactly its tiles.
+12. The tile found for a pixel is the last one drawn over it.
+
+In an opened layout, these hold for the part that's open. A choice of children counts as a group of
+only those children, with cuts of its own.
 
 ## Other rules that a user would notice
 - Headers and padding come out of a group's own tile, so areas compare exactly only among siblings.
@@ -27,7 +34,8 @@ None.
   child whose share is less than a pixel short of `min_side` may get a tile or be gathered.
 - A row always leaves a line of pixels for whatever comes after it. With a `min_side` of 1, even the
   lightest children can have tiles in that line.
-- The root is framed like any other group, and keeps its tile however small the bounds are.
+- The root, or the group that's open, is framed like any other group, and keeps its tile however
+  small the bounds are.
 - If the bounds have no pixels, the root's children are all in a remainder that has none either.
 - A tree that weighs nothing has no tiles, not even the root's.
 - A group has at most one remainder, which comes after its other tiles. It may hold just one child,
@@ -54,3 +62,14 @@ None.
   file is usually refused with `ShapeChanged`. In the folder that's copied last it's accepted, and
   each file after it takes over its neighbor's place.
 - A group that's out of sight keeps its cuts, and is judged when it comes back.
+- A layout that wasn't opened says that the root is open, even if that's a leaf. Opening what's
+  already open is still a step to go back from.
+- Each opening of a choice cuts it anew, even if the same one is open. A choice of all of a group's
+  children is still a choice, so it doesn't take in new ones.
+- Opening afresh forgets the cuts outside the open part too, until I go back.
+- Going back checks the tree against the earlier layout alone, so it may lack nodes added since.
+- An opening checks the tree's shape first, even if it's afresh. A node that the tree doesn't have
+  is refused, as not a group or not a sibling.
+- A group that's gathered whole may have leaves that weigh nothing. `tree.leaves` lists them, but
+  they aren't found in its remainder.
+- While a choice is open, its group finds the first tile, and the group's other children find none.
