@@ -5,6 +5,7 @@ pub module
 
 import ./core/frame
 import ./core/layout
+import ./core/opened
 import ./core/options
 import ./core/rect
 import ./core/tree
@@ -27,3 +28,6 @@ pub type Tile = layout.Tile
 pub type Kind = layout.Kind
 pub type Frame = frame.Frame
 pub type ShapeChanged = layout.ShapeChanged
+
+pub type Opened = opened.Opened
+pub type OpenError = opened.OpenError

@@ -68,8 +68,8 @@ spec fn Layout.has_judged(
   weights: [Weight],
 ) -> Bool {
   (every at in 0..@tiles.size {
-    is_judged_at(@tiles, at, earlier, @cuts, @recut, hierarchy, weights, @options)
-  }) and leaves_others_alone(@tiles, earlier, @cuts, @recut)
+    is_judged_at(@tiles, at, earlier, @view.cuts, @recut, hierarchy, weights, @options)
+  }) and leaves_others_alone(@tiles, earlier, @view.cuts, @recut)
 }
 
 spec fn is_judged_at(

@@ -120,8 +120,8 @@ proof fn follows_one_more(
 ) {
   require 0 <= at < tiles.size and no_node_has_two(tiles) and no_node_has_two(inside)
   require every done in 0..at { follows_its_cuts(tiles, done, was, hierarchy, options) }
-  require every node: Node {
-    if tiles[0].is_of(node) { Int(node) == 0 }
+  require tiles[0].kind is :group(top, _) and every tile in tiles {
+    every node in tile.nodes() { Int(top) <= Int(node) }
   }
 
   require every later in 1..tiles.size { is_nested(tiles, later, hierarchy) }
@@ -201,7 +201,9 @@ pub proof fn nothing_swaps(
   b: Node,
 ) {
   require earlier.shows(was, old_bounds) and later.shows(now, bounds)
-  require are_kept(earlier.cuts, later.cuts, recut) and not recut.has(group) and now.extends(was)
+  require are_kept(earlier.view.cuts, later.view.cuts, recut)
+    and not recut.has(group)
+    and now.extends(was)
   require a != b and was.is_child_of(a, group) and was.is_child_of(b, group)
   claim if place_of(earlier.tiles, a) is some(old_a)
       and place_of(earlier.tiles, b) is some(old_b)
@@ -216,8 +218,8 @@ pub proof fn nothing_swaps(
       and place_of(later.tiles, b) is not none {
     has_followed_cuts(earlier, was, old_bounds, group, a)
     has_followed_cuts(later, now, bounds, group, a)
-    if earlier.cuts.get(group) is some(old_cuts)
-        and later.cuts.get(group) is some(new_cuts)
+    if earlier.view.cuts.get(group) is some(old_cuts)
+        and later.view.cuts.get(group) is some(new_cuts)
         and content_of(earlier.tiles, group) is some(old_content)
         and content_of(later.tiles, group) is some(new_content) {
       old_order = old_cuts.applied_to(was.children(group))
@@ -262,7 +264,7 @@ proof fn has_followed_cuts(
 ) {
   require layout.shows(hierarchy, bounds) and hierarchy.is_child_of(child, group)
   require place_of(layout.tiles, child) is not none
-  claim layout.cuts.get(group) is some(cuts)
+  claim layout.view.cuts.get(group) is some(cuts)
     and content_of(layout.tiles, group) is some(content)
     and cuts.are_followed(layout.tiles, content, group, hierarchy, layout.options)
 
@@ -335,7 +337,8 @@ pub proof fn strips_keep_order(
   if place_of(layout.tiles, children[at]) is not none
       and place_of(layout.tiles, children[later]) is not none {
     has_followed_cuts(layout, hierarchy, bounds, group, children[at])
-    if layout.cuts.get(group) is some(cuts) and content_of(layout.tiles, group) is some(content) {
+    if layout.view.cuts.get(group) is some(cuts)
+        and content_of(layout.tiles, group) is some(content) {
       prove cuts.applied_to(children) == children
       weights = children.map(child => hierarchy.weight_of(child))
       places = children.map(child => place_of(layout.tiles, child))

@@ -1,9 +1,11 @@
-// Lays out a whole tree, by dividing each group that has a tile among its children.
+// Lays out a tree, or the part of it that's open, by dividing each group that has a tile among its
+// children.
 
-part layout_proofs, cuts_proofs, allowance_proofs
+part opening, layout_proofs, cuts_proofs, allowance_proofs
 
 import ./division { divide }
 import ./frame { Frame, frame_of }
+import ./opened { OpenError, Opened }
 import ./options { Allowance, Options, Tiling }
 import ./rect { Rect }
 import ./shares {
@@ -23,9 +25,9 @@ pub data Tile {
   rect: Rect,
   // The total weight of the leaves that the tile stands for.
   weight: Weight,
-  // The position in `tiles` of the group that this tile is in. The root has none.
+  // The position in `tiles` of the group that this tile is in. The first tile has none.
   parent: Size?,
-  // How many groups the tile is in.
+  // How many of the layout's groups the tile is in.
   depth: Size,
 }
 
@@ -35,18 +37,25 @@ pub type Kind = leaf(Node) | group(Node, Frame) | remainder(List<Node>)
 pub type Layout {
   // A group's tile comes before the tiles in it, so they can be drawn in order.
   pub readonly tiles: List<Tile>,
-  // The groups that `reuse` cut afresh to make this layout, in the order of their tiles.
+  // The groups whose old cuts were replaced to make this layout, in the order of their tiles.
   pub readonly recut: List<Node>,
   options: Options,
+  view: View,
+}
+  claim every at in 1..@tiles.size { is_in_a_group(@tiles, at) }
+  claim every at in 0..@tiles.size { is_covered(@tiles, at) }
+  claim every tile in @tiles { tile.is_sound(@options) }
+  claim suit_tiling(@view.cuts, @options.tiling)
+
+// All that a reuse needs of a layout, but for its options.
+type View {
+  opened: Opened,
   // A group keeps its cuts while it's out of sight, so that it comes back as it was.
   cuts: Map<Node, Cuts>,
   // The shape of the tree that the cuts were made for.
   parents: List<Node?>,
 }
-  claim every at in 1..@tiles.size { is_in_a_group(@tiles, at) }
-  claim every at in 0..@tiles.size { is_covered(@tiles, at) }
-  claim every tile in @tiles { tile.is_sound(@options) }
-  claim suit_tiling(@cuts, @options.tiling)
+  claim @opened.is_part_of(@parents)
 
 // How a group was divided, in terms that depend on neither weights nor pixels. `order` holds the
 // positions of its children. The rows take theirs from the front, and those that are left over
@@ -70,62 +79,63 @@ pub fn Layout.new<Item: Owned>(
 ) -> Layout {
   claim result.shows(tree.hierarchy, bounds) and result.options == options
   claim result.has_judged(Map(), tree.hierarchy, tree.hierarchy.weights())
-  claim result.recut.is_empty()
+  claim result.recut.is_empty() and result.view.opened == Opened { group: tree.root() }
+  claim every leaf: Node {
+    if tree.hierarchy.has_weight(leaf) { times_shown(result.tiles, tree.hierarchy, leaf) == 1 }
+  }
 
-  lay_out(tree.hierarchy, bounds, options, Map())
+  lay_out(tree.hierarchy, bounds, options, Opened { group: tree.root() }, Map())
 }
 
 // Lays a tree out again with this layout's options and cuts, so that tiles change size but keep
 // their rows and their order. The weights and the bounds may differ, and nodes may have been added
-// after the old ones. Any other change to the tree's shape is refused.
+// after the old ones. Any other change to the tree's shape is refused. What's open stays open.
 //
 // If a group's cuts would gather more of it than a fresh cut would, by over the allowance, that
 // group alone is cut afresh, and is listed in `recut`.
 pub fn Layout.reuse<Item: Owned>(self, tree: Tree<Item>, bounds: Rect) -> Layout
     fails ShapeChanged {
-  claim fails == not tree.hierarchy.has_grown_from(@parents)
+  claim fails == not tree.hierarchy.has_grown_from(@view.parents)
   claim every was: Hierarchy {
-    if was.has_parents(@parents) { succeeds == tree.hierarchy.extends(was) }
+    if was.has_parents(@view.parents) { succeeds == tree.hierarchy.extends(was) }
   }
 
   claim if succeeds {
     result.shows(tree.hierarchy, bounds)
       and result.options == @options
-      and are_kept(@cuts, result.cuts, result.recut)
-      and result.has_judged(@cuts, tree.hierarchy, tree.hierarchy.weights())
+      and result.view.opened == @view.opened
+      and are_kept(@view.cuts, result.view.cuts, result.recut)
+      and result.has_judged(@view.cuts, tree.hierarchy, tree.hierarchy.weights())
       and (@options.allowance < 100 or result.recut.is_empty())
   }
 
-  if not tree.hierarchy.has_grown_from(@parents) { fail ShapeChanged {} }
-  lay_out(tree.hierarchy, bounds, @options, @cuts)
+  if not tree.hierarchy.has_grown_from(@view.parents) { fail ShapeChanged {} }
+  lay_out(tree.hierarchy, bounds, @options, @view.opened, @view.cuts)
 }
 
 fn lay_out(
   hierarchy: Hierarchy,
   bounds: Rect,
   options: Options,
+  opened: Opened,
   take cuts: Map<Node, Cuts>,
 ) -> Layout {
-  proved require suit_tiling(cuts, options.tiling)
+  proved require suit_tiling(cuts, options.tiling) and opened.is_in(hierarchy)
+  claim result.view.opened == opened
   claim result.shows(hierarchy, bounds) and result.options == options
-  claim are_kept(old cuts, result.cuts, result.recut)
+  claim are_kept(old cuts, result.view.cuts, result.recut)
   claim result.has_judged(old cuts, hierarchy, hierarchy.weights())
   claim every group in result.recut { (old cuts).has(group) and options.allowance < 100 }
 
   weights = hierarchy.weights()
-  root = hierarchy.root()
+  top = opened.group
   var tiles = List<Tile>(), recut = List<Node>()
-  if weights[Int(root)] > 0 {
-    kind = kind_of(hierarchy, root, bounds, options)
-    tiles.push(Tile { kind, rect: bounds, weight: weights[Int(root)], parent: none, depth: 0 })
+  if weights[Int(top)] > 0 {
+    kind = kind_of(hierarchy, top, bounds, options)
+    tiles.push(Tile { kind, rect: bounds, weight: weights[Int(top)], parent: none, depth: 0 })
   }
 
-  proof has_weight_around(hierarchy, root)
-  prove every leaf: Node {
-    if hierarchy.has_weight(leaf) { hierarchy.is_within(leaf, root) }
-  } by {
-    if hierarchy.has_weight(leaf) { is_within_root(hierarchy, leaf, root) }
-  }
+  proof has_weight_around(hierarchy, top)
 
   // The list is its own queue, so a tree of any depth needs no stack.
   var at = 0
@@ -145,11 +155,13 @@ fn lay_out(
     invariant every group in recut { (old cuts).has(group) and options.allowance < 100 }
     invariant bounds.is_empty() or every tile in tiles { not tile.rect.is_empty() }
 
-    // The groups that have been divided are covered, and each leaf is either shown by now or inside
-    // one tile that's still waiting.
+    // The groups that have been divided are covered, and each open leaf is either shown by now or
+    // inside one tile that's still waiting.
     invariant every done in 0..at { is_covered(tiles, done) }
     invariant every leaf: Node {
-      if hierarchy.has_weight(leaf) { times_so_far(tiles, at, hierarchy, leaf) == 1 }
+      if hierarchy.has_weight(leaf) {
+        times_so_far(tiles, at, hierarchy, leaf) == Int(opened.holds(hierarchy, leaf))
+      }
     }
 
     if tiles[at].kind is :group(group, frame) {
@@ -190,7 +202,7 @@ fn lay_out(
     at += 1
   }
 
-  Layout { tiles, recut, options, cuts, parents: hierarchy.parents() }
+  Layout { tiles, recut, options, view: View { opened, cuts, parents: hierarchy.parents() } }
 }
 
 // Returns the tiles in a group, and whether its cuts hid so much that fresh ones replaced them.

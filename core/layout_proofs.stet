@@ -3,23 +3,27 @@
 part of layout
 
 // The tiles nest as the tree does and follow the cuts, every tile has a pixel unless the bounds
-// have none, and each leaf that has weight is shown once.
+// have none, and a leaf that has weight is shown once if it's in the open part, or else not at all.
 spec fn Layout.shows(self, hierarchy: Hierarchy, bounds: Rect) -> Bool {
-  (if @tiles.first() is some(first) { first.is_root(bounds) })
+  (if @tiles.first() is some(first) { first.is_top(@view.opened.group, bounds) })
     and (every tile in @tiles { tile.is_from(hierarchy) })
     and no_node_has_two(@tiles)
-    and hierarchy.has_parents(@parents)
-    and (every at in 0..@tiles.size { follows_its_cuts(@tiles, at, @cuts, hierarchy, @options) })
+    and hierarchy.has_parents(@view.parents)
+    and (every at in 0..@tiles.size {
+      follows_its_cuts(@tiles, at, @view.cuts, hierarchy, @options)
+    })
     and (every at in 1..@tiles.size { is_nested(@tiles, at, hierarchy) })
     and (bounds.is_empty() or every tile in @tiles { not tile.rect.is_empty() })
     and every leaf: Node {
-      if hierarchy.has_weight(leaf) { times_shown(@tiles, hierarchy, leaf) == 1 }
+      if hierarchy.has_weight(leaf) {
+        times_shown(@tiles, hierarchy, leaf) == Int(@view.opened.holds(hierarchy, leaf))
+      }
     }
 }
 
-spec fn Tile.is_root(self, bounds: Rect) -> Bool {
+spec fn Tile.is_top(self, top: Node, bounds: Rect) -> Bool {
   @kind is :leaf(node) | :group(node, _)
-    and Int(node) == 0
+    and node == top
     and @rect == bounds
     and @parent is none
     and @depth == 0
@@ -59,8 +63,8 @@ spec fn is_covered(tiles: [Tile], at: Int) -> Bool {
   }
 }
 
-// A group has the frame that its tile has room for, and only the root or a remainder can be a
-// sliver.
+// A group has the frame that its tile has room for, and only the first tile or a remainder can be
+// a sliver.
 spec fn Tile.is_sound(self, options: Options) -> Bool {
   (if @kind is :group(_, frame) {
     frame.fits(@rect, options) and frame.is_all_that_fits(@rect, options)

@@ -155,6 +155,10 @@ pub fn Hierarchy.children(self, node: Node) -> [Node] { @entries[node].children 
 
 pub fn Hierarchy.is_leaf(self, node: Node) -> Bool { @entries[node].weight is not none }
 
+pub fn Hierarchy.has_group(self, node: Node) -> Bool {
+  Int(node) < @entries.size and not @is_leaf(node)
+}
+
 pub fn Hierarchy.parents(self) -> List<Node?> { @entries.map(entry => entry.parent) }
 
 // Says whether this tree is one whose nodes had those parents, with at most some nodes added.

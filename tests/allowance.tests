@@ -4,21 +4,12 @@ import random
 import treemap { Allowance, Layout, Node, Options, Rect, Tile, Tree }
 import ./checks { check_rules_but_cover, nodes_of, tiles_in, weight_of }
 import ./samples {
-  change_at_random, flat_tree, random_bounds, random_large_bounds, random_options, random_tree,
+  any_bounds, change_at_random, drawn, flat_tree, nested_trio, random_allowance, random_options,
+  random_tree, rect,
 }
 
 const plain = Options { header_height: 0 }
 const card = Rect { width: 30, height: 20 }
-
-fn rect(x: Int, y: Int, width: Int, height: Int) -> Rect { Rect { x, y, width, height } }
-
-// Returns the item and the rectangle of each tile but the root's. A remainder has no item.
-fn drawn(tree: Tree<Int>, layout: Layout) -> List<(Int?, Rect)> {
-  layout.tiles[1..].map(tile => match tile.kind {
-    :leaf(node) | :group(node, _) => (some(tree.item(node)), tile.rect)
-    :remainder(_) => (none, tile.rect)
-  })
-}
 
 // A is on the left, and B is above C on the right.
 fn trio(allowance: Allowance = 10) -> Layout {
@@ -125,17 +116,6 @@ test "a group that's out of sight is judged when it comes back, unless it was ne
   expect Layout(away, bounds, plain).reuse(back, bounds).recut.is_empty()
 }
 
-// The trio, with B as a group of D and E.
-fn nested_trio(a: Int, c: Int, d: Int, e: Int) -> Tree<Int> {
-  var tree = Tree<Int>.new(0)
-  _ = tree.add_leaf(tree.root(), 1, a)
-  b = tree.add_group(tree.root(), 2)
-  _ = tree.add_leaf(tree.root(), 3, c)
-  _ = tree.add_leaf(b, 4, d)
-  _ = tree.add_leaf(b, 5, e)
-  tree
-}
-
 test "a group inside one that's cut afresh keeps its own rows" {
   tree = nested_trio(11, 39, 20, 30)
   layout = Layout(nested_trio(50, 25, 15, 10), card, plain).reuse(tree, card)
@@ -153,12 +133,6 @@ fn alone(tree: Tree<Int>, group: Node) -> Tree<Int> {
 }
 
 fn unframed(options: Options) -> Options { Options { ..options, header_height: 0, padding: 0 } }
-
-fn random_allowance(edit rng: random.Rng) -> Allowance { [0, 10, rng.below(101)][rng.below(3)] }
-
-fn any_bounds(edit rng: random.Rng) -> Rect {
-  if rng.below(4) == 0 { random_large_bounds(edit rng) } else { random_bounds(edit rng) }
-}
 
 test "after any changes, no group hides more than a fresh cut would, beyond the allowance" (
   seed: u64,

@@ -1,18 +1,32 @@
 // Checks a layout against the rules in NOTES.md, in the slowest and plainest way. It uses nothing
 // of the package but what a caller can read.
 
-import treemap { Frame, Layout, Node, Options, Rect, Tile, Tree }
+import treemap { Frame, Layout, Node, Opened, Options, Rect, Tile, Tree }
 import ./shares { check_shares }
 
-pub fn check_rules(tree: Tree<Int>, bounds: Rect, options: Options, layout: Layout) {
-  check_rules_but_cover(tree, bounds, options, layout)
+// The layout should show the whole tree, unless `opened` is given.
+pub fn check_rules(
+  tree: Tree<Int>,
+  bounds: Rect,
+  options: Options,
+  layout: Layout,
+  opened: Opened? = none,
+) {
+  check_rules_but_cover(tree, bounds, options, layout, opened)
   for at, tile in layout.tiles {
     if tile.kind is :group(_, frame) { check_cover(frame.content, tiles_in(layout, at)) }
   }
 }
 
 // This visits no pixels, so it suits bounds of any size.
-pub fn check_rules_but_cover(tree: Tree<Int>, bounds: Rect, options: Options, layout: Layout) {
+pub fn check_rules_but_cover(
+  tree: Tree<Int>,
+  bounds: Rect,
+  options: Options,
+  layout: Layout,
+  opened: Opened? = none,
+) {
+  expect layout.opened() == (opened else Opened { group: tree.root() })
   check_nesting(tree, bounds, layout)
   check_each_leaf_is_shown_once(tree, layout)
   check_sizes(bounds, options, layout)
@@ -57,7 +71,10 @@ fn check_nesting(tree: Tree<Int>, bounds: Rect, layout: Layout) {
       expect parent < at and tile.depth == around.depth + 1
       expect around.kind is :group(group, _) and nodes.all(node => tree.parent(node) == group)
     } else {
-      expect at == 0 and tile.depth == 0 and tile.rect == bounds and nodes == [tree.root()]
+      expect at == 0
+        and tile.depth == 0
+        and tile.rect == bounds
+        and nodes == [layout.opened().group]
     }
   }
 }
@@ -67,9 +84,12 @@ fn check_each_leaf_is_shown_once(tree: Tree<Int>, layout: Layout) {
   shown = ends.flat_map(tile => nodes_of(tile)).flat_map(node => tree.leaves(node))
 
   // A group that's gathered whole may have leaves of weight 0 in it too.
-  for leaf in tree.leaves(tree.root()) {
+  open_leaves = tree.leaves(layout.opened().group)
+  for leaf in open_leaves {
     if tree.weight(leaf) != 0 { expect shown.count(other => other == leaf) == 1 }
   }
+
+  expect shown.all(leaf => open_leaves.has(leaf))
 }
 
 fn check_sizes(bounds: Rect, options: Options, layout: Layout) {

@@ -2,7 +2,7 @@
 // adding.
 
 import random
-import treemap { Options, Rect, Tiling, Tree }
+import treemap { Allowance, Layout, Node, Options, Rect, Tiling, Tree }
 
 pub fn flat_tree(weights: [Int]) -> Tree<Int> {
   var tree = Tree<Int>.new(0)
@@ -78,4 +78,47 @@ pub fn random_options(edit rng: random.Rng) -> Options {
     header_min_width: rng.below(12),
     padding: [0, 0, 1, 3][rng.below(4)],
   }
+}
+
+pub fn rect(x: Int, y: Int, width: Int, height: Int) -> Rect { Rect { x, y, width, height } }
+
+// Returns the item and the rectangle of each tile but the first. A remainder has no item.
+pub fn drawn(tree: Tree<Int>, layout: Layout) -> List<(Int?, Rect)> {
+  layout.tiles[1..].map(tile => match tile.kind {
+    :leaf(node) | :group(node, _) => (some(tree.item(node)), tile.rect)
+    :remainder(_) => (none, tile.rect)
+  })
+}
+
+// A leaf A, a group B of the leaves D and E, and a leaf C. The items of A to E are 1 to 5.
+pub fn nested_trio(a: Int, c: Int, d: Int, e: Int) -> Tree<Int> {
+  var tree = Tree<Int>.new(0)
+  _ = tree.add_leaf(tree.root(), 1, a)
+  b = tree.add_group(tree.root(), 2)
+  _ = tree.add_leaf(tree.root(), 3, c)
+  _ = tree.add_leaf(b, 4, d)
+  _ = tree.add_leaf(b, 5, e)
+  tree
+}
+
+pub fn random_allowance(edit rng: random.Rng) -> Allowance { [0, 10, rng.below(101)][rng.below(3)] }
+
+pub fn any_bounds(edit rng: random.Rng) -> Rect {
+  if rng.below(4) == 0 { random_large_bounds(edit rng) } else { random_bounds(edit rng) }
+}
+
+// Returns every node, in the order of their items.
+pub fn all_nodes(tree: Tree<Int>) -> List<Node> {
+  var nodes: List<Node> = [tree.root()], at = 0
+  while at < nodes.size {
+    nodes.extend(tree.children(nodes[at]))
+    at += 1
+  }
+
+  nodes.sorted_by(node => tree.item(node))
+}
+
+pub fn random_group(tree: Tree<Int>, edit rng: random.Rng) -> Node {
+  groups = all_nodes(tree).filter(node => not tree.is_leaf(node))
+  groups[rng.below(groups.size)]
 }
