@@ -31,3 +31,4 @@ pub type ShapeChanged = layout.ShapeChanged
 
 pub type Opened = opened.Opened
 pub type OpenError = opened.OpenError
+pub type NoWayBack = layout.NoWayBack

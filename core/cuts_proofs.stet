@@ -305,6 +305,8 @@ proof fn lie_as_cuts_say(
   }
 }
 
+spec fn View.suits(self, tiling: Tiling) -> Bool { suit_tiling(@cuts, tiling) }
+
 spec fn suit_tiling(cuts: Map<Node, Cuts>, tiling: Tiling) -> Bool {
   tiling is :squarified or every group: Node {
     if cuts.get(group) is some(own) { own.are_strips() }

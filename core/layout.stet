@@ -40,12 +40,14 @@ pub type Layout {
   // The groups whose old cuts were replaced to make this layout, in the order of their tiles.
   pub readonly recut: List<Node>,
   options: Options,
-  view: View,
+  view: Frozen<View>,
+  // The layouts to go back to, with the latest last. They're shared, so a reuse doesn't copy them.
+  earlier: List<Frozen<View>>,
 }
   claim every at in 1..@tiles.size { is_in_a_group(@tiles, at) }
   claim every at in 0..@tiles.size { is_covered(@tiles, at) }
   claim every tile in @tiles { tile.is_sound(@options) }
-  claim suit_tiling(@view.cuts, @options.tiling)
+  claim @view.suits(@options.tiling) and every view in @earlier { view.suits(@options.tiling) }
 
 // All that a reuse needs of a layout, but for its options.
 type View {
@@ -80,11 +82,12 @@ pub fn Layout.new<Item: Owned>(
   claim result.shows(tree.hierarchy, bounds) and result.options == options
   claim result.has_judged(Map(), tree.hierarchy, tree.hierarchy.weights())
   claim result.recut.is_empty() and result.view.opened == Opened { group: tree.root() }
+  claim not result.can_go_back()
   claim every leaf: Node {
     if tree.hierarchy.has_weight(leaf) { times_shown(result.tiles, tree.hierarchy, leaf) == 1 }
   }
 
-  lay_out(tree.hierarchy, bounds, options, Opened { group: tree.root() }, Map())
+  lay_out(tree.hierarchy, bounds, options, Opened { group: tree.root() }, Map(), [])
 }
 
 // Lays a tree out again with this layout's options and cuts, so that tiles change size but keep
@@ -104,13 +107,26 @@ pub fn Layout.reuse<Item: Owned>(self, tree: Tree<Item>, bounds: Rect) -> Layout
     result.shows(tree.hierarchy, bounds)
       and result.options == @options
       and result.view.opened == @view.opened
+      and identical(result.earlier, @earlier)
       and are_kept(@view.cuts, result.view.cuts, result.recut)
       and result.has_judged(@view.cuts, tree.hierarchy, tree.hierarchy.weights())
       and (@options.allowance < 100 or result.recut.is_empty())
   }
 
-  if not tree.hierarchy.has_grown_from(@view.parents) { fail ShapeChanged {} }
-  lay_out(tree.hierarchy, bounds, @options, @view.opened, @view.cuts)
+  @view.reuse(tree.hierarchy, bounds, @options, @earlier)
+}
+
+fn View.reuse(
+  self,
+  hierarchy: Hierarchy,
+  bounds: Rect,
+  options: Options,
+  earlier: [Frozen<View>],
+) -> Layout fails ShapeChanged {
+  proved require @suits(options.tiling) and every view in earlier { view.suits(options.tiling) }
+
+  if not hierarchy.has_grown_from(@parents) { fail ShapeChanged {} }
+  lay_out(hierarchy, bounds, options, @opened, @cuts, earlier)
 }
 
 fn lay_out(
@@ -119,9 +135,11 @@ fn lay_out(
   options: Options,
   opened: Opened,
   take cuts: Map<Node, Cuts>,
+  take earlier: List<Frozen<View>>,
 ) -> Layout {
+  proved require every view in earlier { view.suits(options.tiling) }
   proved require suit_tiling(cuts, options.tiling) and opened.is_in(hierarchy)
-  claim result.view.opened == opened
+  claim result.view.opened == opened and identical(result.earlier, old earlier)
   claim result.shows(hierarchy, bounds) and result.options == options
   claim are_kept(old cuts, result.view.cuts, result.recut)
   claim result.has_judged(old cuts, hierarchy, hierarchy.weights())
@@ -202,7 +220,8 @@ fn lay_out(
     at += 1
   }
 
-  Layout { tiles, recut, options, view: View { opened, cuts, parents: hierarchy.parents() } }
+  view = Frozen.of(View { opened, cuts, parents: hierarchy.parents() })
+  Layout { tiles, recut, options, view, earlier }
 }
 
 // Returns the tiles in a group, and whether its cuts hid so much that fresh ones replaced them.

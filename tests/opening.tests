@@ -1,7 +1,7 @@
-// Opening a group, and keeping it open.
+// Opening a group, keeping it open, and going back.
 
 import random
-import treemap { Layout, Node, OpenError, Opened, Options, Rect, ShapeChanged, Tree }
+import treemap { Layout, NoWayBack, Node, OpenError, Opened, Options, Rect, ShapeChanged, Tree }
 import ./checks { check_rules }
 import ./samples {
   all_nodes, change_at_random, drawn, nested_trio, random_bounds, random_group, random_options,
@@ -57,6 +57,7 @@ test "an open group has no tiles while it weighs nothing, and comes back as it w
   empty = first.reuse(weightless, tall)
   expect empty.tiles.is_empty() and empty.reuse(tree, tall).tiles == first.tiles
   expect empty.open_group(weightless, tree.root(), card).tiles.size == 3
+  expect empty.go_back(tree, card).tiles == whole.tiles
 }
 
 test "a group that was added since the layout was made can be opened" {
@@ -105,4 +106,44 @@ test "the rules hold in any group that's opened, and after it's reused" (seed: u
     layout = layout.reuse(tree, area)
     check_rules(tree, area, options, layout, Opened { group })
   }
+}
+
+test "going back forgets the cuts that were made in between" {
+  (tree, whole, b) = disk()
+  layout = whole.open_group(tree, b, each(tall, narrow), afresh: each(false, true))
+  back = layout.go_back(tree, card)
+  expect back.tiles == whole.tiles and back.recut.is_empty() and back.opened() == whole.opened()
+  expect layout.can_go_back() and not back.can_go_back() and not whole.can_go_back()
+  expect each(whole, back).go_back(tree, card) fails NoWayBack {}
+}
+
+test "going back with new weights judges the earlier layout's cuts" {
+  (tree, whole, b) = disk()
+  changed = nested_trio(11, 39, 20, 30)
+  back = whole.open_group(tree, b, narrow).reuse(changed, narrow).go_back(changed, card)
+  expect back.recut == [tree.root()]
+  expect drawn(changed, back) == [
+    (2, rect(0, 0, 15, 20)),
+    (3, rect(15, 0, 15, 16)),
+    (1, rect(15, 16, 15, 4)),
+    (4, rect(0, 0, 6, 20)),
+    (5, rect(6, 0, 9, 20)),
+  ]
+}
+
+test "going back refuses just the trees that the earlier layout would" {
+  (tree, whole, b) = disk()
+  var grown = copy tree
+  _ = grown.add_leaf(b, 6, 5)
+  layout = whole.open_group(grown, b, tall)
+  expect layout.reuse(tree, tall) fails ShapeChanged {}
+  expect layout.go_back(tree, card).tiles == whole.tiles
+  expect layout.go_back(Tree<Int>.new(0), card) fails ShapeChanged {}
+}
+
+test "each opening is a step to go back from, even of what's already open" {
+  (tree, whole, b) = disk()
+  first = whole.open_group(tree, b, tall)
+  back = first.open_group(tree, b, tall, afresh: true).go_back(tree, tall)
+  expect back.tiles == first.tiles and back.go_back(tree, card).tiles == whole.tiles
 }
