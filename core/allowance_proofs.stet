@@ -8,7 +8,7 @@ type Outcome { cuts: Cuts, tiles: List<Tile> }
 // call because it edits them.
 fn Cuts.outcome(
   self,
-  group: Node,
+  children: [Node],
   content: Rect,
   parent: Size,
   depth: Size,
@@ -16,11 +16,10 @@ fn Cuts.outcome(
   weights: [Weight],
   options: Options,
 ) -> Outcome? {
-  proved require hierarchy.weighs(weights) and hierarchy.has(group)
-  proved require not hierarchy.is_leaf(group) and hierarchy.weight_of(group) > 0
+  proved require hierarchy.weighs(weights) and can_share(children, hierarchy)
 
   var cuts = copy self
-  tiles = cuts.follow(group, content, parent, depth, hierarchy, weights, options)
+  tiles = cuts.follow(children, content, parent, depth, hierarchy, weights, options)
   Outcome { cuts, tiles }
 }
 
@@ -36,7 +35,7 @@ spec fn is_judged(
   now: Cuts,
   is_recut: Bool,
   was: Cuts,
-  group: Node,
+  children: [Node],
   content: Rect,
   parent: Size,
   depth: Size,
@@ -44,13 +43,13 @@ spec fn is_judged(
   weights: [Weight],
   options: Options,
 ) -> Bool {
-  if not hierarchy.weighs(weights) or not hierarchy.has(group) { return false }
-  if hierarchy.is_leaf(group) or hierarchy.weight_of(group) <= 0 { return false }
+  if not hierarchy.weighs(weights) or not can_share(children, hierarchy) { return false }
 
-  kept = was.outcome(group, content, parent, depth, hierarchy, weights, options) else return false
-  fresh = Cuts {}.outcome(group, content, parent, depth, hierarchy, weights, options)
+  kept =
+    was.outcome(children, content, parent, depth, hierarchy, weights, options) else return false
+  fresh = Cuts {}.outcome(children, content, parent, depth, hierarchy, weights, options)
   fresh_hides = if fresh is some(outcome) { hidden_in(outcome.tiles) } else { 0 }
-  limit = 100 * fresh_hides + options.allowance * hierarchy.weight_of(group)
+  limit = 100 * fresh_hides + options.allowance * children.sum(child => hierarchy.weight_of(child))
   chosen = if is_recut { fresh } else { some(kept) }
   100 * hidden_in(tiles) <= limit
     and is_recut == (100 * hidden_in(kept.tiles) > limit)
@@ -68,7 +67,9 @@ spec fn Layout.has_judged(
   weights: [Weight],
 ) -> Bool {
   (every at in 0..@tiles.size {
-    is_judged_at(@tiles, at, earlier, @view.cuts, @recut, hierarchy, weights, @options)
+    is_judged_at(
+      @tiles, at, earlier, @view.cuts, @recut, hierarchy, @view.opened, weights, @options,
+    )
   }) and leaves_others_alone(@tiles, earlier, @view.cuts, @recut)
 }
 
@@ -79,19 +80,21 @@ spec fn is_judged_at(
   later: Map<Node, Cuts>,
   recut: [Node],
   hierarchy: Hierarchy,
+  opened: Opened,
   weights: [Weight],
   options: Options,
 ) -> Bool {
   if tiles.get(at) is some(tile) and tile.kind is :group(group, frame) {
     Size.of(at) is some(parent)
       and Size.of(tile.depth + 1) is some(depth)
+      and hierarchy.has(group)
       and later.get(group) is some(now)
       and is_judged(
         tiles_of(tiles, at),
         now,
         recut.has(group),
         earlier.get(group) else Cuts {},
-        group,
+        opened.children(hierarchy, group),
         frame.content,
         parent,
         depth,
@@ -130,13 +133,14 @@ proof fn judges_one_more(
   recut: [Node],
   is_recut: Bool,
   hierarchy: Hierarchy,
+  opened: Opened,
   weights: [Weight],
   options: Options,
 ) {
   require 0 <= at < tiles.size and no_node_has_two(tiles)
   require leaves_others_alone(tiles[..at], earlier, was, recut)
   require every done in 0..at {
-    is_judged_at(tiles, done, earlier, was, recut, hierarchy, weights, options)
+    is_judged_at(tiles, done, earlier, was, recut, hierarchy, opened, weights, options)
   }
 
   require every tile in tiles {
@@ -147,13 +151,14 @@ proof fn judges_one_more(
   require tiles[at].kind is :group(group, frame)
     and Size.of(at) is some(parent)
     and Size.of(tiles[at].depth + 1) is some(depth)
+    and hierarchy.has(group)
     and now.get(group) is some(own)
     and is_judged(
       inside,
       own,
       is_recut,
       was.get(group) else Cuts {},
-      group,
+      opened.children(hierarchy, group),
       frame.content,
       parent,
       depth,
@@ -166,13 +171,23 @@ proof fn judges_one_more(
   spec listed = if is_recut { recut + tiles[at].nodes() } else { recut }
   claim leaves_others_alone(tiles[..at + 1], earlier, now, listed)
   claim every done in 0..at + 1 {
-    is_judged_at(tiles + inside, done, earlier, now, listed, hierarchy, weights, options)
+    is_judged_at(tiles + inside, done, earlier, now, listed, hierarchy, opened, weights, options)
   }
 
   prove tiles_of(tiles + inside, at) == inside
   prove every done in 0..at { tiles_of(tiles + inside, done) == tiles_of(tiles, done) }
   if tiles[at].kind is :group(group, _) {
     prove was.get(group) == earlier.get(group) and not recut.has(group)
-    prove is_judged_at(tiles + inside, at, earlier, now, listed, hierarchy, weights, options)
+    prove is_judged_at(
+      tiles + inside,
+      at,
+      earlier,
+      now,
+      listed,
+      hierarchy,
+      opened,
+      weights,
+      options,
+    )
   }
 }

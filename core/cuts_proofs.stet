@@ -22,12 +22,6 @@ spec fn no_node_has_two(tiles: [Tile]) -> Bool {
   }
 }
 
-spec fn are_distinct(nodes: [Node]) -> Bool {
-  every at in 0..nodes.size {
-    every earlier in 0..at { nodes[earlier] != nodes[at] }
-  }
-}
-
 // The tiles of these children are what comes of cutting the rows fairly, by their weights. They
 // keep in proportion to the whole, and only slivers are left without one.
 spec fn follow_rows(
@@ -55,21 +49,13 @@ spec fn Cuts.are_followed(
   self,
   tiles: [Tile],
   content: Rect,
-  group: Node,
+  children: [Node],
   hierarchy: Hierarchy,
   options: Options,
 ) -> Bool {
-  hierarchy.has(group)
-    and @order.size == hierarchy.children(group).size
+  @order.size == children.size
     and (every position in @order { 0 <= position < @order.size })
-    and follow_rows(
-      tiles,
-      content,
-      @applied_to(hierarchy.children(group)),
-      @rows,
-      hierarchy,
-      options,
-    )
+    and follow_rows(tiles, content, @applied_to(children), @rows, hierarchy, options)
 }
 
 // If this tile is a group, the tiles in it follow its cuts.
@@ -78,11 +64,19 @@ spec fn follows_its_cuts(
   at: Int,
   cuts: Map<Node, Cuts>,
   hierarchy: Hierarchy,
+  opened: Opened,
   options: Options,
 ) -> Bool {
   if tiles.get(at) is some(tile) and tile.kind is :group(group, frame) {
-    cuts.get(group) is some(own)
-      and own.are_followed(tiles, frame.content, group, hierarchy, options)
+    hierarchy.has(group)
+      and cuts.get(group) is some(own)
+      and own.are_followed(
+        tiles,
+        frame.content,
+        opened.children(hierarchy, group),
+        hierarchy,
+        options,
+      )
   }
 }
 
@@ -99,13 +93,13 @@ proof fn are_still_followed(
   was: [Tile],
   now: [Tile],
   content: Rect,
-  group: Node,
+  children: [Node],
   hierarchy: Hierarchy,
   options: Options,
 ) {
-  require cuts.are_followed(was, content, group, hierarchy, options)
-  require every child in hierarchy.children(group) { place_of(now, child) == place_of(was, child) }
-  claim cuts.are_followed(now, content, group, hierarchy, options)
+  require cuts.are_followed(was, content, children, hierarchy, options)
+  require every child in children { place_of(now, child) == place_of(was, child) }
+  claim cuts.are_followed(now, content, children, hierarchy, options)
 }
 
 // A group is divided only once, so its tiles and its cuts leave those of other groups alone.
@@ -116,30 +110,41 @@ proof fn follows_one_more(
   was: Map<Node, Cuts>,
   now: Map<Node, Cuts>,
   hierarchy: Hierarchy,
+  opened: Opened,
   options: Options,
 ) {
   require 0 <= at < tiles.size and no_node_has_two(tiles) and no_node_has_two(inside)
-  require every done in 0..at { follows_its_cuts(tiles, done, was, hierarchy, options) }
+  require every done in 0..at {
+    follows_its_cuts(tiles, done, was, hierarchy, opened, options)
+  }
+
   require tiles[0].kind is :group(top, _) and every tile in tiles {
     every node in tile.nodes() { Int(top) <= Int(node) }
   }
 
-  require every later in 1..tiles.size { is_nested(tiles, later, hierarchy) }
+  require every later in 1..tiles.size { is_nested(tiles, later, hierarchy, opened) }
   require every tile in tiles {
     if tile.parent is some(parent) { parent < at }
   }
 
   require tiles[at].kind is :group(group, frame)
+    and hierarchy.has(group)
     and now.get(group) is some(own)
-    and own.are_followed(inside, frame.content, group, hierarchy, options)
+    and own.are_followed(
+      inside,
+      frame.content,
+      opened.children(hierarchy, group),
+      hierarchy,
+      options,
+    )
     and (every other: Node { other == group or now.get(other) == was.get(other) })
     and every tile in inside {
-      every node in tile.nodes() { hierarchy.children(group).has(node) }
+      every node in tile.nodes() { opened.children(hierarchy, group).has(node) }
     }
 
   claim no_node_has_two(tiles + inside)
   claim every done in 0..at + 1 {
-    follows_its_cuts(tiles + inside, done, now, hierarchy, options)
+    follows_its_cuts(tiles + inside, done, now, hierarchy, opened, options)
   }
 
   if tiles[at].kind is :group(group, frame) and now.get(group) is some(own) {
@@ -164,11 +169,19 @@ proof fn follows_one_more(
       }
     }
 
-    are_still_followed(own, inside, tiles + inside, frame.content, group, hierarchy, options)
+    are_still_followed(
+      own,
+      inside,
+      tiles + inside,
+      frame.content,
+      opened.children(hierarchy, group),
+      hierarchy,
+      options,
+    )
     prove every done in 0..at {
-      follows_its_cuts(tiles + inside, done, now, hierarchy, options)
+      follows_its_cuts(tiles + inside, done, now, hierarchy, opened, options)
     } by {
-      prove follows_its_cuts(tiles, done, was, hierarchy, options)
+      prove follows_its_cuts(tiles, done, was, hierarchy, opened, options)
       if tiles[done].kind is :group(other, its_frame) and was.get(other) is some(its_cuts) {
         prove other != group
         are_still_followed(
@@ -176,7 +189,7 @@ proof fn follows_one_more(
           tiles,
           tiles + inside,
           its_frame.content,
-          other,
+          opened.children(hierarchy, other),
           hierarchy,
           options,
         )
@@ -266,10 +279,16 @@ proof fn has_followed_cuts(
   require place_of(layout.tiles, child) is not none
   claim layout.view.cuts.get(group) is some(cuts)
     and content_of(layout.tiles, group) is some(content)
-    and cuts.are_followed(layout.tiles, content, group, hierarchy, layout.options)
+    and cuts.are_followed(
+      layout.tiles,
+      content,
+      layout.view.opened.children(hierarchy, group),
+      hierarchy,
+      layout.options,
+    )
 
   if layout.tiles.find_where(tile => tile.is_of(child)) is some(at) {
-    prove is_nested(layout.tiles, at, hierarchy)
+    prove is_nested(layout.tiles, at, hierarchy, layout.view.opened)
   }
 }
 
@@ -305,7 +324,10 @@ proof fn lie_as_cuts_say(
   }
 }
 
-spec fn View.suits(self, tiling: Tiling) -> Bool { suit_tiling(@cuts, tiling) }
+spec fn View.suits(self, tiling: Tiling) -> Bool {
+  suit_tiling(@cuts, tiling)
+    and if @set_aside is some(own) { tiling is :squarified or own.are_strips() }
+}
 
 spec fn suit_tiling(cuts: Map<Node, Cuts>, tiling: Tiling) -> Bool {
   tiling is :squarified or every group: Node {

@@ -5,7 +5,7 @@ part opening, layout_proofs, cuts_proofs, allowance_proofs
 
 import ./division { divide }
 import ./frame { Frame, frame_of }
-import ./opened { OpenError, Opened }
+import ./opened { OpenError, Opened, are_distinct }
 import ./options { Allowance, Options, Tiling }
 import ./rect { Rect }
 import ./shares {
@@ -54,6 +54,8 @@ type View {
   opened: Opened,
   // A group keeps its cuts while it's out of sight, so that it comes back as it was.
   cuts: Map<Node, Cuts>,
+  // An open choice takes its group's place in `cuts`, and any that the group had wait here.
+  set_aside: Cuts?,
   // The shape of the tree that the cuts were made for.
   parents: List<Node?>,
 }
@@ -87,7 +89,7 @@ pub fn Layout.new<Item: Owned>(
     if tree.hierarchy.has_weight(leaf) { times_shown(result.tiles, tree.hierarchy, leaf) == 1 }
   }
 
-  lay_out(tree.hierarchy, bounds, options, Opened { group: tree.root() }, Map(), [])
+  lay_out(tree.hierarchy, bounds, options, Opened { group: tree.root() }, Map(), none, [])
 }
 
 // Lays a tree out again with this layout's options and cuts, so that tiles change size but keep
@@ -107,6 +109,7 @@ pub fn Layout.reuse<Item: Owned>(self, tree: Tree<Item>, bounds: Rect) -> Layout
     result.shows(tree.hierarchy, bounds)
       and result.options == @options
       and result.view.opened == @view.opened
+      and result.view.set_aside == @view.set_aside
       and identical(result.earlier, @earlier)
       and are_kept(@view.cuts, result.view.cuts, result.recut)
       and result.has_judged(@view.cuts, tree.hierarchy, tree.hierarchy.weights())
@@ -126,7 +129,7 @@ fn View.reuse(
   proved require @suits(options.tiling) and every view in earlier { view.suits(options.tiling) }
 
   if not hierarchy.has_grown_from(@parents) { fail ShapeChanged {} }
-  lay_out(hierarchy, bounds, options, @opened, @cuts, earlier)
+  lay_out(hierarchy, bounds, options, @opened, @cuts, @set_aside, earlier)
 }
 
 fn lay_out(
@@ -135,11 +138,14 @@ fn lay_out(
   options: Options,
   opened: Opened,
   take cuts: Map<Node, Cuts>,
+  take set_aside: Cuts?,
   take earlier: List<Frozen<View>>,
 ) -> Layout {
   proved require every view in earlier { view.suits(options.tiling) }
   proved require suit_tiling(cuts, options.tiling) and opened.is_in(hierarchy)
-  claim result.view.opened == opened and identical(result.earlier, old earlier)
+  proved require if set_aside is some(own) { options.tiling is :squarified or own.are_strips() }
+  claim result.view.opened == opened and result.view.set_aside == old set_aside
+  claim identical(result.earlier, old earlier)
   claim result.shows(hierarchy, bounds) and result.options == options
   claim are_kept(old cuts, result.view.cuts, result.recut)
   claim result.has_judged(old cuts, hierarchy, hierarchy.weights())
@@ -147,10 +153,11 @@ fn lay_out(
 
   weights = hierarchy.weights()
   top = opened.group
+  weight = opened.weight(weights)
   var tiles = List<Tile>(), recut = List<Node>()
-  if weights[Int(top)] > 0 {
+  if weight > 0 {
     kind = kind_of(hierarchy, top, bounds, options)
-    tiles.push(Tile { kind, rect: bounds, weight: weights[Int(top)], parent: none, depth: 0 })
+    tiles.push(Tile { kind, rect: bounds, weight, parent: none, depth: 0 })
   }
 
   proof has_weight_around(hierarchy, top)
@@ -159,14 +166,18 @@ fn lay_out(
   var at = 0
   while at < tiles.size {
     invariant 0 <= at <= tiles.size
-    invariant every tile in tiles { tile.is_sound(options) and tile.is_from(hierarchy) }
-    invariant every later in 1..tiles.size { is_nested(tiles, later, hierarchy) }
+    invariant every tile in tiles { tile.is_sound(options) }
+    invariant are_from(tiles, hierarchy, opened)
+    invariant every later in 1..tiles.size { is_nested(tiles, later, hierarchy, opened) }
     invariant are_kept(old cuts, cuts, recut)
       and suit_tiling(cuts, options.tiling)
       and no_node_has_two(tiles)
-    invariant every done in 0..at { follows_its_cuts(tiles, done, cuts, hierarchy, options) }
     invariant every done in 0..at {
-      is_judged_at(tiles, done, old cuts, cuts, recut, hierarchy, weights, options)
+      follows_its_cuts(tiles, done, cuts, hierarchy, opened, options)
+    }
+
+    invariant every done in 0..at {
+      is_judged_at(tiles, done, old cuts, cuts, recut, hierarchy, opened, weights, options)
     }
 
     invariant leaves_others_alone(tiles[..at], old cuts, cuts, recut)
@@ -185,8 +196,18 @@ fn lay_out(
     if tiles[at].kind is :group(group, frame) {
       spec cuts_before = cuts
       depth = tiles[at].depth + 1
-      (inside, is_recut) =
-        divide_group(group, frame.content, at, depth, edit cuts, hierarchy, weights, options)
+      children = opened.children(hierarchy, group)
+      (inside, is_recut) = divide_group(
+        group,
+        children,
+        frame.content,
+        at,
+        depth,
+        edit cuts,
+        hierarchy,
+        weights,
+        options,
+      )
       proof are_kept_in_turn(
         old cuts,
         cuts_before,
@@ -194,8 +215,8 @@ fn lay_out(
         recut,
         if is_recut { [group] } else { [] },
       )
-      proof nests_one_more(tiles, at, inside, hierarchy)
-      proof follows_one_more(tiles, at, inside, cuts_before, cuts, hierarchy, options)
+      proof nests_one_more(tiles, at, inside, hierarchy, opened)
+      proof follows_one_more(tiles, at, inside, cuts_before, cuts, hierarchy, opened, options)
       proof judges_one_more(
         tiles,
         at,
@@ -206,6 +227,7 @@ fn lay_out(
         recut,
         is_recut,
         hierarchy,
+        opened,
         weights,
         options,
       )
@@ -220,13 +242,14 @@ fn lay_out(
     at += 1
   }
 
-  view = Frozen.of(View { opened, cuts, parents: hierarchy.parents() })
+  view = Frozen.of(View { opened, cuts, set_aside, parents: hierarchy.parents() })
   Layout { tiles, recut, options, view, earlier }
 }
 
 // Returns the tiles in a group, and whether its cuts hid so much that fresh ones replaced them.
 fn divide_group(
   group: Node,
+  children: [Node],
   content: Rect,
   parent: Size,
   depth: Size,
@@ -235,8 +258,7 @@ fn divide_group(
   weights: [Weight],
   options: Options,
 ) -> (List<Tile>, Bool) {
-  proved require hierarchy.weighs(weights) and hierarchy.has(group)
-  proved require not hierarchy.is_leaf(group) and hierarchy.weight_of(group) > 0
+  proved require hierarchy.weighs(weights) and can_share(children, hierarchy)
   proved require suit_tiling(cuts, options.tiling)
   spec tiles = result.0
   spec is_recut = result.1
@@ -244,15 +266,16 @@ fn divide_group(
   claim are_kept(old cuts, cuts, if is_recut { [group] } else { [] })
   claim suit_tiling(cuts, options.tiling)
   claim every other: Node { other == group or cuts.get(other) == (old cuts).get(other) }
-  claim cuts.get(group) is some(own) and own.are_followed(tiles, content, group, hierarchy, options)
-  claim share_out(tiles, content, parent, depth, hierarchy.children(group), hierarchy, options)
+  claim cuts.get(group) is some(own)
+    and own.are_followed(tiles, content, children, hierarchy, options)
+  claim share_out(tiles, content, parent, depth, children, hierarchy, options)
   claim cuts.get(group) is some(own)
     and is_judged(
       tiles,
       own,
       is_recut,
       (old cuts).get(group) else Cuts {},
-      group,
+      children,
       content,
       parent,
       depth,
@@ -264,17 +287,18 @@ fn divide_group(
 
   edit group_cuts = cuts.get_or_insert(group, Cuts {})
   is_first_time = group_cuts == Cuts {}
-  kept = group_cuts.follow(group, content, parent, depth, hierarchy, weights, options)
+  kept = group_cuts.follow(children, content, parent, depth, hierarchy, weights, options)
   if is_first_time { return (kept, false) }
 
   // A fresh cut can show no more than these hide, so most groups needn't try one.
   hidden = remainder_weight(kept)
-  if is_allowed(hidden, weights[Int(group)], options.allowance) { return (kept, false) }
+  weight = children.sum(child => weights[Int(child)])
+  if is_allowed(hidden, weight, options.allowance) { return (kept, false) }
 
   var fresh_cuts = Cuts {}
-  fresh = fresh_cuts.follow(group, content, parent, depth, hierarchy, weights, options)
+  fresh = fresh_cuts.follow(children, content, parent, depth, hierarchy, weights, options)
   extra = hidden - remainder_weight(fresh)
-  if is_allowed(extra, weights[Int(group)], options.allowance) { return (kept, false) }
+  if is_allowed(extra, weight, options.allowance) { return (kept, false) }
 
   group_cuts = fresh_cuts
   (fresh, true)
@@ -293,7 +317,7 @@ fn is_allowed(hidden: Int, group_weight: Weight, allowance: Allowance) -> Bool {
 // Returns the tiles in a group, and adds to the cuts if they don't reach all of its children.
 fn Cuts.follow(
   edit self,
-  group: Node,
+  children: [Node],
   content: Rect,
   parent: Size,
   depth: Size,
@@ -301,16 +325,13 @@ fn Cuts.follow(
   weights: [Weight],
   options: Options,
 ) -> List<Tile> {
-  proved require hierarchy.weighs(weights) and hierarchy.has(group)
-  proved require not hierarchy.is_leaf(group) and hierarchy.weight_of(group) > 0
-  claim @extends(old self) and @are_followed(result, content, group, hierarchy, options)
+  proved require hierarchy.weighs(weights) and can_share(children, hierarchy)
+  claim @extends(old self) and @are_followed(result, content, children, hierarchy, options)
   claim if options.tiling is :strips and (old self).are_strips() { @are_strips() }
-  claim share_out(result, content, parent, depth, hierarchy.children(group), hierarchy, options)
-  claim hidden_in(result) <= hierarchy.weight_of(group)
+  claim share_out(result, content, parent, depth, children, hierarchy, options)
+  claim hidden_in(result) <= children.sum(child => hierarchy.weight_of(child))
 
-  order = @line_up(hierarchy.children(group), weights, options.tiling)
-  proof weighs_its_parts(hierarchy, group)
-  prove any child in hierarchy.children(group) { hierarchy.weight_of(child) > 0 }
+  order = @line_up(children, weights, options.tiling)
   tiles_inside(content, parent, depth, order, edit @rows, hierarchy, weights, options)
 }
 

@@ -6,13 +6,13 @@ part of layout
 // have none, and a leaf that has weight is shown once if it's in the open part, or else not at all.
 spec fn Layout.shows(self, hierarchy: Hierarchy, bounds: Rect) -> Bool {
   (if @tiles.first() is some(first) { first.is_top(@view.opened.group, bounds) })
-    and (every tile in @tiles { tile.is_from(hierarchy) })
+    and are_from(@tiles, hierarchy, @view.opened)
     and no_node_has_two(@tiles)
     and hierarchy.has_parents(@view.parents)
     and (every at in 0..@tiles.size {
-      follows_its_cuts(@tiles, at, @view.cuts, hierarchy, @options)
+      follows_its_cuts(@tiles, at, @view.cuts, hierarchy, @view.opened, @options)
     })
-    and (every at in 1..@tiles.size { is_nested(@tiles, at, hierarchy) })
+    and (every at in 1..@tiles.size { is_nested(@tiles, at, hierarchy, @view.opened) })
     and (bounds.is_empty() or every tile in @tiles { not tile.rect.is_empty() })
     and every leaf: Node {
       if hierarchy.has_weight(leaf) {
@@ -93,14 +93,34 @@ spec fn Tile.is_from(self, hierarchy: Hierarchy) -> Bool {
   }
 }
 
-// The tile is one level below the tile of its nodes' parent.
-spec fn is_nested(tiles: [Tile], at: Int, hierarchy: Hierarchy) -> Bool {
+// That's so of every tile, except that the first tile of a choice weighs just what's chosen.
+spec fn are_from(tiles: [Tile], hierarchy: Hierarchy, opened: Opened) -> Bool {
+  every at, tile in tiles {
+    if at == 0 and opened.choice is not none {
+      tile.kind is :group(..) and 0 < tile.weight == opened.weight_of(hierarchy, opened.group)
+    } else {
+      tile.is_from(hierarchy)
+    }
+  }
+}
+
+// An area can be divided among these nodes.
+spec fn can_share(children: [Node], hierarchy: Hierarchy) -> Bool {
+  are_distinct(children)
+    and (every child in children { hierarchy.has(child) })
+    and any child in children { hierarchy.weight_of(child) > 0 }
+}
+
+// The tile is one level below the tile of its nodes' parent, and holds none that wasn't chosen.
+spec fn is_nested(tiles: [Tile], at: Int, hierarchy: Hierarchy, opened: Opened) -> Bool {
   tiles.get(at) is some(tile)
     and tile.parent is some(parent)
     and tiles.get(parent) is some(around)
     and around.kind is :group(group, _)
     and tile.depth == around.depth + 1
-    and every node in tile.nodes() { hierarchy.is_child_of(node, group) }
+    and every node in tile.nodes() {
+      hierarchy.is_child_of(node, group) and opened.children(hierarchy, group).has(node)
+    }
 }
 
 // These tiles cover one group's content area, and stand for its children.
@@ -182,17 +202,26 @@ spec fn times_inside(tiles: [Tile], group: Int, x: Int, y: Int) -> Int {
   tiles.count(tile => tile.parent is some(parent) and parent == group and tile.rect.contains(x, y))
 }
 
-proof fn nests_one_more(tiles: [Tile], at: Int, inside: [Tile], hierarchy: Hierarchy) {
-  require 0 <= at < tiles.size
-    and every later in 1..tiles.size { is_nested(tiles, later, hierarchy) }
+proof fn nests_one_more(
+  tiles: [Tile],
+  at: Int,
+  inside: [Tile],
+  hierarchy: Hierarchy,
+  opened: Opened,
+) {
+  require opened.is_in(hierarchy)
+    and 0 <= at < tiles.size
+    and every later in 1..tiles.size { is_nested(tiles, later, hierarchy, opened) }
   require tiles[at].kind is :group(group, _) and hierarchy.has(group) and every tile in inside {
     tile.parent is some(parent)
       and parent == at
       and tile.depth == tiles[at].depth + 1
-      and every node in tile.nodes() { hierarchy.children(group).has(node) }
+      and every node in tile.nodes() { opened.children(hierarchy, group).has(node) }
   }
 
-  claim every later in 1..tiles.size + inside.size { is_nested(tiles + inside, later, hierarchy) }
+  claim every later in 1..tiles.size + inside.size {
+    is_nested(tiles + inside, later, hierarchy, opened)
+  }
 }
 
 // Dividing a group hands each leaf in it to exactly one of the new tiles.

@@ -21,9 +21,34 @@ pub fn Layout.open_group<Item: Owned>(
   afresh: Bool = false,
 ) -> Layout fails ShapeChanged | OpenError {
   if not tree.hierarchy.has_grown_from(@view.parents) { fail ShapeChanged {} }
-  opened = Opened.of_group(tree.hierarchy, group)
-  cuts: Map<Node, Cuts> = if afresh { Map() } else { @view.cuts }
-  lay_out(tree.hierarchy, bounds, @options, opened, cuts, @earlier + [@view])
+  @open(tree.hierarchy, Opened.of_group(tree.hierarchy, group), bounds, afresh)
+}
+
+// The same for some of one group's children, such as those in a remainder. They're cut like a new
+// group, and the cuts of their own group are left alone.
+pub fn Layout.open_children<Item: Owned>(
+  self,
+  tree: Tree<Item>,
+  children: [Node],
+  bounds: Rect,
+  afresh: Bool = false,
+) -> Layout fails ShapeChanged | OpenError {
+  if not tree.hierarchy.has_grown_from(@view.parents) { fail ShapeChanged {} }
+  @open(tree.hierarchy, Opened.of_children(tree.hierarchy, children), bounds, afresh)
+}
+
+fn Layout.open(self, hierarchy: Hierarchy, opened: Opened, bounds: Rect, afresh: Bool) -> Layout {
+  var cuts: Map<Node, Cuts> = if afresh { Map() } else { @view.cuts_of_groups() }
+  set_aside = if opened.choice is none { none } else { cuts.swap_remove(opened.group) }
+  lay_out(hierarchy, bounds, @options, opened, cuts, set_aside, @earlier + [@view])
+}
+
+// Returns the groups' own cuts, without those of an open choice.
+fn View.cuts_of_groups(self) -> Map<Node, Cuts> {
+  var cuts = copy @cuts
+  if @opened.choice is not none { _ = cuts.swap_remove(@opened.group) }
+  if @set_aside is some(own) { cuts[@opened.group] = own }
+  cuts
 }
 
 pub fn Layout.can_go_back(self) -> Bool { not @earlier.is_empty() }

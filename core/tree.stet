@@ -159,6 +159,9 @@ pub fn Hierarchy.has_group(self, node: Node) -> Bool {
   Int(node) < @entries.size and not @is_leaf(node)
 }
 
+// Returns none for the root, and for a node that this tree doesn't have.
+pub fn Hierarchy.parent(self, node: Node) -> Node? { (try @entries.get(Int(node))).parent }
+
 pub fn Hierarchy.parents(self) -> List<Node?> { @entries.map(entry => entry.parent) }
 
 // Says whether this tree is one whose nodes had those parents, with at most some nodes added.

@@ -53,6 +53,8 @@ pub fn nodes_of(tile: Tile) -> List<Node> {
   }
 }
 
+pub fn open_nodes(opened: Opened) -> List<Node> { opened.choice else [opened.group] }
+
 pub fn weight_of(tree: Tree<Int>, node: Node) -> Int {
   tree.weight(node) else tree.children(node).sum(child => weight_of(tree, child))
 }
@@ -62,7 +64,8 @@ fn check_nesting(tree: Tree<Int>, bounds: Rect, layout: Layout) {
   for at, tile in layout.tiles {
     nodes = nodes_of(tile)
     expect not nodes.is_empty() and nodes.all(node => weight_of(tree, node) > 0)
-    expect tile.weight == nodes.sum(node => weight_of(tree, node))
+    weighed = if at == 0 { open_nodes(layout.opened()) } else { nodes }
+    expect tile.weight > 0 and tile.weight == weighed.sum(node => weight_of(tree, node))
     if tile.kind is :leaf(node) { expect tree.is_leaf(node) }
     if tile.kind is :group(node, _) { expect not tree.is_leaf(node) }
 
@@ -84,7 +87,7 @@ fn check_each_leaf_is_shown_once(tree: Tree<Int>, layout: Layout) {
   shown = ends.flat_map(tile => nodes_of(tile)).flat_map(node => tree.leaves(node))
 
   // A group that's gathered whole may have leaves of weight 0 in it too.
-  open_leaves = tree.leaves(layout.opened().group)
+  open_leaves = open_nodes(layout.opened()).flat_map(node => tree.leaves(node))
   for leaf in open_leaves {
     if tree.weight(leaf) != 0 { expect shown.count(other => other == leaf) == 1 }
   }

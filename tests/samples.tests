@@ -122,3 +122,10 @@ pub fn random_group(tree: Tree<Int>, edit rng: random.Rng) -> Node {
   groups = all_nodes(tree).filter(node => not tree.is_leaf(node))
   groups[rng.below(groups.size)]
 }
+
+// Returns some of a group's children in any order, perhaps more than once, unless it has none.
+pub fn random_choice(tree: Tree<Int>, group: Node, edit rng: random.Rng) -> List<Node> {
+  children = tree.children(group)
+  if children.is_empty() { return [] }
+  List.filled_by(1 + rng.below(2 * children.size), _ => children[rng.below(children.size)])
+}
