@@ -1,8 +1,9 @@
 // Reused cuts may hide only so much more of a group than a fresh cut would.
 
 import random
-import treemap { Allowance, Layout, Node, Options, Rect, Tile, Tree }
-import ./checks { check_rules_but_cover, nodes_of, tiles_in, weight_of }
+import treemap { Allowance, Layout, Opened, Options, Rect, Tree }
+import ./checks { check_rules_but_cover, tiles_in }
+import ./model { Model, alone, check_against_model, gathered_weight, unframed }
 import ./samples {
   any_bounds, change_at_random, drawn, flat_tree, nested_trio, random_allowance, random_options,
   random_tree, rect,
@@ -123,17 +124,6 @@ test "a group inside one that's cut afresh keeps its own rows" {
   expect drawn(tree, layout) == recut_trio + [(4, rect(0, 0, 6, 20)), (5, rect(6, 0, 9, 20))]
 }
 
-fn gathered_weight(tiles: [Tile]) -> Int {
-  tiles.filter(tile => tile.kind is :remainder(_)).sum(tile => tile.weight)
-}
-
-// Returns a tree with a leaf for each of a group's children, so that it can be laid out by itself.
-fn alone(tree: Tree<Int>, group: Node) -> Tree<Int> {
-  flat_tree(tree.children(group).map(child => weight_of(tree, child)))
-}
-
-fn unframed(options: Options) -> Options { Options { ..options, header_height: 0, padding: 0 } }
-
 test "after any changes, no group hides more than a fresh cut would, beyond the allowance" (
   seed: u64,
 ) {
@@ -147,48 +137,11 @@ test "after any changes, no group hides more than a fresh cut would, beyond the 
     layout = layout.reuse(tree, area)
     for at, tile in layout.tiles {
       :group(group, frame) = tile.kind else continue
-      fresh = Layout(alone(tree, group), frame.content, unframed(options))
+      fresh = Layout(alone(tree, tree.children(group)), frame.content, unframed(options))
       extra = gathered_weight(tiles_in(layout, at)) - gathered_weight(fresh.tiles)
       expect i128(extra) * 100 <= i128(tile.weight) * options.allowance
     }
   }
-}
-
-// Judges every group in the plainest way. The model keeps each group's cuts in a layout of that
-// group alone, whose allowance of 100 means that it's never cut afresh.
-fn check_against_model(
-  tree: Tree<Int>,
-  options: Options,
-  layout: Layout,
-  edit model: Map<Node, Layout>,
-) {
-  var recut = List<Node>()
-  for at, tile in layout.tiles {
-    :group(group, frame) = tile.kind else continue
-    children = alone(tree, group)
-    fresh = Layout(children, frame.content, Options { ..unframed(options), allowance: 100 })
-    kept = if model.get(group) is some(last) { last.reuse(children, frame.content) } else { fresh }
-    extra = gathered_weight(kept.tiles) - gathered_weight(fresh.tiles)
-    is_recut = i128(extra) * 100 > i128(tile.weight) * options.allowance
-    if is_recut { recut.push(group) }
-
-    model[group] = if is_recut { fresh } else { kept }
-    expect by_position(tree, group, tiles_in(layout, at))
-      == by_position(children, children.root(), tiles_in(model[group], 0))
-  }
-
-  expect layout.recut == recut
-}
-
-// Describes a group's tiles so that those of two trees can be compared.
-fn by_position(tree: Tree<Int>, group: Node, tiles: [Tile]) -> List<(Rect, Bool, List<Int?>)> {
-  tiles.map(
-    tile => (
-      tile.rect,
-      tile.kind is :remainder(_),
-      nodes_of(tile).map(node => tree.children(group).find(node)),
-    )
-  )
 }
 
 test "through random changes, just the groups that need it are cut afresh, and then they settle" (
@@ -197,7 +150,7 @@ test "through random changes, just the groups that need it are cut afresh, and t
   var rng = random.new(seed)
   var tree = random_tree(edit rng), area = any_bounds(edit rng)
   options = Options { ..random_options(edit rng), allowance: random_allowance(edit rng) }
-  var layout = Layout(tree, area, options), model = Map<Node, Layout>()
+  var layout = Layout(tree, area, options), model = Model { opened: Opened { group: tree.root() } }
   check_against_model(tree, options, layout, edit model)
   for step in 0..6 {
     if rng.below(4) > 0 { change_at_random(edit tree, edit rng, 100 + step) }
