@@ -4,6 +4,7 @@
 part opening, layout_proofs, cuts_proofs, allowance_proofs
 
 import ./division { divide }
+import ./finding { Extent, extents_of, last_over }
 import ./frame { Frame, frame_of }
 import ./opened { OpenError, Opened, are_distinct }
 import ./options { Allowance, Options, Tiling }
@@ -43,6 +44,7 @@ pub type Layout {
   view: Frozen<View>,
   // The layouts to go back to, with the latest last. They're shared, so a reuse doesn't copy them.
   earlier: List<Frozen<View>>,
+  extents: List<Extent>,
 }
   claim every at in 1..@tiles.size { is_in_a_group(@tiles, at) }
   claim every at in 0..@tiles.size { is_covered(@tiles, at) }
@@ -118,6 +120,10 @@ pub fn Layout.reuse<Item: Owned>(self, tree: Tree<Item>, bounds: Rect) -> Layout
 
   @view.reuse(tree.hierarchy, bounds, @options, @earlier)
 }
+
+// Returns the position in `tiles` of the deepest tile that holds a pixel, which is the last one
+// drawn over it. A header or padding belongs to its group.
+pub fn Layout.tile_at(self, x: Int, y: Int) -> Size? { last_over(@tiles, @extents, x, y) }
 
 fn View.reuse(
   self,
@@ -243,7 +249,8 @@ fn lay_out(
   }
 
   view = Frozen.of(View { opened, cuts, set_aside, parents: hierarchy.parents() })
-  Layout { tiles, recut, options, view, earlier }
+  extents = extents_of(tiles)
+  Layout { tiles, recut, options, view, earlier, extents }
 }
 
 // Returns the tiles in a group, and whether its cuts hid so much that fresh ones replaced them.

@@ -15,7 +15,7 @@ const board = Rect { width: 60, height: 40 }
 test "a remainder's children can be opened, and stay the same children when a sibling is added" {
   var tree = flat_tree([300, 200] + List.filled(500, 1))
   whole = Layout(tree, board, plain)
-  remainder = whole.tiles[3]
+  remainder = whole.tiles[whole.tile_at(45, 20) else panic("the pixel is in the bounds")]
   expect remainder.kind is :remainder(_) and remainder.rect == rect(30, 0, 30, 40)
 
   screen = Rect { width: 200, height: 160 }

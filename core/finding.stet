@@ -1,0 +1,50 @@
+// Finds a layout's tiles without looking at them all.
+
+import ./layout { Tile }
+import ./rect { Rect }
+
+// With a million tiles, this leaves a few thousand runs to look through.
+const run_size = 256
+
+// The pixels from `left` up to but not including `right`, and the same from `top` to `bottom`.
+pub type Extent { left: Int, top: Int, right: Int, bottom: Int }
+
+// Returns the extent of each run of tiles. Those that are listed together mostly lie together, so a
+// pixel is in few of the extents.
+pub fn extents_of(tiles: [Tile]) -> List<Extent> {
+  var extents = List<Extent>()
+  for at, tile in tiles {
+    if at % run_size == 0 {
+      extents.push(Extent.of(tile.rect))
+    } else {
+      extents[at / run_size].take_in(Extent.of(tile.rect))
+    }
+  }
+
+  extents
+}
+
+// Returns the position of the last tile that holds a pixel.
+pub fn last_over(tiles: [Tile], extents: [Extent], x: Int, y: Int) -> Size? {
+  for run, extent in reverse extents {
+    if not extent.contains(x, y) { continue }
+    for at in reverse run * run_size..min((run + 1) * run_size, tiles.size) {
+      if tiles[at].rect.contains(x, y) { return at }
+    }
+  }
+
+  none
+}
+
+fn Extent.of(rect: Rect) -> Extent {
+  Extent { left: rect.x, top: rect.y, right: rect.x + rect.width, bottom: rect.y + rect.height }
+}
+
+fn Extent.take_in(edit self, other: Extent) {
+  @left = min(@left, other.left)
+  @top = min(@top, other.top)
+  @right = max(@right, other.right)
+  @bottom = max(@bottom, other.bottom)
+}
+
+fn Extent.contains(self, x: Int, y: Int) -> Bool { @left <= x < @right and @top <= y < @bottom }

@@ -1,0 +1,87 @@
+// Finding a tile.
+
+import random
+import treemap { Layout, Node, Options, Rect, Tiling, Tree }
+import ./checks { nodes_of }
+import ./samples { all_nodes, flat_tree, random_bounds, random_group, random_options, random_tree }
+
+const board = Rect { width: 100, height: 66 }
+
+// The root has a leaf A, a group B of D and E, and a group C of F, G and H, which is gathered. The
+// items of A to H are 1 to 8.
+fn folders() -> (Tree<Int>, Layout) {
+  var tree = Tree<Int>.new(0)
+  _ = tree.add_leaf(tree.root(), 1, 500)
+  b = tree.add_group(tree.root(), 2)
+  c = tree.add_group(tree.root(), 3)
+  for at, weight in [240, 160] { _ = tree.add_leaf(b, 4 + at, weight) }
+  for at, weight in [60, 40, 0] { _ = tree.add_leaf(c, 6 + at, weight) }
+  (tree, Layout(tree, board, Options { min_side: 12 }))
+}
+
+test "a pixel finds the deepest tile that holds it, and a header belongs to its group" {
+  (tree, layout) = folders()
+  (x, y, item) = each((0, 0, 0), (49, 16, 1), (50, 31, 2), (50, 32, 4), (74, 65, 5))
+  expect layout.tile_at(x, y) is some(at)
+    and layout.tiles[at].kind is :leaf(node) | :group(node, _)
+    and tree.item(node) == item
+}
+
+test "a pixel finds a remainder, and nothing outside the bounds" {
+  (tree, layout) = folders()
+  expect layout.tile_at(90, 16) is some(at)
+    and layout.tiles[at].kind == :remainder([all_nodes(tree)[3]])
+
+  (x, y) = each((100, 0), (0, 66), (-1, 0), (Int.max_value(), Int.min_value()))
+  expect layout.tile_at(x, y) is none
+}
+
+test "no pixel finds a tile if there are none, or they have no pixels" {
+  expect Layout(flat_tree([0]), board).tile_at(0, 0) is none
+  expect Layout(flat_tree([1]), Rect { width: 0, height: 9 }).tile_at(0, 0) is none
+}
+
+// Draws the tiles in order, with a margin of one pixel around the bounds.
+fn check_every_pixel(layout: Layout, bounds: Rect) {
+  var picture = List.filled(bounds.height + 2, List<Size?>.filled(bounds.width + 2, none))
+  for at, tile in layout.tiles {
+    for y in tile.rect.y..tile.rect.y + tile.rect.height {
+      for x in tile.rect.x..tile.rect.x + tile.rect.width {
+        edit pixel = picture[y - bounds.y + 1][x - bounds.x + 1]
+        if pixel is some(under) { expect layout.tiles[under].depth < tile.depth }
+        pixel = at
+      }
+    }
+  }
+
+  for y, line in picture {
+    for x, last in line {
+      expect layout.tile_at(bounds.x + x - 1, bounds.y + y - 1) == last
+    }
+  }
+}
+
+test "each pixel finds the last tile drawn over it, which is the deepest" (seed: u64) {
+  var rng = random.new(seed)
+  tree = random_tree(edit rng)
+  bounds = random_bounds(edit rng)
+  whole = Layout(tree, bounds, random_options(edit rng))
+  check_every_pixel(whole, bounds)
+  check_every_pixel(whole.open_group(tree, random_group(tree, edit rng), bounds), bounds)
+}
+
+test "that's so among thousands of tiles too" {
+  ids = List.filled_by(3000, id => id)
+  fanout = each(7, 3000)
+  tree = Tree.of(
+    0,
+    id => ids[min(id * fanout + 1, ids.size)..min((id + 1) * fanout + 1, ids.size)],
+    id => 1 + id % 5,
+    id => id,
+  )
+  bounds = Rect { x: -70, y: -50, width: 200, height: 150 }
+  options = Options { tiling: each(Tiling.all), min_side: 1, header_height: 2 }
+  layout = Layout(tree, bounds, options)
+  expect layout.tiles.size > 2000
+  check_every_pixel(layout, bounds)
+}
