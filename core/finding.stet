@@ -2,6 +2,7 @@
 
 import ./layout { Tile }
 import ./rect { Rect }
+import ./tree { Node, Weight }
 
 // With a million tiles, this leaves a few thousand runs to look through.
 const run_size = 256
@@ -34,6 +35,31 @@ pub fn last_over(tiles: [Tile], extents: [Extent], x: Int, y: Int) -> Size? {
   }
 
   none
+}
+
+// Returns, for each node by its number, the position of its own tile or of the remainder that it's
+// in.
+pub fn homes_of(tiles: [Tile], parents: [Node?], weights: [Weight]) -> List<Size?> {
+  var homes = List<Size?>.filled(parents.size, none)
+  for at, tile in tiles {
+    match tile.kind {
+      :leaf(node) | :group(node, _) => homes[Int(node)] = at
+      :remainder(nodes) => for node in nodes { homes[Int(node)] = at }
+    }
+  }
+
+  // A parent comes before its children, so a remainder is handed down to any depth.
+  for number, parent in parents {
+    if homes[number] is none
+        and weights[number] > 0
+        and parent is some(group)
+        and homes[Int(group)] is some(at)
+        and tiles[at].kind is :remainder(_) {
+      homes[number] = at
+    }
+  }
+
+  homes
 }
 
 fn Extent.of(rect: Rect) -> Extent {

@@ -4,7 +4,7 @@
 part opening, layout_proofs, cuts_proofs, allowance_proofs
 
 import ./division { divide }
-import ./finding { Extent, extents_of, last_over }
+import ./finding { Extent, extents_of, homes_of, last_over }
 import ./frame { Frame, frame_of }
 import ./opened { OpenError, Opened, are_distinct }
 import ./options { Allowance, Options, Tiling }
@@ -44,7 +44,9 @@ pub type Layout {
   view: Frozen<View>,
   // The layouts to go back to, with the latest last. They're shared, so a reuse doesn't copy them.
   earlier: List<Frozen<View>>,
+  // These are made with the tiles, so that finding one is quick and needs no tree.
   extents: List<Extent>,
+  homes: List<Size?>,
 }
   claim every at in 1..@tiles.size { is_in_a_group(@tiles, at) }
   claim every at in 0..@tiles.size { is_covered(@tiles, at) }
@@ -125,6 +127,11 @@ pub fn Layout.reuse<Item: Owned>(self, tree: Tree<Item>, bounds: Rect) -> Layout
 // drawn over it. A header or padding belongs to its group.
 pub fn Layout.tile_at(self, x: Int, y: Int) -> Size? { last_over(@tiles, @extents, x, y) }
 
+// Returns the position in `tiles` of a node's own tile, or else of the remainder that holds it,
+// however deep. There's none if it's outside what's open, or if it weighed nothing or didn't exist
+// when this layout was made.
+pub fn Layout.tile_of(self, node: Node) -> Size? { try @homes.get(Int(node)) }
+
 fn View.reuse(
   self,
   hierarchy: Hierarchy,
@@ -135,7 +142,7 @@ fn View.reuse(
   proved require @suits(options.tiling) and every view in earlier { view.suits(options.tiling) }
 
   if not hierarchy.has_grown_from(@parents) { fail ShapeChanged {} }
-  lay_out(hierarchy, bounds, options, @opened, @cuts, @set_aside, earlier)
+  lay_out(hierarchy, bounds, options, @opened, copy @cuts, @set_aside, earlier)
 }
 
 fn lay_out(
@@ -250,7 +257,8 @@ fn lay_out(
 
   view = Frozen.of(View { opened, cuts, set_aside, parents: hierarchy.parents() })
   extents = extents_of(tiles)
-  Layout { tiles, recut, options, view, earlier, extents }
+  homes = homes_of(tiles, view.parents, weights)
+  Layout { tiles, recut, options, view, earlier, extents, homes }
 }
 
 // Returns the tiles in a group, and whether its cuts hid so much that fresh ones replaced them.

@@ -2,6 +2,7 @@
 // of the package but what a caller can read.
 
 import treemap { Frame, Layout, Node, Opened, Options, Rect, Tile, Tree }
+import ./samples { all_nodes }
 import ./shares { check_shares }
 
 // The layout should show the whole tree, unless `opened` is given.
@@ -29,6 +30,7 @@ pub fn check_rules_but_cover(
   expect layout.opened() == (opened else Opened { group: tree.root() })
   check_nesting(tree, bounds, layout)
   check_each_leaf_is_shown_once(tree, layout)
+  check_each_node_is_found(tree, layout)
   check_sizes(bounds, options, layout)
   for at, tile in layout.tiles {
     if tile.kind is :group(_, frame) {
@@ -93,6 +95,26 @@ fn check_each_leaf_is_shown_once(tree: Tree<Int>, layout: Layout) {
   }
 
   expect shown.all(leaf => open_leaves.has(leaf))
+}
+
+// Every node of the open part that has weight is found, and no other is.
+fn check_each_node_is_found(tree: Tree<Int>, layout: Layout) {
+  opened = layout.opened()
+  for node in all_nodes(tree) {
+    var around: List<Node> = [node]
+    while tree.parent(around[around.size - 1]) is some(parent) { around.push(parent) }
+
+    if node == opened.group {
+      expect layout.tile_of(node) == if layout.tiles.is_empty() { none } else { some(0) }
+    } else if weight_of(tree, node) > 0 and open_nodes(opened).any(open => around.has(open)) {
+      expect layout.tile_of(node) is some(at) and match layout.tiles[at].kind {
+        :leaf(own) | :group(own, _) => own == node
+        :remainder(nodes) => nodes.any(gathered => around.has(gathered))
+      }
+    } else {
+      expect layout.tile_of(node) is none
+    }
+  }
 }
 
 fn check_sizes(bounds: Rect, options: Options, layout: Layout) {

@@ -24,8 +24,10 @@ test "a remainder's children can be opened, and stay the same children when a si
   expect layout.tiles.size == 501 and layout.recut.is_empty()
   expect layout.tiles[1..].all(tile => tile.rect.width == 8 and tile.rect.height == 8)
 
-  _ = tree.add_leaf(tree.root(), 503, 1000)
-  expect layout.reuse(tree, screen).tiles == layout.tiles
+  added = tree.add_leaf(tree.root(), 503, 1000)
+  reused = layout.reuse(tree, screen)
+  expect reused.tiles == layout.tiles and reused.tile_of(tree.root()) == 0
+  expect reused.tile_of(added) is none and reused.tile_of(tree.children(tree.root())[0]) is none
 }
 
 test "a choice is in the tree's order, and leaves its group's own cuts alone" {

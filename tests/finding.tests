@@ -1,9 +1,11 @@
-// Finding a tile.
+// Finding a tile by a pixel or a node. checks.tests also looks for every node of what it checks.
 
 import random
 import treemap { Layout, Node, Options, Rect, Tiling, Tree }
 import ./checks { nodes_of }
-import ./samples { all_nodes, flat_tree, random_bounds, random_group, random_options, random_tree }
+import ./samples {
+  all_nodes, drawn, flat_tree, rect, random_bounds, random_group, random_options, random_tree,
+}
 
 const board = Rect { width: 100, height: 66 }
 
@@ -39,6 +41,33 @@ test "a pixel finds a remainder, and nothing outside the bounds" {
 test "no pixel finds a tile if there are none, or they have no pixels" {
   expect Layout(flat_tree([0]), board).tile_at(0, 0) is none
   expect Layout(flat_tree([1]), Rect { width: 0, height: 9 }).tile_at(0, 0) is none
+}
+
+test "a node finds the remainder that holds it, until that's opened" {
+  (tree, whole) = folders()
+  [root, a, _, c, _, _, f, _, h] = all_nodes(tree) else panic("there are nine nodes")
+  expect whole.tile_of(c) == whole.tile_at(90, 16) and whole.tile_of(f) == whole.tile_at(90, 16)
+  expect whole.tile_of(h) is none and whole.tile_of(a) == whole.tile_at(49, 16)
+
+  layout = whole.open_group(tree, c, board)
+  expect layout.tiles[0].kind is :group(_, frame) and frame.header == rect(0, 0, 100, 16)
+  expect drawn(tree, layout) == [(6, rect(0, 16, 60, 50)), (7, rect(60, 16, 40, 50))]
+  expect layout.recut.is_empty() and layout.tile_of(f) == 1
+  expect layout.tile_of(a) is none and layout.tile_of(root) is none
+}
+
+test "a node is found as the tree was when the layout was made" {
+  (original, layout) = folders()
+  [_, _, _, c, _, _, f, _, h] = all_nodes(original) else panic("there are nine nodes")
+  var tree = copy original
+  tree.set_weight(f, 0)
+  tree.set_weight(h, 30)
+  added = tree.add_leaf(c, 9, 30)
+  expect layout.tile_of(f) is not none and layout.tile_of(each(h, added)) is none
+
+  reused = layout.reuse(tree, board)
+  expect reused.tile_of(f) is none and reused.tile_of(h) is not none
+  expect reused.tile_of(added) == reused.tile_of(h)
 }
 
 // Draws the tiles in order, with a margin of one pixel around the bounds.
