@@ -403,6 +403,7 @@ fn tiles_inside(
   lined_up: List<Weight> = order.map(child => weights[Int(child)])
   division = divide(content, lined_up, edit rows, options.tiling, options.min_side)
   var tiles = List<Tile>(), gathered = List<Node>(), gathered_weight = 0
+  tiles.reserve(division.places.count(place => place is not none) + 1)
   for at, child in order {
     invariant every x: Int, y: Int {
       tiles.count(tile => tile.rect.contains(x, y)) == times_covered(division.places[..at], x, y)
