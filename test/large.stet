@@ -1,9 +1,11 @@
-// Lays out trees of a million nodes, in the shapes that could take too long or too much stack.
+// Lays out, opens and searches trees of a million nodes, in the shapes that could take too long or
+// too much stack.
 
 import random
 import treemap { Layout, Options, Rect, Tiling, Tree }
 
 const node_count = 1_000_000
+const search_count = 1000
 const screen = Rect { width: 1920, height: 1080 }
 const poster = Rect { width: 1_000_000, height: 1_000_000 }
 
@@ -17,6 +19,10 @@ fn main() {
   try_tree("one child in each group", nested_tree(1))
   try_recutting("rising leaves", flat_tree(at => at))
   try_recutting("ten children in each group", nested_tree(10))
+  try_opening("rising leaves", flat_tree(at => at))
+  try_opening("ten children in each group", nested_tree(10))
+  try_opening("one child in each group", nested_tree(1))
+  try_long_way_back()
 }
 
 fn flat_tree(weight: fn(Int) -> Int) -> Tree<Int> {
@@ -48,6 +54,7 @@ fn try_tree(name: Str, tree: Tree<Int>) {
 
       check_totals(tree, bounds, layout)
       check_settled(tree, bounds, layout)
+      try_finding(tree, bounds, layout)
     }
   }
 }
@@ -66,6 +73,53 @@ fn try_recutting(name: Str, tree: Tree<Int>) {
     check_totals(tree, bar, layout)
     check_settled(tree, bar, layout)
   }
+}
+
+// A mouse may move a thousand times a second, so each answer should take far less than that.
+fn try_finding(tree: Tree<Int>, bounds: Rect, layout: Layout) {
+  var rng = random.new(2)
+  leaves = tree.leaves(tree.root())
+  start = Clock.monotonic()
+  for _ in 0..search_count {
+    (x, y) = (rng.below(bounds.width), rng.below(bounds.height))
+    at = layout.tile_at(x, y) else panic("a pixel found no tile")
+    if not layout.tiles[at].rect.contains(x, y) or layout.tiles[at].kind is :group(..) {
+      panic("a pixel found the wrong tile")
+    }
+
+    if layout.tile_of(leaves[rng.below(leaves.size)]) is none { panic("a leaf found no tile") }
+  }
+
+  took = (Clock.monotonic() - start) / search_count
+  Console.print("  finding a pixel and a leaf: {took.micros()} us")
+}
+
+// Opens all of the root's children, named backward, and then the root, and goes back twice.
+fn try_opening(name: Str, tree: Tree<Int>) {
+  whole = Layout(tree, poster, Options { header_height: 0 })
+  start = Clock.monotonic()
+  choice = whole.open_children(tree, tree.children(tree.root()).reversed(), poster)
+  group = choice.open_group(tree, tree.root(), screen)
+  back = group.go_back(tree, poster).go_back(tree, poster)
+  took = Clock.monotonic() - start
+  Console.print("{name}: opening twice and going back twice, {took.ms()} ms")
+
+  check_totals(tree, poster, choice)
+  check_totals(tree, screen, group)
+  if back.tiles != whole.tiles { panic("going back moved a tile") }
+}
+
+fn try_long_way_back() {
+  var tree = Tree<Int>.new(0)
+  _ = tree.add_leaf(tree.root(), 1, 1)
+  var layout = Layout(tree, screen), steps = 0
+  for _ in 0..10_000 { layout = layout.open_group(tree, tree.root(), screen) }
+  while layout.can_go_back() {
+    layout = layout.go_back(tree, screen)
+    steps += 1
+  }
+
+  if steps != 10_000 { panic("a step back was lost") }
 }
 
 fn check_settled(tree: Tree<Int>, bounds: Rect, layout: Layout) {
