@@ -87,14 +87,13 @@ spec fn is_judged_at(
   if tiles.get(at) is some(tile) and tile.kind is :group(group, frame) {
     Size.of(at) is some(parent)
       and Size.of(tile.depth + 1) is some(depth)
-      and hierarchy.has(group)
       and later.get(group) is some(now)
       and is_judged(
         tiles_of(tiles, at),
         now,
         recut.has(group),
         earlier.get(group) else Cuts {},
-        opened.children(hierarchy, group),
+        opened.children_of(hierarchy, group),
         frame.content,
         parent,
         depth,
@@ -151,14 +150,13 @@ proof fn judges_one_more(
   require tiles[at].kind is :group(group, frame)
     and Size.of(at) is some(parent)
     and Size.of(tiles[at].depth + 1) is some(depth)
-    and hierarchy.has(group)
     and now.get(group) is some(own)
     and is_judged(
       inside,
       own,
       is_recut,
       was.get(group) else Cuts {},
-      opened.children(hierarchy, group),
+      opened.children_of(hierarchy, group),
       frame.content,
       parent,
       depth,

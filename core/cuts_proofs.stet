@@ -22,6 +22,12 @@ spec fn no_node_has_two(tiles: [Tile]) -> Bool {
   }
 }
 
+spec fn are_distinct(nodes: [Node]) -> Bool {
+  every at in 0..nodes.size {
+    every earlier in 0..at { nodes[earlier] != nodes[at] }
+  }
+}
+
 // The tiles of these children are what comes of cutting the rows fairly, by their weights. They
 // keep in proportion to the whole, and only slivers are left without one.
 spec fn follow_rows(
@@ -68,12 +74,11 @@ spec fn follows_its_cuts(
   options: Options,
 ) -> Bool {
   if tiles.get(at) is some(tile) and tile.kind is :group(group, frame) {
-    hierarchy.has(group)
-      and cuts.get(group) is some(own)
+    cuts.get(group) is some(own)
       and own.are_followed(
         tiles,
         frame.content,
-        opened.children(hierarchy, group),
+        opened.children_of(hierarchy, group),
         hierarchy,
         options,
       )
@@ -118,28 +123,24 @@ proof fn follows_one_more(
     follows_its_cuts(tiles, done, was, hierarchy, opened, options)
   }
 
-  require tiles[0].kind is :group(top, _) and every tile in tiles {
-    every node in tile.nodes() { Int(top) <= Int(node) }
-  }
-
+  require opened.is_in(hierarchy) and tiles[0].is_of(opened.group)
   require every later in 1..tiles.size { is_nested(tiles, later, hierarchy, opened) }
   require every tile in tiles {
     if tile.parent is some(parent) { parent < at }
   }
 
   require tiles[at].kind is :group(group, frame)
-    and hierarchy.has(group)
     and now.get(group) is some(own)
     and own.are_followed(
       inside,
       frame.content,
-      opened.children(hierarchy, group),
+      opened.children_of(hierarchy, group),
       hierarchy,
       options,
     )
     and (every other: Node { other == group or now.get(other) == was.get(other) })
     and every tile in inside {
-      every node in tile.nodes() { opened.children(hierarchy, group).has(node) }
+      every node in tile.nodes() { opened.children_of(hierarchy, group).has(node) }
     }
 
   claim no_node_has_two(tiles + inside)
@@ -174,7 +175,7 @@ proof fn follows_one_more(
       inside,
       tiles + inside,
       frame.content,
-      opened.children(hierarchy, group),
+      opened.children_of(hierarchy, group),
       hierarchy,
       options,
     )
@@ -189,7 +190,7 @@ proof fn follows_one_more(
           tiles,
           tiles + inside,
           its_frame.content,
-          opened.children(hierarchy, other),
+          opened.children_of(hierarchy, other),
           hierarchy,
           options,
         )
@@ -200,7 +201,8 @@ proof fn follows_one_more(
 
 // Two siblings that have tiles both before and after any number of reuses haven't swapped. One was
 // wholly above the other and still is, or was wholly to its left and still is. `recut` is all that
-// those reuses listed, and may hold any group but the siblings' own.
+// those reuses listed, and may hold any group but the siblings' own. A choice has cuts of its own,
+// so if one of theirs is open in either layout, it has to be in both.
 pub proof fn nothing_swaps(
   earlier: Layout,
   was: Hierarchy,
@@ -217,6 +219,7 @@ pub proof fn nothing_swaps(
   require are_kept(earlier.view.cuts, later.view.cuts, recut)
     and not recut.has(group)
     and now.extends(was)
+  require earlier.view.opened.choice_of(group) == later.view.opened.choice_of(group)
   require a != b and was.is_child_of(a, group) and was.is_child_of(b, group)
   claim if place_of(earlier.tiles, a) is some(old_a)
       and place_of(earlier.tiles, b) is some(old_b)
@@ -229,23 +232,28 @@ pub proof fn nothing_swaps(
       and place_of(earlier.tiles, b) is not none
       and place_of(later.tiles, a) is not none
       and place_of(later.tiles, b) is not none {
-    has_followed_cuts(earlier, was, old_bounds, group, a)
-    has_followed_cuts(later, now, bounds, group, a)
+    has_followed_cuts(earlier, was, old_bounds, group, a, b)
+    has_followed_cuts(later, now, bounds, group, a, b)
     if earlier.view.cuts.get(group) is some(old_cuts)
         and later.view.cuts.get(group) is some(new_cuts)
         and content_of(earlier.tiles, group) is some(old_content)
         and content_of(later.tiles, group) is some(new_content) {
-      old_order = old_cuts.applied_to(was.children(group))
-      new_order = new_cuts.applied_to(now.children(group))
-      lines_up_each(old_cuts, was, group, a)
-      lines_up_each(old_cuts, was, group, b)
+      old_children = earlier.view.opened.children_of(was, group)
+      new_children = later.view.opened.children_of(now, group)
+      old_order = old_cuts.applied_to(old_children)
+      new_order = new_cuts.applied_to(new_children)
+      lines_up_each(old_cuts, old_children, a)
+      lines_up_each(old_cuts, old_children, b)
       if old_order.find(a) is some(at_a) and old_order.find(b) is some(at_b) {
         (first, second) = (min(at_a, at_b), max(at_a, at_b))
         lie_as_cuts_say(
           earlier.tiles, old_content, old_order, old_cuts.rows, was, earlier.options, first, second,
         )
-        keeps_position(was, now, group, old_cuts.order[first])
-        keeps_position(was, now, group, old_cuts.order[second])
+        if earlier.view.opened.choice_of(group) is none {
+          keeps_position(was, now, group, old_cuts.order[first])
+          keeps_position(was, now, group, old_cuts.order[second])
+        }
+
         prove new_cuts.extends(old_cuts)
         prove new_order[first] == old_order[first] and new_order[second] == old_order[second]
         lie_as_cuts_say(
@@ -267,36 +275,39 @@ spec fn content_of(tiles: [Tile], group: Node) -> Rect? {
   if tiles[at].kind is :group(_, frame) { frame.content } else { none }
 }
 
-// If a child has a tile, so has its group, and the tiles in that follow its cuts.
+// If two siblings have tiles, so has their group, and the tiles in that follow its cuts.
 proof fn has_followed_cuts(
   layout: Layout,
   hierarchy: Hierarchy,
   bounds: Rect,
   group: Node,
-  child: Node,
+  a: Node,
+  b: Node,
 ) {
-  require layout.shows(hierarchy, bounds) and hierarchy.is_child_of(child, group)
-  require place_of(layout.tiles, child) is not none
+  require layout.shows(hierarchy, bounds) and a != b
+  require hierarchy.is_child_of(a, group) and place_of(layout.tiles, a) is not none
+  require hierarchy.is_child_of(b, group) and place_of(layout.tiles, b) is not none
+
+  spec children = layout.view.opened.children_of(hierarchy, group)
+  claim children.has(a) and children.has(b)
   claim layout.view.cuts.get(group) is some(cuts)
     and content_of(layout.tiles, group) is some(content)
-    and cuts.are_followed(
-      layout.tiles,
-      content,
-      layout.view.opened.children(hierarchy, group),
-      hierarchy,
-      layout.options,
-    )
+    and cuts.are_followed(layout.tiles, content, children, hierarchy, layout.options)
 
-  if layout.tiles.find_where(tile => tile.is_of(child)) is some(at) {
-    prove is_nested(layout.tiles, at, hierarchy, layout.view.opened)
+  if layout.tiles.find_where(tile => tile.is_of(a)) is some(at_a)
+      and layout.tiles.find_where(tile => tile.is_of(b)) is some(at_b) {
+    prove is_nested(layout.tiles, max(at_a, at_b), hierarchy, layout.view.opened)
+    prove Int(layout.view.opened.group) <= Int(group)
+    prove is_nested(layout.tiles, at_a, hierarchy, layout.view.opened)
+    prove is_nested(layout.tiles, at_b, hierarchy, layout.view.opened)
   }
 }
 
-proof fn lines_up_each(cuts: Cuts, hierarchy: Hierarchy, group: Node, child: Node) {
-  require hierarchy.is_child_of(child, group) and hierarchy.has(group)
-  require cuts.order.size == hierarchy.children(group).size
+proof fn lines_up_each(cuts: Cuts, children: [Node], child: Node) {
+  require children.has(child)
+    and cuts.order.size == children.size
     and every position in cuts.order { 0 <= position < cuts.order.size }
-  claim cuts.applied_to(hierarchy.children(group)).has(child)
+  claim cuts.applied_to(children).has(child)
 }
 
 proof fn lie_as_cuts_say(
@@ -340,7 +351,7 @@ spec fn Cuts.are_strips(self) -> Bool {
 }
 
 // In strips, fresh or reused, the tiles of a group's children are in the order that they were
-// added.
+// added. So are those of a choice, which is in the tree's order.
 pub proof fn strips_keep_order(
   layout: Layout,
   hierarchy: Hierarchy,
@@ -350,9 +361,12 @@ pub proof fn strips_keep_order(
   later: Int,
 ) {
   require layout.shows(hierarchy, bounds) and layout.options.tiling is :strips
-  require hierarchy.has(group) and 0 <= at < later < hierarchy.children(group).size
+  require hierarchy.has(group)
 
-  spec children = hierarchy.children(group)
+  spec children = layout.view.opened.children_of(hierarchy, group)
+
+  require 0 <= at < later < children.size
+
   claim if place_of(layout.tiles, children[at]) is some(rect)
       and place_of(layout.tiles, children[later]) is some(other) {
     reads_before(rect, other.x, other.y, other.height)
@@ -360,7 +374,7 @@ pub proof fn strips_keep_order(
 
   if place_of(layout.tiles, children[at]) is not none
       and place_of(layout.tiles, children[later]) is not none {
-    has_followed_cuts(layout, hierarchy, bounds, group, children[at])
+    has_followed_cuts(layout, hierarchy, bounds, group, children[at], children[later])
     if layout.view.cuts.get(group) is some(cuts)
         and content_of(layout.tiles, group) is some(content) {
       prove cuts.applied_to(children) == children

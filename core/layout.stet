@@ -6,7 +6,7 @@ part opening, layout_proofs, cuts_proofs, allowance_proofs
 import ./division { divide }
 import ./finding { Extent, extents_of, homes_of, last_over }
 import ./frame { Frame, frame_of }
-import ./opened { OpenError, Opened, are_distinct }
+import ./opened { OpenError, Opened, has_weight_inside, is_chosen_once }
 import ./options { Allowance, Options, Tiling }
 import ./rect { Rect }
 import ./shares {
@@ -93,6 +93,7 @@ pub fn Layout.new<Item: Owned>(
     if tree.hierarchy.has_weight(leaf) { times_shown(result.tiles, tree.hierarchy, leaf) == 1 }
   }
 
+  proof root_holds_all(tree.hierarchy, tree.root())
   lay_out(tree.hierarchy, bounds, options, Opened { group: tree.root() }, Map(), none, [])
 }
 
@@ -173,7 +174,8 @@ fn lay_out(
     tiles.push(Tile { kind, rect: bounds, weight, parent: none, depth: 0 })
   }
 
-  proof has_weight_around(hierarchy, top)
+  prove weight == opened.weight_of(hierarchy, top)
+  proof has_weight_inside(opened, hierarchy)
 
   // The list is its own queue, so a tree of any depth needs no stack.
   var at = 0
@@ -181,6 +183,7 @@ fn lay_out(
     invariant 0 <= at <= tiles.size
     invariant every tile in tiles { tile.is_sound(options) }
     invariant are_from(tiles, hierarchy, opened)
+    invariant if tiles.first() is some(first) { first.is_top(top, bounds) }
     invariant every later in 1..tiles.size { is_nested(tiles, later, hierarchy, opened) }
     invariant are_kept(old cuts, cuts, recut)
       and suit_tiling(cuts, options.tiling)
@@ -200,16 +203,13 @@ fn lay_out(
     // The groups that have been divided are covered, and each open leaf is either shown by now or
     // inside one tile that's still waiting.
     invariant every done in 0..at { is_covered(tiles, done) }
-    invariant every leaf: Node {
-      if hierarchy.has_weight(leaf) {
-        times_so_far(tiles, at, hierarchy, leaf) == Int(opened.holds(hierarchy, leaf))
-      }
-    }
+    invariant loses_no_leaf(tiles, at, hierarchy, opened)
 
     if tiles[at].kind is :group(group, frame) {
       spec cuts_before = cuts
       depth = tiles[at].depth + 1
       children = opened.children(hierarchy, group)
+      proof can_be_divided(tiles, at, hierarchy, opened)
       (inside, is_recut) = divide_group(
         group,
         children,
@@ -245,11 +245,11 @@ fn lay_out(
         options,
       )
       proof covers_one_more(tiles, at, inside)
-      proof hands_leaves_down(tiles, at, inside, hierarchy)
+      proof hands_leaves_down(tiles, at, inside, hierarchy, opened)
       tiles.append(inside)
       if is_recut { recut.push(group) }
     } else {
-      proof shows_what_it_holds(tiles, at, hierarchy)
+      proof shows_what_it_holds(tiles, at, hierarchy, opened)
     }
 
     at += 1

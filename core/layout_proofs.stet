@@ -6,6 +6,7 @@ part of layout
 // have none, and a leaf that has weight is shown once if it's in the open part, or else not at all.
 spec fn Layout.shows(self, hierarchy: Hierarchy, bounds: Rect) -> Bool {
   (if @tiles.first() is some(first) { first.is_top(@view.opened.group, bounds) })
+    and @view.opened.is_in(hierarchy)
     and are_from(@tiles, hierarchy, @view.opened)
     and no_node_has_two(@tiles)
     and hierarchy.has_parents(@view.parents)
@@ -19,6 +20,15 @@ spec fn Layout.shows(self, hierarchy: Hierarchy, bounds: Rect) -> Bool {
         times_shown(@tiles, hierarchy, leaf) == Int(@view.opened.holds(hierarchy, leaf))
       }
     }
+}
+
+proof fn root_holds_all(hierarchy: Hierarchy, root: Node) {
+  require Int(root) == 0
+  claim every leaf: Node {
+    if hierarchy.has_weight(leaf) { hierarchy.is_within(leaf, root) }
+  } by {
+    if hierarchy.has_weight(leaf) { is_within_root(hierarchy, leaf, root) }
+  }
 }
 
 spec fn Tile.is_top(self, top: Node, bounds: Rect) -> Bool {
@@ -106,12 +116,13 @@ spec fn are_from(tiles: [Tile], hierarchy: Hierarchy, opened: Opened) -> Bool {
 
 // An area can be divided among these nodes.
 spec fn can_share(children: [Node], hierarchy: Hierarchy) -> Bool {
-  are_distinct(children)
+  children.size <= Size.max_items()
+    and are_distinct(children)
     and (every child in children { hierarchy.has(child) })
     and any child in children { hierarchy.weight_of(child) > 0 }
 }
 
-// The tile is one level below the tile of its nodes' parent, and holds none that wasn't chosen.
+// The tile is one level below the tile of its nodes' parent, and holds only what's open.
 spec fn is_nested(tiles: [Tile], at: Int, hierarchy: Hierarchy, opened: Opened) -> Bool {
   tiles.get(at) is some(tile)
     and tile.parent is some(parent)
@@ -119,7 +130,10 @@ spec fn is_nested(tiles: [Tile], at: Int, hierarchy: Hierarchy, opened: Opened) 
     and around.kind is :group(group, _)
     and tile.depth == around.depth + 1
     and every node in tile.nodes() {
-      hierarchy.is_child_of(node, group) and opened.children(hierarchy, group).has(node)
+      hierarchy.is_child_of(node, group)
+        and opened.children_of(hierarchy, group).has(node)
+        and opened.holds(hierarchy, node)
+        and Int(opened.group) < Int(node)
     }
 }
 
@@ -211,12 +225,13 @@ proof fn nests_one_more(
 ) {
   require opened.is_in(hierarchy)
     and 0 <= at < tiles.size
+    and tiles[0].is_of(opened.group)
     and every later in 1..tiles.size { is_nested(tiles, later, hierarchy, opened) }
   require tiles[at].kind is :group(group, _) and hierarchy.has(group) and every tile in inside {
     tile.parent is some(parent)
       and parent == at
       and tile.depth == tiles[at].depth + 1
-      and every node in tile.nodes() { opened.children(hierarchy, group).has(node) }
+      and every node in tile.nodes() { opened.children_of(hierarchy, group).has(node) }
   }
 
   claim every later in 1..tiles.size + inside.size {
@@ -224,51 +239,97 @@ proof fn nests_one_more(
   }
 }
 
-// Dividing a group hands each leaf in it to exactly one of the new tiles.
-proof fn hands_leaves_down(tiles: [Tile], at: Int, inside: [Tile], hierarchy: Hierarchy) {
-  require 0 <= at < tiles.size
+// Each open leaf that has weight counts once, and no other does. Until it's divided, the first tile
+// stands for just what's open.
+spec fn loses_no_leaf(tiles: [Tile], done: Int, hierarchy: Hierarchy, opened: Opened) -> Bool {
+  0 <= done <= tiles.size
+    and if done == 0 and not tiles.is_empty() {
+      tiles.size == 1
+    } else {
+      every leaf: Node {
+        if hierarchy.has_weight(leaf) {
+          times_so_far(tiles, done, hierarchy, leaf) == Int(opened.holds(hierarchy, leaf))
+        }
+      }
+    }
+}
+
+// A group that has a tile has weight to share out. Only the first tile can be the open group's.
+proof fn can_be_divided(tiles: [Tile], at: Int, hierarchy: Hierarchy, opened: Opened) {
+  require 0 <= at < tiles.size and opened.is_in(hierarchy) and are_from(tiles, hierarchy, opened)
+  require tiles[0].is_of(opened.group) and no_node_has_two(tiles)
+  claim if tiles[at].kind is :group(group, _) {
+    hierarchy.has(group)
+      and not hierarchy.is_leaf(group)
+      and (group == opened.group) == (at == 0)
+      and can_share(opened.children_of(hierarchy, group), hierarchy)
+  }
+
+  if tiles[at].kind is :group(group, _) { weighs_its_parts(hierarchy, group) }
+}
+
+// Dividing a group hands each open leaf in it to exactly one of the new tiles.
+proof fn hands_leaves_down(
+  tiles: [Tile],
+  at: Int,
+  inside: [Tile],
+  hierarchy: Hierarchy,
+  opened: Opened,
+) {
+  require 0 <= at < tiles.size and opened.is_in(hierarchy)
+  require loses_no_leaf(tiles, at, hierarchy, opened)
   require tiles[at].kind is :group(group, _)
     and hierarchy.has(group)
     and not hierarchy.is_leaf(group)
+    and (group == opened.group) == (at == 0)
     and every leaf: Node {
       if hierarchy.has_weight(leaf) {
         times_held(inside, hierarchy, leaf)
-          == hierarchy.children(group).count(child => hierarchy.is_within(leaf, child))
+          == opened.children_of(hierarchy, group).count(child => hierarchy.is_within(leaf, child))
       }
     }
 
-  claim every leaf: Node {
-    if hierarchy.has_weight(leaf) {
-      times_so_far(tiles + inside, at + 1, hierarchy, leaf)
-        == times_so_far(tiles, at, hierarchy, leaf)
-    }
-  }
+  claim loses_no_leaf(tiles + inside, at + 1, hierarchy, opened)
 
   if tiles[at].kind is :group(group, _) {
     prove every leaf: Node {
       if hierarchy.has_weight(leaf) {
-        times_held(inside, hierarchy, leaf) == Int(hierarchy.is_within(leaf, group))
+        times_held(inside, hierarchy, leaf) == Int(
+          if at == 0 { opened.holds(hierarchy, leaf) } else { hierarchy.is_within(leaf, group) }
+        )
       }
     } by {
       if hierarchy.has_weight(leaf) { is_within_one_child(hierarchy, leaf, group) }
+      if opened.choice is some(chosen) { is_chosen_once(hierarchy, opened.group, chosen, leaf) }
+    }
+
+    prove every leaf: Node {
+      times_so_far(tiles + inside, at + 1, hierarchy, leaf)
+        == times_so_far(tiles, at, hierarchy, leaf)
+          + times_held(inside, hierarchy, leaf)
+          - Int(hierarchy.is_within(leaf, group))
     }
   }
 }
 
 // A leaf or a remainder is never divided, so it shows whatever it holds.
-proof fn shows_what_it_holds(tiles: [Tile], at: Int, hierarchy: Hierarchy) {
-  require 0 <= at < tiles.size and tiles[at].kind is not :group(..) and tiles[at].is_from(hierarchy)
-  claim every leaf: Node {
-    if hierarchy.has_weight(leaf) {
-      times_so_far(tiles, at + 1, hierarchy, leaf) == times_so_far(tiles, at, hierarchy, leaf)
-    }
-  }
+proof fn shows_what_it_holds(tiles: [Tile], at: Int, hierarchy: Hierarchy, opened: Opened) {
+  require 0 <= at < tiles.size and tiles[at].kind is not :group(..)
+  require are_from(tiles, hierarchy, opened) and tiles[0].is_of(opened.group)
+  require loses_no_leaf(tiles, at, hierarchy, opened)
+  claim loses_no_leaf(tiles, at + 1, hierarchy, opened)
 
   if tiles[at].kind is :leaf(node) {
     prove every leaf: Node {
       if hierarchy.has_weight(leaf) { hierarchy.is_within(leaf, node) == (leaf == node) }
     } by {
       if hierarchy.has_weight(leaf) { is_within_one_child(hierarchy, leaf, node) }
+    }
+  }
+
+  prove every leaf: Node {
+    if hierarchy.has_weight(leaf) {
+      times_so_far(tiles, at + 1, hierarchy, leaf) == times_so_far(tiles, at, hierarchy, leaf)
     }
   }
 }

@@ -1,6 +1,6 @@
 // Says which part of a tree a layout shows.
 
-import ./tree { Hierarchy, Node, Weight }
+import ./tree { Hierarchy, Node, Weight, has_weight_around, is_ascending, is_within_one_sibling }
 
 // A group, or a choice of its children, which are listed once each in the tree's order.
 pub data Opened { group: Node, choice: List<Node>? = none }
@@ -18,11 +18,16 @@ OpenError is Shown {
 }
 
 internal fn Opened.of_group(hierarchy: Hierarchy, group: Node) -> Opened fails OpenError {
+  claim fails == not (hierarchy.has(group) and not hierarchy.is_leaf(group))
+  claim if succeeds { result == Opened { group } }
+
   if not hierarchy.has_group(group) { fail :not_a_group }
   Opened { group }
 }
 
 internal fn Opened.of_children(hierarchy: Hierarchy, children: [Node]) -> Opened fails OpenError {
+  claim if succeeds { result.is_in(hierarchy) }
+
   first = children.first() else fail :empty_choice
   group = hierarchy.parent(first) else fail :not_siblings
   if children.any(child => hierarchy.parent(child) != group) { fail :not_siblings }
@@ -33,6 +38,8 @@ internal fn Opened.of_children(hierarchy: Hierarchy, children: [Node]) -> Opened
 
 // Returns the children that a group is divided among while this is open.
 internal fn Opened.children(self, hierarchy: Hierarchy, group: Node) -> [Node] {
+  claim result == @children_of(hierarchy, group)
+
   if group == @group and @choice is some(chosen) { chosen } else { hierarchy.children(group) }
 }
 
@@ -44,7 +51,7 @@ internal fn Opened.weight(self, weights: [Weight]) -> Weight {
 internal spec fn Opened.is_in(self, hierarchy: Hierarchy) -> Bool {
   hierarchy.has(@group)
     and if @choice is some(chosen) {
-      are_distinct(chosen) and every child in chosen { hierarchy.is_child_of(child, @group) }
+      is_ascending(chosen) and every child in chosen { hierarchy.is_child_of(child, @group) }
     }
 }
 
@@ -52,9 +59,18 @@ internal spec fn Opened.is_in(self, hierarchy: Hierarchy) -> Bool {
 internal spec fn Opened.is_part_of(self, parents: [Node?]) -> Bool {
   Int(@group) < parents.size
     and if @choice is some(chosen) {
-      are_distinct(chosen)
+      is_ascending(chosen)
         and every child in chosen { Int(child) < parents.size and parents[Int(child)] == @group }
     }
+}
+
+internal spec fn Opened.choice_of(self, group: Node) -> List<Node>? {
+  if group == @group { @choice } else { none }
+}
+
+internal spec fn Opened.children_of(self, hierarchy: Hierarchy, group: Node) -> [Node] {
+  if @choice_of(group) is some(chosen) { return chosen }
+  if hierarchy.has(group) { hierarchy.children(group) } else { [] }
 }
 
 // Says whether a node is the open group or inside it, or for a choice, one of those or inside one.
@@ -72,8 +88,42 @@ internal spec fn Opened.weight_of(self, hierarchy: Hierarchy, node: Node) -> Int
   }
 }
 
-internal spec fn are_distinct(nodes: [Node]) -> Bool {
-  every at in 0..nodes.size {
-    every earlier in 0..at { nodes[earlier] != nodes[at] }
+// A node that's within any of a choice is within just one.
+internal proof fn is_chosen_once(hierarchy: Hierarchy, group: Node, chosen: [Node], node: Node) {
+  require is_ascending(chosen) and every child in chosen { hierarchy.is_child_of(child, group) }
+  claim chosen.count(child => hierarchy.is_within(node, child))
+    == Int(any child in chosen { hierarchy.is_within(node, child) })
+  decreases chosen.size
+
+  if chosen.last() is some(last) {
+    others = chosen[..chosen.size - 1]
+    is_chosen_once(hierarchy, group, others, node)
+    prove every other in others {
+      not (hierarchy.is_within(node, other) and hierarchy.is_within(node, last))
+    } by {
+      is_within_one_sibling(hierarchy, node, group, other, last)
+    }
+  }
+}
+
+// What's open has weight if any leaf in it has.
+internal proof fn has_weight_inside(opened: Opened, hierarchy: Hierarchy) {
+  claim every leaf: Node {
+    if hierarchy.has_weight(leaf) and opened.holds(hierarchy, leaf) {
+      opened.weight_of(hierarchy, opened.group) > 0
+    }
+  }
+
+  has_weight_around(hierarchy, opened.group)
+  if opened.choice is some(chosen) {
+    prove every child in chosen {
+      every leaf: Node {
+        if hierarchy.has_weight(leaf) and hierarchy.is_within(leaf, child) {
+          hierarchy.weight_of(child) > 0
+        }
+      }
+    } by {
+      has_weight_around(hierarchy, child)
+    }
   }
 }

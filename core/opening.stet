@@ -38,16 +38,18 @@ pub fn Layout.open_children<Item: Owned>(
 }
 
 fn Layout.open(self, hierarchy: Hierarchy, opened: Opened, bounds: Rect, afresh: Bool) -> Layout {
+  proved require opened.is_in(hierarchy)
+
   var cuts: Map<Node, Cuts> = if afresh { Map() } else { @view.cuts_of_groups() }
   set_aside = if opened.choice is none { none } else { cuts.swap_remove(opened.group) }
-  lay_out(hierarchy, bounds, @options, opened, cuts, set_aside, @earlier + [@view])
+  lay_out(hierarchy, bounds, @options, opened, cuts, set_aside, copy @earlier + [@view])
 }
 
 // Returns the groups' own cuts, without those of an open choice.
 fn View.cuts_of_groups(self) -> Map<Node, Cuts> {
   var cuts = copy @cuts
   if @opened.choice is not none { _ = cuts.swap_remove(@opened.group) }
-  if @set_aside is some(own) { cuts[@opened.group] = own }
+  if @set_aside is some(own) { cuts[@opened.group] = copy own }
   cuts
 }
 

@@ -107,6 +107,23 @@ pub proof fn is_within_one_child(hierarchy: Hierarchy, node: Node, group: Node) 
   }
 }
 
+// No node is within two siblings.
+pub proof fn is_within_one_sibling(
+  hierarchy: Hierarchy,
+  node: Node,
+  group: Node,
+  a: Node,
+  b: Node,
+) {
+  require hierarchy.is_child_of(a, group) and hierarchy.is_child_of(b, group)
+  claim if hierarchy.is_within(node, a) and hierarchy.is_within(node, b) { a == b }
+  decreases Int(node)
+
+  if hierarchy.has(node) and hierarchy.entries[node].parent is some(parent) {
+    is_within_one_sibling(hierarchy, parent, group, a, b)
+  }
+}
+
 // A leaf's weight is its own, and a group's is its children's.
 pub proof fn weighs_its_parts(hierarchy: Hierarchy, node: Node) {
   require hierarchy.has(node)
@@ -161,7 +178,7 @@ proof fn weighs_one_more(hierarchy: Hierarchy, last: Node, nodes: [Node]) {
   if not nodes.is_empty() { weighs_one_more(hierarchy, last, nodes[..nodes.size - 1]) }
 }
 
-spec fn is_ascending(nodes: [Node]) -> Bool {
+pub spec fn is_ascending(nodes: [Node]) -> Bool {
   every at in 0..nodes.size {
     every earlier in 0..at { Int(nodes[earlier]) < Int(nodes[at]) }
   }
