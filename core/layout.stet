@@ -1,12 +1,12 @@
 // Lays out a tree, or the part of it that's open, by dividing each group that has a tile among its
 // children.
 
-part opening, layout_proofs, cuts_proofs, allowance_proofs
+part opening, layout_proofs, cuts_proofs, allowance_proofs, opening_proofs
 
 import ./division { divide }
 import ./finding { Extent, extents_of, homes_of, last_over }
 import ./frame { Frame, frame_of }
-import ./opened { OpenError, Opened, has_weight_inside, is_chosen_once }
+import ./opened { OpenError, Opened, are_siblings, has_weight_inside, is_chosen_once }
 import ./options { Allowance, Options, Tiling }
 import ./rect { Rect }
 import ./shares {
@@ -111,14 +111,8 @@ pub fn Layout.reuse<Item: Owned>(self, tree: Tree<Item>, bounds: Rect) -> Layout
   }
 
   claim if succeeds {
-    result.shows(tree.hierarchy, bounds)
-      and result.options == @options
-      and result.view.opened == @view.opened
-      and result.view.set_aside == @view.set_aside
+    result.reuses(@view, tree.hierarchy, tree.hierarchy.weights(), bounds, @options)
       and identical(result.earlier, @earlier)
-      and are_kept(@view.cuts, result.view.cuts, result.recut)
-      and result.has_judged(@view.cuts, tree.hierarchy, tree.hierarchy.weights())
-      and (@options.allowance < 100 or result.recut.is_empty())
   }
 
   @view.reuse(tree.hierarchy, bounds, @options, @earlier)

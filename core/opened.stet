@@ -26,7 +26,8 @@ internal fn Opened.of_group(hierarchy: Hierarchy, group: Node) -> Opened fails O
 }
 
 internal fn Opened.of_children(hierarchy: Hierarchy, children: [Node]) -> Opened fails OpenError {
-  claim if succeeds { result.is_in(hierarchy) }
+  claim fails == not are_siblings(children, hierarchy)
+  claim if succeeds { result.is_in(hierarchy) and result.is_choice_of(children) }
 
   first = children.first() else fail :empty_choice
   group = hierarchy.parent(first) else fail :not_siblings
@@ -62,6 +63,17 @@ internal spec fn Opened.is_part_of(self, parents: [Node?]) -> Bool {
       is_ascending(chosen)
         and every child in chosen { Int(child) < parents.size and parents[Int(child)] == @group }
     }
+}
+
+// There's at least one of these, and all are children of one group.
+internal spec fn are_siblings(nodes: [Node], hierarchy: Hierarchy) -> Bool {
+  not nodes.is_empty() and any group: Node {
+    every node in nodes { hierarchy.is_child_of(node, group) }
+  }
+}
+
+internal spec fn Opened.is_choice_of(self, named: [Node]) -> Bool {
+  @choice is some(chosen) and every node: Node { chosen.has(node) == named.has(node) }
 }
 
 internal spec fn Opened.choice_of(self, group: Node) -> List<Node>? {

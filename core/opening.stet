@@ -20,6 +20,15 @@ pub fn Layout.open_group<Item: Owned>(
   bounds: Rect,
   afresh: Bool = false,
 ) -> Layout fails ShapeChanged | OpenError {
+  claim succeeds
+    == (tree.hierarchy.has_grown_from(@view.parents)
+      and tree.hierarchy.has(group)
+      and not tree.is_leaf(group))
+  claim if succeeds {
+    result.view.opened == Opened { group }
+      and result.opens(self, tree.hierarchy, tree.hierarchy.weights(), bounds, afresh)
+  }
+
   if not tree.hierarchy.has_grown_from(@view.parents) { fail ShapeChanged {} }
   @open(tree.hierarchy, Opened.of_group(tree.hierarchy, group), bounds, afresh)
 }
@@ -33,22 +42,38 @@ pub fn Layout.open_children<Item: Owned>(
   bounds: Rect,
   afresh: Bool = false,
 ) -> Layout fails ShapeChanged | OpenError {
+  claim succeeds
+    == (tree.hierarchy.has_grown_from(@view.parents) and are_siblings(children, tree.hierarchy))
+  claim if succeeds {
+    result.view.opened.is_choice_of(children)
+      and result.opens(self, tree.hierarchy, tree.hierarchy.weights(), bounds, afresh)
+      and not result.recut.has(result.view.opened.group)
+  }
+
   if not tree.hierarchy.has_grown_from(@view.parents) { fail ShapeChanged {} }
   @open(tree.hierarchy, Opened.of_children(tree.hierarchy, children), bounds, afresh)
 }
 
 fn Layout.open(self, hierarchy: Hierarchy, opened: Opened, bounds: Rect, afresh: Bool) -> Layout {
   proved require opened.is_in(hierarchy)
+  claim result.view.opened == opened
+    and result.opens(self, hierarchy, hierarchy.weights(), bounds, afresh)
+  claim opened.choice is none or not result.recut.has(opened.group)
 
   var cuts: Map<Node, Cuts> = if afresh { Map() } else { @view.cuts_of_groups() }
   set_aside = if opened.choice is none { none } else { cuts.swap_remove(opened.group) }
+  prove @view.hands_on(cuts, opened, afresh)
   lay_out(hierarchy, bounds, @options, opened, cuts, set_aside, copy @earlier + [@view])
 }
 
 // Returns the groups' own cuts, without those of an open choice.
 fn View.cuts_of_groups(self) -> Map<Node, Cuts> {
+  claim every group: Node { result.get(group) == @own_cuts(group) }
+
   var cuts = copy @cuts
-  if @opened.choice is not none { _ = cuts.swap_remove(@opened.group) }
+  if @opened.choice is none { return cuts }
+
+  _ = cuts.swap_remove(@opened.group)
   if @set_aside is some(own) { cuts[@opened.group] = copy own }
   cuts
 }
@@ -58,6 +83,12 @@ pub fn Layout.can_go_back(self) -> Bool { not @earlier.is_empty() }
 // Reuses the layout that this one was opened from. Cuts that were made since then are forgotten.
 pub fn Layout.go_back<Item: Owned>(self, tree: Tree<Item>, bounds: Rect) -> Layout
     fails NoWayBack | ShapeChanged {
+  claim succeeds == (@earlier.last() is some(last) and tree.hierarchy.has_grown_from(last.parents))
+  claim if succeeds {
+    @earlier.last() is some(last)
+      and result.reuses(last, tree.hierarchy, tree.hierarchy.weights(), bounds, @options)
+  }
+
   view = @earlier.last() else fail NoWayBack {}
   view.reuse(tree.hierarchy, bounds, @options, @earlier[..@earlier.size - 1])
 }
