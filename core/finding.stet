@@ -1,5 +1,7 @@
 // Finds a layout's tiles without looking at them all.
 
+part finding_proofs
+
 import ./layout { Tile }
 import ./rect { Rect }
 import ./tree { Node, Weight }
@@ -13,8 +15,12 @@ pub type Extent { left: Int, top: Int, right: Int, bottom: Int }
 // Returns the extent of each run of tiles. Those that are listed together mostly lie together, so a
 // pixel is in few of the extents.
 pub fn extents_of(tiles: [Tile]) -> List<Extent> {
+  claim are_extents_of(result, tiles)
+
   var extents = List<Extent>()
   for at, tile in tiles {
+    invariant are_extents_of(extents, tiles[..at])
+
     if at % run_size == 0 {
       extents.push(Extent.of(tile.rect))
     } else {
@@ -27,9 +33,16 @@ pub fn extents_of(tiles: [Tile]) -> List<Extent> {
 
 // Returns the position of the last tile that holds a pixel.
 pub fn last_over(tiles: [Tile], extents: [Extent], x: Int, y: Int) -> Size? {
+  proved require are_extents_of(extents, tiles)
+  claim result == tiles.find_last_where(tile => tile.rect.contains(x, y))
+
   for run, extent in reverse extents {
+    invariant every later in run * run_size..tiles.size { not tiles[later].rect.contains(x, y) }
+
     if not extent.contains(x, y) { continue }
     for at in reverse run * run_size..min((run + 1) * run_size, tiles.size) {
+      invariant every later in at..tiles.size { not tiles[later].rect.contains(x, y) }
+
       if tiles[at].rect.contains(x, y) { return at }
     }
   }

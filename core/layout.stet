@@ -4,7 +4,7 @@
 part opening, layout_proofs, cuts_proofs, allowance_proofs, opening_proofs
 
 import ./division { divide }
-import ./finding { Extent, extents_of, homes_of, last_over }
+import ./finding { Extent, are_extents_of, extents_of, homes_of, last_over }
 import ./frame { Frame, frame_of }
 import ./opened { OpenError, Opened, are_siblings, has_weight_inside, is_chosen_once }
 import ./options { Allowance, Options, Tiling }
@@ -51,6 +51,7 @@ pub type Layout {
   claim every at in 1..@tiles.size { is_in_a_group(@tiles, at) }
   claim every at in 0..@tiles.size { is_covered(@tiles, at) }
   claim every tile in @tiles { tile.is_sound(@options) }
+  claim go_deeper(@tiles) and are_extents_of(@extents, @tiles)
   claim @view.suits(@options.tiling) and every view in @earlier { view.suits(@options.tiling) }
 
 // All that a reuse needs of a layout, but for its options.
@@ -120,7 +121,14 @@ pub fn Layout.reuse<Item: Owned>(self, tree: Tree<Item>, bounds: Rect) -> Layout
 
 // Returns the position in `tiles` of the deepest tile that holds a pixel, which is the last one
 // drawn over it. A header or padding belongs to its group.
-pub fn Layout.tile_at(self, x: Int, y: Int) -> Size? { last_over(@tiles, @extents, x, y) }
+pub fn Layout.tile_at(self, x: Int, y: Int) -> Size? {
+  claim result == @tiles.find_last_where(tile => tile.rect.contains(x, y))
+  claim every tile in @tiles {
+    if tile.rect.contains(x, y) { result is some(at) and tile.depth <= @tiles[at].depth }
+  }
+
+  last_over(@tiles, @extents, x, y)
+}
 
 // Returns the position in `tiles` of a node's own tile, or else of the remainder that holds it,
 // however deep. There's none if it's outside what's open, or if it weighed nothing or didn't exist
@@ -176,6 +184,8 @@ fn lay_out(
   while at < tiles.size {
     invariant 0 <= at <= tiles.size
     invariant every tile in tiles { tile.is_sound(options) }
+    invariant go_deeper(tiles)
+    invariant at == tiles.size or every tile in tiles { tile.depth <= tiles[at].depth + 1 }
     invariant are_from(tiles, hierarchy, opened)
     invariant if tiles.first() is some(first) { first.is_top(top, bounds) }
     invariant every later in 1..tiles.size { is_nested(tiles, later, hierarchy, opened) }

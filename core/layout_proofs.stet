@@ -63,6 +63,12 @@ spec fn is_in_a_group(tiles: [Tile], at: Int) -> Bool {
     and tiles[parent].kind is :group(..)
 }
 
+spec fn go_deeper(tiles: [Tile]) -> Bool {
+  every at, tile in tiles {
+    every earlier in 0..at { tiles[earlier].depth <= tile.depth }
+  }
+}
+
 // If this tile is a group, each pixel of its content area is in exactly one of the group's tiles,
 // and no other pixel is in any.
 spec fn is_covered(tiles: [Tile], at: Int) -> Bool {
