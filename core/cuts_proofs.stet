@@ -2,7 +2,7 @@
 
 part of layout
 
-spec fn Tile.is_of(self, node: Node) -> Bool {
+internal spec fn Tile.is_of(self, node: Node) -> Bool {
   @kind is :leaf(own) | :group(own, _) and own == node
 }
 

@@ -2,9 +2,10 @@
 
 part finding_proofs
 
-import ./layout { Tile }
+import ./layout { Tile, are_from, is_listed, is_nested, lists_its_children }
+import ./opened { Opened }
 import ./rect { Rect }
-import ./tree { Node, Weight }
+import ./tree { Hierarchy, Node, Weight, weighs_its_parts }
 
 // With a million tiles, this leaves a few thousand runs to look through.
 const run_size = 256
@@ -52,17 +53,44 @@ pub fn last_over(tiles: [Tile], extents: [Extent], x: Int, y: Int) -> Size? {
 
 // Returns, for each node by its number, the position of its own tile or of the remainder that it's
 // in.
-pub fn homes_of(tiles: [Tile], parents: [Node?], weights: [Weight]) -> List<Size?> {
+pub fn homes_of(
+  tiles: [Tile],
+  parents: [Node?],
+  weights: [Weight],
+  hierarchy: ProofOnly<Hierarchy>,
+  opened: ProofOnly<Opened>,
+) -> List<Size?> {
+  proved require hierarchy.has_parents(parents) and hierarchy.weighs(weights)
+  proved require are_tiles_of(tiles, hierarchy, opened)
+  claim are_homes(result, tiles, hierarchy, opened)
+
+  proof list_only_what_is_shown(tiles, hierarchy, opened)
   var homes = List<Size?>.filled(parents.size, none)
   for at, tile in tiles {
+    invariant homes.size == parents.size and are_right_so_far(homes, tiles, hierarchy, opened)
+    invariant every done in 0..at { have_homes(tiles[done].nodes(), homes) }
+
     match tile.kind {
       :leaf(node) | :group(node, _) => homes[Int(node)] = at
-      :remainder(nodes) => for node in nodes { homes[Int(node)] = at }
+      :remainder(nodes) => for position, node in nodes {
+        invariant homes.size == parents.size and are_right_so_far(homes, tiles, hierarchy, opened)
+        invariant every done in 0..at { have_homes(tiles[done].nodes(), homes) }
+        invariant have_homes(nodes[..position], homes)
+
+        homes[Int(node)] = at
+      }
     }
   }
 
   // A parent comes before its children, so a remainder is handed down to any depth.
   for number, parent in parents {
+    invariant homes.size == parents.size and are_right_so_far(homes, tiles, hierarchy, opened)
+    invariant every tile in tiles { have_homes(tile.nodes(), homes) }
+    invariant every node: Node {
+      if Int(node) < number and is_shown(node, hierarchy, opened) { homes[Int(node)] is not none }
+    }
+
+    proof inherits(homes, number, tiles, hierarchy, opened)
     if homes[number] is none
         and weights[number] > 0
         and parent is some(group)

@@ -4,7 +4,7 @@
 part opening, layout_proofs, cuts_proofs, allowance_proofs, opening_proofs
 
 import ./division { divide }
-import ./finding { Extent, are_extents_of, extents_of, homes_of, last_over }
+import ./finding { Extent, are_extents_of, are_homes, extents_of, homes_of, is_home, last_over }
 import ./frame { Frame, frame_of }
 import ./opened { OpenError, Opened, are_siblings, has_weight_inside, is_chosen_once }
 import ./options { Allowance, Options, Tiling }
@@ -133,7 +133,13 @@ pub fn Layout.tile_at(self, x: Int, y: Int) -> Size? {
 // Returns the position in `tiles` of a node's own tile, or else of the remainder that holds it,
 // however deep. There's none if it's outside what's open, or if it weighed nothing or didn't exist
 // when this layout was made.
-pub fn Layout.tile_of(self, node: Node) -> Size? { try @homes.get(Int(node)) }
+pub fn Layout.tile_of(self, node: Node) -> Size? {
+  claim every hierarchy: Hierarchy, bounds: Rect {
+    if @shows(hierarchy, bounds) { is_home(result, node, @tiles, hierarchy, @view.opened) }
+  }
+
+  try @homes.get(Int(node))
+}
 
 fn View.reuse(
   self,
@@ -187,7 +193,8 @@ fn lay_out(
     invariant go_deeper(tiles)
     invariant at == tiles.size or every tile in tiles { tile.depth <= tiles[at].depth + 1 }
     invariant are_from(tiles, hierarchy, opened)
-    invariant if tiles.first() is some(first) { first.is_top(top, bounds) }
+    invariant if tiles.first() is some(first) { first.is_top(top, bounds) } else { weight == 0 }
+    invariant every done in 0..at { lists_its_children(tiles, done, hierarchy, opened) }
     invariant every later in 1..tiles.size { is_nested(tiles, later, hierarchy, opened) }
     invariant are_kept(old cuts, cuts, recut)
       and suit_tiling(cuts, options.tiling)
@@ -248,6 +255,7 @@ fn lay_out(
         weights,
         options,
       )
+      proof lists_one_more(tiles, at, inside, hierarchy, opened)
       proof covers_one_more(tiles, at, inside)
       proof hands_leaves_down(tiles, at, inside, hierarchy, opened)
       tiles.append(inside)
@@ -261,7 +269,7 @@ fn lay_out(
 
   view = Frozen.of(View { opened, cuts, set_aside, parents: hierarchy.parents() })
   extents = extents_of(tiles)
-  homes = homes_of(tiles, view.parents, weights)
+  homes = homes_of(tiles, view.parents, weights, proof_only(hierarchy), proof_only(opened))
   Layout { tiles, recut, options, view, earlier, extents, homes }
 }
 
@@ -427,6 +435,10 @@ fn tiles_inside(
     invariant no_node_has_two(tiles)
     invariant every each in 0..order.size {
       place_of(tiles, order[each]) == if each < at { division.places[each] } else { none }
+    }
+
+    invariant every done in 0..at {
+      lined_up[done] == 0 or is_listed(tiles, order[done]) or gathered.has(order[done])
     }
 
     invariant division.remainder is not none or gathered.is_empty()

@@ -9,6 +9,7 @@ spec fn Layout.shows(self, hierarchy: Hierarchy, bounds: Rect) -> Bool {
     and @view.opened.is_in(hierarchy)
     and are_from(@tiles, hierarchy, @view.opened)
     and no_node_has_two(@tiles)
+    and are_homes(@homes, @tiles, hierarchy, @view.opened)
     and hierarchy.has_parents(@view.parents)
     and (every at in 0..@tiles.size {
       follows_its_cuts(@tiles, at, @view.cuts, hierarchy, @view.opened, @options)
@@ -90,10 +91,48 @@ spec fn Tile.is_sound(self, options: Options) -> Bool {
       or min(@rect.width, @rect.height) >= options.min_side)
 }
 
-spec fn Tile.nodes(self) -> [Node] {
+internal spec fn Tile.nodes(self) -> [Node] {
   match @kind {
     :leaf(node) | :group(node, _) => [node]
     :remainder(nodes) => nodes
+  }
+}
+
+internal spec fn is_listed(tiles: [Tile], node: Node) -> Bool {
+  any tile in tiles { tile.nodes().has(node) }
+}
+
+spec fn list_all(tiles: [Tile], children: [Node], hierarchy: Hierarchy) -> Bool {
+  every child in children { hierarchy.weight_of(child) == 0 or is_listed(tiles, child) }
+}
+
+// If this tile is a group, each of its children that has weight has a tile or is gathered.
+internal spec fn lists_its_children(
+  tiles: [Tile],
+  at: Int,
+  hierarchy: Hierarchy,
+  opened: Opened,
+) -> Bool {
+  if tiles.get(at) is some(tile) and tile.kind is :group(group, _) {
+    list_all(tiles, opened.children_of(hierarchy, group), hierarchy)
+  }
+}
+
+proof fn lists_one_more(
+  tiles: [Tile],
+  at: Int,
+  inside: [Tile],
+  hierarchy: Hierarchy,
+  opened: Opened,
+) {
+  require 0 <= at < tiles.size
+  require every done in 0..at { lists_its_children(tiles, done, hierarchy, opened) }
+  require tiles[at].kind is :group(group, _)
+    and list_all(inside, opened.children_of(hierarchy, group), hierarchy)
+  claim every done in 0..at + 1 { lists_its_children(tiles + inside, done, hierarchy, opened) }
+
+  prove every node: Node {
+    is_listed(tiles + inside, node) == (is_listed(tiles, node) or is_listed(inside, node))
   }
 }
 
@@ -110,7 +149,7 @@ spec fn Tile.is_from(self, hierarchy: Hierarchy) -> Bool {
 }
 
 // That's so of every tile, except that the first tile of a choice weighs just what's chosen.
-spec fn are_from(tiles: [Tile], hierarchy: Hierarchy, opened: Opened) -> Bool {
+internal spec fn are_from(tiles: [Tile], hierarchy: Hierarchy, opened: Opened) -> Bool {
   every at, tile in tiles {
     if at == 0 and opened.choice is not none {
       tile.kind is :group(..) and 0 < tile.weight == opened.weight_of(hierarchy, opened.group)
@@ -129,7 +168,7 @@ spec fn can_share(children: [Node], hierarchy: Hierarchy) -> Bool {
 }
 
 // The tile is one level below the tile of its nodes' parent, and holds only what's open.
-spec fn is_nested(tiles: [Tile], at: Int, hierarchy: Hierarchy, opened: Opened) -> Bool {
+internal spec fn is_nested(tiles: [Tile], at: Int, hierarchy: Hierarchy, opened: Opened) -> Bool {
   tiles.get(at) is some(tile)
     and tile.parent is some(parent)
     and tiles.get(parent) is some(around)
@@ -163,6 +202,7 @@ spec fn share_out(
       every node in tile.nodes() { children.has(node) }
     })
     and no_node_has_two(tiles)
+    and list_all(tiles, children, hierarchy)
     and (content.is_empty() or every tile in tiles { not tile.rect.is_empty() })
     and (every x: Int, y: Int {
       tiles.count(tile => tile.rect.contains(x, y)) == Int(content.contains(x, y))
