@@ -2,8 +2,8 @@
 A Stet package that divides a rectangle of whole pixels among the leaves of a weighted tree, so that
 disk usage, budgets and inventories can be seen as areas. It makes nearly square tiles or ordered
 strips, gives a title band to each group with room for one, and gathers slivers into a remainder
-tile. When weights change it can reuse its cuts, so that tiles don't jump around. Drawing the tiles
-is up to you.
+tile. When weights change it can reuse its cuts, so that tiles don't jump around. You can open a
+group or a remainder to look closer, and go back. Drawing the tiles is up to you.
 
 ## Using it
 Add it to your project with `stet add PATH/TO/THIS/FOLDER local/treemap`.
@@ -58,7 +58,7 @@ fn show(tree: Tree<Text>, layout: Layout) {
 | `tree.root()`, and `item`, `parent`, `children`, `leaves`, `weight` and `is_leaf` of a node | Read the tree. |
 | `Layout(tree, bounds, options)` | Makes `layout.tiles`. A group comes before what's in it, so draw them in order. |
 | `layout.reuse(tree, bounds)` | Makes a new layout with the same options and cuts. It fails with `ShapeChanged` unless the tree has its old nodes in their old places. |
-| `layout.recut` | Lists the groups that `reuse` cut afresh to make this layout, in the order of their tiles. |
+| `layout.recut` | Lists the groups whose old cuts were replaced to make this layout, in the order of their tiles. |
 
 A weight is an Int, so give money in cents. A negative one, or a total that doesn't fit in an Int,
 fails with a `WeightError`. Whatever weighs nothing gets no tile.
@@ -93,7 +93,61 @@ is ever cut afresh, and a whole one can be hidden.
 tree after `set_weight`, `add_leaf` or `add_group`, or a new `Tree.of` of the same nodes in the same
 order. With any other tree it fails, or gives a node the place that another had.
 
-A layout of a million nodes takes about half a second at most, as timed by test/large.stet.
+A layout of a million nodes takes about half a second at most, and finding a tile in it takes some
+microseconds, as timed by test/large.stet.
+
+## Opening and going back
+With the tree and the layout above, a click opens what's under the mouse:
+
+```stet
+fn click(layout: Layout, tree: Tree<Text>, bounds: Rect, x: Int, y: Int) -> Layout {
+  at = layout.tile_at(x, y) else return layout
+  match layout.tiles[at].kind {
+    :leaf(_) => layout
+    :group(group, _frame) => layout.open_group(tree, group, bounds)
+    :remainder(nodes) => layout.open_children(tree, nodes, bounds)
+  }
+}
+
+fn look_closer(layout: Layout, tree: Tree<Text>, bounds: Rect) {
+  // This is the title band of "music", which then fills the bounds.
+  closer = click(layout, tree, bounds, 10, 20)
+  show(tree, closer)
+  if closer.can_go_back() { show(tree, closer.go_back(tree, bounds)) }
+}
+```
+
+| Call | What it does |
+|-|-|
+| `layout.open_group(tree, group, bounds)` | Makes a layout of any group alone, in sight or not. Its first tile is that group, at depth 0. |
+| `layout.open_children(tree, children, bounds)` | The same for a choice of one group's children, named in any order. The first tile is their group, and weighs just what they do. |
+| `layout.go_back(tree, bounds)` | Gives just what reusing the layout that this was opened from would. Cuts made since are forgotten. |
+| `layout.can_go_back()` | Says whether there's such a layout. |
+| `layout.opened()` | Gives the `group` that's open, which at first is the root, and the `choice` of its children, if there is one. |
+| `layout.tile_at(x, y)` | Gives the position in `tiles` of the deepest tile that holds a pixel, or none. A header or padding belongs to its group. |
+| `layout.tile_of(node)` | Gives the position of a node's own tile, or else of the remainder that holds it, however deep. There's none if it's outside what's open, or weighed nothing or didn't exist when the layout was made. |
+
+Opening is a reuse, so groups keep their cuts, are judged in their new areas, and may be listed in
+`recut`. Stretched strips can be thin, so either call takes `afresh: true`, which forgets all cuts
+and gives a fresh layout of that part alone.
+
+`reuse` keeps the same part open, and has no tiles while that weighs nothing. A choice stays the
+same children, and is cut like a new group of only those. From then on it's judged by its own weight
+and listed as its group, whose own cuts are left alone.
+
+**A remainder that fills the picture can open to the same picture.** Open a part of it instead, such
+as `nodes.first_items(100)`.
+
+| Failure | When |
+|-|-|
+| `ShapeChanged` | `reuse` would refuse the tree. For `go_back`, that's the earlier layout's `reuse`. |
+| `OpenError.not_a_group` | `open_group` was given a leaf. |
+| `OpenError.empty_choice` | `open_children` was given no nodes. |
+| `OpenError.not_siblings` | They aren't all children of one group. The root is no group's child. |
+| `NoWayBack` | `go_back` has nowhere to go. |
+
+A layout keeps the cuts and the tree's shape for each step back, but not the tiles. Opening a small
+part still weighs the whole tree, as a reuse does.
 
 ## The demo
 demo/main.stet reads lines of a weight and a path, and draws them as SVG.
@@ -103,18 +157,20 @@ demo/main.stet reads lines of a weight and a path, and draws them as SVG.
     tmp/demo strips < demo/budget.txt > tmp/strips.svg
 
 ## What's proved
-These hold for every layout that's returned, fresh or reused, with any options:
+These hold for every layout that's returned, fresh, reused or opened, with any options. An open
+choice counts as a group of only those children.
 - Each pixel of a group's content area is in exactly one of that group's tiles, and none of them
   reaches outside it. The first tile is the whole of `bounds`, and every other is in a group that
   comes before it. With no padding, a group's header and content area make up its whole tile.
-- Each leaf with a positive weight has exactly one tile of its own or is in exactly one remainder,
-  and never both.
-- Tiles nest as the tree's nodes do. Each has the right `depth`, and its `weight` is the total of the
-  leaves that it stands for, which is never 0.
+- Each leaf of the open part with a positive weight has exactly one tile of its own or is in exactly
+  one remainder, and never both. The first tile is what's open, and no other has a node from outside
+  it. In a fresh layout, the whole tree is open.
+- Tiles nest as the tree's nodes do. Each has the right `depth`, and its `weight` is the total of
+  the leaves that it stands for, which is never 0.
 - A group gets its padding, and then its header, exactly when there's room. So one that has either
   still has `min_side` pixels each way for its children, and a header is never taller than the
   content area.
-- Every tile but the root's or a remainder is at least `min_side` pixels each way. Every tile has at
+- Every tile but the first or a remainder is at least `min_side` pixels each way. Every tile has at
   least one pixel, unless `bounds` has none.
 - Size is shown as area. A group is cut a row at a time, and a child's own tile is within a pixel
   each way of its share of the space that was left for its row.
@@ -126,9 +182,14 @@ These hold for every layout that's returned, fresh or reused, with any options:
   `min_side` thick. In strips, it's proved only of a child that a strip passes over, and not of
   those after the last strip.
 - In strips, a later child's tile is further along the same strip, or in a lower one.
+- `tile_at` finds the last tile that holds the pixel, and none that holds it is deeper. It finds
+  none only if no tile holds it.
+- `tile_of` finds a tile exactly when the node was in the open part, or was its group, and had
+  weight there. That's the node's own tile, or a remainder that holds it.
 
 These hold for `reuse`, where the nth node added to one tree counts as the nth of the other:
 - It fails exactly when a node of the last layout's tree is missing or has another parent.
+- It keeps the same part open, and the same way back.
 - No group's own remainder weighs more than it would after a fresh cut of the same content area, by
   over the allowance. A fresh cut is what a fresh layout makes in each group.
 - A group is in `recut` exactly when it has a tile and its old cuts would have broken that limit. It
@@ -140,6 +201,14 @@ These hold for `reuse`, where the nth node added to one tree counts as the nth o
 - Two siblings never swap, however many reuses apart, unless one of those listed their group. If
   both have tiles in two layouts, one is above the other in both, or to its left in both.
 
+These hold for opening and going back:
+- An opening is refused exactly when a reuse would be, or it isn't given a group, or one or more
+  children of one group. Otherwise it opens just what was named.
+- It judges each group as a reuse does, from that group's own cuts. A choice starts with no cuts,
+  and its group isn't listed and keeps its own. Afresh, all start with none, and nothing is listed.
+- After an opening and any reuses, `go_back` gives exactly what reusing the earlier layout would, or
+  is refused if that would be. So its answer goes back in turn to where that layout did.
+
 `add_leaf`, `add_group` and `set_weight` are proved to make just the change that's asked for. A
 weight is refused exactly when it's negative or the total wouldn't fit, and then nothing changes.
 
@@ -147,7 +216,10 @@ The proofs are about calls that return. The code is generic, and is proved for a
 layout never looks at the items.
 
 ## What's only tested
-- That reusing cuts moves no tile and lists no group if nothing has changed.
+- That reusing cuts moves no tile and lists no group if nothing has changed. So it's also only
+  tested that going back with a layout's own tree and bounds shows exactly its tiles.
+- That opening afresh gives the same tiles as a fresh layout of a copy of that part.
+- Which failure a refusal gives, and what `opened` and `can_go_back` say.
 - That `recut` lists each group once, in the order of their tiles.
 - That tiles are nearly square. The squarified ones are compared with a plain version of the
   published method, and in a fresh layout go from heaviest to lightest, with ties in order.
