@@ -42,8 +42,6 @@ pub fn last_over(tiles: [Tile], extents: [Extent], x: Int, y: Int) -> Size? {
 
     if not extent.contains(x, y) { continue }
     for at in reverse run * run_size..min((run + 1) * run_size, tiles.size) {
-      invariant every later in at..tiles.size { not tiles[later].rect.contains(x, y) }
-
       if tiles[at].rect.contains(x, y) { return at }
     }
   }
@@ -67,9 +65,6 @@ pub fn homes_of(
   proof list_only_what_is_shown(tiles, hierarchy, opened)
   var homes = List<Size?>.filled(parents.size, none)
   for at, tile in tiles {
-    invariant homes.size == parents.size and are_right_so_far(homes, tiles, hierarchy, opened)
-    invariant every done in 0..at { have_homes(tiles[done].nodes(), homes) }
-
     match tile.kind {
       :leaf(node) | :group(node, _) => homes[Int(node)] = at
       :remainder(nodes) => for position, node in nodes {
@@ -84,8 +79,7 @@ pub fn homes_of(
 
   // A parent comes before its children, so a remainder is handed down to any depth.
   for number, parent in parents {
-    invariant homes.size == parents.size and are_right_so_far(homes, tiles, hierarchy, opened)
-    invariant every tile in tiles { have_homes(tile.nodes(), homes) }
+    // The nodes before this one are done, so a parent that's shown has its home by now.
     invariant every node: Node {
       if Int(node) < number and is_shown(node, hierarchy, opened) { homes[Int(node)] is not none }
     }

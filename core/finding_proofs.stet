@@ -113,16 +113,13 @@ proof fn inherits(
           is_shown_in_its_group(node, group, hierarchy, opened)
           if homes[Int(group)] is some(at) {
             prove is_home(at, group, tiles, hierarchy, opened)
-            prove lists_its_children(tiles, at, hierarchy, opened)
             prove tiles[at].kind is :remainder(_)
           }
         }
       }
 
       if hierarchy.parent(node) is some(group) and homes.get(Int(group)) is some(some(at)) {
-        prove is_home(at, group, tiles, hierarchy, opened)
         if tiles[at].kind is :remainder(_) {
-          prove is_nested(tiles, at, hierarchy, opened)
           prove Int(opened.group) < Int(group) and opened.holds(hierarchy, node)
         }
       }
@@ -137,5 +134,4 @@ proof fn is_shown_in_its_group(node: Node, group: Node, hierarchy: Hierarchy, op
   claim is_shown(group, hierarchy, opened)
 
   weighs_its_parts(hierarchy, group)
-  prove opened.children_of(hierarchy, group).has(node)
 }

@@ -130,10 +130,6 @@ proof fn lists_one_more(
   require tiles[at].kind is :group(group, _)
     and list_all(inside, opened.children_of(hierarchy, group), hierarchy)
   claim every done in 0..at + 1 { lists_its_children(tiles + inside, done, hierarchy, opened) }
-
-  prove every node: Node {
-    is_listed(tiles + inside, node) == (is_listed(tiles, node) or is_listed(inside, node))
-  }
 }
 
 // A tile is of its node's kind, holds nothing that's weightless, and says what it weighs.
@@ -348,13 +344,6 @@ proof fn hands_leaves_down(
       if hierarchy.has_weight(leaf) { is_within_one_child(hierarchy, leaf, group) }
       if opened.choice is some(chosen) { is_chosen_once(hierarchy, opened.group, chosen, leaf) }
     }
-
-    prove every leaf: Node {
-      times_so_far(tiles + inside, at + 1, hierarchy, leaf)
-        == times_so_far(tiles, at, hierarchy, leaf)
-          + times_held(inside, hierarchy, leaf)
-          - Int(hierarchy.is_within(leaf, group))
-    }
   }
 }
 
@@ -370,12 +359,6 @@ proof fn shows_what_it_holds(tiles: [Tile], at: Int, hierarchy: Hierarchy, opene
       if hierarchy.has_weight(leaf) { hierarchy.is_within(leaf, node) == (leaf == node) }
     } by {
       if hierarchy.has_weight(leaf) { is_within_one_child(hierarchy, leaf, node) }
-    }
-  }
-
-  prove every leaf: Node {
-    if hierarchy.has_weight(leaf) {
-      times_so_far(tiles, at + 1, hierarchy, leaf) == times_so_far(tiles, at, hierarchy, leaf)
     }
   }
 }

@@ -126,7 +126,6 @@ internal proof fn has_weight_inside(opened: Opened, hierarchy: Hierarchy) {
     }
   }
 
-  has_weight_around(hierarchy, opened.group)
   if opened.choice is some(chosen) {
     prove every child in chosen {
       every leaf: Node {
@@ -134,8 +133,6 @@ internal proof fn has_weight_inside(opened: Opened, hierarchy: Hierarchy) {
           hierarchy.weight_of(child) > 0
         }
       }
-    } by {
-      has_weight_around(hierarchy, child)
     }
   }
 }
