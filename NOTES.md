@@ -1,7 +1,10 @@
 # Notes
 
 ## Open questions
-None.
+- Should a listed title band be allowed to take more than half of its group's height? The ticket
+  gives a band to a group at a listed depth, and doesn't mention room. Rule 3 is kept, with the
+  same meaning of "room" as for an ordinary band, so a band of 30 needs a tile 60 high, plus any
+  padding. If the children needed only `min_side`, 34 would do by default.
 
 ## Rules that must always hold
 1. A group's tiles cover its content area exactly. No pixel is left out, and none is used twice.
@@ -24,6 +27,7 @@ None.
 11. Whatever I did meanwhile, going back with the tree and bounds that a layout was made from shows
     exactly its tiles.
 12. The tile found for a pixel is the last one drawn over it.
+13. A band at a listed depth has exactly the height that I listed.
 
 In an opened layout, these hold for the part that's open. A choice of children counts as a group of
 only those children, with cuts of its own.
@@ -53,6 +57,8 @@ only those children, with cuts of its own.
   no shorter than the header. A header doesn't come and go with the weights inside it, so it can
   cost children their tiles. In a 32x32 group, 49 equal children all have tiles with no header, and
   are one remainder under the default one.
+- A group with no room for its listed band gets no band, even if an ordinary one would fit. That
+  goes for the first tile too.
 - A group that's short of room gives up its header first, and then all of its padding. One that has
   no room for padding even without a header may have room for a header alone, and then gets it.
 - When cuts are reused, a tile that has become a sliver is gathered, and returns to its row if it
@@ -61,6 +67,8 @@ only those children, with cuts of its own.
 - `reuse` matches nodes by the order in which they were added. After a rescan with `Tree.of`, a new
   file is usually refused with `ShapeChanged`. In the folder that's copied last it's accepted, and
   each file after it takes over its neighbor's place.
+- An opening changes the depths of groups, and so which bands they get. They're judged in the
+  content areas that those leave.
 - A group that's out of sight keeps its cuts, and is judged when it comes back.
 - A layout that wasn't opened says that the root is open, even if that's a leaf. Opening what's
   already open is still a step to go back from.
