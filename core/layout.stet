@@ -178,7 +178,7 @@ fn lay_out(
   weight = opened.weight(weights)
   var tiles = List<Tile>(), recut = List<Node>()
   if weight > 0 {
-    kind = kind_of(hierarchy, top, bounds, options)
+    kind = kind_of(hierarchy, top, bounds, 0, options)
     tiles.push(Tile { kind, rect: bounds, weight, parent: none, depth: 0 })
   }
 
@@ -460,7 +460,7 @@ fn tiles_inside(
     weight = lined_up[at]
     proof has_weight_around(hierarchy, child)
     if division.places[at] is some(rect) {
-      kind = kind_of(hierarchy, child, rect, options)
+      kind = kind_of(hierarchy, child, rect, depth, options)
       tiles.push(Tile { kind, rect, weight, parent, depth })
     } else if weight > 0 {
       gathered.push(child)
@@ -479,6 +479,6 @@ fn tiles_inside(
   tiles
 }
 
-fn kind_of(hierarchy: Hierarchy, node: Node, rect: Rect, options: Options) -> Kind {
-  if hierarchy.is_leaf(node) { :leaf(node) } else { :group(node, frame_of(rect, options)) }
+fn kind_of(hierarchy: Hierarchy, node: Node, rect: Rect, depth: Size, options: Options) -> Kind {
+  if hierarchy.is_leaf(node) { :leaf(node) } else { :group(node, frame_of(rect, depth, options)) }
 }

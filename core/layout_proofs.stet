@@ -84,7 +84,7 @@ spec fn is_covered(tiles: [Tile], at: Int) -> Bool {
 // a sliver.
 spec fn Tile.is_sound(self, options: Options) -> Bool {
   (if @kind is :group(_, frame) {
-    frame.fits(@rect, options) and frame.is_all_that_fits(@rect, options)
+    frame.fits(@rect, @depth, options) and frame.is_all_that_fits(@rect, @depth, options)
   })
     and (@parent is none
       or @kind is :remainder(_)

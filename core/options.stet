@@ -16,10 +16,13 @@ pub data Options {
   tiling: Tiling = :squarified,
   // A child whose tile would be narrower or shorter than this goes into its group's remainder.
   min_side: MinSide = 4,
-  // The height of a group's title band. With 0, no group gets one.
+  // The height of a group's title band, below the listed depths. With 0, none of those gets one.
   header_height: Length = 16,
-  // A narrower group gets no title band, since a title wouldn't fit.
+  // Below the listed depths, a narrower group gets no title band, since a title wouldn't fit.
   header_min_width: Length = 32,
+  // The heights of the title bands at depth 0, 1 and so on, where 0 means none. At these depths,
+  // `header_height` and `header_min_width` don't apply.
+  header_heights_by_depth: List<Length> = [],
   // The margin on all four sides of a group's children, in groups that have room for it.
   padding: Length = 0,
   // How much more of a group reused cuts may gather than a fresh cut would. Beyond that, the group
