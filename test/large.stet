@@ -23,6 +23,7 @@ fn main() {
   try_opening("ten children in each group", nested_tree(10))
   try_opening("one child in each group", nested_tree(1))
   try_long_way_back()
+  try_band_at_every_depth()
 }
 
 fn flat_tree(weight: fn(Int) -> Int) -> Tree<Int> {
@@ -120,6 +121,25 @@ fn try_long_way_back() {
   }
 
   if steps != 10_000 { panic("a step back was lost") }
+}
+
+fn try_band_at_every_depth() {
+  tree = nested_tree(1)
+  tower = Rect { width: 10, height: 4 * node_count }
+  options = Options { header_heights_by_depth: List.filled_by(node_count, depth => 1 + depth % 3) }
+  start = Clock.monotonic()
+  layout = Layout(tree, tower, options)
+  took = Clock.monotonic() - start
+  Console.print("a listed band at every depth: {layout.tiles.size} tiles, {took.ms()} ms")
+
+  banded = layout.tiles.count(
+    tile => tile.kind is :group(_, frame) and frame.header?.height == 1 + tile.depth % 3
+  )
+  if banded != node_count - 1 { panic("a group didn't get its listed band") }
+  check_settled(tree, tower, layout)
+
+  inside = layout.open_group(tree, tree.children(tree.root())[0], tower)
+  if inside.go_back(tree, tower).tiles != layout.tiles { panic("going back moved a tile") }
 }
 
 fn check_settled(tree: Tree<Int>, bounds: Rect, layout: Layout) {

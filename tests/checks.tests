@@ -37,7 +37,7 @@ pub fn check_rules_but_cover(
       inside = tiles_in(layout, at)
       gathered = inside.filter(each => each.kind is :remainder(_)).flat_map(each => nodes_of(each))
       gathered_weights = gathered.map(node => weight_of(tree, node))
-      check_frame(tile.rect, frame, options)
+      check_frame(tile.rect, tile.depth, frame, options)
       check_shares(frame.content, inside, gathered_weights, options.min_side)
       if options.tiling is :strips { check_reading_order(tree, inside) }
     }
@@ -129,7 +129,9 @@ fn check_sizes(bounds: Rect, options: Options, layout: Layout) {
 }
 
 // Only the header and the padding are kept from the children, and never all of their room.
-fn check_frame(tile: Rect, frame: Frame, options: Options) {
+fn check_frame(tile: Rect, depth: Int, frame: Frame, options: Options) {
+  listed = options.header_heights_by_depth.get(depth)
+  height = listed else options.header_height
   band = frame.header?.height else 0
   margin = frame.content.x - tile.x
   expect margin == 0 or margin == options.padding
@@ -140,9 +142,7 @@ fn check_frame(tile: Rect, frame: Frame, options: Options) {
     height: tile.height - band - 2 * margin,
   }
 
-  if frame.header is some(header) {
-    expect header == Rect { ..tile, height: options.header_height }
-  }
+  if frame.header is some(header) { expect header == Rect { ..tile, height } }
 
   if frame.content != tile {
     expect min(frame.content.width, frame.content.height) >= options.min_side
@@ -153,11 +153,11 @@ fn check_frame(tile: Rect, frame: Frame, options: Options) {
     expect min(tile.width, tile.height) - 2 * options.padding < options.min_side
   }
 
-  height_below = frame.content.height + band - options.header_height
+  height_below = frame.content.height + band - height
   has_room = frame.content.width >= options.min_side
     and height_below >= options.min_side
-    and height_below >= options.header_height
-  is_wanted = options.header_height > 0 and tile.width >= options.header_min_width
+    and height_below >= height
+  is_wanted = height > 0 and (listed is not none or tile.width >= options.header_min_width)
   expect (frame.header is not none) == (is_wanted and has_room)
 }
 

@@ -46,7 +46,9 @@ pub fn alone(tree: Tree<Int>, children: [Node]) -> Tree<Int> {
   flat_tree(children.map(child => weight_of(tree, child)))
 }
 
-pub fn unframed(options: Options) -> Options { Options { ..options, header_height: 0, padding: 0 } }
+pub fn unframed(options: Options) -> Options {
+  Options { ..options, header_height: 0, header_heights_by_depth: [], padding: 0 }
+}
 
 // Describes a group's tiles so that those of two trees can be compared.
 fn by_position(children: [Node], tiles: [Tile]) -> List<(Rect, Bool, List<Int?>)> {

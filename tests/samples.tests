@@ -71,11 +71,13 @@ pub fn random_large_bounds(edit rng: random.Rng) -> Rect {
 }
 
 pub fn random_options(edit rng: random.Rng) -> Options {
+  listed_depths = if rng.below(2) == 0 { 0 } else { 1 + rng.below(4) }
   Options {
     tiling: Tiling.all[rng.below(Tiling.all.size)],
     min_side: 1 + rng.below(6),
     header_height: rng.below(8),
     header_min_width: rng.below(12),
+    header_heights_by_depth: List.filled_by(listed_depths, _ => rng.below(10)),
     padding: [0, 0, 1, 3][rng.below(4)],
   }
 }
