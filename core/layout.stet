@@ -270,7 +270,7 @@ fn lay_out(
   view = Frozen.of(View { opened, cuts, set_aside, parents: hierarchy.parents() })
   extents = extents_of(tiles)
   homes = homes_of(tiles, view.parents, weights, proof_only(hierarchy), proof_only(opened))
-  Layout { tiles, recut, options, view, earlier, extents, homes }
+  Layout { tiles, recut, options: copy options, view, earlier, extents, homes }
 }
 
 // Returns the tiles in a group, and whether its cuts hid so much that fresh ones replaced them.
