@@ -74,10 +74,19 @@ A tile has a `rect`, a `weight`, a `depth`, the position of its `parent` in `til
 |-|-|-|
 | `tiling` | `:squarified` | Nearly square tiles, heaviest first. `:strips` keeps the children in reading order. |
 | `min_side` | 4 | A child that would be narrower or shorter than this goes into the remainder. |
-| `header_height` | 16 | The height of a title band, or 0 for none. The children keep at least as much. |
-| `header_min_width` | 32 | A narrower group gets no title band. |
+| `header_height` | 16 | The ordinary height of a title band, or 0 for none. The children keep at least as much. |
+| `header_min_width` | 32 | A narrower group gets no ordinary title band. |
+| `header_heights_by_depth` | `[]` | The heights of the title bands at depth 0, 1 and so on, with 0 for none. At these depths, the two options above don't apply. |
 | `padding` | 0 | The margin around a group's children, where there's room for it. |
 | `allowance` | 10 | How much more of a group reused cuts may gather than a fresh cut would, as a percentage of its weight, from 0 to 100. |
+
+With `header_heights_by_depth: [30, 20]`, the first tile has a band of 30, whatever is open. The
+groups just inside it have bands of 20, and deeper ones have the ordinary band, or none if
+`header_height` is 0.
+
+**A listed band needs room, as any other does,** and is never made shorter to fit. The children have
+to keep at least its height, and `min_side` each way. So a band of 30 needs a tile at least 60 high,
+plus its padding. In a shorter one `frame.header` is none, even in the first tile.
 
 Reused cuts keep tiles in place at the cost of their shapes, and a tile that gets too thin is
 gathered however much it weighs. So `reuse` judges each group that has a tile, from the root down.
@@ -170,6 +179,8 @@ choice counts as a group of only those children.
 - A group gets its padding, and then its header, exactly when there's room. So one that has either
   still has `min_side` pixels each way for its children, and a header is never taller than the
   content area.
+- At a listed depth, a header has exactly the listed height, and there's none if that's 0. Neither
+  `header_height` nor `header_min_width` has any say there. Deeper groups follow both.
 - Every tile but the first or a remainder is at least `min_side` pixels each way. Every tile has at
   least one pixel, unless `bounds` has none.
 - Size is shown as area. A group is cut a row at a time, and a child's own tile is within a pixel
