@@ -166,62 +166,65 @@ demo/main.stet reads lines of a weight and a path, and draws them as SVG.
     tmp/demo strips < demo/budget.txt > tmp/strips.svg
 
 ## What's proved
-These hold for every layout that's returned, fresh, reused or opened, with any options. An open
-choice counts as a group of only those children.
+These hold for every layout, fresh, reused or opened, with any options. In a fresh layout the whole
+tree is open, and an open choice counts as a group of only those children.
 - Each pixel of a group's content area is in exactly one of that group's tiles, and none of them
-  reaches outside it. The first tile is the whole of `bounds`, and every other is in a group that
-  comes before it. With no padding, a group's header and content area make up its whole tile.
+  reaches outside it. With no padding, a group's header and content area make up its whole tile.
+- The first tile is what's open, and fills `bounds`. Every other is in a group that comes before it,
+  and has no node from outside the open part.
 - Each leaf of the open part with a positive weight has exactly one tile of its own or is in exactly
-  one remainder, and never both. The first tile is what's open, and no other has a node from outside
-  it. In a fresh layout, the whole tree is open.
+  one remainder, and never both.
 - Tiles nest as the tree's nodes do. Each has the right `depth`, and its `weight` is the total of
   the leaves that it stands for, which is never 0.
-- A group gets its padding, and then its header, exactly when there's room. So one that has either
-  still has `min_side` pixels each way for its children, and a header is never taller than the
-  content area.
-- At a listed depth, a header has exactly the listed height, and there's none if that's 0. Neither
-  `header_height` nor `header_min_width` has any say there. Deeper groups follow both.
+- A group gets its padding, and then the header that the options ask for, exactly when there's room.
+  That means the content area keeps `min_side` pixels each way, and is no shorter than the header.
+- At a depth that's in `header_heights_by_depth`, a header has exactly that height, and there's none
+  if that's 0. Only deeper groups follow `header_height` and `header_min_width`.
 - Every tile but the first or a remainder is at least `min_side` pixels each way. Every tile has at
   least one pixel, unless `bounds` has none.
-- Size is shown as area. A group is cut a row at a time, and a child's own tile is within a pixel
-  each way of its share of the space that was left for its row.
+- Among siblings, size is shown as area. A group is cut a row at a time, and a child's own tile is
+  within a pixel each way of its share of the space that the earlier rows left.
 - Rounding doesn't add up. The space that's left after each row, which in the end is the remainder,
   has its share of the whole content area, give or take a line of pixels along the longest row so
   far.
-- A gathered child's share of the space that it was offered is at most `min_side` times that space's
-  longer side. That can be a lot: 87x87 pixels of a 1920x1080 screen, or all of a space that's only
-  `min_side` thick. In strips, it's proved only of a child that a strip passes over, and not of
-  those after the last strip.
+- In squarified tiles, a child is gathered only if its share of the space that's left is no more
+  than a band `min_side` thick along that space's longer side. That can be a lot: 87x87 pixels of a
+  1920x1080 screen, or all of a space that's only `min_side` thick. In strips, this limit isn't
+  proved for the children that come after the last strip, which could be all of them.
 - In strips, a later child's tile is further along the same strip, or in a lower one.
 - `tile_at` finds the last tile that holds the pixel, and none that holds it is deeper. It finds
   none only if no tile holds it.
 - `tile_of` finds a tile exactly when the node was in the open part, or was its group, and had
   weight there. That's the node's own tile, or a remainder that holds it.
 
+**It isn't proved that a child gets a tile whenever there's room for one.** A group whose children
+would all fit can be one remainder, and still keep every rule here.
+
 These hold for `reuse`, where the nth node added to one tree counts as the nth of the other:
 - It fails exactly when a node of the last layout's tree is missing or has another parent.
 - It keeps the same part open, and the same way back.
-- No group's own remainder weighs more than it would after a fresh cut of the same content area, by
-  over the allowance. A fresh cut is what a fresh layout makes in each group.
+- A group's own remainder outweighs the one that a fresh layout would give it, in the same content
+  area, by no more than the allowance.
 - A group is in `recut` exactly when it has a tile and its old cuts would have broken that limit. It
-  then has the fresh cut's tiles and rows. Every other group's tiles come of its old cuts.
+  then has the fresh tiles and rows.
 - With an allowance of 100, `recut` is empty, as it is in a fresh layout. A group that's divided for
   the first time is never in it.
-- Every group that isn't in `recut` keeps its rows and the order of the children in them, even while
-  it's out of sight.
-- Two siblings never swap, however many reuses apart, unless one of those listed their group. If
-  both have tiles in two layouts, one is above the other in both, or to its left in both.
+- Every group that isn't in `recut` is tiled by its old cuts. It keeps its rows and the order of the
+  children in them, even while it's out of sight.
+- Two siblings never swap, through any number of reuses that don't have their group in `recut`. If
+  both have tiles before and after, one stays above the other, or stays to its left.
 
 These hold for opening and going back:
-- An opening is refused exactly when a reuse would be, or it isn't given a group, or one or more
-  children of one group. Otherwise it opens just what was named.
-- It judges each group as a reuse does, from that group's own cuts. A choice starts with no cuts,
-  and its group isn't listed and keeps its own. Afresh, all start with none, and nothing is listed.
+- An opening is refused exactly when a reuse would be, or when it's given anything but a group, or
+  one or more children of one group. Otherwise it opens just what was named.
+- It keeps or replaces each group's cuts by the same rule as a reuse. A choice is cut anew, and its
+  group keeps its own cuts and isn't in `recut`. With `afresh`, every group is cut anew, and `recut`
+  is empty.
 - After an opening and any reuses, `go_back` gives exactly what reusing the earlier layout would, or
-  is refused if that would be. So its answer goes back in turn to where that layout did.
+  is refused if that would be. From there, you can go back to wherever that layout could.
 
-`add_leaf`, `add_group` and `set_weight` are proved to make just the change that's asked for. A
-weight is refused exactly when it's negative or the total wouldn't fit, and then nothing changes.
+`add_leaf`, `add_group` and `set_weight` are proved to make just the change that's asked for. They
+refuse a weight exactly when it's negative or the total wouldn't fit, and then nothing changes.
 
 The proofs are about calls that return. The code is generic, and is proved for a `Tree<Int>`. A
 layout never looks at the items.
@@ -234,10 +237,12 @@ layout never looks at the items.
 - That `recut` lists each group once, in the order of their tiles.
 - That tiles are nearly square. The squarified ones are compared with a plain version of the
   published method, and in a fresh layout go from heaviest to lightest, with ties in order.
-- That the limit on a gathered child's share holds after the last strip too. That a smaller child
-  gets a tile when there's room for one, in either tiling, has only examples.
+- That the limit on a gathered child's share holds after the last strip too.
+- That a child under that limit gets a tile when there's room for one. This has only examples, and
+  strips are known to break it, even for equal children (see REVIEWS.md).
 - That a group has at most one remainder, which comes last, and that strips are listed in `tiles` in
   reading order.
+- That `Rect.contains` is right. The proofs about pixels take its word for what a tile holds.
 - That `Tree.of` copies your tree faithfully, and that the calls which read a tree are right.
 - That a layout always finishes without a panic, on trees up to a million nodes wide or deep.
 
