@@ -1,8 +1,10 @@
 // A fresh cut gathers only the children that it has no room for.
 
+import random
 import treemap { Layout, Options, Rect }
+import ./checks { check_rules_but_cover }
 import ./model { gathered_weight }
-import ./samples { drawn, flat_tree, rect }
+import ./samples { drawn, flat_tree, random_weight, rect }
 
 const touch_strips = Options { tiling: :strips, min_side: 44 }
 const banner = Rect { width: 400, height: 116 }
@@ -50,4 +52,87 @@ test "a first child that no strip fits is gathered" {
 test "runs of light children get strips between the heavy ones" {
   weights = List.filled_by(1217, at => if at % 62 == 61 { 304 } else { 1 })
   expect gathered_of(weights, 1155, 758, Options { tiling: :strips, header_height: 0 }) == 0
+}
+
+// Says whether a row that's `length` long fits an area that's `depth` deep and stands for `total`.
+fn fits(row: [Int], length: Int, depth: Int, total: Int, min_side: Int) -> Bool {
+  row_weight = row.sum()
+  i128(depth) * row_weight >= i128(min_side) * total
+    and row.all(weight => i128(length) * weight >= i128(min_side) * row_weight)
+}
+
+// Tries every strip that could follow every run of strips.
+fn can_all_be_in_strips(weights: [Int], area: Rect, min_side: Int) -> Bool {
+  row = weights.filter(weight => weight > 0)
+  total = row.sum()
+  var ends: List<Int> = [0]
+  for end in 1..=row.size {
+    if ends.any(start => fits(row[start..end], area.width, area.height, total, min_side)) {
+      ends.push(end)
+    }
+  }
+
+  ends.has(row.size)
+}
+
+// Returns how much a fresh cut of the area gathers, and checks that it keeps the other rules.
+fn gathered_in_strips(weights: [Int], area: Rect, min_side: Int) -> Int {
+  tree = flat_tree(weights)
+  options = Options { tiling: :strips, min_side, header_height: 0 }
+  layout = Layout(tree, area, options)
+  check_rules_but_cover(tree, area, options, layout)
+  expect layout.reuse(tree, area).tiles == layout.tiles
+  gathered_weight(layout.tiles)
+}
+
+// Some weigh nothing, and the others are alike enough that they might all be seen.
+fn similar_weights(edit rng: random.Rng, most: Int) -> List<Int> {
+  spread = [0, 1, 3, 6][rng.below(4)]
+  least = [1, 5, 1 << 40][rng.below(3)]
+  List
+    .filled_by(1 + rng.below(most), _ => random_weight(edit rng, spread))
+    .map(weight => if weight == 0 { 0 } else { weight * least + rng.below(least) })
+}
+
+test "if strips that fit could show four weights in a small rectangle, they're all shown" {
+  weights: List<Int> = [each(1, 2, 7), each(0, 1, 3), each(1, 2), each(1, 5)]
+  for width in 1..14 {
+    for height in 1..14 {
+      area = Rect { width, height }
+      if can_all_be_in_strips(weights, area, 2) { expect gathered_in_strips(weights, area, 2) == 0 }
+    }
+  }
+}
+
+test "if strips that fit could show every child of a crowded group, they're all shown" (seed: u64) {
+  var rng = random.new(seed)
+  weights = similar_weights(edit rng, 30)
+  min_side = [1, 4, 44][rng.below(3)]
+  for _ in 0..10 {
+    area = Rect { width: rng.below(30 * min_side), height: rng.below(30 * min_side) }
+    if can_all_be_in_strips(weights, area, min_side) {
+      expect gathered_in_strips(weights, area, min_side) == 0
+    }
+  }
+}
+
+// With no pixel to spare, a strip that's rounded the wrong way would be lost.
+test "any strips are all shown in the smallest rectangle that they fit" (seed: u64) {
+  var rng = random.new(seed)
+  scale = [1, 1 << 40][rng.below(2)]
+  strips = List.filled_by(1 + rng.below(12), _ => {
+    List.filled_by(1 + rng.below(6), _ => scale * (4 + rng.below(6)) + rng.below(scale))
+  })
+
+  weights = strips.flat_map(strip => copy strip)
+  min_side = [1, 2, 4, 44][rng.below(4)]
+  var width = 0, height = 0
+  for strip in strips {
+    height = max(height, (min_side * weights.sum()).ceil_div(strip.sum()))
+    for weight in strip {
+      width = max(width, (min_side * strip.sum()).ceil_div(weight))
+    }
+  }
+
+  expect gathered_in_strips(weights, Rect { width, height }, min_side) == 0
 }
