@@ -28,6 +28,10 @@
     exactly its tiles.
 12. The tile found for a pixel is the last one drawn over it.
 13. A band at a listed depth has exactly the height that I listed.
+14. If ordered strips that fit could show all of a group's children, a fresh cut shows them all.
+
+A row "fits" an area if it goes right across it, and by exact shares of that area, before any
+rounding, each child in it gets `min_side` each way.
 
 In an opened layout, these hold for the part that's open. A choice of children counts as a group of
 only those children, with cuts of its own.
@@ -49,6 +53,13 @@ only those children, with cuts of its own.
   800x600 strips, so are seven worth 40x40 that come just before a very large one.
 - It's a tile's shape that makes it a sliver. A child with enough area is still gathered if its row
   would make it too thin, as happens to a small one between large ones in a strip.
+- Strips are chosen one at a time, for their shape. Only if that gathers a child, and the cut is
+  fresh, are they replaced by strips that all fit. If there are none, the first ones stand, so one
+  speck can cost other children their tiles.
+- When strips were replaced in that way, a child that's added later goes below the last of them, and
+  not at its right end.
+- A group that has no rows yet, as when all of it was gathered, gets a fresh cut in each reuse, and
+  isn't listed for that.
 - In squarified tiles, children of equal weight keep their order. When cuts are reused, that's the
   order that they had in the last layout. When a group is cut afresh, it's the tree's order again.
 - Padding is a margin around a group's children, and not a gap between them, so they cover the

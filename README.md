@@ -238,8 +238,7 @@ layout never looks at the items.
 - That tiles are nearly square. The squarified ones are compared with a plain version of the
   published method, and in a fresh layout go from heaviest to lightest, with ties in order.
 - That the limit on a gathered child's share holds after the last strip too.
-- That a child under that limit gets a tile when there's room for one. This has only examples, and
-  strips are known to break it, even for equal children (see REVIEWS.md).
+- That a fresh cut in strips gathers nothing if strips that fit could show all of the children.
 - That a group has at most one remainder, which comes last, and that strips are listed in `tiles` in
   reading order.
 - That `Rect.contains` is right. The proofs about pixels take its word for what a tile holds.

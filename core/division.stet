@@ -8,6 +8,7 @@ import ./shares {
 }
 import ./space { Row, Space, all_visible, times_covered }
 import ./squarified { is_heaviest_first }
+import ./strip_search { strips_for_all }
 import ./strips { are_strips }
 import ./tree { Weight }
 
@@ -15,7 +16,8 @@ import ./tree { Weight }
 pub data Division { places: List<Rect?>, remainder: Rect? }
 
 // Follows the rows that were chosen before, and then adds rows for the weights that come after
-// them. For the squarified tiling, those have to be sorted heaviest first.
+// them. For the squarified tiling, those have to be sorted heaviest first. With no rows to follow,
+// the cut is fresh.
 pub fn divide(
   content: Rect,
   weights: [Weight],
@@ -38,6 +40,36 @@ pub fn divide(
   claim every x: Int, y: Int {
     times_covered(result.places + [result.remainder], x, y) == Int(content.contains(x, y))
   }
+
+  is_fresh = rows.is_empty()
+  var space = cut_rows(content, weights, edit rows, tiling, min_side)
+  if is_fresh
+      and tiling is :strips
+      and space.free_weight > 0
+      and strips_for_all(content, weights, min_side) is some(found) {
+    rows = found
+    space = cut_rows(content, weights, edit rows, tiling, min_side)
+  }
+
+  spec in_rows = space.places
+  var places = space.places
+  places.grow_to(weights.size, none)
+
+  // The places that were added are none, and so cover nothing.
+  prove every x: Int, y: Int { times_covered(places, x, y) == times_covered(in_rows, x, y) }
+  Division { places, remainder: if space.free_weight > 0 { space.free } else { none } }
+}
+
+// Cuts the rows that there are, and then adds more for as long as the tiling offers one.
+fn cut_rows(
+  content: Rect,
+  weights: [Weight],
+  edit rows: List<Row>,
+  tiling: Tiling,
+  min_side: MinSide,
+) -> Space {
+  proved require weights.sum() > 0
+  require rows.sum(row => row.size) <= weights.size
 
   var space = Space.new(content, weights.sum(), min_side)
   for done, row in rows {
@@ -63,13 +95,7 @@ pub fn divide(
     rows.push(row)
   }
 
-  spec in_rows = space.places
-  var places = space.places
-  places.grow_to(weights.size, none)
-
-  // The places that were added are none, and so cover nothing.
-  prove every x: Int, y: Int { times_covered(places, x, y) == times_covered(in_rows, x, y) }
-  Division { places, remainder: if space.free_weight > 0 { space.free } else { none } }
+  space
 }
 
 spec fn all_placed(weights: [Weight], places: [Rect?]) -> Bool {

@@ -17,6 +17,7 @@ fn main() {
   try_tree("large leaves among slivers", flat_tree(at => if at % 1000 == 0 { 1 << 30 } else { 1 }))
   try_tree("ten children in each group", nested_tree(10))
   try_tree("one child in each group", nested_tree(1))
+  try_strip_search()
   try_recutting("rising leaves", flat_tree(at => at))
   try_recutting("ten children in each group", nested_tree(10))
   try_opening("rising leaves", flat_tree(at => at))
@@ -58,6 +59,20 @@ fn try_tree(name: Str, tree: Tree<Int>) {
       try_finding(tree, bounds, layout)
     }
   }
+}
+
+// The first leaf is only seen in a strip of its own, so all of the strips have to be searched for.
+fn try_strip_search() {
+  tree = flat_tree(at => if at == 1 { 10 } else if at == 2 { 3_000_000 } else { 1 })
+  bounds = Rect { width: 1_000_000, height: 2_000_000 }
+  start = Clock.monotonic()
+  layout = Layout(tree, bounds, Options { tiling: :strips, header_height: 0 })
+  took = Clock.monotonic() - start
+  Console.print("a search for strips: {layout.tiles.size} tiles, {took.ms()} ms")
+
+  if layout.tiles.size != node_count { panic("a leaf that has room was gathered") }
+  check_totals(tree, bounds, layout)
+  check_settled(tree, bounds, layout)
 }
 
 // Cuts that were made for the poster are the wrong ones for a thin bar, so many are replaced.

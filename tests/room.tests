@@ -136,3 +136,27 @@ test "any strips are all shown in the smallest rectangle that they fit" (seed: u
 
   expect gathered_in_strips(weights, Rect { width, height }, min_side) == 0
 }
+
+test "a group that a reuse or an opening cuts afresh gets strips that fit, and so does a choice" {
+  tree = flat_tree(List.filled(10, 1))
+  fresh = Layout(tree, banner, touch_strips)
+  tall = Layout(tree, phone, touch_strips)
+  reused = tall.reuse(tree, banner)
+  expect reused.tiles == fresh.tiles and reused.recut == [tree.root()]
+  expect tall.open_group(tree, tree.root(), banner, afresh: true).tiles == fresh.tiles
+  expect tall.open_children(tree, tree.children(tree.root()), banner).tiles == fresh.tiles
+
+  // With no pixels, the group got no rows to keep.
+  grown = Layout(tree, Rect { width: 0, height: 0 }, touch_strips).reuse(tree, banner)
+  expect grown.tiles == fresh.tiles and grown.recut.is_empty()
+}
+
+test "of the strips that fit, square ones are chosen" {
+  // The first two each need a strip. The others would fit with anything from 1 to 40 in a strip.
+  tree = flat_tree([40, 0, 4000] + List.filled(40, 100) + [0])
+  options = Options { tiling: :strips, min_side: 10, header_height: 0 }
+  tiles = drawn(tree, Layout(tree, Rect { width: 400, height: 2010 }, options))
+  expect tiles[..2] == [(1, rect(0, 0, 400, 10)), (3, rect(0, 10, 400, 1000))]
+  expect tiles[2..]
+    == List.filled_by(40, at => (some(at + 4), rect(at % 4 * 100, 1010 + at / 4 * 100, 100, 100)))
+}
