@@ -7,6 +7,7 @@ import ./model { gathered_weight }
 import ./samples { drawn, flat_tree, random_weight, rect }
 
 const touch_strips = Options { tiling: :strips, min_side: 44 }
+const touch = Options { min_side: 44 }
 const banner = Rect { width: 400, height: 116 }
 const phone = Rect { width: 390, height: 860 }
 
@@ -159,4 +160,18 @@ test "of the strips that fit, square ones are chosen" {
   expect tiles[..2] == [(1, rect(0, 0, 400, 10)), (3, rect(0, 10, 400, 1000))]
   expect tiles[2..]
     == List.filled_by(40, at => (some(at + 4), rect(at % 4 * 100, 1010 + at / 4 * 100, 100, 100)))
+}
+
+test "squarified tiles go on until no row fits" {
+  tree = flat_tree(List.filled(227, 1))
+  layout = Layout(tree, Rect { width: 800, height: 600 }, touch)
+  expect 227 - gathered_weight(layout.tiles) >= 221
+  expect 25 - gathered_of(List.filled(25, 1), 276, 236, touch) >= 24
+
+  // The rows that the published method gives come first, as five columns of 13.
+  cuts = [16, 61, 106, 151, 196, 241, 286, 330, 375, 420, 465, 510, 555, 600]
+  for at, tile in drawn(tree, layout)[..65] {
+    top = cuts[at % 13]
+    expect tile == (at + 1, rect(at / 13 * 46, top, 46, cuts[at % 13 + 1] - top))
+  }
 }
