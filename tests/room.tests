@@ -2,7 +2,7 @@
 
 import random
 import treemap { Layout, Options, Rect }
-import ./checks { check_rules_but_cover }
+import ./checks { check_rules_but_cover, weight_of }
 import ./model { gathered_weight }
 import ./samples { drawn, flat_tree, random_weight, rect }
 
@@ -173,5 +173,41 @@ test "squarified tiles go on until no row fits" {
   for at, tile in drawn(tree, layout)[..65] {
     top = cuts[at % 13]
     expect tile == (at + 1, rect(at / 13 * 46, top, 46, cuts[at % 13 + 1] - top))
+  }
+}
+
+// Checks that no row of a remainder's heaviest children fits along its top or its left side.
+fn check_no_row_fits(weights: [Int], area: Rect, min_side: Int) {
+  tree = flat_tree(weights)
+  options = Options { min_side, header_height: 0 }
+  layout = Layout(tree, area, options)
+  check_rules_but_cover(tree, area, options, layout)
+  expect layout.reuse(tree, area).tiles == layout.tiles
+
+  for tile in layout.tiles {
+    :remainder(nodes) = tile.kind else continue
+    Rect { width, height, .. } = tile.rect
+    gathered = nodes.map(node => weight_of(tree, node)).sorted().reversed()
+    for size in 1..=gathered.size {
+      expect not fits(gathered[..size], width, height, tile.weight, min_side)
+      expect not fits(gathered[..size], height, width, tile.weight, min_side)
+    }
+  }
+}
+
+test "no row fits in the remainder of four weights in a small rectangle" {
+  weights: List<Int> = [each(1, 2, 7), each(0, 1, 3), each(1, 2), each(1, 5)]
+  for width in 0..14 {
+    for height in 0..14 { check_no_row_fits(weights, Rect { width, height }, 2) }
+  }
+}
+
+test "no row fits in the remainder of a crowded group" (seed: u64) {
+  var rng = random.new(seed)
+  weights = similar_weights(edit rng, 80)
+  min_side = [1, 4, 44][rng.below(3)]
+  for _ in 0..5 {
+    area = Rect { width: rng.below(15 * min_side), height: rng.below(15 * min_side) }
+    check_no_row_fits(weights, area, min_side)
   }
 }
