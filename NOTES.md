@@ -29,6 +29,7 @@
 12. The tile found for a pixel is the last one drawn over it.
 13. A band at a listed depth has exactly the height that I listed.
 14. If ordered strips that fit could show all of a group's children, a fresh cut shows them all.
+15. A fresh squarified cut never leaves a remainder in which another row would fit.
 
 A row "fits" an area if it goes right across it, and by exact shares of that area, before any
 rounding, each child in it gets `min_side` each way.
@@ -53,6 +54,8 @@ only those children, with cuts of its own.
   800x600 strips, so are seven worth 40x40 that come just before a very large one.
 - It's a tile's shape that makes it a sliver. A child with enough area is still gathered if its row
   would make it too thin, as happens to a small one between large ones in a strip.
+- Where the squarest row is too thin, a fresh squarified cut takes the longest row that fits, along
+  the shorter side if it can.
 - Strips are chosen one at a time, for their shape. Only if that gathers a child, and the cut is
   fresh, are they replaced by strips that all fit. If there are none, the first ones stand, so one
   speck can cost other children their tiles.
@@ -74,7 +77,8 @@ only those children, with cuts of its own.
   no room for padding even without a header may have room for a header alone, and then gets it.
 - When cuts are reused, a tile that has become a sliver is gathered, and returns to its row if it
   grows again, unless its group has been cut afresh since. A child that had no row is placed after
-  the old rows, and those new rows count when the group is judged.
+  the old rows, and those new rows count when the group is judged. They're chosen for their shape
+  alone, so rules 14 and 15 don't hold for them.
 - `reuse` matches nodes by the order in which they were added. After a rescan with `Tree.of`, a new
   file is usually refused with `ShapeChanged`. In the folder that's copied last it's accepted, and
   each file after it takes over its neighbor's place.

@@ -239,6 +239,7 @@ layout never looks at the items.
   published method, and in a fresh layout go from heaviest to lightest, with ties in order.
 - That the limit on a gathered child's share holds after the last strip too.
 - That a fresh cut in strips gathers nothing if strips that fit could show all of the children.
+- That a fresh squarified cut leaves no remainder in which a row of its heaviest children fits.
 - That a group has at most one remainder, which comes last, and that strips are listed in `tiles` in
   reading order.
 - That `Rect.contains` is right. The proofs about pixels take its word for what a tile holds.

@@ -71,6 +71,7 @@ fn cut_rows(
   proved require weights.sum() > 0
   require rows.sum(row => row.size) <= weights.size
 
+  is_fresh = rows.is_empty()
   var space = Space.new(content, weights.sum(), min_side)
   for done, row in rows {
     invariant is_part_way(space, content, weights, min_side)
@@ -81,7 +82,7 @@ fn cut_rows(
     proof follows_one_more(before, space, content, weights, rows[..done], row)
   }
 
-  while next_row(space, weights[space.places.size..], rows.last(), tiling) is some(row) {
+  while next_row(space, weights[space.places.size..], rows.last(), tiling, is_fresh) is some(row) {
     invariant is_part_way(space, content, weights, min_side)
 
     // New rows keep all that the old ones did.
@@ -155,8 +156,16 @@ proof fn follows_one_more(
   row_keeps_proportion(free, row.edge, shown.sum(), longest)
 }
 
-fn next_row(space: Space, waiting: [Weight], previous: Row?, tiling: Tiling) -> Row? {
+fn next_row(
+  space: Space,
+  waiting: [Weight],
+  previous: Row?,
+  tiling: Tiling,
+  is_fresh: Bool,
+) -> Row? {
   match tiling {
+    :squarified if is_fresh =>
+      squarified.next_row(space, waiting) else squarified.fitting_row(space, waiting)
     :squarified => squarified.next_row(space, waiting)
     :strips => strips.next_row(space, waiting, previous)
   }

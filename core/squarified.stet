@@ -11,15 +11,15 @@ pub spec fn is_heaviest_first(weights: [Weight]) -> Bool {
   }
 }
 
-// Returns the next row for weights that are sorted heaviest first, or none if only slivers are
-// left. A row lies along the shorter side, and grows for as long as that makes it squarer.
+// Returns the next row for weights that are sorted heaviest first, or none if it would be too thin.
+// A row lies along the shorter side, and grows for as long as that makes it squarer.
 pub fn next_row(space: Space, waiting: [Weight]) -> Row? {
   spec free = space.as_free()
   claim if result is none and is_heaviest_first(waiting) and waiting.sum() <= space.free_weight {
     every weight in waiting { free.is_sliver(weight, space.min_side) }
   }
 
-  edge: Edge = if space.free.width >= space.free.height { :left } else { :top }
+  edge = shorter_edge(space)
   length = space.free.breadth(edge)
   var size = 0, row_weight = 0, worst = F64.infinity()
   for at, weight in waiting {
@@ -53,4 +53,28 @@ pub fn next_row(space: Space, waiting: [Weight]) -> Row? {
   }
 
   none
+}
+
+// Returns a row that fits, for when the squarest doesn't. The longest row without a sliver is the
+// thickest too, so if that doesn't fit along an edge, none does.
+pub fn fitting_row(space: Space, waiting: [Weight]) -> Row? {
+  shorter = shorter_edge(space)
+  for edge in [shorter, shorter.other()] {
+    length = space.free.breadth(edge)
+    var size = 0, row_weight = 0
+    for weight in waiting {
+      if weight == 0 or is_sliver(weight, row_weight + weight, length, space.min_side) { break }
+      size += 1
+      row_weight += weight
+    }
+
+    is_thin = is_sliver(row_weight, space.free_weight, space.free.depth(edge), space.min_side)
+    if size > 0 and not is_thin { return Row { edge, size } }
+  }
+
+  none
+}
+
+fn shorter_edge(space: Space) -> Edge {
+  if space.free.width >= space.free.height { :left } else { :top }
 }

@@ -211,3 +211,15 @@ test "no row fits in the remainder of a crowded group" (seed: u64) {
     check_no_row_fits(weights, area, min_side)
   }
 }
+
+test "reused cuts are judged against a fresh cut that goes on until no row fits" {
+  screen = Rect { width: 800, height: 600 }
+  tree = flat_tree(List.filled(227, 1))
+  start = flat_tree([1])
+  reused = Layout(start, screen, touch).reuse(tree, screen)
+  expect reused.recut == [tree.root()] and reused.tiles == Layout(tree, screen, touch).tiles
+
+  // The rows that are added after old ones stop where the published method does.
+  kept = Layout(start, screen, Options { ..touch, allowance: 100 }).reuse(tree, screen)
+  expect kept.recut.is_empty() and gathered_weight(kept.tiles) == 162
+}
