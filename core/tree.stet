@@ -64,6 +64,7 @@ pub fn Tree.of<Item: Owned, Source>(
   children: fn(Source) -> [Source],
   weight: fn(Source) -> Int,
   item: fn(Source) -> Item,
+  is_group: fn(Source) -> Bool = says_nothing,
 ) -> Tree<Item> fails WeightError {
   var items = List<Item>(), hierarchy = Hierarchy {}
   var waiting = Deque<(Node?, read Source)>()
@@ -82,6 +83,9 @@ pub fn Tree.of<Item: Owned, Source>(
 
   Tree { items, hierarchy }
 }
+
+// The default for `is_group`, which leaves it to a node's children.
+pub fn says_nothing<Source>(_source: Source) -> Bool { false }
 
 // Adds a group as the last child of `parent`.
 pub fn Tree.add_group(edit self, parent: Node, take item: Item) -> Node {
