@@ -30,6 +30,7 @@
 13. A band at a listed depth has exactly the height that I listed.
 14. If ordered strips that fit could show all of a group's children, a fresh cut shows them all.
 15. A fresh squarified cut never leaves a remainder in which another row would fit.
+16. A node that I call a group can take children, even if it was empty when I copied it.
 
 A row "fits" an area if it goes right across it, and by exact shares of that area, before any
 rounding, each child in it gets `min_side` each way.

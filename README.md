@@ -53,12 +53,16 @@ fn show(tree: Tree<Text>, layout: Layout) {
 | Call | What it does |
 |-|-|
 | `Tree.of(root, children, weight, item)` | Copies the shape of your own tree, however deep. A node with no children is a leaf. |
+| `Tree.of(root, children, weight, item, is_group)` | The same, but a node for which `is_group` is true is a group even with no children, and isn't asked for a weight. A node with children is always a group. |
 | `Tree.new(item)`, `add_group(parent, item)`, `add_leaf(parent, item, weight)` | Build a tree a node at a time. |
 | `tree.set_weight(leaf, weight)` | Changes a leaf's weight. |
 | `tree.root()`, and `item`, `parent`, `children`, `leaves`, `weight` and `is_leaf` of a node | Read the tree. |
 | `Layout(tree, bounds, options)` | Makes `layout.tiles`. A group comes before what's in it, so draw them in order. |
 | `layout.reuse(tree, bounds)` | Makes a new layout with the same options and cuts. It fails with `ShapeChanged` unless the tree has its old nodes in their old places. |
 | `layout.recut` | Lists the groups whose old cuts were replaced to make this layout, in the order of their tiles. |
+
+**Without `is_group`, an empty folder is copied as a leaf, and adding a file to it panics.** So if
+your tree can grow, pass something like `is_group: entry => entry.is_folder`.
 
 A weight is an Int, so give money in cents. A negative one, or a total that doesn't fit in an Int,
 fails with a `WeightError`. Whatever weighs nothing gets no tile.
@@ -243,7 +247,8 @@ layout never looks at the items.
 - That a group has at most one remainder, which comes last, and that strips are listed in `tiles` in
   reading order.
 - That `Rect.contains` is right. The proofs about pixels take its word for what a tile holds.
-- That `Tree.of` copies your tree faithfully, and that the calls which read a tree are right.
+- That `Tree.of` copies your tree faithfully, with a group for each node that you call one, and that
+  the calls which read a tree are right.
 - That a layout always finishes without a panic, on trees up to a million nodes wide or deep.
 
 Adding a child to a leaf, or setting a group's weight, is checked at run time and panics. A `Node`

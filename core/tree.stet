@@ -57,8 +57,8 @@ pub fn Tree.new(take root: Item) -> Tree<Item> {
   Tree { items: [root], hierarchy }
 }
 
-// Copies the shape of a tree of your own. A node with no children is a leaf, and only leaves are
-// asked for a weight. `item` picks what to keep of each node.
+// Copies the shape of a tree of your own. A node with no children is a leaf, unless `is_group` says
+// otherwise, and only leaves are asked for a weight. `item` picks what to keep of each node.
 pub fn Tree.of<Item: Owned, Source>(
   root: Source,
   children: fn(Source) -> [Source],
@@ -71,7 +71,7 @@ pub fn Tree.of<Item: Owned, Source>(
   waiting.push_back((none, root))
   while waiting.pop_front() is some((parent, source)) {
     below = children(source)
-    node = if below.is_empty() {
+    node = if below.is_empty() and not is_group(source) {
       hierarchy.add_leaf(parent, weight(source))
     } else {
       hierarchy.add(parent, none)
