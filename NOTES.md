@@ -1,11 +1,5 @@
 # Notes
 
-## Open questions
-- Should a listed title band be allowed to take more than half of its group's height? The ticket
-  gives a band to a group at a listed depth, and doesn't mention room. Rule 3 is kept, with the
-  same meaning of "room" as for an ordinary band, so a band of 30 needs a tile 60 high, plus any
-  padding. If the children needed only `min_side`, 34 would do by default.
-
 ## Rules that must always hold
 1. A group's tiles cover its content area exactly. No pixel is left out, and none is used twice.
 2. Nothing that has weight gets lost or counted twice. Each such leaf has its own tile, or is in
@@ -72,8 +66,8 @@ only those children, with cuts of its own.
   no shorter than the header. A header doesn't come and go with the weights inside it, so it can
   cost children their tiles. In a 32x32 group, 49 equal children all have tiles with no header, and
   are one remainder under the default one.
-- A group with no room for its listed band gets no band, even if an ordinary one would fit. That
-  goes for the first tile too.
+- "Room" means the same for a listed band. A group with no room for its listed band gets no band,
+  even if an ordinary one would fit. That goes for the first tile too.
 - A group that's short of room gives up its header first, and then all of its padding. One that has
   no room for padding even without a header may have room for a header alone, and then gets it.
 - When cuts are reused, a tile that has become a sliver is gathered, and returns to its row if it
