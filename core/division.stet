@@ -26,7 +26,7 @@ pub fn divide(
   min_side: MinSide,
 ) -> Division {
   proved require weights.sum() > 0
-  require rows.sum(row => row.size) <= weights.size
+  proved require rows.sum(row => row.size) <= weights.size
   proved require tiling is :strips or is_heaviest_first(weights[rows.sum(row => row.size)..])
   claim (old rows).is_prefix_of(rows) and rows.sum(row => row.size) <= weights.size
   claim result.places.size == weights.size and all_visible(result.places, min_side)
@@ -69,7 +69,15 @@ fn cut_rows(
   min_side: MinSide,
 ) -> Space {
   proved require weights.sum() > 0
-  require rows.sum(row => row.size) <= weights.size
+  proved require rows.sum(row => row.size) <= weights.size
+  proved require tiling is :strips or is_heaviest_first(weights[rows.sum(row => row.size)..])
+  claim (old rows).is_prefix_of(rows)
+  claim if tiling is :strips and are_strips(old rows) { are_strips(rows) }
+  claim is_part_way(result, content, weights, min_side)
+  claim has_followed(result, content, weights, rows)
+  claim tiling is :strips or every weight in weights[result.places.size..] {
+    result.as_free().is_sliver(weight, min_side)
+  }
 
   is_fresh = rows.is_empty()
   var space = Space.new(content, weights.sum(), min_side)
