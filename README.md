@@ -201,8 +201,9 @@ tree is open, and an open choice counts as a group of only those children.
 - `tile_of` finds a tile exactly when the node was in the open part, or was its group, and had
   weight there. That's the node's own tile, or a remainder that holds it.
 
-**It isn't proved that a child gets a tile whenever there's room for one.** A group whose children
-would all fit can be one remainder, and still keep every rule here.
+These hold for every group or choice that's cut fresh, including by a reuse or an opening:
+- In strips, if the children that have weight can all be put in order into full-width strips that
+  fit the content area, none is gathered.
 
 These hold for `reuse`, where the nth node added to one tree counts as the nth of the other:
 - It fails exactly when a node of the last layout's tree is missing or has another parent.
@@ -242,7 +243,6 @@ layout never looks at the items.
 - That tiles are nearly square. The squarified ones are compared with a plain version of the
   published method, and in a fresh layout go from heaviest to lightest, with ties in order.
 - That the limit on a gathered child's share holds after the last strip too.
-- That a fresh cut in strips gathers nothing if strips that fit could show all of the children.
 - That a fresh squarified cut leaves no remainder in which a row of its heaviest children fits.
 - That a group has at most one remainder, which comes last, and that strips are listed in `tiles` in
   reading order.

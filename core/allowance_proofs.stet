@@ -29,7 +29,7 @@ spec fn hidden_in(tiles: [Tile]) -> Int {
 
 // A group's tiles hide no more than a fresh cut would, beyond the allowance. It's cut afresh
 // exactly when the cuts that it had would hide more, and its tiles and cuts are otherwise what
-// comes of those.
+// comes of those. If it's cut afresh, or had no rows, it gathers no child that it has room for.
 spec fn is_judged(
   tiles: [Tile],
   now: Cuts,
@@ -56,6 +56,24 @@ spec fn is_judged(
     and chosen is some(outcome)
     and tiles == outcome.tiles
     and now == outcome.cuts
+    and if is_recut or was.rows.is_empty() {
+      use_their_room(tiles, content, children, hierarchy, options)
+    }
+}
+
+// If strips that fit could show all of the children, none is gathered.
+spec fn use_their_room(
+  tiles: [Tile],
+  content: Rect,
+  children: [Node],
+  hierarchy: Hierarchy,
+  options: Options,
+) -> Bool {
+  weights = children.map(child => hierarchy.weight_of(child))
+  room = Room { content, weights, min_side: options.min_side }
+  if options.tiling is :strips and room.fits_strips_to(children.size) {
+    every tile in tiles { tile.kind is not :remainder(_) }
+  }
 }
 
 // Each group that has a tile was judged in its content area, starting from its earlier cuts. No

@@ -2,6 +2,7 @@
 
 import ./options { MinSide, Tiling }
 import ./rect { Rect }
+import ./room { Room, strip_survives_rounding }
 import ./shares {
   are_fair, are_fair_so_far, free_after, hide_only_slivers, keep_in_proportion, longest_row,
   pass_only_slivers, placed, row_keeps_proportion,
@@ -36,6 +37,12 @@ pub fn divide(
   claim hide_only_slivers(content, weights, rows, result.places, tiling, min_side)
   claim every at, weight in weights { weight > 0 or result.places[at] is none }
   claim (result.remainder is none) == all_placed(weights, result.places)
+  claim if (old rows).is_empty()
+      and tiling is :strips
+      and Room { content, weights, min_side }.fits_strips_to(weights.size) {
+    result.remainder is none
+  }
+
   claim if result.remainder is some(rect) { rect.is_empty() == content.is_empty() }
   claim every x: Int, y: Int {
     times_covered(result.places + [result.remainder], x, y) == Int(content.contains(x, y))
@@ -79,13 +86,31 @@ fn cut_rows(
     result.as_free().is_sliver(weight, min_side)
   }
 
+  spec room = Room { content, weights, min_side }
+  spec do_all_fit = room.fits_rows(0, old rows)
+  claim if do_all_fit { result.free_weight == 0 }
+
   is_fresh = rows.is_empty()
   var space = Space.new(content, weights.sum(), min_side)
   for done, row in rows {
     invariant is_part_way(space, content, weights, min_side)
     invariant has_followed(space, content, weights, rows[..done])
+    invariant if do_all_fit {
+      room.is_left_for(space.as_free(), space.places.size, rows[done..])
+    }
 
     spec before = space
+    prove if do_all_fit {
+      before.as_free().shows_all(:top, weights[before.places.size..][..row.size], min_side)
+        and room.is_left_for(
+          before.as_free().without_row(:top, weights[before.places.size..][..row.size].sum()),
+          before.places.size + row.size,
+          rows[done + 1..],
+        )
+    } by {
+      strip_survives_rounding(room, before.as_free(), before.places.size, rows[done..])
+    }
+
     space.add_row(row.edge, weights[space.places.size..][..row.size])
     proof follows_one_more(before, space, content, weights, rows[..done], row)
   }
@@ -95,6 +120,7 @@ fn cut_rows(
 
     // New rows keep all that the old ones did.
     invariant has_followed(space, content, weights, rows) and (old rows).is_prefix_of(rows)
+    invariant if do_all_fit { space.free_weight == 0 }
 
     spec before = space
     space.add_row(row.edge, weights[space.places.size..][..row.size])

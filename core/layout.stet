@@ -9,6 +9,7 @@ import ./frame { Frame, frame_of }
 import ./opened { OpenError, Opened, are_siblings, has_weight_inside, is_chosen_once }
 import ./options { Allowance, Options, Tiling }
 import ./rect { Rect }
+import ./room { Room }
 import ./shares {
   are_fair, edge_between, ends_before, hide_only_slivers, keep_in_proportion,
   later_rows_change_no_edge, lie_as_rows_say, lie_in_reading_order, reads_before,
@@ -357,8 +358,12 @@ fn Cuts.follow(
   claim if options.tiling is :strips and (old self).are_strips() { @are_strips() }
   claim share_out(result, content, parent, depth, children, hierarchy, options)
   claim hidden_in(result) <= children.sum(child => hierarchy.weight_of(child))
+  claim if (old @rows).is_empty() and (options.tiling is :squarified or (old self).are_strips()) {
+    use_their_room(result, content, children, hierarchy, options)
+  }
 
   order = @line_up(children, weights, options.tiling)
+  prove if options.tiling is :strips and (old self).are_strips() { order == children }
   tiles_inside(content, parent, depth, order, edit @rows, hierarchy, weights, options)
 }
 
@@ -411,6 +416,7 @@ fn tiles_inside(
   claim (old rows).is_prefix_of(rows) and rows.sum(row => row.size) <= order.size
   claim share_out(result, content, parent, depth, order, hierarchy, options)
   claim hidden_in(result) <= order.sum(child => hierarchy.weight_of(child))
+  claim if (old rows).is_empty() { use_their_room(result, content, order, hierarchy, options) }
 
   lined_up: List<Weight> = order.map(child => weights[Int(child)])
   division = divide(content, lined_up, edit rows, options.tiling, options.min_side)
@@ -432,7 +438,7 @@ fn tiles_inside(
       not tile.rect.is_empty() and every node in tile.nodes() { order.has(node) }
     }
 
-    invariant no_node_has_two(tiles)
+    invariant no_node_has_two(tiles) and every tile in tiles { tile.kind is not :remainder(_) }
     invariant every each in 0..order.size {
       place_of(tiles, order[each]) == if each < at { division.places[each] } else { none }
     }

@@ -60,6 +60,13 @@ pub spec fn Free.without_row(self, edge: Edge, row_weight: Int) -> Free {
   }
 }
 
+// None of these weights is too short in a row along this edge, and the row is thick enough.
+pub spec fn Free.shows_all(self, edge: Edge, row: [Int], min_side: Int) -> Bool {
+  length = if edge is :top { @width } else { @height }
+  @thickness(edge, row.sum()) >= min_side
+    and every weight in row { weight == 0 or weight * length >= min_side * row.sum() }
+}
+
 // Returns the weights, with a 0 for each that has no place.
 pub spec fn placed(weights: [Int], places: [Rect?]) -> [Int] {
   claim result.size == weights.size

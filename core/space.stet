@@ -70,6 +70,10 @@ pub fn Space.add_row(edit self, edge: Edge, weights: [Weight]) {
     @places[start + at] is not none or before.is_sliver(weight, @min_side)
   }
 
+  claim if before.shows_all(edge, weights, @min_side) {
+    placed(weights, @places[start..]) == weights
+  }
+
   claim @places.size == start + weights.size and @places[..start] == old @places
   claim every at, weight in weights { weight > 0 or @places[start + at] is none }
   claim @free_weight >= old @free_weight - weights.sum()
@@ -80,6 +84,7 @@ pub fn Space.add_row(edit self, edge: Edge, weights: [Weight]) {
     and @min_side == old @min_side
 
   shown = without_slivers(weights, @free.breadth(edge), @min_side)
+  prove if before.shows_all(edge, weights, @min_side) { shown == weights }
   row_weight = shown.sum()
   thickness = @thickness(edge, row_weight)
   prove @min_side * weights.sum() <= @min_side * @free_weight
@@ -152,7 +157,7 @@ pub fn without_slivers(weights: [Weight], row_length: Length, min_side: MinSide)
   }
 
   claim every at, weight in weights {
-    result[at] == weight or weight * row_length <= min_side * weights.sum()
+    result[at] == weight or weight * row_length < min_side * weights.sum()
   }
 
   var heaviest_first = List.filled_by(weights.size, at => at)
@@ -173,7 +178,7 @@ pub fn without_slivers(weights: [Weight], row_length: Length, min_side: MinSide)
     weight = weights[at]
     if is_sliver(weight, total + weight, row_length, min_side) {
       prove total + weight <= weights.sum()
-      prove weight * row_length <= min_side * weights.sum()
+      prove weight * row_length < min_side * weights.sum()
 
       break
     }
