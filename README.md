@@ -204,6 +204,8 @@ tree is open, and an open choice counts as a group of only those children.
 These hold for every group or choice that's cut fresh, including by a reuse or an opening:
 - In strips, if the children that have weight can all be put in order into full-width strips that
   fit the content area, none is gathered.
+- In squarified tiles, a remainder lists its children from heaviest to lightest, and no row of the
+  heaviest fits along its top or its left side.
 
 These hold for `reuse`, where the nth node added to one tree counts as the nth of the other:
 - It fails exactly when a node of the last layout's tree is missing or has another parent.
@@ -243,7 +245,6 @@ layout never looks at the items.
 - That tiles are nearly square. The squarified ones are compared with a plain version of the
   published method, and in a fresh layout go from heaviest to lightest, with ties in order.
 - That the limit on a gathered child's share holds after the last strip too.
-- That a fresh squarified cut leaves no remainder in which a row of its heaviest children fits.
 - That a group has at most one remainder, which comes last, and that strips are listed in `tiles` in
   reading order.
 - That `Rect.contains` is right. The proofs about pixels take its word for what a tile holds.

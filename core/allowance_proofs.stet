@@ -61,7 +61,8 @@ spec fn is_judged(
     }
 }
 
-// If strips that fit could show all of the children, none is gathered.
+// If strips that fit could show all of the children, none is gathered. A squarified remainder has
+// its children from heaviest to lightest, and no row of the first of them fits in it.
 spec fn use_their_room(
   tiles: [Tile],
   content: Rect,
@@ -71,8 +72,15 @@ spec fn use_their_room(
 ) -> Bool {
   weights = children.map(child => hierarchy.weight_of(child))
   room = Room { content, weights, min_side: options.min_side }
-  if options.tiling is :strips and room.fits_strips_to(children.size) {
-    every tile in tiles { tile.kind is not :remainder(_) }
+  every tile in tiles {
+    if tile.kind is :remainder(nodes) {
+      gathered = nodes.map(node => hierarchy.weight_of(node))
+      match options.tiling {
+        :strips => not room.fits_strips_to(children.size)
+        :squarified => is_heaviest_first(gathered)
+          and no_row_fits(tile.rect, gathered, gathered.sum(), options.min_side)
+      }
+    }
   }
 }
 

@@ -2,7 +2,7 @@
 
 import ./options { MinSide, Tiling }
 import ./rect { Rect }
-import ./room { Room, strip_survives_rounding }
+import ./room { Room, no_gathered_row_fits, no_row_fits, unplaced, strip_survives_rounding }
 import ./shares {
   are_fair, are_fair_so_far, free_after, hide_only_slivers, keep_in_proportion, longest_row,
   pass_only_slivers, placed, row_keeps_proportion,
@@ -43,6 +43,11 @@ pub fn divide(
     result.remainder is none
   }
 
+  claim if (old rows).is_empty() and tiling is :squarified and result.remainder is some(rect) {
+    gathered = unplaced(weights, result.places, weights.size)
+    is_heaviest_first(gathered) and no_row_fits(rect, gathered, gathered.sum(), min_side)
+  }
+
   claim if result.remainder is some(rect) { rect.is_empty() == content.is_empty() }
   claim every x: Int, y: Int {
     times_covered(result.places + [result.remainder], x, y) == Int(content.contains(x, y))
@@ -58,12 +63,19 @@ pub fn divide(
     space = cut_rows(content, weights, edit rows, tiling, min_side)
   }
 
+  spec left = space.free
   spec in_rows = space.places
   var places = space.places
   places.grow_to(weights.size, none)
 
   // The places that were added are none, and so cover nothing.
   prove every x: Int, y: Int { times_covered(places, x, y) == times_covered(in_rows, x, y) }
+  prove all_placed(weights, places)
+    == (all_placed(weights[..in_rows.size], in_rows) and weights[in_rows.size..].sum() == 0)
+  if is_fresh and tiling is :squarified {
+    proof no_gathered_row_fits(left, weights, places, in_rows.size, min_side)
+  }
+
   Division { places, remainder: if space.free_weight > 0 { space.free } else { none } }
 }
 
@@ -89,6 +101,11 @@ fn cut_rows(
   spec room = Room { content, weights, min_side }
   spec do_all_fit = room.fits_rows(0, old rows)
   claim if do_all_fit { result.free_weight == 0 }
+  claim if (old rows).is_empty() and tiling is :squarified {
+    waiting = weights[result.places.size..]
+    result.free_weight == waiting.sum()
+      and no_row_fits(result.free, waiting, waiting.sum(), min_side)
+  }
 
   is_fresh = rows.is_empty()
   var space = Space.new(content, weights.sum(), min_side)
@@ -121,6 +138,9 @@ fn cut_rows(
     // New rows keep all that the old ones did.
     invariant has_followed(space, content, weights, rows) and (old rows).is_prefix_of(rows)
     invariant if do_all_fit { space.free_weight == 0 }
+    invariant if is_fresh and tiling is :squarified {
+      space.free_weight == weights[space.places.size..].sum()
+    }
 
     spec before = space
     space.add_row(row.edge, weights[space.places.size..][..row.size])
@@ -197,6 +217,9 @@ fn next_row(
   tiling: Tiling,
   is_fresh: Bool,
 ) -> Row? {
+  proved require tiling is :strips or is_heaviest_first(waiting)
+  proved require waiting.sum() <= space.free_weight
+
   match tiling {
     :squarified if is_fresh =>
       squarified.next_row(space, waiting) else squarified.fitting_row(space, waiting)

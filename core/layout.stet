@@ -9,7 +9,7 @@ import ./frame { Frame, frame_of }
 import ./opened { OpenError, Opened, are_siblings, has_weight_inside, is_chosen_once }
 import ./options { Allowance, Options, Tiling }
 import ./rect { Rect }
-import ./room { Room }
+import ./room { Room, no_row_fits, unplaced }
 import ./shares {
   are_fair, edge_between, ends_before, hide_only_slivers, keep_in_proportion,
   later_rows_change_no_edge, lie_as_rows_say, lie_in_reading_order, reads_before,
@@ -447,6 +447,8 @@ fn tiles_inside(
       lined_up[done] == 0 or is_listed(tiles, order[done]) or gathered.has(order[done])
     }
 
+    invariant gathered.map(node => hierarchy.weight_of(node))
+      == unplaced(lined_up, division.places, at)
     invariant division.remainder is not none or gathered.is_empty()
     invariant hidden_in(tiles) == 0
       and gathered_weight <= order[..at].sum(node => hierarchy.weight_of(node))

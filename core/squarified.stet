@@ -1,6 +1,7 @@
 // Chooses rows by the squarified method of Bruls, Huizing and van Wijk (2000).
 
 import ./rect { Edge }
+import ./room { fits, no_row_fits, row_survives_rounding }
 import ./shares { thin_row_is_of_slivers }
 import ./space { Row, Space, is_sliver }
 import ./tree { Weight }
@@ -19,12 +20,21 @@ pub fn next_row(space: Space, waiting: [Weight]) -> Row? {
     every weight in waiting { free.is_sliver(weight, space.min_side) }
   }
 
+  claim if result is some(row)
+      and is_heaviest_first(waiting)
+      and waiting.sum() <= space.free_weight {
+    row.size <= waiting.size
+      and space.as_free().shows_all(row.edge, waiting[..row.size], space.min_side)
+  }
+
   edge = shorter_edge(space)
   length = space.free.breadth(edge)
   var size = 0, row_weight = 0, worst = F64.infinity()
   for at, weight in waiting {
     invariant size == at and (at == 0 or row_weight >= waiting[0])
     invariant at > 0 or (row_weight == 0 and worst == F64.infinity())
+    invariant row_weight == waiting[..at].sum()
+    invariant at == 0 or waiting[at - 1] * length >= space.min_side * row_weight
 
     grown = row_weight + weight
     if weight == 0 or is_sliver(weight, grown, length, space.min_side) { break }
@@ -55,24 +65,67 @@ pub fn next_row(space: Space, waiting: [Weight]) -> Row? {
   none
 }
 
-// Returns a row that fits, for when the squarest doesn't. The longest row without a sliver is the
-// thickest too, so if that doesn't fit along an edge, none does.
+// Returns a row that fits, for when the squarest doesn't.
 pub fn fitting_row(space: Space, waiting: [Weight]) -> Row? {
-  shorter = shorter_edge(space)
-  for edge in [shorter, shorter.other()] {
-    length = space.free.breadth(edge)
-    var size = 0, row_weight = 0
-    for weight in waiting {
-      if weight == 0 or is_sliver(weight, row_weight + weight, length, space.min_side) { break }
-      size += 1
-      row_weight += weight
-    }
-
-    is_thin = is_sliver(row_weight, space.free_weight, space.free.depth(edge), space.min_side)
-    if size > 0 and not is_thin { return Row { edge, size } }
+  proved require is_heaviest_first(waiting) and waiting.sum() <= space.free_weight
+  claim match result {
+    some(row) => row.size <= waiting.size
+      and space.as_free().shows_all(row.edge, waiting[..row.size], space.min_side)
+    none => no_row_fits(space.free, waiting, space.free_weight, space.min_side)
   }
 
-  none
+  edge = shorter_edge(space)
+  longest_row(space, waiting, edge) else longest_row(space, waiting, edge.other())
+}
+
+// Returns the longest row without a sliver, if it fits. It's the thickest too, so if it doesn't,
+// none along this edge does.
+fn longest_row(space: Space, waiting: [Weight], edge: Edge) -> Row? {
+  proved require is_heaviest_first(waiting) and waiting.sum() <= space.free_weight
+  claim match result {
+    some(row) => row.size <= waiting.size
+      and space.as_free().shows_all(row.edge, waiting[..row.size], space.min_side)
+    none => every size in 0..=waiting.size {
+      not fits(
+        waiting[..size],
+        space.free.breadth(edge),
+        space.free.depth(edge),
+        space.free_weight,
+        space.min_side,
+      )
+    }
+  }
+
+  length = space.free.breadth(edge)
+  depth = space.free.depth(edge)
+  var size = 0, row_weight = 0
+  for at, weight in waiting {
+    invariant size == at and row_weight == waiting[..at].sum() and (at == 0 or row_weight > 0)
+    invariant at == 0 or waiting[at - 1] * length >= space.min_side * row_weight
+
+    if weight == 0 or is_sliver(weight, row_weight + weight, length, space.min_side) { break }
+    size += 1
+    row_weight += weight
+  }
+
+  if size == 0 or is_sliver(row_weight, space.free_weight, depth, space.min_side) {
+    prove every other in 0..=waiting.size {
+      not fits(waiting[..other], length, depth, space.free_weight, space.min_side)
+    } by {
+      if other > size and waiting[size] > 0 {
+        prove waiting[..other][size] == waiting[size]
+        prove waiting[..other].sum() >= row_weight + waiting[size]
+      } else {
+        prove every later in size..other { waiting[later] == 0 }
+        prove waiting[..other].sum() <= row_weight
+      }
+    }
+
+    return none
+  }
+
+  proof row_survives_rounding(space.as_free(), edge, row_weight, space.min_side)
+  Row { edge, size }
 }
 
 fn shorter_edge(space: Space) -> Edge {
