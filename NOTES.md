@@ -45,15 +45,15 @@ only those children, with cuts of its own.
 - A group has at most one remainder, which comes after its other tiles. It may hold just one child,
   and may be thinner than `min_side`.
 - A remainder is one rectangle, so rows go right across, even where that gathers a child with enough
-  area. In 1920x1080, a file worth 60x60 pixels is gathered if all of the others are specks. In
-  800x600 strips, so are seven worth 40x40 that come just before a very large one.
+  area. In 1920x1080, a file worth 60x60 pixels is gathered if all of the others are specks.
 - It's a tile's shape that makes it a sliver. A child with enough area is still gathered if its row
   would make it too thin, as happens to a small one between large ones in a strip.
 - Where the squarest row is too thin, a fresh squarified cut takes the longest row that fits, along
   the shorter side if it can.
 - Strips are chosen one at a time, for their shape. Only if that gathers a child, and the cut is
   fresh, are they replaced by strips that all fit. If there are none, the first ones stand, so one
-  speck can cost other children their tiles.
+  speck can cost other children their tiles. In 800x600, seven worth 40x40 get a strip above a very
+  large one, but are gathered if the group has a speck too.
 - When strips were replaced in that way, a child that's added later goes below the last of them, and
   not at its right end.
 - A group that has no rows yet, as when all of it was gathered, gets a fresh cut in each reuse, and

@@ -92,6 +92,13 @@ groups just inside it have bands of 20, and deeper ones have the ordinary band, 
 to keep at least its height, and `min_side` each way. So a band of 30 needs a tile at least 60 high,
 plus its padding. In a shorter one `frame.header` is none, even in the first tile.
 
+**What's gathered.** Tiles are cut in rows. A row *fits* an area if it goes right across it, and by
+exact shares of that area, each child in it gets `min_side` each way. In a fresh cut:
+- Strips gather nothing if all of the children that have weight can be put in order into strips that
+  fit. If even one can't, others that are large enough to see may be gathered with it.
+- Squarified tiles leave a remainder only if no row of its heaviest children fits along its top or
+  its left side. Earlier rows aren't chosen again, so some other arrangement might show more.
+
 Reused cuts keep tiles in place at the cost of their shapes, and a tile that gets too thin is
 gathered however much it weighs. So `reuse` judges each group that has a tile, from the root down.
 If its old cuts would put more weight in its own remainder than a fresh cut of its content area
@@ -207,6 +214,8 @@ These hold for every group or choice that's cut fresh, including by a reuse or a
 - In squarified tiles, a remainder lists its children from heaviest to lightest, and no row of the
   heaviest fits along its top or its left side.
 
+Neither holds for reused cuts, or for the rows that a reuse adds after them.
+
 These hold for `reuse`, where the nth node added to one tree counts as the nth of the other:
 - It fails exactly when a node of the last layout's tree is missing or has another parent.
 - It keeps the same part open, and the same way back.
@@ -243,7 +252,8 @@ layout never looks at the items.
 - Which failure a refusal gives, and what `opened` and `can_go_back` say.
 - That `recut` lists each group once, in the order of their tiles.
 - That tiles are nearly square. The squarified ones are compared with a plain version of the
-  published method, and in a fresh layout go from heaviest to lightest, with ties in order.
+  published method, and in a fresh layout go from heaviest to lightest, with ties in order. Strips
+  that were chosen so as to show every child have only examples.
 - That the limit on a gathered child's share holds after the last strip too.
 - That a group has at most one remainder, which comes last, and that strips are listed in `tiles` in
   reading order.

@@ -223,3 +223,11 @@ test "reused cuts are judged against a fresh cut that goes on until no row fits"
   kept = Layout(start, screen, Options { ..touch, allowance: 100 }).reuse(tree, screen)
   expect kept.recut.is_empty() and gathered_weight(kept.tiles) == 162
 }
+
+test "one child that no strip fits can cost others their tiles" {
+  // Each of the seven is worth 40x40 pixels, and together they'd make a strip 14 high.
+  weights = List.filled(7, 1600) + [468_800]
+  options = Options { tiling: :strips, header_height: 0 }
+  expect gathered_of(weights, 800, 600, options) == 0
+  expect gathered_of(weights + [1], 800, 600, options) == 7 * 1600 + 1
+}
