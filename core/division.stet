@@ -2,7 +2,7 @@
 
 import ./options { MinSide, Tiling }
 import ./rect { Rect }
-import ./room { Room, no_gathered_row_fits, no_row_fits, unplaced, strip_survives_rounding }
+import ./room { Room, no_gathered_row_fits, no_row_fits, strip_survives_rounding, unplaced }
 import ./shares {
   are_fair, are_fair_so_far, free_after, hide_only_slivers, keep_in_proportion, longest_row,
   pass_only_slivers, placed, row_keeps_proportion,
@@ -117,15 +117,14 @@ fn cut_rows(
     }
 
     spec before = space
+    spec free = space.as_free()
+    spec end = space.places.size + row.size
+    spec strip = weights[space.places.size..end]
     prove if do_all_fit {
-      before.as_free().shows_all(:top, weights[before.places.size..][..row.size], min_side)
-        and room.is_left_for(
-          before.as_free().without_row(:top, weights[before.places.size..][..row.size].sum()),
-          before.places.size + row.size,
-          rows[done + 1..],
-        )
+      free.shows_all(:top, strip, min_side)
+        and room.is_left_for(free.without_row(:top, strip.sum()), end, rows[done + 1..])
     } by {
-      strip_survives_rounding(room, before.as_free(), before.places.size, rows[done..])
+      strip_survives_rounding(room, free, space.places.size, rows[done..])
     }
 
     space.add_row(row.edge, weights[space.places.size..][..row.size])

@@ -363,7 +363,6 @@ fn Cuts.follow(
   }
 
   order = @line_up(children, weights, options.tiling)
-  prove if options.tiling is :strips and (old self).are_strips() { order == children }
   tiles_inside(content, parent, depth, order, edit @rows, hierarchy, weights, options)
 }
 

@@ -4,7 +4,7 @@ part room_proofs
 
 import ./options { MinSide }
 import ./rect { Edge, Rect }
-import ./shares { Free, nearest, is_within_half_a_pixel }
+import ./shares { Free, nearest }
 import ./space { Row }
 import ./squarified { is_heaviest_first }
 import ./tree { Weight }

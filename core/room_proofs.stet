@@ -32,13 +32,11 @@ pub proof fn strip_survives_rounding(room: Room, free: Free, start: Int, rows: [
     prove rest * room.content.height >= next * room.content.height
   }
 
-  prove any weight in strip { weight > 0 }
-  prove free.width > 0
   strip_is_thick_enough(free, strip.sum(), room.content.height, room.min_side)
 }
 
-// What's free is less than a pixel short, and that's shared with a strip that needs as much height
-// as this one. So this one is less than half a pixel short, and is rounded up.
+// What's free is less than a pixel short of its share. The last strip can spare that, and any other
+// shares the loss with those below it, so it stays within half a pixel of the least side.
 proof fn strip_is_thick_enough(free: Free, weight: Int, height: Int, min_side: Int) {
   spec total = free.whole_weight
   spec rest = free.weight - weight
@@ -52,29 +50,20 @@ proof fn strip_is_thick_enough(free: Free, weight: Int, height: Int, min_side: I
   claim thickness >= min_side and (free.height - thickness + 1) * total > height * rest
 
   depth = free.height
-  prove (depth + 1) * total > min_side * total
-  prove depth >= min_side
   if rest > 0 {
     near = nearest(depth, weight, free.weight)
-    is_within_half_a_pixel(depth, weight, free.weight)
-    prove (depth + 1) * total > 2 * min_side * total
-    prove depth >= 2 * min_side
     is_under_half_a_pixel_short(depth, weight, rest, height, total, min_side)
+
+    // The nearest pixel is enough,
     prove near >= min_side
 
     leaves_too_little = (depth - near + 1) * total <= height * rest
     prove leaves_too_little == (free.width * (depth - near + 1) * total <= free.whole_area * rest)
+
+    // and if it's only just enough, the strip isn't rounded the other way.
     prove if near == min_side { not leaves_too_little }
-    prove thickness >= min_side
     if thickness * free.weight <= depth * weight {
       rounding_down_leaves_enough(depth, thickness, weight, rest, height, total)
-    } else {
-      prove if thickness == near + 1 {
-        free.width * (depth - near - 1) * total > free.whole_area * rest
-      }
-
-      prove if thickness == near + 1 { (depth - near - 1) * total > height * rest }
-      prove thickness >= near
     }
   }
 }
@@ -94,11 +83,6 @@ proof fn is_under_half_a_pixel_short(
 
   if weight <= rest {
     prove (depth + 1) * total * weight > height * weight * (weight + rest)
-    prove height * weight * (weight + rest) >= min_side * total * (weight + rest)
-    prove (depth + 1) * weight > min_side * (weight + rest)
-  } else {
-    prove (depth + 1) * total > 2 * min_side * total
-    prove depth >= 2 * min_side
   }
 }
 
@@ -114,9 +98,7 @@ proof fn rounding_down_leaves_enough(
   require thickness * (weight + rest) <= depth * weight
   claim (depth - thickness + 1) * total > height * rest
 
-  prove (depth - thickness + 1) * (weight + rest) >= (depth + 1) * rest
   prove (depth - thickness + 1) * (weight + rest) * total >= (depth + 1) * rest * total
-  prove (depth + 1) * total * rest > height * (weight + rest) * rest
 }
 
 // Rounding never takes a row below the least side, if its share of the space is at least that.
@@ -126,11 +108,6 @@ pub proof fn row_survives_rounding(free: Free, edge: Edge, weight: Int, min_side
   require 0 < weight <= free.weight and min_side > 0 and weight * depth >= min_side * free.weight
 
   claim free.thickness(edge, weight) >= min_side
-
-  prove depth >= min_side and (weight == free.weight or depth > min_side)
-  is_within_half_a_pixel(depth, weight, free.weight)
-  near = nearest(depth, weight, free.weight)
-  prove near >= min_side and (near * free.weight <= depth * weight or near > min_side)
 }
 
 // If the weights before `taken` all have places, and no later one has, the later ones are gathered.

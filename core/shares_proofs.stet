@@ -2,7 +2,7 @@
 
 part of shares
 
-pub proof fn is_within_half_a_pixel(length: Int, part: Int, whole: Int) {
+proof fn is_within_half_a_pixel(length: Int, part: Int, whole: Int) {
   require length >= 0 and part >= 0 and whole > 0
   claim 2 * (nearest(length, part, whole) * whole - length * part).abs() <= whole
 }

@@ -48,8 +48,6 @@ pub fn strips_for_all(content: Rect, weights: [Weight], min_side: MinSide) -> Li
     invariant are_sound(plans, at, room) and are_complete(plans, at, room)
     invariant are_dead_ends(plans, first, at, room) and are_thick(plans, last, prefix.weight, room)
     invariant are_lightest(lightest, weights, at, none) and 0 <= front <= lightest.size
-    invariant after(lightest, front) <= plans[first].prefix.end
-    invariant front == lightest.size or plans[first].prefix.end <= lightest[front]
 
     if weight == 0 {
       proof zero_needs_no_plan(plans, at, room)
@@ -75,7 +73,6 @@ pub fn strips_for_all(content: Rect, weights: [Weight], min_side: MinSide) -> Li
     prove are_lightest(lightest, weights, at + 1, none)
     while is_sliver(weights[lightest[front]], prefix.weight_after(plans[first]), width, min_side) {
       invariant 0 <= first < plans.size and are_dead_ends(plans, first, at + 1, room)
-      invariant 0 <= front < lightest.size
       invariant after(lightest, front) <= plans[first].prefix.end <= lightest[front]
 
       proof sliver_makes_dead_end(plans[first], lightest[front], at + 1, room)

@@ -83,10 +83,6 @@ proof fn zero_needs_no_plan(plans: [Plan], at: Int, room: Room) {
   require 0 <= at < room.weights.size and room.weights[at] == 0 and are_complete(plans, at, room)
   claim are_complete(plans, at + 1, room)
 
-  prove every start in 0..=at {
-    if room.fits_strip(start, at + 1) { room.fits_strip(start, at) }
-  }
-
   prove if room.fits_strips_to(at + 1) { room.fits_strips_to(at) }
 }
 
@@ -136,11 +132,7 @@ proof fn nothing_ends_here(plans: [Plan], first: Int, at: Int, room: Room) {
 
   prove every start in 0..=at {
     if room.fits_strips_to(start) { not room.fits_strip(start, at + 1) }
-  } by {
-    prove weights[start..at + 1].sum() == weights[..at + 1].sum() - weights[..start].sum()
   }
-
-  prove not room.fits_strips_to(at + 1)
 }
 
 // A strip that's thick enough fits if it's the end of one whose lightest weight is no sliver.
@@ -155,7 +147,6 @@ proof fn has_no_sliver(from: Int, start: Int, end: Int, lightest: Int, room: Roo
 
   claim room.fits_strip(start, end)
 
-  prove weights[start..end].sum() == weights[..end].sum() - weights[..start].sum()
   prove lightest * room.content.width >= room.min_side * weights[start..end].sum()
 }
 
