@@ -56,7 +56,7 @@ only those children, with cuts of its own.
   large one, but are gathered if the group has a speck too.
 - When strips were replaced in that way, a child that's added later goes below the last of them, and
   not at its right end.
-- A group that has no rows yet, as when all of it was gathered, gets a fresh cut in each reuse, and
+- A group that has no rows yet, as when its bounds had no pixels, gets a fresh cut in a reuse, and
   isn't listed for that.
 - In squarified tiles, children of equal weight keep their order. When cuts are reused, that's the
   order that they had in the last layout. When a group is cut afresh, it's the tree's order again.
@@ -73,7 +73,7 @@ only those children, with cuts of its own.
 - When cuts are reused, a tile that has become a sliver is gathered, and returns to its row if it
   grows again, unless its group has been cut afresh since. A child that had no row is placed after
   the old rows, and those new rows count when the group is judged. They're chosen for their shape
-  alone, so rules 14 and 15 don't hold for them.
+  alone, so rules 14 and 15 don't cover them.
 - `reuse` matches nodes by the order in which they were added. After a rescan with `Tree.of`, a new
   file is usually refused with `ShapeChanged`. In the folder that's copied last it's accepted, and
   each file after it takes over its neighbor's place.

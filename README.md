@@ -95,7 +95,7 @@ plus its padding. In a shorter one `frame.header` is none, even in the first til
 **What's gathered.** Tiles are cut in rows. A row *fits* an area if it goes right across it, and by
 exact shares of that area, each child in it gets `min_side` each way. In a fresh cut:
 - Strips gather nothing if all of the children that have weight can be put in order into strips that
-  fit. If even one can't, others that are large enough to see may be gathered with it.
+  fit. If there are no such strips, even children that are large enough to see may be gathered.
 - Squarified tiles leave a remainder only if no row of its heaviest children fits along its top or
   its left side. Earlier rows aren't chosen again, so some other arrangement might show more.
 
@@ -214,7 +214,7 @@ These hold for every group or choice that's cut fresh, including by a reuse or a
 - In squarified tiles, a remainder lists its children from heaviest to lightest, and no row of the
   heaviest fits along its top or its left side.
 
-Neither holds for reused cuts, or for the rows that a reuse adds after them.
+Reused cuts, and the rows that a reuse adds after them, are only held to the allowance.
 
 These hold for `reuse`, where the nth node added to one tree counts as the nth of the other:
 - It fails exactly when a node of the last layout's tree is missing or has another parent.
