@@ -18,6 +18,7 @@ fn main() {
   try_tree("ten children in each group", nested_tree(10))
   try_tree("one child in each group", nested_tree(1))
   try_strip_search()
+  try_nearly_full()
   try_recutting("rising leaves", flat_tree(at => at))
   try_recutting("ten children in each group", nested_tree(10))
   try_opening("rising leaves", flat_tree(at => at))
@@ -70,7 +71,27 @@ fn try_strip_search() {
   took = Clock.monotonic() - start
   Console.print("a search for strips: {layout.tiles.size} tiles, {took.ms()} ms")
 
-  if layout.tiles.size != node_count { panic("a leaf that has room was gathered") }
+  if layout.tiles.any(tile => tile.kind is :remainder(_)) { panic("a leaf with room was gathered") }
+  check_totals(tree, bounds, layout)
+  check_settled(tree, bounds, layout)
+}
+
+// Each leaf has so little to spare that the squarest row is often too thin.
+fn try_nearly_full() {
+  tree = flat_tree(_ => 1)
+  bounds = Rect { width: 50_000, height: 38_770 }
+  start = Clock.monotonic()
+  layout = Layout(tree, bounds, Options { min_side: 44, header_height: 0 })
+  took = Clock.monotonic() - start
+  Console.print("a nearly full group: {layout.tiles.size} tiles, {took.ms()} ms")
+
+  // No row fits in a remainder that's thinner than the least side, and that's what these leave.
+  if layout.tiles.any(
+    tile => tile.kind is :remainder(_) and min(tile.rect.width, tile.rect.height) >= 44
+  ) {
+    panic("a leaf with room was gathered")
+  }
+
   check_totals(tree, bounds, layout)
   check_settled(tree, bounds, layout)
 }
