@@ -30,6 +30,17 @@ test "a remainder's children can be opened, and stay the same children when a si
   expect reused.tile_of(added) is none and reused.tile_of(tree.children(tree.root())[0]) is none
 }
 
+test "a choice of all of a group's children doesn't take in a new one" {
+  bar = Rect { width: 60, height: 20 }
+  var tree = flat_tree([2, 1])
+  both = Layout(tree, bar, plain).open_children(tree, tree.children(tree.root()), bar)
+  _ = tree.add_leaf(tree.root(), 3, 3)
+  reused = both.reuse(tree, bar)
+  expect drawn(tree, reused) == [(1, rect(0, 0, 40, 20)), (2, rect(40, 0, 20, 20))]
+  expect drawn(tree, reused.go_back(tree, bar))
+    == [(1, rect(0, 0, 20, 20)), (2, rect(20, 0, 10, 20)), (3, rect(30, 0, 30, 20))]
+}
+
 test "a choice is in the tree's order, and leaves its group's own cuts alone" {
   bar = Rect { width: 40, height: 20 }
   tree = flat_tree([10, 20, 30, 60])

@@ -1,7 +1,9 @@
 import random
 import treemap { Layout, Options, Rect, Tiling, Tree }
 import ./checks { check_rules, nodes_of, tiles_in }
-import ./samples { flat_tree, random_bounds, random_large_bounds, random_options, random_tree }
+import ./samples {
+  drawn, flat_tree, random_bounds, random_large_bounds, random_options, random_tree, rect,
+}
 
 test "groups are divided in turn, and a group that's too small is gathered whole" {
   var tree = Tree<Int>.new(0)
@@ -102,4 +104,26 @@ test "any rectangle, options and weights add up, however large" (
     and area == i128(frame.content.width) * frame.content.height
   expect layout.tiles[1..].sum(tile => tile.weight) == weights.sum()
   expect layout.reuse(tree, bounds).tiles == layout.tiles
+}
+
+test "a header can cost all of the children their tiles" {
+  tree = flat_tree(List.filled(49, 1))
+  bounds = Rect { width: 32, height: 32 }
+  options = Options { tiling: each(Tiling.all) }
+  expect Layout(tree, bounds, options).tiles[1..].map(tile => (tile.kind, tile.rect))
+    == [(:remainder(tree.children(tree.root())), rect(0, 16, 32, 16))]
+
+  bare = Layout(tree, bounds, Options { ..options, header_height: 0 })
+  expect bare.tiles.count(tile => tile.kind is :leaf(_)) == 49
+}
+
+test "a row leaves a line of pixels for whatever comes after it" {
+  tree = flat_tree([1_000_000, 1, 1])
+  bounds = Rect { width: 10, height: 10 }
+  expect drawn(tree, Layout(tree, bounds, Options { header_height: 0, min_side: 1 }))
+    == [(1, rect(0, 0, 9, 10)), (2, rect(9, 0, 1, 5)), (3, rect(9, 5, 1, 5))]
+
+  layout = Layout(tree, bounds, Options { header_height: 0 })
+  expect drawn(tree, layout) == [(1, rect(0, 0, 9, 10)), (none, rect(9, 0, 1, 10))]
+  expect nodes_of(layout.tiles[2]) == tree.children(tree.root())[1..]
 }

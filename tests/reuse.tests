@@ -84,6 +84,15 @@ test "children with no row that come to weigh the same keep the order that they 
   expect kept[2] == Rect { x: 30, y: 20, width: 30, height: 20 }
 }
 
+test "that's so in a group that had no rows at all, though its cut is fresh" {
+  first = Layout(flat_tree([1, 2]), Rect { width: 0, height: 0 }, plain)
+  even = flat_tree([1, 1])
+  reused = first.reuse(even, bounds)
+  expect reused.recut.is_empty()
+  expect places(even, reused)[2] == Rect { width: 30, height: 40 }
+  expect places(even, Layout(even, bounds, plain))[1] == Rect { width: 30, height: 40 }
+}
+
 test "a tree of another shape is refused" {
   first = Layout(flat_tree([1, 1]), bounds)
   expect first.reuse(flat_tree([1]), bounds) fails ShapeChanged {}

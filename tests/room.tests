@@ -231,3 +231,19 @@ test "one child that no strip fits can cost others their tiles" {
   expect gathered_of(weights, 800, 600, options) == 0
   expect gathered_of(weights + [1], 800, 600, options) == 7 * 1600 + 1
 }
+
+test "a leaf that's added after strips that were searched for goes below the last of them" {
+  tree = flat_tree([1, 9, 2])
+  layout = Layout(flat_tree([1, 9]), phone, touch_strips).reuse(tree, phone)
+  expect layout.recut.is_empty()
+  expect drawn(tree, layout)
+    == [(1, rect(0, 16, 390, 70)), (2, rect(0, 86, 390, 633)), (3, rect(0, 719, 390, 141))]
+}
+
+test "a squarified row goes along the longer side if none fits the shorter" {
+  tree = flat_tree([1, 1, 1])
+  layout = Layout(tree, Rect { width: 6, height: 8 }, Options { header_height: 0 })
+  expect drawn(tree, layout)
+    == [(1, rect(0, 0, 4, 4)), (2, rect(0, 4, 4, 4)), (none, rect(4, 0, 2, 8))]
+  expect layout.tiles[3].kind == :remainder(tree.children(tree.root())[2..])
+}
