@@ -2,8 +2,10 @@
 
 import ./options { MinSide, Tiling }
 import ./rect { Rect }
-import ./room { Room, no_gathered_row_fits, no_row_fits, strip_survives_rounding, unplaced }
-import ./shares {
+import ./proofs/room_terms {
+  Room, no_gathered_row_fits, no_row_fits, strip_survives_rounding, unplaced,
+}
+import ./proofs/shares_terms {
   are_fair, are_fair_so_far, free_after, hide_only_slivers, keep_in_proportion, longest_row,
   pass_only_slivers, placed, row_keeps_proportion,
 }

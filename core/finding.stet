@@ -1,6 +1,6 @@
 // Finds a layout's tiles without looking at them all.
 
-part finding_proofs
+part proofs/finding_proofs
 
 import ./layout { Tile, are_from, is_listed, is_nested, lists_its_children }
 import ./opened { Opened }

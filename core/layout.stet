@@ -1,7 +1,11 @@
 // Lays out a tree, or the part of it that's open, by dividing each group that has a tile among its
 // children.
 
-part opening, layout_proofs, cuts_proofs, allowance_proofs, opening_proofs
+part navigation
+part proofs/layout_proofs
+part proofs/cuts_proofs
+part proofs/allowance_proofs
+part proofs/navigation_proofs
 
 import ./division { divide }
 import ./finding { Extent, are_extents_of, are_homes, extents_of, homes_of, is_home, last_over }
@@ -9,8 +13,8 @@ import ./frame { Frame, frame_of }
 import ./opened { OpenError, Opened, are_siblings, has_weight_inside, is_chosen_once }
 import ./options { Allowance, Options, Tiling }
 import ./rect { Rect }
-import ./room { Room, no_row_fits, unplaced }
-import ./shares {
+import ./proofs/room_terms { Room, no_row_fits, unplaced }
+import ./proofs/shares_terms {
   are_fair, edge_between, ends_before, hide_only_slivers, keep_in_proportion,
   later_rows_change_no_edge, lie_as_rows_say, lie_in_reading_order, reads_before,
 }

@@ -5,7 +5,7 @@
 
 import ./options { MinSide }
 import ./rect { Edge, Length, Rect }
-import ./shares { Free, nearest, placed, thin_row_is_of_slivers }
+import ./proofs/shares_terms { Free, nearest, placed, thin_row_is_of_slivers }
 import ./tree { Weight }
 
 // The next `size` weights go side by side along this edge.

@@ -1,8 +1,8 @@
 // Chooses rows by the squarified method of Bruls, Huizing and van Wijk (2000).
 
 import ./rect { Edge }
-import ./room { fits, no_row_fits, row_survives_rounding }
-import ./shares { thin_row_is_of_slivers }
+import ./proofs/room_terms { fits, no_row_fits, row_survives_rounding }
+import ./proofs/shares_terms { thin_row_is_of_slivers }
 import ./space { Row, Space, is_sliver }
 import ./tree { Weight }
 

@@ -1,11 +1,11 @@
 // Finds strips that show every weight, if there are any. strips.stet chooses one strip at a time,
 // and so can leave weights that no later strip fits.
 
-part strip_search_proofs
+part proofs/strip_search_proofs
 
 import ./options { MinSide }
 import ./rect { Rect }
-import ./room { Room }
+import ./proofs/room_terms { Room }
 import ./space { Row, is_sliver }
 import ./tree { Weight }
 

@@ -1,6 +1,6 @@
 // The weighted hierarchy that a treemap shows.
 
-part tree_proofs
+part proofs/tree_proofs
 
 // Refers to a leaf or a group. Use it only with the tree that it came from.
 pub type Node = index of Hierarchy.entries

@@ -2,10 +2,10 @@
 
 part shares_proofs
 
-import ./options { Tiling }
-import ./rect { Edge, Rect }
-import ./space { Row }
-import ./strips { are_strips }
+import ../options { Tiling }
+import ../rect { Edge, Rect }
+import ../space { Row }
+import ../strips { are_strips }
 
 // A space that's still to be cut and the weight that it stands for, with the area and the weight
 // that there were before any row.

@@ -1,6 +1,6 @@
 // What follows when rows fit: rounding doesn't lose them. None of this runs.
 
-part of room
+part of room_terms
 
 // This space is what's left of the content area below some strips, and is less than a pixel short
 // of its share. The rest of the weights, from `start` on, fit it as these rows.

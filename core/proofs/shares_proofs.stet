@@ -1,6 +1,6 @@
 // What follows from fair rows: how large the places are, and how they lie. None of this runs.
 
-part of shares
+part of shares_terms
 
 proof fn is_within_half_a_pixel(length: Int, part: Int, whole: Int) {
   require length >= 0 and part >= 0 and whole > 0

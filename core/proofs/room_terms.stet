@@ -2,12 +2,12 @@
 
 part room_proofs
 
-import ./options { MinSide }
-import ./rect { Edge, Rect }
-import ./shares { Free, nearest }
-import ./space { Row }
-import ./squarified { is_heaviest_first }
-import ./tree { Weight }
+import ../options { MinSide }
+import ../rect { Edge, Rect }
+import ./shares_terms { Free, nearest }
+import ../space { Row }
+import ../squarified { is_heaviest_first }
+import ../tree { Weight }
 
 // A row goes right across an area that's `length` by `depth` and stands for `total`. By exact
 // shares of that, each of its positive weights gets the least side each way.
