@@ -6,7 +6,7 @@ import ./proofs/room_terms {
   Room, no_gathered_row_fits, no_row_fits, strip_survives_rounding, unplaced,
 }
 import ./proofs/shares_terms {
-  are_fair, are_fair_so_far, free_after, hide_only_slivers, keep_in_proportion, longest_row,
+  are_fair, are_fair_so_far, free_after, hide_only_slivers, keep_in_proportion, longest_row_length,
   pass_only_slivers, placed, row_keeps_proportion,
 }
 import ./space { Row, Space, all_visible, times_covered }
@@ -97,7 +97,7 @@ fn cut_rows(
   claim is_part_way(result, content, weights, min_side)
   claim has_followed(result, content, weights, rows)
   claim tiling is :strips or every weight in weights[result.places.size..] {
-    result.as_free().is_sliver(weight, min_side)
+    result.as_free().gives_little_area(weight, min_side)
   }
 
   spec room = Room { content, weights, min_side }
@@ -130,7 +130,7 @@ fn cut_rows(
     }
 
     space.add_row(row.edge, weights[space.places.size..][..row.size])
-    proof follows_one_more(before, space, content, weights, rows[..done], row)
+    proof has_one_more_row(before, space, content, weights, rows[..done], row)
   }
 
   while next_row(space, weights[space.places.size..], rows.last(), tiling, is_fresh) is some(row) {
@@ -147,7 +147,7 @@ fn cut_rows(
     space.add_row(row.edge, weights[space.places.size..][..row.size])
 
     // A new row is cut just as an old one is, so it's fair for the same reason.
-    proof follows_one_more(before, space, content, weights, rows, row)
+    proof has_one_more_row(before, space, content, weights, rows, row)
     rows.push(row)
   }
 
@@ -179,7 +179,7 @@ spec fn has_followed(space: Space, content: Rect, weights: [Weight], rows: [Row]
     and space.as_free() == free_after(content, weights, rows, space.places)
 }
 
-proof fn follows_one_more(
+proof fn has_one_more_row(
   before: Space,
   after: Space,
   content: Rect,
@@ -201,13 +201,13 @@ proof fn follows_one_more(
   require after.as_free() == free.without_row(row.edge, shown.sum())
 
   require after.min_side == before.min_side and every at in start..after.places.size {
-    after.places[at] is not none or free.is_sliver(weights[at], after.min_side)
+    after.places[at] is not none or free.gives_little_area(weights[at], after.min_side)
   }
 
   claim has_followed(after, content, weights, rows + [row])
 
-  longest = longest_row(content, weights, rows + [row], after.places)
-  prove free.is_within(longest_row(content, weights, rows, before.places))
+  longest = longest_row_length(content, weights, rows + [row], after.places)
+  prove free.is_within(longest_row_length(content, weights, rows, before.places))
   row_keeps_proportion(free, row.edge, shown.sum(), longest)
 }
 

@@ -245,7 +245,7 @@ fn lay_out(
         if is_recut { [group] } else { [] },
       )
       proof nests_one_more(tiles, at, inside, hierarchy, opened)
-      proof follows_one_more(tiles, at, inside, cuts_before, cuts, hierarchy, opened, options)
+      proof follows_one_more_group(tiles, at, inside, cuts_before, cuts, hierarchy, opened, options)
       proof judges_one_more(
         tiles,
         at,

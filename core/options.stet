@@ -16,9 +16,10 @@ pub data Options {
   tiling: Tiling = :squarified,
   // A child whose tile would be narrower or shorter than this goes into its group's remainder.
   min_side: MinSide = 4,
-  // The height of a group's title band, below the listed depths. With 0, none of those gets one.
+  // The height of a title band at any depth that `header_heights_by_depth` doesn't list. With 0,
+  // the groups at those depths get none.
   header_height: Length = 16,
-  // Below the listed depths, a narrower group gets no title band, since a title wouldn't fit.
+  // At those same depths, a narrower group gets no title band, since a title wouldn't fit.
   header_min_width: Length = 32,
   // The heights of the title bands at depth 0, 1 and so on, where 0 means none. At these depths,
   // `header_height` and `header_min_width` don't apply.

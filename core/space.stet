@@ -1,7 +1,8 @@
 // Hands out a rectangle to a line of weights, one row at a time. Each row is cut from an edge of
 // what's still free, and what's free at the end belongs to the weights that got no place.
 //
-// Any rows will do, so how they're chosen only affects how the result looks.
+// Any rows cover the rectangle exactly and keep areas in proportion. But the choice of rows decides
+// the shapes of the places, and so which weights are too small to see and get none.
 
 import ./options { MinSide }
 import ./rect { Edge, Length, Rect }
@@ -67,7 +68,7 @@ pub fn Space.add_row(edit self, edge: Edge, weights: [Weight]) {
   claim before.has_fair_row(edge, placed(weights, @places[start..]), @places[start..])
   claim @as_free() == before.without_row(edge, placed(weights, @places[start..]).sum())
   claim every at, weight in weights {
-    @places[start + at] is not none or before.is_sliver(weight, @min_side)
+    @places[start + at] is not none or before.gives_little_area(weight, @min_side)
   }
 
   claim if before.shows_all(edge, weights, @min_side) {
@@ -147,7 +148,7 @@ fn Space.fair_area(self, weight: Weight) -> i128 {
     else panic("no weight is more than the whole's")
 }
 
-// Returns the weights with a 0 for each that would be a sliver. The lightest are dropped first,
+// Returns the weights with a 0 for each that would be too short. The lightest are dropped first,
 // since each one that goes leaves more of the row's length for the others.
 pub fn without_slivers(weights: [Weight], row_length: Length, min_side: MinSide) -> List<Weight> {
   claim result.size == weights.size and result.sum() <= weights.sum()
@@ -176,7 +177,7 @@ pub fn without_slivers(weights: [Weight], row_length: Length, min_side: MinSide)
     invariant every kept in heaviest_first[..done] { shown[kept] == weights[kept] }
 
     weight = weights[at]
-    if is_sliver(weight, total + weight, row_length, min_side) {
+    if is_too_short(weight, total + weight, row_length, min_side) {
       prove total + weight <= weights.sum()
       prove weight * row_length < min_side * weights.sum()
 
@@ -191,14 +192,25 @@ pub fn without_slivers(weights: [Weight], row_length: Length, min_side: MinSide)
   shown
 }
 
-// Says whether a weight's share of a row would be too short to see.
-pub fn is_sliver(
+// Says whether a weight's exact share of a row's length would be too short to see.
+pub fn is_too_short(
   weight: Weight,
   row_weight: Weight,
   row_length: Length,
   min_side: MinSide,
 ) -> Bool {
   i128(weight) * row_length < i128(min_side) * row_weight
+}
+
+// Says whether a row's exact share of an area's depth would be too thin to see. To ask that of its
+// thickness after rounding, use `Space.is_thick_enough`.
+pub fn is_too_thin(
+  row_weight: Weight,
+  area_weight: Weight,
+  area_depth: Length,
+  min_side: MinSide,
+) -> Bool {
+  i128(row_weight) * area_depth < i128(min_side) * area_weight
 }
 
 // Cuts a row into a place for each positive weight. It's the running total that's rounded, so

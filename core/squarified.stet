@@ -3,7 +3,7 @@
 import ./rect { Edge }
 import ./proofs/room_terms { fits, no_row_fits, row_survives_rounding }
 import ./proofs/shares_terms { thin_row_is_of_slivers }
-import ./space { Row, Space, is_sliver }
+import ./space { Row, Space, is_too_short, is_too_thin }
 import ./tree { Weight }
 
 pub spec fn is_heaviest_first(weights: [Weight]) -> Bool {
@@ -17,7 +17,7 @@ pub spec fn is_heaviest_first(weights: [Weight]) -> Bool {
 pub fn next_row(space: Space, waiting: [Weight]) -> Row? {
   spec free = space.as_free()
   claim if result is none and is_heaviest_first(waiting) and waiting.sum() <= space.free_weight {
-    every weight in waiting { free.is_sliver(weight, space.min_side) }
+    every weight in waiting { free.gives_little_area(weight, space.min_side) }
   }
 
   claim if result is some(row)
@@ -37,7 +37,7 @@ pub fn next_row(space: Space, waiting: [Weight]) -> Row? {
     invariant at == 0 or waiting[at - 1] * length >= space.min_side * row_weight
 
     grown = row_weight + weight
-    if weight == 0 or is_sliver(weight, grown, length, space.min_side) { break }
+    if weight == 0 or is_too_short(weight, grown, length, space.min_side) { break }
 
     // The heaviest tile is the longest and the newest is the shortest, so one of them is the worst.
     thickness = F64(space.free.depth(edge)) * F64(grown) / F64(space.free_weight)
@@ -59,7 +59,7 @@ pub fn next_row(space: Space, waiting: [Weight]) -> Row? {
   // or it's too short for a row even by itself.
   prove if size == 0 and waiting.first() is some(heaviest) and heaviest <= space.free_weight {
     heaviest * length <= space.min_side * space.free_weight
-      and every weight in 0..=heaviest { free.is_sliver(weight, space.min_side) }
+      and every weight in 0..=heaviest { free.gives_little_area(weight, space.min_side) }
   }
 
   none
@@ -75,12 +75,12 @@ pub fn fitting_row(space: Space, waiting: [Weight]) -> Row? {
   }
 
   edge = shorter_edge(space)
-  longest_row(space, waiting, edge) else longest_row(space, waiting, edge.other())
+  fullest_row(space, waiting, edge) else fullest_row(space, waiting, edge.other())
 }
 
-// Returns the longest row without a sliver, if it fits. It's the thickest too, so if it doesn't,
-// none along this edge does.
-fn longest_row(space: Space, waiting: [Weight], edge: Edge) -> Row? {
+// Returns the row of as many weights as leave none too short, if it fits. It's the thickest too, so
+// if it doesn't, none along this edge does.
+fn fullest_row(space: Space, waiting: [Weight], edge: Edge) -> Row? {
   proved require is_heaviest_first(waiting) and waiting.sum() <= space.free_weight
   claim match result {
     some(row) => row.size <= waiting.size
@@ -103,12 +103,12 @@ fn longest_row(space: Space, waiting: [Weight], edge: Edge) -> Row? {
     invariant size == at and row_weight == waiting[..at].sum() and (at == 0 or row_weight > 0)
     invariant at == 0 or waiting[at - 1] * length >= space.min_side * row_weight
 
-    if weight == 0 or is_sliver(weight, row_weight + weight, length, space.min_side) { break }
+    if weight == 0 or is_too_short(weight, row_weight + weight, length, space.min_side) { break }
     size += 1
     row_weight += weight
   }
 
-  if size == 0 or is_sliver(row_weight, space.free_weight, depth, space.min_side) {
+  if size == 0 or is_too_thin(row_weight, space.free_weight, depth, space.min_side) {
     prove every other in 0..=waiting.size {
       not fits(waiting[..other], length, depth, space.free_weight, space.min_side)
     } by {

@@ -6,7 +6,7 @@ part proofs/strip_search_proofs
 import ./options { MinSide }
 import ./rect { Rect }
 import ./proofs/room_terms { Room }
-import ./space { Row, is_sliver }
+import ./space { Row, is_too_short, is_too_thin }
 import ./tree { Weight }
 
 // How many strips are compared on each side of the squarest. Comparing all that fit would take
@@ -34,8 +34,9 @@ pub fn strips_for_all(content: Rect, weights: [Weight], min_side: MinSide) -> Li
   square_weight = F64(total) * F64(width) / F64(height)
   var prefix = Prefix {}, plans: List<Plan> = [Plan {}]
 
-  // A strip that ends with the prefix fits after each plan in `first..last`. It would have a sliver
-  // after an earlier one, and be too thin after a later one. From `square` on, its tiles are wide.
+  // A strip that ends with the prefix fits after each plan in `first..last`. After an earlier one,
+  // a tile would be too short, and after a later one, the strip would be too thin. From `square`
+  // on, its tiles are wide.
   var first = 0, square = 0, last = 0
 
   // The positions whose weights are lighter than all that follow them. The one at `front` is the
@@ -71,7 +72,12 @@ pub fn strips_for_all(content: Rect, weights: [Weight], min_side: MinSide) -> Li
     front = min(front, lightest.size)
     lightest.push(at)
     prove are_lightest(lightest, weights, at + 1, none)
-    while is_sliver(weights[lightest[front]], prefix.weight_after(plans[first]), width, min_side) {
+    while is_too_short(
+      weights[lightest[front]],
+      prefix.weight_after(plans[first]),
+      width,
+      min_side,
+    ) {
       invariant 0 <= first < plans.size and are_dead_ends(plans, first, at + 1, room)
       invariant after(lightest, front) <= plans[first].prefix.end <= lightest[front]
 
@@ -90,7 +96,7 @@ pub fn strips_for_all(content: Rect, weights: [Weight], min_side: MinSide) -> Li
     }
 
     while last < plans.size
-        and not is_sliver(prefix.weight_after(plans[last]), total, height, min_side) {
+        and not is_too_thin(prefix.weight_after(plans[last]), total, height, min_side) {
       invariant are_thick(plans, last, prefix.weight, room)
 
       last += 1

@@ -1,8 +1,9 @@
 // Chooses rows that keep the weights in reading order, after the strip treemaps of Bederson,
 // Shneiderman and Wattenberg (2002).
 //
-// Strips are cut from the top. The last one is cut from the left instead, one tile at a time, which
-// puts the remainder at its right end and not in a thin line beneath it.
+// Strips are cut from the top. Where that looks better, all that's left becomes a last strip that's
+// cut from the left, one tile at a time, which puts the remainder at its right end and not in a
+// thin line beneath it. The strips that strip_search.stet finds are all cut from the top.
 
 import ./space { Row, Space, without_slivers }
 import ./tree { Weight }

@@ -13,12 +13,12 @@ pub fn check_shares(content: Rect, tiles: [Tile], gathered: [Int], min_side: Int
   expect stages is not none
 
   for weight in gathered {
-    expect (stages else []).any(stage => is_sliver(weight, stage, min_side))
+    expect (stages else []).any(stage => has_little_area(weight, stage, min_side))
   }
 }
 
 // Its share of the space is no more than the thinnest visible tile from one side to the other.
-fn is_sliver(weight: Int, stage: Stage, min_side: Int) -> Bool {
+fn has_little_area(weight: Int, stage: Stage, min_side: Int) -> Bool {
   i128(weight) * min(stage.free.width, stage.free.height) <= i128(min_side) * stage.weight
 }
 

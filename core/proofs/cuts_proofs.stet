@@ -108,7 +108,7 @@ proof fn are_still_followed(
 }
 
 // A group is divided only once, so its tiles and its cuts leave those of other groups alone.
-proof fn follows_one_more(
+proof fn follows_one_more_group(
   tiles: [Tile],
   at: Int,
   inside: [Tile],

@@ -86,11 +86,11 @@ proof fn error_shrinks(
   claim (short < 0 or now >= -limit) and (short > 0 or now <= limit)
 }
 
-// If a row is too thin, then each weight in it is a sliver.
+// If a row is too thin, then each weight in it has little area.
 pub proof fn thin_row_is_of_slivers(free: Free, edge: Edge, row_weight: Int, min_side: Int) {
   require free.width >= 0 and free.height >= 0 and 0 <= row_weight <= free.weight
   require free.thickness(edge, row_weight) < min_side
-  claim every weight in 0..=row_weight { free.is_sliver(weight, min_side) }
+  claim every weight in 0..=row_weight { free.gives_little_area(weight, min_side) }
 }
 
 // Says whether `rect` ends before x or y, going away from an edge.

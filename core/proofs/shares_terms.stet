@@ -159,10 +159,11 @@ pub spec fn keep_in_proportion(
   keep_in_proportion(content, weights, rows[..rows.size - 1], places[..start])
     and (
       left.width * left.height * weights.sum() - content.width * content.height * left.weight
-    ).abs() <= longest_row(content, weights, rows, places) * weights.sum()
+    ).abs() <= longest_row_length(content, weights, rows, places) * weights.sum()
 }
 
-pub spec fn longest_row(content: Rect, weights: [Int], rows: [Row], places: [Rect?]) -> Int {
+// Returns the length in pixels of the longest of these rows.
+pub spec fn longest_row_length(content: Rect, weights: [Int], rows: [Row], places: [Rect?]) -> Int {
   last = rows.last() else return 0
   start = places.size - last.size
   if start < 0 or places.size > weights.size { return 0 }
@@ -170,16 +171,16 @@ pub spec fn longest_row(content: Rect, weights: [Int], rows: [Row], places: [Rec
   earlier = rows[..rows.size - 1]
   free = free_after(content, weights, earlier, places[..start])
   length = if last.edge is :top { free.width } else { free.height }
-  max(length, longest_row(content, weights, earlier, places[..start]))
+  max(length, longest_row_length(content, weights, earlier, places[..start]))
 }
 
 // A weight's share of this space is no more than a tile of the least thickness along its longer
 // side.
-pub spec fn Free.is_sliver(self, weight: Int, min_side: Int) -> Bool {
+pub spec fn Free.gives_little_area(self, weight: Int, min_side: Int) -> Bool {
   weight * min(@width, @height) <= min_side * @weight
 }
 
-// Each weight that has no place was a sliver of the space that it was offered. That leaves out
+// Each weight that has no place had little area in the space that it was offered. That leaves out
 // those after the last row of strips, since strips decide where to stop in floating point.
 pub spec fn hide_only_slivers(
   content: Rect,
@@ -194,7 +195,8 @@ pub spec fn hide_only_slivers(
 
   left = free_after(content, weights, rows, places[..taken])
   pass_only_slivers(content, weights, rows, places[..taken], min_side)
-    and (tiling is :strips or every weight in weights[taken..] { left.is_sliver(weight, min_side) })
+    and (tiling is :strips
+      or every weight in weights[taken..] { left.gives_little_area(weight, min_side) })
 }
 
 // The same, for just the places in the rows.
@@ -213,6 +215,6 @@ pub spec fn pass_only_slivers(
   free = free_after(content, weights, earlier, places[..start])
   pass_only_slivers(content, weights, earlier, places[..start], min_side)
     and every at in start..places.size {
-      places[at] is not none or free.is_sliver(weights[at], min_side)
+      places[at] is not none or free.gives_little_area(weights[at], min_side)
     }
 }
