@@ -1,7 +1,8 @@
 // Divides one group's content area among its children.
 
+part proofs/division_proofs
+
 import ./options { MinSide, Tiling }
-import ./rect { Rect }
 import ./proofs/room_terms {
   Room, no_gathered_row_fits, no_row_fits, strip_survives_rounding, unplaced,
 }
@@ -9,8 +10,9 @@ import ./proofs/shares_terms {
   are_fair, are_fair_so_far, free_after, hide_only_slivers, keep_in_proportion, longest_row_length,
   pass_only_slivers, placed, row_keeps_proportion,
 }
+import ./rect { Rect }
 import ./space { Row, Space, all_visible, times_covered }
-import ./squarified { is_heaviest_first }
+import ./squarified { fitting_row, is_heaviest_first }
 import ./strip_search { strips_for_all }
 import ./strips { are_strips }
 import ./tree { Weight }
@@ -19,8 +21,7 @@ import ./tree { Weight }
 pub data Division { places: List<Rect?>, remainder: Rect? }
 
 // Follows the rows that were chosen before, and then adds rows for the weights that come after
-// them. For the squarified tiling, those have to be sorted heaviest first. With no rows to follow,
-// the cut is fresh.
+// them. For the squarified tiling, those have to be sorted heaviest first.
 pub fn divide(
   content: Rect,
   weights: [Weight],
@@ -55,16 +56,7 @@ pub fn divide(
     times_covered(result.places + [result.remainder], x, y) == Int(content.contains(x, y))
   }
 
-  is_fresh = rows.is_empty()
-  var space = cut_rows(content, weights, edit rows, tiling, min_side)
-  if is_fresh
-      and tiling is :strips
-      and space.free_weight > 0
-      and strips_for_all(content, weights, min_side) is some(found) {
-    rows = found
-    space = cut_rows(content, weights, edit rows, tiling, min_side)
-  }
-
+  space = cut_content(content, weights, edit rows, tiling, min_side)
   spec left = space.free
   spec in_rows = space.places
   var places = space.places
@@ -74,15 +66,20 @@ pub fn divide(
   prove every x: Int, y: Int { times_covered(places, x, y) == times_covered(in_rows, x, y) }
   prove all_placed(weights, places)
     == (all_placed(weights[..in_rows.size], in_rows) and weights[in_rows.size..].sum() == 0)
-  if is_fresh and tiling is :squarified {
-    proof no_gathered_row_fits(left, weights, places, in_rows.size, min_side)
+  spec gathered = unplaced(weights, places, weights.size)
+  prove if (old rows).is_empty() and tiling is :squarified {
+    is_heaviest_first(gathered) and no_row_fits(left, gathered, gathered.sum(), min_side)
+  } by {
+    no_gathered_row_fits(left, weights, places, in_rows.size, min_side)
   }
 
   Division { places, remainder: if space.free_weight > 0 { space.free } else { none } }
 }
 
-// Cuts the rows that there are, and then adds more for as long as the tiling offers one.
-fn cut_rows(
+// A cut is fresh if it has no rows to follow. That's so when a group is first divided, when it got
+// no rows before, and in the cut that old rows are judged against. Every cut adds rows for their
+// shape, but only a fresh one goes on to show the weights that those would leave out.
+fn cut_content(
   content: Rect,
   weights: [Weight],
   edit rows: List<Row>,
@@ -96,20 +93,52 @@ fn cut_rows(
   claim if tiling is :strips and are_strips(old rows) { are_strips(rows) }
   claim is_part_way(result, content, weights, min_side)
   claim has_followed(result, content, weights, rows)
-  claim tiling is :strips or every weight in weights[result.places.size..] {
-    result.as_free().gives_little_area(weight, min_side)
-  }
-
-  spec room = Room { content, weights, min_side }
-  spec do_all_fit = room.fits_rows(0, old rows)
-  claim if do_all_fit { result.free_weight == 0 }
-  claim if (old rows).is_empty() and tiling is :squarified {
-    waiting = weights[result.places.size..]
-    result.free_weight == waiting.sum()
-      and no_row_fits(result.free, waiting, waiting.sum(), min_side)
+  claim tiling is :strips or leaves_little_area(result, weights)
+  claim if (old rows).is_empty() {
+    match tiling {
+      :squarified => has_passed_none(result, weights)
+        and no_row_fits(result.free, weights[result.places.size..], result.free_weight, min_side)
+      :strips => result.free_weight == 0
+        or not Room { content, weights, min_side }.fits_strips_to(weights.size)
+    }
   }
 
   is_fresh = rows.is_empty()
+  var space = cut_rows(content, weights, rows, min_side)
+  add_shapely_rows(edit space, weights, edit rows, tiling)
+  if not is_fresh { return space }
+
+  match tiling {
+    // Where the squarest row is too thin, any row that fits will do, and then the method goes on.
+    :squarified => while fitting_row(space, weights[space.places.size..]) is some(row) {
+      invariant is_part_way(space, content, weights, min_side)
+      invariant has_followed(space, content, weights, rows) and leaves_little_area(space, weights)
+      invariant has_passed_none(space, weights)
+
+      cut_new_row(edit space, weights, edit rows, row)
+      add_shapely_rows(edit space, weights, edit rows, tiling)
+    }
+    // Strips that left a weight out are all replaced, if there are others that show every weight.
+    :strips => if space.free_weight > 0
+        and strips_for_all(content, weights, min_side) is some(found) {
+      rows = found
+      space = cut_rows(content, weights, rows, min_side)
+    }
+  }
+
+  space
+}
+
+// Cuts just these rows.
+fn cut_rows(content: Rect, weights: [Weight], rows: [Row], min_side: MinSide) -> Space {
+  proved require weights.sum() > 0 and rows.sum(row => row.size) <= weights.size
+  claim is_part_way(result, content, weights, min_side)
+  claim has_followed(result, content, weights, rows)
+
+  spec room = Room { content, weights, min_side }
+  spec do_all_fit = room.fits_rows(0, rows)
+  claim if do_all_fit { result.free_weight == 0 }
+
   var space = Space.new(content, weights.sum(), min_side)
   for done, row in rows {
     invariant is_part_way(space, content, weights, min_side)
@@ -133,98 +162,58 @@ fn cut_rows(
     proof has_one_more_row(before, space, content, weights, rows[..done], row)
   }
 
-  while next_row(space, weights[space.places.size..], rows.last(), tiling, is_fresh) is some(row) {
-    invariant is_part_way(space, content, weights, min_side)
-
-    // New rows keep all that the old ones did.
-    invariant has_followed(space, content, weights, rows) and (old rows).is_prefix_of(rows)
-    invariant if do_all_fit { space.free_weight == 0 }
-    invariant if is_fresh and tiling is :squarified {
-      space.free_weight == weights[space.places.size..].sum()
-    }
-
-    spec before = space
-    space.add_row(row.edge, weights[space.places.size..][..row.size])
-
-    // A new row is cut just as an old one is, so it's fair for the same reason.
-    proof has_one_more_row(before, space, content, weights, rows, row)
-    rows.push(row)
-  }
-
   space
 }
 
-spec fn all_placed(weights: [Weight], places: [Rect?]) -> Bool {
-  weights.size <= places.size
-    and every at, weight in weights { weight == 0 or places[at] is not none }
-}
+// Adds the rows that the tiling chooses for their shape, for as long as it offers one.
+fn add_shapely_rows(edit space: Space, weights: [Weight], edit rows: List<Row>, tiling: Tiling) {
+  spec content = old space.whole
+  spec min_side = old space.min_side
 
-// The free space stands for the weights to come, and for more only if some were passed over.
-spec fn is_part_way(space: Space, content: Rect, weights: [Weight], min_side: Int) -> Bool {
-  done = space.places.size
-  space.whole == content
-    and space.whole_weight == weights.sum()
-    and space.min_side == min_side
-    and done <= weights.size
-    and space.free_weight >= weights[done..].sum()
-    and (space.free_weight == weights[done..].sum()) == all_placed(weights[..done], space.places)
-    and every at, place in space.places { weights[at] > 0 or place is none }
-}
-
-spec fn has_followed(space: Space, content: Rect, weights: [Weight], rows: [Row]) -> Bool {
-  space.places.size == rows.sum(row => row.size)
-    and are_fair_so_far(content, weights, rows, space.places)
-    and keep_in_proportion(content, weights, rows, space.places)
-    and pass_only_slivers(content, weights, rows, space.places, space.min_side)
-    and space.as_free() == free_after(content, weights, rows, space.places)
-}
-
-proof fn has_one_more_row(
-  before: Space,
-  after: Space,
-  content: Rect,
-  weights: [Weight],
-  rows: [Row],
-  row: Row,
-) {
-  spec start = before.places.size
-
-  require has_followed(before, content, weights, rows)
-  require before.whole == content and before.whole_weight == weights.sum()
-  require start + row.size == after.places.size <= weights.size
-    and after.places[..start] == before.places
-
-  spec free = before.as_free()
-  spec shown = placed(weights[start..after.places.size], after.places[start..])
-
-  require free.has_fair_row(row.edge, shown, after.places[start..])
-  require after.as_free() == free.without_row(row.edge, shown.sum())
-
-  require after.min_side == before.min_side and every at in start..after.places.size {
-    after.places[at] is not none or free.gives_little_area(weights[at], after.min_side)
+  proved require is_part_way(space, space.whole, weights, space.min_side)
+  proved require has_followed(space, space.whole, weights, rows)
+  proved require tiling is :strips or is_heaviest_first(weights[space.places.size..])
+  claim is_part_way(space, content, weights, min_side)
+  claim has_followed(space, content, weights, rows) and (old rows).is_prefix_of(rows)
+  claim if tiling is :strips and are_strips(old rows) { are_strips(rows) }
+  claim tiling is :strips or leaves_little_area(space, weights)
+  claim if tiling is :squarified and has_passed_none(old space, weights) {
+    has_passed_none(space, weights)
   }
 
-  claim has_followed(after, content, weights, rows + [row])
+  while shapely_row(space, weights[space.places.size..], rows.last(), tiling) is some(row) {
+    invariant is_part_way(space, content, weights, min_side)
+    invariant has_followed(space, content, weights, rows) and (old rows).is_prefix_of(rows)
+    invariant if tiling is :squarified and has_passed_none(old space, weights) {
+      has_passed_none(space, weights)
+    }
 
-  longest = longest_row_length(content, weights, rows + [row], after.places)
-  prove free.is_within(longest_row_length(content, weights, rows, before.places))
-  row_keeps_proportion(free, row.edge, shown.sum(), longest)
+    cut_new_row(edit space, weights, edit rows, row)
+  }
 }
 
-fn next_row(
-  space: Space,
-  waiting: [Weight],
-  previous: Row?,
-  tiling: Tiling,
-  is_fresh: Bool,
-) -> Row? {
-  proved require tiling is :strips or is_heaviest_first(waiting)
-  proved require waiting.sum() <= space.free_weight
-
+fn shapely_row(space: Space, waiting: [Weight], previous: Row?, tiling: Tiling) -> Row? {
   match tiling {
-    :squarified if is_fresh =>
-      squarified.next_row(space, waiting) else squarified.fitting_row(space, waiting)
     :squarified => squarified.next_row(space, waiting)
     :strips => strips.next_row(space, waiting, previous)
   }
+}
+
+// Cuts one more row, and adds it to the others.
+fn cut_new_row(edit space: Space, weights: [Weight], edit rows: List<Row>, row: Row) {
+  spec before = old space
+
+  proved require is_part_way(space, space.whole, weights, space.min_side)
+  proved require has_followed(space, space.whole, weights, rows)
+  claim is_part_way(space, before.whole, weights, before.min_side)
+  claim has_followed(space, before.whole, weights, rows) and rows == old rows + [row]
+  claim if has_passed_none(before, weights)
+      and before.as_free()
+        .shows_all(row.edge, weights[before.places.size..][..row.size], before.min_side) {
+    has_passed_none(space, weights)
+  }
+
+  space.add_row(row.edge, weights[space.places.size..][..row.size])
+  proof has_one_more_row(before, space, before.whole, weights, rows, row)
+  rows.push(row)
 }

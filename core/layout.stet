@@ -12,12 +12,12 @@ import ./finding { Extent, are_extents_of, are_homes, extents_of, homes_of, is_h
 import ./frame { Frame, frame_of }
 import ./opened { OpenError, Opened, are_siblings, has_weight_inside, is_chosen_once }
 import ./options { Allowance, Options, Tiling }
-import ./rect { Rect }
 import ./proofs/room_terms { Room, no_row_fits, unplaced }
 import ./proofs/shares_terms {
   are_fair, edge_between, ends_before, hide_only_slivers, keep_in_proportion,
   later_rows_change_no_edge, lie_as_rows_say, lie_in_reading_order, reads_before,
 }
+import ./rect { Rect }
 import ./space { Row, times_covered }
 import ./squarified { is_heaviest_first }
 import ./strips { are_strips }

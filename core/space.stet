@@ -5,8 +5,8 @@
 // the shapes of the places, and so which weights are too small to see and get none.
 
 import ./options { MinSide }
-import ./rect { Edge, Length, Rect }
 import ./proofs/shares_terms { Free, nearest, placed, thin_row_is_of_slivers }
+import ./rect { Edge, Length, Rect }
 import ./tree { Weight }
 
 // The next `size` weights go side by side along this edge.

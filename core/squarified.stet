@@ -1,8 +1,8 @@
 // Chooses rows by the squarified method of Bruls, Huizing and van Wijk (2000).
 
-import ./rect { Edge }
 import ./proofs/room_terms { fits, no_row_fits, row_survives_rounding }
 import ./proofs/shares_terms { thin_row_is_of_slivers }
+import ./rect { Edge }
 import ./space { Row, Space, is_too_short, is_too_thin }
 import ./tree { Weight }
 
@@ -65,7 +65,7 @@ pub fn next_row(space: Space, waiting: [Weight]) -> Row? {
   none
 }
 
-// Returns a row that fits, for when the squarest doesn't.
+// Returns a row that fits, along the shorter side if it can, whatever its shape.
 pub fn fitting_row(space: Space, waiting: [Weight]) -> Row? {
   proved require is_heaviest_first(waiting) and waiting.sum() <= space.free_weight
   claim match result {

@@ -4,8 +4,8 @@
 part proofs/strip_search_proofs
 
 import ./options { MinSide }
-import ./rect { Rect }
 import ./proofs/room_terms { Room }
+import ./rect { Rect }
 import ./space { Row, is_too_short, is_too_thin }
 import ./tree { Weight }
 

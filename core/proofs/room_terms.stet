@@ -4,10 +4,10 @@ part room_proofs
 
 import ../options { MinSide }
 import ../rect { Edge, Rect }
-import ./shares_terms { Free, nearest }
 import ../space { Row }
 import ../squarified { is_heaviest_first }
 import ../tree { Weight }
+import ./shares_terms { Free, nearest }
 
 // A row goes right across an area that's `length` by `depth` and stands for `total`. By exact
 // shares of that, each of its positive weights gets the least side each way.
