@@ -8,6 +8,7 @@ import ./core/layout
 import ./core/opened
 import ./core/options
 import ./core/rect
+import ./core/tile
 import ./core/tree
 
 pub type Tree<Item: Owned> = tree.Tree<Item>
@@ -24,8 +25,8 @@ pub type MinSide = options.MinSide
 pub type Allowance = options.Allowance
 
 pub type Layout = layout.Layout
-pub type Tile = layout.Tile
-pub type Kind = layout.Kind
+pub type Tile = tile.Tile
+pub type Kind = tile.Kind
 pub type Frame = frame.Frame
 pub type ShapeChanged = layout.ShapeChanged
 

@@ -2,9 +2,9 @@
 
 part proofs/finding_proofs
 
-import ./layout { Tile, are_from, is_listed, is_nested, lists_its_children }
 import ./opened { Opened }
 import ./rect { Rect }
+import ./tile { Tile, are_from, is_listed, is_nested, lists_its_children }
 import ./tree { Hierarchy, Node, Weight, weighs_its_parts }
 
 // With a million tiles, this leaves a few thousand runs to look through.

@@ -9,7 +9,6 @@ part proofs/navigation_proofs
 
 import ./division { divide }
 import ./finding { Extent, are_extents_of, are_homes, extents_of, homes_of, is_home, last_over }
-import ./frame { Frame, frame_of }
 import ./opened { OpenError, Opened, are_siblings, has_weight_inside, is_chosen_once }
 import ./options { Allowance, Options, Tiling }
 import ./proofs/room_terms { Room, no_row_fits, unplaced }
@@ -21,24 +20,15 @@ import ./rect { Rect }
 import ./space { Row, times_covered }
 import ./squarified { is_heaviest_first }
 import ./strips { are_strips }
+import ./tile {
+  Tile, are_from, content_of, go_deeper, hidden_in, is_covered, is_in_a_group, is_listed, is_nested,
+  kind_of, list_all, lists_its_children, no_node_has_two, place_in_either, place_of, tiles_of,
+  times_held, times_inside, times_shown,
+}
 import ./tree {
   Hierarchy, Node, Tree, Weight, has_weight_around, is_within_one_child, is_within_root,
   keeps_position, weighs_its_parts,
 }
-
-pub data Tile {
-  kind: Kind,
-  rect: Rect,
-  // The total weight of the leaves that the tile stands for.
-  weight: Weight,
-  // The position in `tiles` of the group that this tile is in. The first tile has none.
-  parent: Size?,
-  // How many of the layout's groups the tile is in.
-  depth: Size,
-}
-
-// A remainder holds those of a group's children, leaves or groups, that are too small to see.
-pub type Kind = leaf(Node) | group(Node, Frame) | remainder(List<Node>)
 
 pub type Layout {
   // A group's tile comes before the tiles in it, so they can be drawn in order.
@@ -488,8 +478,4 @@ fn tiles_inside(
   prove order.map(child => place_of(tiles, child)) == division.places
   prove order.map(child => hierarchy.weight_of(child)) == lined_up
   tiles
-}
-
-fn kind_of(hierarchy: Hierarchy, node: Node, rect: Rect, depth: Size, options: Options) -> Kind {
-  if hierarchy.is_leaf(node) { :leaf(node) } else { :group(node, frame_of(rect, depth, options)) }
 }

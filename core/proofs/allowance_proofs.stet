@@ -23,10 +23,6 @@ fn Cuts.outcome(
   Outcome { cuts, tiles }
 }
 
-spec fn hidden_in(tiles: [Tile]) -> Int {
-  tiles.filter(tile => tile.kind is :remainder(_)).sum(tile => tile.weight)
-}
-
 // A group's tiles hide no more than a fresh cut would, beyond the allowance. It's cut afresh
 // exactly when the cuts that it had would hide more, and its tiles and cuts are otherwise what
 // comes of those. If it's cut afresh, or had no rows, it gathers no child that it has room for.
@@ -128,10 +124,6 @@ spec fn is_judged_at(
         options,
       )
   }
-}
-
-spec fn tiles_of(tiles: [Tile], group: Int) -> [Tile] {
-  tiles.filter(tile => tile.parent is some(parent) and parent == group)
 }
 
 spec fn leaves_others_alone(

@@ -2,26 +2,6 @@
 
 part of layout
 
-internal spec fn Tile.is_of(self, node: Node) -> Bool {
-  @kind is :leaf(own) | :group(own, _) and own == node
-}
-
-// Returns the rectangle of a node's own tile, if it has one.
-spec fn place_of(tiles: [Tile], node: Node) -> Rect? {
-  claim (result is none) == every tile in tiles { not tile.is_of(node) }
-
-  last = try tiles.last()
-  if last.is_of(node) { last.rect } else { place_of(tiles[..tiles.size - 1], node) }
-}
-
-spec fn no_node_has_two(tiles: [Tile]) -> Bool {
-  every at, tile in tiles {
-    if tile.kind is :leaf(node) | :group(node, _) {
-      every earlier in 0..at { not tiles[earlier].is_of(node) }
-    }
-  }
-}
-
 spec fn are_distinct(nodes: [Node]) -> Bool {
   every at in 0..nodes.size {
     every earlier in 0..at { nodes[earlier] != nodes[at] }
@@ -83,13 +63,6 @@ spec fn follows_its_cuts(
         options,
       )
   }
-}
-
-proof fn place_in_either(a: [Tile], b: [Tile], node: Node) {
-  claim place_of(a + b, node) == (place_of(b, node) else place_of(a, node))
-  decreases b.size
-
-  if not b.is_empty() { place_in_either(a, b[..b.size - 1], node) }
 }
 
 // Only the places of a group's own children decide whether its cuts are followed.
@@ -268,11 +241,6 @@ pub proof fn nothing_swaps(
 spec fn both_lie_before(old_a: Rect, old_b: Rect, new_a: Rect, new_b: Rect) -> Bool {
   (old_a.y + old_a.height <= old_b.y and new_a.y + new_a.height <= new_b.y)
     or (old_a.x + old_a.width <= old_b.x and new_a.x + new_a.width <= new_b.x)
-}
-
-spec fn content_of(tiles: [Tile], group: Node) -> Rect? {
-  at = try tiles.find_where(tile => tile.is_of(group))
-  if tiles[at].kind is :group(_, frame) { frame.content } else { none }
 }
 
 // If two siblings have tiles, so has their group, and the tiles in that follow its cuts.

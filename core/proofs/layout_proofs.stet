@@ -32,14 +32,6 @@ proof fn root_holds_all(hierarchy: Hierarchy, root: Node) {
   }
 }
 
-spec fn Tile.is_top(self, top: Node, bounds: Rect) -> Bool {
-  @kind is :leaf(node) | :group(node, _)
-    and node == top
-    and @rect == bounds
-    and @parent is none
-    and @depth == 0
-}
-
 // No group but those in `recut` has lost its cuts, whether or not it has a tile now.
 spec fn are_kept(earlier: Map<Node, Cuts>, later: Map<Node, Cuts>, recut: [Node]) -> Bool {
   every group: Node {
@@ -57,67 +49,6 @@ spec fn Cuts.extends(self, earlier: Cuts) -> Bool {
     and every at in 0..taken { @order[at] == earlier.order[at] }
 }
 
-spec fn is_in_a_group(tiles: [Tile], at: Int) -> Bool {
-  tiles.get(at) is some(tile)
-    and tile.parent is some(parent)
-    and parent < at
-    and tiles[parent].kind is :group(..)
-}
-
-spec fn go_deeper(tiles: [Tile]) -> Bool {
-  every at, tile in tiles {
-    every earlier in 0..at { tiles[earlier].depth <= tile.depth }
-  }
-}
-
-// If this tile is a group, each pixel of its content area is in exactly one of the group's tiles,
-// and no other pixel is in any.
-spec fn is_covered(tiles: [Tile], at: Int) -> Bool {
-  if tiles.get(at) is some(group) and group.kind is :group(_, frame) {
-    every x: Int, y: Int {
-      times_inside(tiles, at, x, y) == Int(frame.content.contains(x, y))
-    }
-  }
-}
-
-// A group has the frame that its tile has room for, and only the first tile or a remainder can be
-// a sliver.
-spec fn Tile.is_sound(self, options: Options) -> Bool {
-  (if @kind is :group(_, frame) {
-    frame.fits(@rect, @depth, options) and frame.is_all_that_fits(@rect, @depth, options)
-  })
-    and (@parent is none
-      or @kind is :remainder(_)
-      or min(@rect.width, @rect.height) >= options.min_side)
-}
-
-internal spec fn Tile.nodes(self) -> [Node] {
-  match @kind {
-    :leaf(node) | :group(node, _) => [node]
-    :remainder(nodes) => nodes
-  }
-}
-
-internal spec fn is_listed(tiles: [Tile], node: Node) -> Bool {
-  any tile in tiles { tile.nodes().has(node) }
-}
-
-spec fn list_all(tiles: [Tile], children: [Node], hierarchy: Hierarchy) -> Bool {
-  every child in children { hierarchy.weight_of(child) == 0 or is_listed(tiles, child) }
-}
-
-// If this tile is a group, each of its children that has weight has a tile or is gathered.
-internal spec fn lists_its_children(
-  tiles: [Tile],
-  at: Int,
-  hierarchy: Hierarchy,
-  opened: Opened,
-) -> Bool {
-  if tiles.get(at) is some(tile) and tile.kind is :group(group, _) {
-    list_all(tiles, opened.children_of(hierarchy, group), hierarchy)
-  }
-}
-
 proof fn lists_one_more(
   tiles: [Tile],
   at: Int,
@@ -132,50 +63,12 @@ proof fn lists_one_more(
   claim every done in 0..at + 1 { lists_its_children(tiles + inside, done, hierarchy, opened) }
 }
 
-// A tile is of its node's kind, holds nothing that's weightless, and says what it weighs.
-spec fn Tile.is_from(self, hierarchy: Hierarchy) -> Bool {
-  @weight > 0 and match @kind {
-    :leaf(node) =>
-      hierarchy.has(node) and hierarchy.is_leaf(node) and @weight == hierarchy.weight_of(node)
-    :group(node, _) =>
-      hierarchy.has(node) and not hierarchy.is_leaf(node) and @weight == hierarchy.weight_of(node)
-    :remainder(nodes) => @weight == nodes.sum(node => hierarchy.weight_of(node))
-      and every node in nodes { hierarchy.weight_of(node) > 0 }
-  }
-}
-
-// That's so of every tile, except that the first tile of a choice weighs just what's chosen.
-internal spec fn are_from(tiles: [Tile], hierarchy: Hierarchy, opened: Opened) -> Bool {
-  every at, tile in tiles {
-    if at == 0 and opened.choice is not none {
-      tile.kind is :group(..) and 0 < tile.weight == opened.weight_of(hierarchy, opened.group)
-    } else {
-      tile.is_from(hierarchy)
-    }
-  }
-}
-
 // An area can be divided among these nodes.
 spec fn can_share(children: [Node], hierarchy: Hierarchy) -> Bool {
   children.size <= Size.max_items()
     and are_distinct(children)
     and (every child in children { hierarchy.has(child) })
     and any child in children { hierarchy.weight_of(child) > 0 }
-}
-
-// The tile is one level below the tile of its nodes' parent, and holds only what's open.
-internal spec fn is_nested(tiles: [Tile], at: Int, hierarchy: Hierarchy, opened: Opened) -> Bool {
-  tiles.get(at) is some(tile)
-    and tile.parent is some(parent)
-    and tiles.get(parent) is some(around)
-    and around.kind is :group(group, _)
-    and tile.depth == around.depth + 1
-    and every node in tile.nodes() {
-      hierarchy.is_child_of(node, group)
-        and opened.children_of(hierarchy, group).has(node)
-        and opened.holds(hierarchy, node)
-        and Int(opened.group) < Int(node)
-    }
 }
 
 // These tiles cover one group's content area, and stand for its children.
@@ -211,23 +104,6 @@ spec fn share_out(
     }
 }
 
-// Counts a leaf's own tiles, and the nodes in remainders that are it or have it inside them.
-spec fn times_shown(tiles: [Tile], hierarchy: Hierarchy, leaf: Node) -> Int {
-  tiles.sum(tile => match tile.kind {
-    :leaf(node) => Int(node == leaf)
-    :group(..) => 0
-    :remainder(nodes) => nodes.count(node => hierarchy.is_within(leaf, node))
-  })
-}
-
-// The same for tiles that haven't been divided yet, when a group still stands for all that's in it.
-spec fn times_held(tiles: [Tile], hierarchy: Hierarchy, leaf: Node) -> Int {
-  tiles.sum(tile => match tile.kind {
-    :leaf(node) | :group(node, _) => Int(hierarchy.is_within(leaf, node))
-    :remainder(nodes) => nodes.count(node => hierarchy.is_within(leaf, node))
-  })
-}
-
 // Counts a leaf when only the first `done` tiles have been divided.
 spec fn times_so_far(tiles: [Tile], done: Int, hierarchy: Hierarchy, leaf: Node) -> Int {
   require 0 <= done <= tiles.size
@@ -252,10 +128,6 @@ proof fn covers_one_more(tiles: [Tile], at: Int, inside: [Tile]) {
   prove every x: Int, y: Int {
     times_inside(inside, at, x, y) == inside.count(tile => tile.rect.contains(x, y))
   }
-}
-
-spec fn times_inside(tiles: [Tile], group: Int, x: Int, y: Int) -> Int {
-  tiles.count(tile => tile.parent is some(parent) and parent == group and tile.rect.contains(x, y))
 }
 
 proof fn nests_one_more(
