@@ -3,31 +3,28 @@
 
 part navigation
 part proofs/layout_proofs
-part proofs/cuts_proofs
+part proofs/order_proofs
 part proofs/allowance_proofs
 part proofs/navigation_proofs
 
-import ./division { divide }
+import ./cuts { Cuts, are_still_followed, lie_as_cuts_say, lines_up_each }
 import ./finding { Extent, are_extents_of, are_homes, extents_of, homes_of, is_home, last_over }
+import ./interior { Interior, can_share }
+import ./judging { follow_or_replace, is_judged }
 import ./opened { OpenError, Opened, are_siblings, has_weight_inside, is_chosen_once }
-import ./options { Allowance, Options, Tiling }
-import ./proofs/room_terms { Room, no_row_fits, unplaced }
+import ./options { Options, Tiling }
 import ./proofs/shares_terms {
-  are_fair, edge_between, ends_before, hide_only_slivers, keep_in_proportion,
-  later_rows_change_no_edge, lie_as_rows_say, lie_in_reading_order, reads_before,
+  are_fair, later_rows_change_no_edge, lie_in_reading_order, reads_before,
 }
 import ./rect { Rect }
-import ./space { Row, times_covered }
-import ./squarified { is_heaviest_first }
-import ./strips { are_strips }
 import ./tile {
-  Tile, are_from, content_of, go_deeper, hidden_in, is_covered, is_in_a_group, is_listed, is_nested,
-  kind_of, list_all, lists_its_children, no_node_has_two, place_in_either, place_of, tiles_of,
-  times_held, times_inside, times_shown,
+  Tile, are_from, content_of, go_deeper, is_covered, is_in_a_group, is_nested, kind_of, list_all,
+  lists_its_children, no_node_has_two, place_in_either, place_of, tiles_of, times_held,
+  times_inside, times_shown,
 }
 import ./tree {
-  Hierarchy, Node, Tree, Weight, has_weight_around, is_within_one_child, is_within_root,
-  keeps_position, weighs_its_parts,
+  Hierarchy, Node, Tree, Weight, is_within_one_child, is_within_root, keeps_position,
+  weighs_its_parts,
 }
 
 pub type Layout {
@@ -60,13 +57,6 @@ type View {
   parents: List<Node?>,
 }
   claim @opened.is_part_of(@parents)
-
-// How a group was divided, in terms that depend on neither weights nor pixels. `order` holds the
-// positions of its children. The rows take theirs from the front, and those that are left over
-// aren't tied to a place yet.
-type Cuts { order: List<Int> = [], rows: List<Row> = [] }
-  claim is_permutation(@order, range_list(0, @order.size))
-  claim @rows.sum(row => row.size) <= @order.size
 
 pub data ShapeChanged {}
 
@@ -213,20 +203,18 @@ fn lay_out(
 
     if tiles[at].kind is :group(group, frame) {
       spec cuts_before = cuts
-      depth = tiles[at].depth + 1
-      children = opened.children(hierarchy, group)
-      proof can_be_divided(tiles, at, hierarchy, opened)
-      (inside, is_recut) = divide_group(
-        group,
-        children,
-        frame.content,
-        at,
-        depth,
-        edit cuts,
+      interior = Interior {
+        children: opened.children(hierarchy, group),
+        content: frame.content,
+        parent: at,
+        depth: tiles[at].depth + 1,
         hierarchy,
         weights,
         options,
-      )
+      }
+
+      proof can_be_divided(tiles, at, hierarchy, opened)
+      (inside, is_recut) = divide_group(group, interior, edit cuts)
       proof are_kept_in_turn(
         old cuts,
         cuts_before,
@@ -268,214 +256,23 @@ fn lay_out(
   Layout { tiles, recut, options: copy options, view, earlier, extents, homes }
 }
 
-// Returns the tiles in a group, and whether its cuts hid so much that fresh ones replaced them.
-fn divide_group(
-  group: Node,
-  children: [Node],
-  content: Rect,
-  parent: Size,
-  depth: Size,
-  edit cuts: Map<Node, Cuts>,
-  hierarchy: Hierarchy,
-  weights: [Weight],
-  options: Options,
-) -> (List<Tile>, Bool) {
-  proved require hierarchy.weighs(weights) and can_share(children, hierarchy)
-  proved require suit_tiling(cuts, options.tiling)
+// Returns the tiles in a group, and whether its old cuts were replaced.
+fn divide_group(group: Node, interior: Interior, edit cuts: Map<Node, Cuts>) -> (List<Tile>, Bool) {
   spec tiles = result.0
   spec is_recut = result.1
+  spec options = interior.options
 
+  proved require interior.can_be_divided() and suit_tiling(cuts, interior.options.tiling)
   claim are_kept(old cuts, cuts, if is_recut { [group] } else { [] })
   claim suit_tiling(cuts, options.tiling)
   claim every other: Node { other == group or cuts.get(other) == (old cuts).get(other) }
   claim cuts.get(group) is some(own)
-    and own.are_followed(tiles, content, children, hierarchy, options)
-  claim share_out(tiles, content, parent, depth, children, hierarchy, options)
-  claim cuts.get(group) is some(own)
-    and is_judged(
-      tiles,
-      own,
-      is_recut,
-      (old cuts).get(group) else Cuts {},
-      children,
-      content,
-      parent,
-      depth,
-      hierarchy,
-      weights,
-      options,
-    )
+    and own.have_made(tiles, interior)
+    and is_judged(tiles, own, is_recut, (old cuts).get(group) else Cuts(), interior)
   claim if is_recut { (old cuts).has(group) and options.allowance < 100 }
 
-  edit group_cuts = cuts.get_or_insert(group, Cuts {})
-  is_first_time = group_cuts == Cuts {}
-  kept = group_cuts.follow(children, content, parent, depth, hierarchy, weights, options)
-  if is_first_time { return (kept, false) }
+  if edit cuts.get(group) is some(own) { return follow_or_replace(edit own, interior) }
 
-  // A fresh cut can show no more than these hide, so most groups needn't try one.
-  hidden = remainder_weight(kept)
-  weight = children.sum(child => weights[Int(child)])
-  if is_allowed(hidden, weight, options.allowance) { return (kept, false) }
-
-  var fresh_cuts = Cuts {}
-  fresh = fresh_cuts.follow(children, content, parent, depth, hierarchy, weights, options)
-  extra = hidden - remainder_weight(fresh)
-  if is_allowed(extra, weight, options.allowance) { return (kept, false) }
-
-  group_cuts = fresh_cuts
-  (fresh, true)
-}
-
-fn remainder_weight(tiles: [Tile]) -> Int {
-  claim result == hidden_in(tiles)
-
-  tiles.sum(tile => if tile.kind is :remainder(_) { tile.weight } else { 0 })
-}
-
-fn is_allowed(hidden: Int, group_weight: Weight, allowance: Allowance) -> Bool {
-  i128(hidden) * 100 <= i128(group_weight) * allowance
-}
-
-// Returns the tiles in a group, and adds to the cuts if they don't reach all of its children.
-fn Cuts.follow(
-  edit self,
-  children: [Node],
-  content: Rect,
-  parent: Size,
-  depth: Size,
-  hierarchy: Hierarchy,
-  weights: [Weight],
-  options: Options,
-) -> List<Tile> {
-  proved require hierarchy.weighs(weights) and can_share(children, hierarchy)
-  claim @extends(old self) and @are_followed(result, content, children, hierarchy, options)
-  claim if options.tiling is :strips and (old self).are_strips() { @are_strips() }
-  claim share_out(result, content, parent, depth, children, hierarchy, options)
-  claim hidden_in(result) <= children.sum(child => hierarchy.weight_of(child))
-  claim if (old @rows).is_empty() and (options.tiling is :squarified or (old self).are_strips()) {
-    use_their_room(result, content, children, hierarchy, options)
-  }
-
-  order = @line_up(children, weights, options.tiling)
-  tiles_inside(content, parent, depth, order, edit @rows, hierarchy, weights, options)
-}
-
-// Returns the children in the order that they're offered a place. New ones join at the end, and
-// those that no row has taken are put in the tiling's order.
-fn Cuts.line_up(edit self, children: [Node], weights: [Weight], tiling: Tiling) -> List<Node> {
-  require @order.size <= children.size
-  proved require every child in children { Int(child) < weights.size }
-  claim is_permutation(result, children)
-  claim @order.size == children.size and @extends(old self) and result == @applied_to(children)
-
-  claim if tiling is :strips and (old self).are_strips() { @are_strips() }
-
-  // The squarified tiling stops at the first sliver, and would hide anything heavier behind it.
-  claim if tiling is :squarified {
-    is_heaviest_first(result.map(child => weights[Int(child)])[@rows.sum(row => row.size)..])
-  }
-
-  for position in @order.size..children.size {
-    invariant @order.size == position and is_permutation(@order, range_list(0, position))
-
-    @order.push(position)
-  }
-
-  if tiling is :squarified {
-    @order[@rows.sum(row => row.size)..].sort_by_int(position => -weights[Int(children[position])])
-  }
-
-  proof permutation_map(@order, range_list(0, children.size), position => children[position])
-  @order.map(position => children[position])
-}
-
-fn tiles_inside(
-  content: Rect,
-  parent: Size,
-  depth: Size,
-  order: [Node],
-  edit rows: List<Row>,
-  hierarchy: Hierarchy,
-  weights: [Weight],
-  options: Options,
-) -> List<Tile> {
-  proved require hierarchy.weighs(weights) and every child in order { hierarchy.has(child) }
-  proved require are_distinct(order) and any child in order { weights[Int(child)] > 0 }
-  proved require rows.sum(row => row.size) <= order.size
-  proved require options.tiling is :strips
-    or is_heaviest_first(order.map(child => weights[Int(child)])[rows.sum(row => row.size)..])
-  claim if options.tiling is :strips and are_strips(old rows) { are_strips(rows) }
-  claim follow_rows(result, content, order, rows, hierarchy, options)
-  claim (old rows).is_prefix_of(rows) and rows.sum(row => row.size) <= order.size
-  claim share_out(result, content, parent, depth, order, hierarchy, options)
-  claim hidden_in(result) <= order.sum(child => hierarchy.weight_of(child))
-  claim if (old rows).is_empty() { use_their_room(result, content, order, hierarchy, options) }
-
-  lined_up: List<Weight> = order.map(child => weights[Int(child)])
-  division = divide(content, lined_up, edit rows, options.tiling, options.min_side)
-  var tiles = List<Tile>(), gathered = List<Node>(), gathered_weight = 0
-  tiles.reserve(division.places.count(place => place is not none) + 1)
-  for at, child in order {
-    invariant every x: Int, y: Int {
-      tiles.count(tile => tile.rect.contains(x, y)) == times_covered(division.places[..at], x, y)
-    }
-
-    invariant every tile in tiles {
-      tile.parent == parent
-        and tile.depth == depth
-        and tile.is_sound(options)
-        and tile.is_from(hierarchy)
-    }
-
-    invariant every tile in tiles {
-      not tile.rect.is_empty() and every node in tile.nodes() { order.has(node) }
-    }
-
-    invariant no_node_has_two(tiles) and every tile in tiles { tile.kind is not :remainder(_) }
-    invariant every each in 0..order.size {
-      place_of(tiles, order[each]) == if each < at { division.places[each] } else { none }
-    }
-
-    invariant every done in 0..at {
-      lined_up[done] == 0 or is_listed(tiles, order[done]) or gathered.has(order[done])
-    }
-
-    invariant gathered.map(node => hierarchy.weight_of(node))
-      == unplaced(lined_up, division.places, at)
-    invariant division.remainder is not none or gathered.is_empty()
-    invariant hidden_in(tiles) == 0
-      and gathered_weight <= order[..at].sum(node => hierarchy.weight_of(node))
-    invariant gathered_weight == gathered.sum(node => hierarchy.weight_of(node))
-    invariant every node in gathered { order.has(node) and hierarchy.weight_of(node) > 0 }
-    invariant every done in 0..at {
-      lined_up[done] == 0 or division.places[done] is not none or not gathered.is_empty()
-    }
-
-    invariant every leaf: Node {
-      if hierarchy.has_weight(leaf) {
-        times_held(tiles, hierarchy, leaf) + gathered.count(node => hierarchy.is_within(leaf, node))
-          == order[..at].count(node => hierarchy.is_within(leaf, node))
-      }
-    }
-
-    weight = lined_up[at]
-    proof has_weight_around(hierarchy, child)
-    if division.places[at] is some(rect) {
-      kind = kind_of(hierarchy, child, rect, depth, options)
-      tiles.push(Tile { kind, rect, weight, parent, depth })
-    } else if weight > 0 {
-      gathered.push(child)
-      gathered_weight += weight
-    }
-  }
-
-  if division.remainder is some(rect) {
-    prove not gathered.is_empty()
-    prove hierarchy.weight_of(gathered[0]) > 0 and gathered_weight > 0
-    tiles.push(Tile { kind: :remainder(gathered), rect, weight: gathered_weight, parent, depth })
-  }
-
-  prove order.map(child => place_of(tiles, child)) == division.places
-  prove order.map(child => hierarchy.weight_of(child)) == lined_up
-  tiles
+  // There are no old cuts to judge.
+  (cuts.get_or_insert(group, Cuts()).follow(interior), false)
 }

@@ -2,84 +2,6 @@
 
 part of layout
 
-type Outcome { cuts: Cuts, tiles: List<Tile> }
-
-// Returns what comes of following some cuts. It only stands in for `follow`, which a claim can't
-// call because it edits them.
-fn Cuts.outcome(
-  self,
-  children: [Node],
-  content: Rect,
-  parent: Size,
-  depth: Size,
-  hierarchy: Hierarchy,
-  weights: [Weight],
-  options: Options,
-) -> Outcome? {
-  proved require hierarchy.weighs(weights) and can_share(children, hierarchy)
-
-  var cuts = copy self
-  tiles = cuts.follow(children, content, parent, depth, hierarchy, weights, options)
-  Outcome { cuts, tiles }
-}
-
-// A group's tiles hide no more than a fresh cut would, beyond the allowance. It's cut afresh
-// exactly when the cuts that it had would hide more, and its tiles and cuts are otherwise what
-// comes of those. If it's cut afresh, or had no rows, it gathers no child that it has room for.
-spec fn is_judged(
-  tiles: [Tile],
-  now: Cuts,
-  is_recut: Bool,
-  was: Cuts,
-  children: [Node],
-  content: Rect,
-  parent: Size,
-  depth: Size,
-  hierarchy: Hierarchy,
-  weights: [Weight],
-  options: Options,
-) -> Bool {
-  if not hierarchy.weighs(weights) or not can_share(children, hierarchy) { return false }
-
-  kept =
-    was.outcome(children, content, parent, depth, hierarchy, weights, options) else return false
-  fresh = Cuts {}.outcome(children, content, parent, depth, hierarchy, weights, options)
-  fresh_hides = if fresh is some(outcome) { hidden_in(outcome.tiles) } else { 0 }
-  limit = 100 * fresh_hides + options.allowance * children.sum(child => hierarchy.weight_of(child))
-  chosen = if is_recut { fresh } else { some(kept) }
-  100 * hidden_in(tiles) <= limit
-    and is_recut == (100 * hidden_in(kept.tiles) > limit)
-    and chosen is some(outcome)
-    and tiles == outcome.tiles
-    and now == outcome.cuts
-    and if is_recut or was.rows.is_empty() {
-      use_their_room(tiles, content, children, hierarchy, options)
-    }
-}
-
-// If strips that fit could show all of the children, none is gathered. A squarified remainder has
-// its children from heaviest to lightest, and no row of the first of them fits in it.
-spec fn use_their_room(
-  tiles: [Tile],
-  content: Rect,
-  children: [Node],
-  hierarchy: Hierarchy,
-  options: Options,
-) -> Bool {
-  weights = children.map(child => hierarchy.weight_of(child))
-  room = Room { content, weights, min_side: options.min_side }
-  every tile in tiles {
-    if tile.kind is :remainder(nodes) {
-      gathered = nodes.map(node => hierarchy.weight_of(node))
-      match options.tiling {
-        :strips => not room.fits_strips_to(children.size)
-        :squarified => is_heaviest_first(gathered)
-          and no_row_fits(tile.rect, gathered, gathered.sum(), options.min_side)
-      }
-    }
-  }
-}
-
 // Each group that has a tile was judged in its content area, starting from its earlier cuts. No
 // other group is listed, or has had its cuts changed.
 spec fn Layout.has_judged(
@@ -114,14 +36,16 @@ spec fn is_judged_at(
         tiles_of(tiles, at),
         now,
         recut.has(group),
-        earlier.get(group) else Cuts {},
-        opened.children_of(hierarchy, group),
-        frame.content,
-        parent,
-        depth,
-        hierarchy,
-        weights,
-        options,
+        earlier.get(group) else Cuts(),
+        Interior {
+          children: opened.children_of(hierarchy, group),
+          content: frame.content,
+          parent,
+          depth,
+          hierarchy,
+          weights,
+          options,
+        },
       )
   }
 }
@@ -169,19 +93,15 @@ proof fn judges_one_more(
     and Size.of(at) is some(parent)
     and Size.of(tiles[at].depth + 1) is some(depth)
     and now.get(group) is some(own)
-    and is_judged(
-      inside,
-      own,
-      is_recut,
-      was.get(group) else Cuts {},
-      opened.children_of(hierarchy, group),
-      frame.content,
+    and is_judged(inside, own, is_recut, was.get(group) else Cuts(), Interior {
+      children: opened.children_of(hierarchy, group),
+      content: frame.content,
       parent,
       depth,
       hierarchy,
       weights,
       options,
-    )
+    })
     and every other: Node { other == group or now.get(other) == was.get(other) }
 
   spec listed = if is_recut { recut + tiles[at].nodes() } else { recut }

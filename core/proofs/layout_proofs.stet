@@ -41,14 +41,6 @@ spec fn are_kept(earlier: Map<Node, Cuts>, later: Map<Node, Cuts>, recut: [Node]
   }
 }
 
-// The earlier rows come first, with the same children in the same order.
-spec fn Cuts.extends(self, earlier: Cuts) -> Bool {
-  taken = earlier.rows.sum(row => row.size)
-  earlier.rows.is_prefix_of(@rows)
-    and taken <= min(earlier.order.size, @order.size)
-    and every at in 0..taken { @order[at] == earlier.order[at] }
-}
-
 proof fn lists_one_more(
   tiles: [Tile],
   at: Int,
@@ -61,47 +53,6 @@ proof fn lists_one_more(
   require tiles[at].kind is :group(group, _)
     and list_all(inside, opened.children_of(hierarchy, group), hierarchy)
   claim every done in 0..at + 1 { lists_its_children(tiles + inside, done, hierarchy, opened) }
-}
-
-// An area can be divided among these nodes.
-spec fn can_share(children: [Node], hierarchy: Hierarchy) -> Bool {
-  children.size <= Size.max_items()
-    and are_distinct(children)
-    and (every child in children { hierarchy.has(child) })
-    and any child in children { hierarchy.weight_of(child) > 0 }
-}
-
-// These tiles cover one group's content area, and stand for its children.
-spec fn share_out(
-  tiles: [Tile],
-  content: Rect,
-  parent: Size,
-  depth: Size,
-  children: [Node],
-  hierarchy: Hierarchy,
-  options: Options,
-) -> Bool {
-  (every tile in tiles {
-    tile.parent == parent
-      and tile.depth == depth
-      and tile.is_sound(options)
-      and tile.is_from(hierarchy)
-  })
-    and (every tile in tiles {
-      every node in tile.nodes() { children.has(node) }
-    })
-    and no_node_has_two(tiles)
-    and list_all(tiles, children, hierarchy)
-    and (content.is_empty() or every tile in tiles { not tile.rect.is_empty() })
-    and (every x: Int, y: Int {
-      tiles.count(tile => tile.rect.contains(x, y)) == Int(content.contains(x, y))
-    })
-    and every leaf: Node {
-      if hierarchy.has_weight(leaf) {
-        times_held(tiles, hierarchy, leaf)
-          == children.count(child => hierarchy.is_within(leaf, child))
-      }
-    }
 }
 
 // Counts a leaf when only the first `done` tiles have been divided.
