@@ -12,7 +12,7 @@ import ./finding { Extent, are_extents_of, are_homes, extents_of, homes_of, is_h
 import ./interior { Interior, can_share }
 import ./judging { follow_or_replace, is_judged }
 import ./opened { OpenError, Opened, are_siblings, has_weight_inside, is_chosen_once }
-import ./options { Options, Tiling }
+import ./options { Options }
 import ./proofs/shares_terms {
   are_fair, later_rows_change_no_edge, lie_in_reading_order, reads_before,
 }
@@ -26,6 +26,7 @@ import ./tree {
   Hierarchy, Node, Tree, Weight, is_within_one_child, is_within_root, keeps_position,
   weighs_its_parts,
 }
+import ./view { Owner, View, are_kept, are_kept_in_turn, owner_in, owner_of, suit_tiling }
 
 pub type Layout {
   // A group's tile comes before the tiles in it, so they can be drawn in order.
@@ -44,19 +45,8 @@ pub type Layout {
   claim every at in 0..@tiles.size { is_covered(@tiles, at) }
   claim every tile in @tiles { tile.is_sound(@options) }
   claim go_deeper(@tiles) and are_extents_of(@extents, @tiles)
-  claim @view.suits(@options.tiling) and every view in @earlier { view.suits(@options.tiling) }
-
-// All that a reuse needs of a layout, but for its options.
-type View {
-  opened: Opened,
-  // A group keeps its cuts while it's out of sight, so that it comes back as it was.
-  cuts: Map<Node, Cuts>,
-  // An open choice takes its group's place in `cuts`, and any that the group had wait here.
-  set_aside: Cuts?,
-  // The shape of the tree that the cuts were made for.
-  parents: List<Node?>,
-}
-  claim @opened.is_part_of(@parents)
+  claim suit_tiling(@view.cuts, @options.tiling)
+  claim every view in @earlier { suit_tiling(view.cuts, @options.tiling) }
 
 pub data ShapeChanged {}
 
@@ -80,7 +70,7 @@ pub fn Layout.new<Item: Owned>(
   }
 
   proof root_holds_all(tree.hierarchy, tree.root())
-  lay_out(tree.hierarchy, bounds, options, Opened { group: tree.root() }, Map(), none, [])
+  lay_out(tree.hierarchy, bounds, options, Opened { group: tree.root() }, Map(), [])
 }
 
 // Lays a tree out again with this layout's options and cuts, so that tiles change size but keep
@@ -101,7 +91,7 @@ pub fn Layout.reuse<Item: Owned>(self, tree: Tree<Item>, bounds: Rect) -> Layout
       and identical(result.earlier, @earlier)
   }
 
-  @view.reuse(tree.hierarchy, bounds, @options, @earlier)
+  reuse_view(@view, tree.hierarchy, bounds, @options, @earlier)
 }
 
 // Returns the position in `tiles` of the deepest tile that holds a pixel, which is the last one
@@ -126,17 +116,18 @@ pub fn Layout.tile_of(self, node: Node) -> Size? {
   try @homes.get(Int(node))
 }
 
-fn View.reuse(
-  self,
+fn reuse_view(
+  view: View,
   hierarchy: Hierarchy,
   bounds: Rect,
   options: Options,
   earlier: [Frozen<View>],
 ) -> Layout fails ShapeChanged {
-  proved require @suits(options.tiling) and every view in earlier { view.suits(options.tiling) }
+  proved require suit_tiling(view.cuts, options.tiling)
+  proved require every other in earlier { suit_tiling(other.cuts, options.tiling) }
 
-  if not hierarchy.has_grown_from(@parents) { fail ShapeChanged {} }
-  lay_out(hierarchy, bounds, options, @opened, copy @cuts, @set_aside, earlier)
+  if not hierarchy.has_grown_from(view.parents) { fail ShapeChanged {} }
+  lay_out(hierarchy, bounds, options, view.opened, copy view.cuts, earlier)
 }
 
 fn lay_out(
@@ -144,19 +135,18 @@ fn lay_out(
   bounds: Rect,
   options: Options,
   opened: Opened,
-  take cuts: Map<Node, Cuts>,
-  take set_aside: Cuts?,
+  take cuts: Map<Owner, Cuts>,
   take earlier: List<Frozen<View>>,
 ) -> Layout {
-  proved require every view in earlier { view.suits(options.tiling) }
+  proved require every view in earlier { suit_tiling(view.cuts, options.tiling) }
   proved require suit_tiling(cuts, options.tiling) and opened.is_in(hierarchy)
-  proved require if set_aside is some(own) { options.tiling is :squarified or own.are_strips() }
-  claim result.view.opened == opened and result.view.set_aside == old set_aside
-  claim identical(result.earlier, old earlier)
+  claim result.view.opened == opened and identical(result.earlier, old earlier)
   claim result.shows(hierarchy, bounds) and result.options == options
-  claim are_kept(old cuts, result.view.cuts, result.recut)
+  claim are_kept(old cuts, result.view.cuts, result.recut, opened)
   claim result.has_judged(old cuts, hierarchy, hierarchy.weights())
-  claim every group in result.recut { (old cuts).has(group) and options.allowance < 100 }
+  claim every group in result.recut {
+    (old cuts).has(owner_in(group, opened)) and options.allowance < 100
+  }
 
   weights = hierarchy.weights()
   top = opened.group
@@ -181,7 +171,7 @@ fn lay_out(
     invariant if tiles.first() is some(first) { first.is_top(top, bounds) } else { weight == 0 }
     invariant every done in 0..at { lists_its_children(tiles, done, hierarchy, opened) }
     invariant every later in 1..tiles.size { is_nested(tiles, later, hierarchy, opened) }
-    invariant are_kept(old cuts, cuts, recut)
+    invariant are_kept(old cuts, cuts, recut, opened)
       and suit_tiling(cuts, options.tiling)
       and no_node_has_two(tiles)
     invariant every done in 0..at {
@@ -192,8 +182,11 @@ fn lay_out(
       is_judged_at(tiles, done, old cuts, cuts, recut, hierarchy, opened, weights, options)
     }
 
-    invariant leaves_others_alone(tiles[..at], old cuts, cuts, recut)
-    invariant every group in recut { (old cuts).has(group) and options.allowance < 100 }
+    invariant leaves_others_alone(tiles[..at], old cuts, cuts, recut, opened)
+    invariant every group in recut {
+      (old cuts).has(owner_in(group, opened)) and options.allowance < 100
+    }
+
     invariant bounds.is_empty() or every tile in tiles { not tile.rect.is_empty() }
 
     // The groups that have been divided are covered, and each open leaf is either shown by now or
@@ -214,13 +207,14 @@ fn lay_out(
       }
 
       proof can_be_divided(tiles, at, hierarchy, opened)
-      (inside, is_recut) = divide_group(group, interior, edit cuts)
+      (inside, is_recut) = divide_group(group, opened, interior, edit cuts)
       proof are_kept_in_turn(
         old cuts,
         cuts_before,
         cuts,
         recut,
         if is_recut { [group] } else { [] },
+        opened,
       )
       proof nests_one_more(tiles, at, inside, hierarchy, opened)
       proof follows_one_more_group(tiles, at, inside, cuts_before, cuts, hierarchy, opened, options)
@@ -250,29 +244,46 @@ fn lay_out(
     at += 1
   }
 
-  view = Frozen.of(View { opened, cuts, set_aside, parents: hierarchy.parents() })
+  view = Frozen.of(View(opened, cuts, hierarchy))
   extents = extents_of(tiles)
   homes = homes_of(tiles, view.parents, weights, proof_only(hierarchy), proof_only(opened))
   Layout { tiles, recut, options: copy options, view, earlier, extents, homes }
 }
 
 // Returns the tiles in a group, and whether its old cuts were replaced.
-fn divide_group(group: Node, interior: Interior, edit cuts: Map<Node, Cuts>) -> (List<Tile>, Bool) {
+fn divide_group(
+  group: Node,
+  opened: Opened,
+  interior: Interior,
+  edit cuts: Map<Owner, Cuts>,
+) -> (List<Tile>, Bool) {
   spec tiles = result.0
   spec is_recut = result.1
   spec options = interior.options
 
   proved require interior.can_be_divided() and suit_tiling(cuts, interior.options.tiling)
-  claim are_kept(old cuts, cuts, if is_recut { [group] } else { [] })
+  claim are_kept(old cuts, cuts, if is_recut { [group] } else { [] }, opened)
   claim suit_tiling(cuts, options.tiling)
-  claim every other: Node { other == group or cuts.get(other) == (old cuts).get(other) }
-  claim cuts.get(group) is some(own)
-    and own.have_made(tiles, interior)
-    and is_judged(tiles, own, is_recut, (old cuts).get(group) else Cuts(), interior)
-  claim if is_recut { (old cuts).has(group) and options.allowance < 100 }
+  claim every other: Owner {
+    other == owner_in(group, opened) or cuts.get(other) == (old cuts).get(other)
+  }
 
-  if edit cuts.get(group) is some(own) { return follow_or_replace(edit own, interior) }
+  claim cuts.get(owner_in(group, opened)) is some(own)
+    and own.have_made(tiles, interior)
+    and is_judged(
+      tiles,
+      own,
+      is_recut,
+      (old cuts).get(owner_in(group, opened)) else Cuts(),
+      interior,
+    )
+  claim if is_recut {
+    (old cuts).has(owner_in(group, opened)) and options.allowance < 100
+  }
+
+  owner = owner_of(group, opened)
+  if edit cuts.get(owner) is some(own) { return follow_or_replace(edit own, interior) }
 
   // There are no old cuts to judge.
-  (cuts.get_or_insert(group, Cuts()).follow(interior), false)
+  (cuts.get_or_insert(owner, Cuts()).follow(interior), false)
 }

@@ -60,22 +60,8 @@ fn Layout.open(self, hierarchy: Hierarchy, opened: Opened, bounds: Rect, afresh:
     and result.opens(self, hierarchy, hierarchy.weights(), bounds, afresh)
   claim opened.choice is none or not result.recut.has(opened.group)
 
-  var cuts: Map<Node, Cuts> = if afresh { Map() } else { @view.cuts_of_groups() }
-  set_aside = if opened.choice is none { none } else { cuts.swap_remove(opened.group) }
-  prove @view.hands_on(cuts, opened, afresh)
-  lay_out(hierarchy, bounds, @options, opened, cuts, set_aside, copy @earlier + [@view])
-}
-
-// Returns the groups' own cuts, without those of an open choice.
-fn View.cuts_of_groups(self) -> Map<Node, Cuts> {
-  claim every group: Node { result.get(group) == @own_cuts(group) }
-
-  var cuts = copy @cuts
-  if @opened.choice is none { return cuts }
-
-  _ = cuts.swap_remove(@opened.group)
-  if @set_aside is some(own) { cuts[@opened.group] = copy own }
-  cuts
+  cuts = @view.cuts_for_opening(afresh)
+  lay_out(hierarchy, bounds, @options, opened, cuts, copy @earlier + [@view])
 }
 
 pub fn Layout.can_go_back(self) -> Bool { not @earlier.is_empty() }
@@ -90,5 +76,5 @@ pub fn Layout.go_back<Item: Owned>(self, tree: Tree<Item>, bounds: Rect) -> Layo
   }
 
   view = @earlier.last() else fail NoWayBack {}
-  view.reuse(tree.hierarchy, bounds, @options, @earlier[..@earlier.size - 1])
+  reuse_view(view, tree.hierarchy, bounds, @options, @earlier[..@earlier.size - 1])
 }

@@ -6,7 +6,7 @@ part of layout
 // other group is listed, or has had its cuts changed.
 spec fn Layout.has_judged(
   self,
-  earlier: Map<Node, Cuts>,
+  earlier: Map<Owner, Cuts>,
   hierarchy: Hierarchy,
   weights: [Weight],
 ) -> Bool {
@@ -14,14 +14,14 @@ spec fn Layout.has_judged(
     is_judged_at(
       @tiles, at, earlier, @view.cuts, @recut, hierarchy, @view.opened, weights, @options,
     )
-  }) and leaves_others_alone(@tiles, earlier, @view.cuts, @recut)
+  }) and leaves_others_alone(@tiles, earlier, @view.cuts, @recut, @view.opened)
 }
 
 spec fn is_judged_at(
   tiles: [Tile],
   at: Int,
-  earlier: Map<Node, Cuts>,
-  later: Map<Node, Cuts>,
+  earlier: Map<Owner, Cuts>,
+  later: Map<Owner, Cuts>,
   recut: [Node],
   hierarchy: Hierarchy,
   opened: Opened,
@@ -31,12 +31,12 @@ spec fn is_judged_at(
   if tiles.get(at) is some(tile) and tile.kind is :group(group, frame) {
     Size.of(at) is some(parent)
       and Size.of(tile.depth + 1) is some(depth)
-      and later.get(group) is some(now)
+      and later.get(owner_in(group, opened)) is some(now)
       and is_judged(
         tiles_of(tiles, at),
         now,
         recut.has(group),
-        earlier.get(group) else Cuts(),
+        earlier.get(owner_in(group, opened)) else Cuts(),
         Interior {
           children: opened.children_of(hierarchy, group),
           content: frame.content,
@@ -52,13 +52,15 @@ spec fn is_judged_at(
 
 spec fn leaves_others_alone(
   divided: [Tile],
-  earlier: Map<Node, Cuts>,
-  later: Map<Node, Cuts>,
+  earlier: Map<Owner, Cuts>,
+  later: Map<Owner, Cuts>,
   recut: [Node],
+  opened: Opened,
 ) -> Bool {
   every group: Node {
     (any tile in divided { tile.kind is :group(own, _) and own == group })
-      or (later.get(group) == earlier.get(group) and not recut.has(group))
+      or (later.get(owner_in(group, opened)) == earlier.get(owner_in(group, opened))
+        and not recut.has(group))
   }
 }
 
@@ -68,9 +70,9 @@ proof fn judges_one_more(
   tiles: [Tile],
   at: Int,
   inside: [Tile],
-  earlier: Map<Node, Cuts>,
-  was: Map<Node, Cuts>,
-  now: Map<Node, Cuts>,
+  earlier: Map<Owner, Cuts>,
+  was: Map<Owner, Cuts>,
+  now: Map<Owner, Cuts>,
   recut: [Node],
   is_recut: Bool,
   hierarchy: Hierarchy,
@@ -79,7 +81,7 @@ proof fn judges_one_more(
   options: Options,
 ) {
   require 0 <= at < tiles.size and no_node_has_two(tiles)
-  require leaves_others_alone(tiles[..at], earlier, was, recut)
+  require leaves_others_alone(tiles[..at], earlier, was, recut, opened)
   require every done in 0..at {
     is_judged_at(tiles, done, earlier, was, recut, hierarchy, opened, weights, options)
   }
@@ -92,8 +94,8 @@ proof fn judges_one_more(
   require tiles[at].kind is :group(group, frame)
     and Size.of(at) is some(parent)
     and Size.of(tiles[at].depth + 1) is some(depth)
-    and now.get(group) is some(own)
-    and is_judged(inside, own, is_recut, was.get(group) else Cuts(), Interior {
+    and now.get(owner_in(group, opened)) is some(own)
+    and is_judged(inside, own, is_recut, was.get(owner_in(group, opened)) else Cuts(), Interior {
       children: opened.children_of(hierarchy, group),
       content: frame.content,
       parent,
@@ -102,10 +104,12 @@ proof fn judges_one_more(
       weights,
       options,
     })
-    and every other: Node { other == group or now.get(other) == was.get(other) }
+    and every other: Owner {
+      other == owner_in(group, opened) or now.get(other) == was.get(other)
+    }
 
   spec listed = if is_recut { recut + tiles[at].nodes() } else { recut }
-  claim leaves_others_alone(tiles[..at + 1], earlier, now, listed)
+  claim leaves_others_alone(tiles[..at + 1], earlier, now, listed, opened)
   claim every done in 0..at + 1 {
     is_judged_at(tiles + inside, done, earlier, now, listed, hierarchy, opened, weights, options)
   }
@@ -113,7 +117,8 @@ proof fn judges_one_more(
   prove tiles_of(tiles + inside, at) == inside
   prove every done in 0..at { tiles_of(tiles + inside, done) == tiles_of(tiles, done) }
   if tiles[at].kind is :group(group, _) {
-    prove was.get(group) == earlier.get(group) and not recut.has(group)
+    prove was.get(owner_in(group, opened)) == earlier.get(owner_in(group, opened))
+      and not recut.has(group)
     prove is_judged_at(
       tiles + inside,
       at,

@@ -32,15 +32,6 @@ proof fn root_holds_all(hierarchy: Hierarchy, root: Node) {
   }
 }
 
-// No group but those in `recut` has lost its cuts, whether or not it has a tile now.
-spec fn are_kept(earlier: Map<Node, Cuts>, later: Map<Node, Cuts>, recut: [Node]) -> Bool {
-  every group: Node {
-    if earlier.get(group) is some(was) and not recut.has(group) {
-      later.get(group) is some(now) and now.extends(was)
-    }
-  }
-}
-
 proof fn lists_one_more(
   tiles: [Tile],
   at: Int,
@@ -184,16 +175,4 @@ proof fn shows_what_it_holds(tiles: [Tile], at: Int, hierarchy: Hierarchy, opene
       if hierarchy.has_weight(leaf) { is_within_one_child(hierarchy, leaf, node) }
     }
   }
-}
-
-// A group keeps its cuts through any number of reuses, if none of them lists it.
-proof fn are_kept_in_turn(
-  first: Map<Node, Cuts>,
-  second: Map<Node, Cuts>,
-  third: Map<Node, Cuts>,
-  recut: [Node],
-  recut_next: [Node],
-) {
-  require are_kept(first, second, recut) and are_kept(second, third, recut_next)
-  claim are_kept(first, third, recut + recut_next)
 }

@@ -14,8 +14,7 @@ spec fn Layout.reuses(
   @shows(hierarchy, bounds)
     and @options == options
     and @view.opened == view.opened
-    and @view.set_aside == view.set_aside
-    and are_kept(view.cuts, @view.cuts, @recut)
+    and are_kept(view.cuts, @view.cuts, @recut, @view.opened)
     and @has_judged(view.cuts, hierarchy, weights)
     and (options.allowance < 100 or @recut.is_empty())
 }
@@ -33,26 +32,14 @@ spec fn Layout.opens(
   top = @view.opened.group
   @shows(hierarchy, bounds)
     and @goes_back_to(from)
-    and (any cuts: Map<Node, Cuts> {
-      from.view.hands_on(cuts, @view.opened, afresh)
-        and are_kept(cuts, @view.cuts, @recut)
+    and (any cuts: Map<Owner, Cuts> {
+      from.view.hands_on(cuts, afresh)
+        and are_kept(cuts, @view.cuts, @recut, @view.opened)
         and @has_judged(cuts, hierarchy, weights)
     })
     and (@view.opened.choice is none
-      or @view.own_cuts(top) == if afresh { none } else { from.view.own_cuts(top) })
+      or @view.cuts.get(:group(top)) == if afresh { none } else { from.view.cuts.get(:group(top)) })
     and (@recut.is_empty() or (not afresh and @options.allowance < 100))
-}
-
-spec fn View.own_cuts(self, group: Node) -> Cuts? {
-  if @opened.choice_of(group) is none { @cuts.get(group) } else { @set_aside }
-}
-
-// An opening starts from each group's own cuts, or from none if it's afresh. A choice has none yet.
-spec fn View.hands_on(self, cuts: Map<Node, Cuts>, opened: Opened, afresh: Bool) -> Bool {
-  every group: Node {
-    cuts.get(group)
-      == if afresh or opened.choice_of(group) is not none { none } else { @own_cuts(group) }
-  }
 }
 
 // An opening makes this true, and a reuse keeps it so.

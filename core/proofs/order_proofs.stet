@@ -6,13 +6,13 @@ part of layout
 spec fn follows_its_cuts(
   tiles: [Tile],
   at: Int,
-  cuts: Map<Node, Cuts>,
+  cuts: Map<Owner, Cuts>,
   hierarchy: Hierarchy,
   opened: Opened,
   options: Options,
 ) -> Bool {
   if tiles.get(at) is some(tile) and tile.kind is :group(group, frame) {
-    cuts.get(group) is some(own)
+    cuts.get(owner_in(group, opened)) is some(own)
       and own.are_followed(
         tiles,
         frame.content,
@@ -28,8 +28,8 @@ proof fn follows_one_more_group(
   tiles: [Tile],
   at: Int,
   inside: [Tile],
-  was: Map<Node, Cuts>,
-  now: Map<Node, Cuts>,
+  was: Map<Owner, Cuts>,
+  now: Map<Owner, Cuts>,
   hierarchy: Hierarchy,
   opened: Opened,
   options: Options,
@@ -46,7 +46,7 @@ proof fn follows_one_more_group(
   }
 
   require tiles[at].kind is :group(group, frame)
-    and now.get(group) is some(own)
+    and now.get(owner_in(group, opened)) is some(own)
     and own.are_followed(
       inside,
       frame.content,
@@ -54,7 +54,9 @@ proof fn follows_one_more_group(
       hierarchy,
       options,
     )
-    and (every other: Node { other == group or now.get(other) == was.get(other) })
+    and (every other: Owner {
+      other == owner_in(group, opened) or now.get(other) == was.get(other)
+    })
     and every tile in inside {
       every node in tile.nodes() { opened.children_of(hierarchy, group).has(node) }
     }
@@ -64,7 +66,7 @@ proof fn follows_one_more_group(
     follows_its_cuts(tiles + inside, done, now, hierarchy, opened, options)
   }
 
-  if tiles[at].kind is :group(group, frame) and now.get(group) is some(own) {
+  if tiles[at].kind is :group(group, frame) and now.get(owner_in(group, opened)) is some(own) {
     prove every node: Node {
       if place_of(inside, node) is not none { hierarchy.is_child_of(node, group) }
     }
@@ -99,7 +101,8 @@ proof fn follows_one_more_group(
       follows_its_cuts(tiles + inside, done, now, hierarchy, opened, options)
     } by {
       prove follows_its_cuts(tiles, done, was, hierarchy, opened, options)
-      if tiles[done].kind is :group(other, its_frame) and was.get(other) is some(its_cuts) {
+      if tiles[done].kind is :group(other, its_frame)
+          and was.get(owner_in(other, opened)) is some(its_cuts) {
         prove other != group
         are_still_followed(
           its_cuts,
@@ -132,7 +135,7 @@ pub proof fn nothing_swaps(
   b: Node,
 ) {
   require earlier.shows(was, old_bounds) and later.shows(now, bounds)
-  require are_kept(earlier.view.cuts, later.view.cuts, recut)
+  require are_kept(earlier.view.cuts, later.view.cuts, recut, later.view.opened)
     and not recut.has(group)
     and now.extends(was)
   require earlier.view.opened.choice_of(group) == later.view.opened.choice_of(group)
@@ -150,8 +153,8 @@ pub proof fn nothing_swaps(
       and place_of(later.tiles, b) is not none {
     has_followed_cuts(earlier, was, old_bounds, group, a, b)
     has_followed_cuts(later, now, bounds, group, a, b)
-    if earlier.view.cuts.get(group) is some(old_cuts)
-        and later.view.cuts.get(group) is some(new_cuts)
+    if earlier.view.cuts_of(group) is some(old_cuts)
+        and later.view.cuts_of(group) is some(new_cuts)
         and content_of(earlier.tiles, group) is some(old_content)
         and content_of(later.tiles, group) is some(new_content) {
       old_children = earlier.view.opened.children_of(was, group)
@@ -201,7 +204,7 @@ proof fn has_followed_cuts(
 
   spec children = layout.view.opened.children_of(hierarchy, group)
   claim children.has(a) and children.has(b)
-  claim layout.view.cuts.get(group) is some(cuts)
+  claim layout.view.cuts_of(group) is some(cuts)
     and content_of(layout.tiles, group) is some(content)
     and cuts.are_followed(layout.tiles, content, children, hierarchy, layout.options)
 
@@ -211,16 +214,6 @@ proof fn has_followed_cuts(
     prove Int(layout.view.opened.group) <= Int(group)
     prove is_nested(layout.tiles, at_a, hierarchy, layout.view.opened)
     prove is_nested(layout.tiles, at_b, hierarchy, layout.view.opened)
-  }
-}
-
-spec fn View.suits(self, tiling: Tiling) -> Bool {
-  suit_tiling(@cuts, tiling) and if @set_aside is some(own) { own.suit(tiling) }
-}
-
-spec fn suit_tiling(cuts: Map<Node, Cuts>, tiling: Tiling) -> Bool {
-  tiling is :squarified or every group: Node {
-    if cuts.get(group) is some(own) { own.are_strips() }
   }
 }
 
@@ -249,7 +242,7 @@ pub proof fn strips_keep_order(
   if place_of(layout.tiles, children[at]) is not none
       and place_of(layout.tiles, children[later]) is not none {
     has_followed_cuts(layout, hierarchy, bounds, group, children[at], children[later])
-    if layout.view.cuts.get(group) is some(cuts)
+    if layout.view.cuts_of(group) is some(cuts)
         and content_of(layout.tiles, group) is some(content) {
       prove cuts.applied_to(children) == children
       weights = children.map(child => hierarchy.weight_of(child))
