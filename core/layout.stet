@@ -1,32 +1,26 @@
-// Lays out a tree, or the part of it that's open, by dividing each group that has a tile among its
-// children.
+// The calls that lay out a tree, reuse a layout and find its tiles. navigation.stet has those that
+// open a part of it, and draft.stet makes the tiles for them all.
 
 part navigation
 part proofs/layout_proofs
 part proofs/order_proofs
-part proofs/allowance_proofs
 part proofs/navigation_proofs
 
-import ./cuts { Cuts, are_still_followed, lie_as_cuts_say, lines_up_each }
+import ./cuts { Cuts, lie_as_cuts_say, lines_up_each }
+import ./draft { Draft, Scene, follows_its_cuts, is_judged_at, leaves_others_alone }
 import ./finding { Extent, are_extents_of, are_homes, extents_of, homes_of, is_home, last_over }
-import ./interior { Interior, can_share }
-import ./judging { follow_or_replace, is_judged }
-import ./opened { OpenError, Opened, are_siblings, has_weight_inside, is_chosen_once }
+import ./opened { OpenError, Opened, are_siblings }
 import ./options { Options }
 import ./proofs/shares_terms {
   are_fair, later_rows_change_no_edge, lie_in_reading_order, reads_before,
 }
 import ./rect { Rect }
 import ./tile {
-  Tile, are_from, content_of, go_deeper, is_covered, is_in_a_group, is_nested, kind_of, list_all,
-  lists_its_children, no_node_has_two, place_in_either, place_of, tiles_of, times_held,
-  times_inside, times_shown,
+  Tile, are_from, content_of, go_deeper, is_covered, is_in_a_group, is_nested, no_node_has_two,
+  place_of, times_shown,
 }
-import ./tree {
-  Hierarchy, Node, Tree, Weight, is_within_one_child, is_within_root, keeps_position,
-  weighs_its_parts,
-}
-import ./view { Owner, View, are_kept, are_kept_in_turn, owner_in, owner_of, suit_tiling }
+import ./tree { Hierarchy, Node, Tree, Weight, is_within_root, keeps_position }
+import ./view { Owner, View, are_kept, owner_in, suit_tiling }
 
 pub type Layout {
   // A group's tile comes before the tiles in it, so they can be drawn in order.
@@ -149,141 +143,20 @@ fn lay_out(
   }
 
   weights = hierarchy.weights()
-  top = opened.group
-  weight = opened.weight(weights)
-  var tiles = List<Tile>(), recut = List<Node>()
-  if weight > 0 {
-    kind = kind_of(hierarchy, top, bounds, 0, options)
-    tiles.push(Tile { kind, rect: bounds, weight, parent: none, depth: 0 })
+  scene = Scene { hierarchy, weights, opened, options }
+  var draft = Draft(scene, bounds, cuts)
+  draft.finish()
+
+  view = Frozen.of(View(opened, take draft.cuts, hierarchy))
+  extents = extents_of(draft.tiles)
+  homes = homes_of(draft.tiles, view.parents, weights, proof_only(hierarchy), proof_only(opened))
+  Layout {
+    tiles: take draft.tiles,
+    recut: take draft.recut,
+    options: copy options,
+    view,
+    earlier,
+    extents,
+    homes,
   }
-
-  prove weight == opened.weight_of(hierarchy, top)
-  proof has_weight_inside(opened, hierarchy)
-
-  // The list is its own queue, so a tree of any depth needs no stack.
-  var at = 0
-  while at < tiles.size {
-    invariant 0 <= at <= tiles.size
-    invariant every tile in tiles { tile.is_sound(options) }
-    invariant go_deeper(tiles)
-    invariant at == tiles.size or every tile in tiles { tile.depth <= tiles[at].depth + 1 }
-    invariant are_from(tiles, hierarchy, opened)
-    invariant if tiles.first() is some(first) { first.is_top(top, bounds) } else { weight == 0 }
-    invariant every done in 0..at { lists_its_children(tiles, done, hierarchy, opened) }
-    invariant every later in 1..tiles.size { is_nested(tiles, later, hierarchy, opened) }
-    invariant are_kept(old cuts, cuts, recut, opened)
-      and suit_tiling(cuts, options.tiling)
-      and no_node_has_two(tiles)
-    invariant every done in 0..at {
-      follows_its_cuts(tiles, done, cuts, hierarchy, opened, options)
-    }
-
-    invariant every done in 0..at {
-      is_judged_at(tiles, done, old cuts, cuts, recut, hierarchy, opened, weights, options)
-    }
-
-    invariant leaves_others_alone(tiles[..at], old cuts, cuts, recut, opened)
-    invariant every group in recut {
-      (old cuts).has(owner_in(group, opened)) and options.allowance < 100
-    }
-
-    invariant bounds.is_empty() or every tile in tiles { not tile.rect.is_empty() }
-
-    // The groups that have been divided are covered, and each open leaf is either shown by now or
-    // inside one tile that's still waiting.
-    invariant every done in 0..at { is_covered(tiles, done) }
-    invariant loses_no_leaf(tiles, at, hierarchy, opened)
-
-    if tiles[at].kind is :group(group, frame) {
-      spec cuts_before = cuts
-      interior = Interior {
-        children: opened.children(hierarchy, group),
-        content: frame.content,
-        parent: at,
-        depth: tiles[at].depth + 1,
-        hierarchy,
-        weights,
-        options,
-      }
-
-      proof can_be_divided(tiles, at, hierarchy, opened)
-      (inside, is_recut) = divide_group(group, opened, interior, edit cuts)
-      proof are_kept_in_turn(
-        old cuts,
-        cuts_before,
-        cuts,
-        recut,
-        if is_recut { [group] } else { [] },
-        opened,
-      )
-      proof nests_one_more(tiles, at, inside, hierarchy, opened)
-      proof follows_one_more_group(tiles, at, inside, cuts_before, cuts, hierarchy, opened, options)
-      proof judges_one_more(
-        tiles,
-        at,
-        inside,
-        old cuts,
-        cuts_before,
-        cuts,
-        recut,
-        is_recut,
-        hierarchy,
-        opened,
-        weights,
-        options,
-      )
-      proof lists_one_more(tiles, at, inside, hierarchy, opened)
-      proof covers_one_more(tiles, at, inside)
-      proof hands_leaves_down(tiles, at, inside, hierarchy, opened)
-      tiles.append(inside)
-      if is_recut { recut.push(group) }
-    } else {
-      proof shows_what_it_holds(tiles, at, hierarchy, opened)
-    }
-
-    at += 1
-  }
-
-  view = Frozen.of(View(opened, cuts, hierarchy))
-  extents = extents_of(tiles)
-  homes = homes_of(tiles, view.parents, weights, proof_only(hierarchy), proof_only(opened))
-  Layout { tiles, recut, options: copy options, view, earlier, extents, homes }
-}
-
-// Returns the tiles in a group, and whether its old cuts were replaced.
-fn divide_group(
-  group: Node,
-  opened: Opened,
-  interior: Interior,
-  edit cuts: Map<Owner, Cuts>,
-) -> (List<Tile>, Bool) {
-  spec tiles = result.0
-  spec is_recut = result.1
-  spec options = interior.options
-
-  proved require interior.can_be_divided() and suit_tiling(cuts, interior.options.tiling)
-  claim are_kept(old cuts, cuts, if is_recut { [group] } else { [] }, opened)
-  claim suit_tiling(cuts, options.tiling)
-  claim every other: Owner {
-    other == owner_in(group, opened) or cuts.get(other) == (old cuts).get(other)
-  }
-
-  claim cuts.get(owner_in(group, opened)) is some(own)
-    and own.have_made(tiles, interior)
-    and is_judged(
-      tiles,
-      own,
-      is_recut,
-      (old cuts).get(owner_in(group, opened)) else Cuts(),
-      interior,
-    )
-  claim if is_recut {
-    (old cuts).has(owner_in(group, opened)) and options.allowance < 100
-  }
-
-  owner = owner_of(group, opened)
-  if edit cuts.get(owner) is some(own) { return follow_or_replace(edit own, interior) }
-
-  // There are no old cuts to judge.
-  (cuts.get_or_insert(owner, Cuts()).follow(interior), false)
 }

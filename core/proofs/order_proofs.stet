@@ -2,122 +2,6 @@
 
 part of layout
 
-// If this tile is a group, the tiles in it follow its cuts.
-spec fn follows_its_cuts(
-  tiles: [Tile],
-  at: Int,
-  cuts: Map<Owner, Cuts>,
-  hierarchy: Hierarchy,
-  opened: Opened,
-  options: Options,
-) -> Bool {
-  if tiles.get(at) is some(tile) and tile.kind is :group(group, frame) {
-    cuts.get(owner_in(group, opened)) is some(own)
-      and own.are_followed(
-        tiles,
-        frame.content,
-        opened.children_of(hierarchy, group),
-        hierarchy,
-        options,
-      )
-  }
-}
-
-// A group is divided only once, so its tiles and its cuts leave those of other groups alone.
-proof fn follows_one_more_group(
-  tiles: [Tile],
-  at: Int,
-  inside: [Tile],
-  was: Map<Owner, Cuts>,
-  now: Map<Owner, Cuts>,
-  hierarchy: Hierarchy,
-  opened: Opened,
-  options: Options,
-) {
-  require 0 <= at < tiles.size and no_node_has_two(tiles) and no_node_has_two(inside)
-  require every done in 0..at {
-    follows_its_cuts(tiles, done, was, hierarchy, opened, options)
-  }
-
-  require opened.is_in(hierarchy) and tiles[0].is_of(opened.group)
-  require every later in 1..tiles.size { is_nested(tiles, later, hierarchy, opened) }
-  require every tile in tiles {
-    if tile.parent is some(parent) { parent < at }
-  }
-
-  require tiles[at].kind is :group(group, frame)
-    and now.get(owner_in(group, opened)) is some(own)
-    and own.are_followed(
-      inside,
-      frame.content,
-      opened.children_of(hierarchy, group),
-      hierarchy,
-      options,
-    )
-    and (every other: Owner {
-      other == owner_in(group, opened) or now.get(other) == was.get(other)
-    })
-    and every tile in inside {
-      every node in tile.nodes() { opened.children_of(hierarchy, group).has(node) }
-    }
-
-  claim no_node_has_two(tiles + inside)
-  claim every done in 0..at + 1 {
-    follows_its_cuts(tiles + inside, done, now, hierarchy, opened, options)
-  }
-
-  if tiles[at].kind is :group(group, frame) and now.get(owner_in(group, opened)) is some(own) {
-    prove every node: Node {
-      if place_of(inside, node) is not none { hierarchy.is_child_of(node, group) }
-    }
-
-    prove every node: Node {
-      if hierarchy.is_child_of(node, group) { place_of(tiles, node) is none }
-    }
-
-    prove every node: Node {
-      place_of(tiles + inside, node)
-        == place_of(if hierarchy.is_child_of(node, group) { inside } else { tiles }, node)
-    } by {
-      place_in_either(tiles, inside, node)
-    }
-
-    prove every tile in inside {
-      if tile.kind is :leaf(node) | :group(node, _) {
-        hierarchy.is_child_of(node, group) and place_of(tiles, node) is none
-      }
-    }
-
-    are_still_followed(
-      own,
-      inside,
-      tiles + inside,
-      frame.content,
-      opened.children_of(hierarchy, group),
-      hierarchy,
-      options,
-    )
-    prove every done in 0..at {
-      follows_its_cuts(tiles + inside, done, now, hierarchy, opened, options)
-    } by {
-      prove follows_its_cuts(tiles, done, was, hierarchy, opened, options)
-      if tiles[done].kind is :group(other, its_frame)
-          and was.get(owner_in(other, opened)) is some(its_cuts) {
-        prove other != group
-        are_still_followed(
-          its_cuts,
-          tiles,
-          tiles + inside,
-          its_frame.content,
-          opened.children_of(hierarchy, other),
-          hierarchy,
-          options,
-        )
-      }
-    }
-  }
-}
-
 // Two siblings that have tiles both before and after any number of reuses haven't swapped. One was
 // wholly above the other and still is, or was wholly to its left and still is. `recut` is all that
 // those reuses listed, and may hold any group but the siblings' own. A choice has cuts of its own,
