@@ -161,6 +161,14 @@ pub fn without_slivers(weights: [Weight], row_length: Length, min_side: MinSide)
     result[at] == weight or weight * row_length < min_side * weights.sum()
   }
 
+  // Most rows lose none, and needn't be sorted.
+  row_weight = weights.sum()
+  if weights.all(
+    weight => weight == 0 or not is_too_short(weight, row_weight, row_length, min_side)
+  ) {
+    return copy weights
+  }
+
   var heaviest_first = List.filled_by(weights.size, at => at)
   heaviest_first.sort_by_int(at => -weights[at])
 
