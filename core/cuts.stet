@@ -2,7 +2,7 @@
 
 part proofs/cuts_proofs
 
-import ./interior { Interior, follow_rows, share_out, use_their_room }
+import ./interior { Interior, follow_rows, share_out }
 import ./options { Options, Tiling }
 import ./proofs/shares_terms { edge_between, ends_before, lie_as_rows_say }
 import ./rect { Rect }
@@ -31,7 +31,7 @@ pub fn Cuts.follow(edit self, interior: Interior) -> List<Tile> {
   claim if (old self).suit(options.tiling) { @suit(options.tiling) }
   claim hidden_in(result) <= interior.weight()
   claim if (old @rows).is_empty() and (old self).suit(options.tiling) {
-    use_their_room(result, interior.content, interior.children, interior.hierarchy, options)
+    interior.has_its_room_used(result)
   }
 
   order = @line_up(interior.children, interior.weights, interior.options.tiling)

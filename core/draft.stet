@@ -8,6 +8,7 @@ import ./interior { Interior, can_share }
 import ./judging { follow_or_replace, is_judged }
 import ./opened { Opened, has_weight_inside, is_chosen_once }
 import ./options { Options }
+import ./proofs/room_terms { use_their_room }
 import ./rect { Rect }
 import ./tile {
   Tile, are_from, go_deeper, is_covered, is_nested, kind_of, list_all, lists_its_children,
@@ -90,6 +91,7 @@ fn Draft.finish_next(edit self) {
     proof nests_one_more(old self, inside)
     proof follows_one_more_group(old self, inside, @cuts)
     proof judges_one_more(old self, inside, @cuts, is_recut)
+    proof uses_room_in_one_more(old self, inside, is_recut)
     proof keeps_one_more(old self, group, @cuts, is_recut)
     proof lists_one_more(old self, inside)
     proof covers_one_more(@tiles, @done, inside)
@@ -119,6 +121,7 @@ fn divide_group(
     and own.have_made(tiles, interior)
     and is_judged(tiles, own, is_recut, was, interior)
     and (is_recut or own.extends(was))
+  claim if is_recut or was.rows.is_empty() { interior.has_its_room_used(tiles) }
   claim if is_recut { (old cuts).has(owner) and interior.options.allowance < 100 }
 
   if edit cuts.get(owner) is some(own) { return follow_or_replace(edit own, interior) }

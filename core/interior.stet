@@ -4,7 +4,7 @@ part proofs/interior_proofs
 
 import ./division { divide }
 import ./options { Options }
-import ./proofs/room_terms { Room, no_row_fits, unplaced }
+import ./proofs/room_terms { unplaced, use_their_room }
 import ./proofs/shares_terms { are_fair, hide_only_slivers, keep_in_proportion }
 import ./rect { Rect }
 import ./space { Row, times_covered }

@@ -3,7 +3,7 @@
 part proofs/judging_proofs
 
 import ./cuts { Cuts }
-import ./interior { Interior, use_their_room }
+import ./interior { Interior }
 import ./options { Allowance }
 import ./tile { Tile, hidden_in }
 import ./tree { Weight }
@@ -15,6 +15,7 @@ pub fn follow_or_replace(edit cuts: Cuts, interior: Interior) -> (List<Tile>, Bo
 
   proved require interior.can_be_divided() and cuts.suit(interior.options.tiling)
   claim is_judged(tiles, cuts, is_recut, old cuts, interior)
+  claim if is_recut or (old cuts.rows).is_empty() { interior.has_its_room_used(tiles) }
   claim if is_recut { interior.options.allowance < 100 } else { cuts.extends(old cuts) }
   claim cuts.suit(interior.options.tiling) and cuts.have_made(tiles, interior)
 

@@ -1,5 +1,6 @@
 // The calls that lay out a tree, reuse a layout and find its tiles. navigation.stet has those that
-// open a part of it, and draft.stet makes the tiles for them all.
+// open a part of it, and draft.stet makes the tiles for them all. proofs/layout_proofs.stet says
+// which claim states each rule.
 
 part navigation
 part proofs/layout_proofs
@@ -7,7 +8,7 @@ part proofs/order_proofs
 part proofs/navigation_proofs
 
 import ./cuts { Cuts, lie_as_cuts_say, lines_up_each }
-import ./draft { Draft, Scene, follows_its_cuts, is_judged_at, leaves_others_alone }
+import ./draft { Draft, Scene, follows_its_cuts, is_judged_at, leaves_others_alone, uses_room_at }
 import ./finding { Extent, are_extents_of, are_homes, extents_of, homes_of, is_home, last_over }
 import ./opened { OpenError, Opened, are_siblings }
 import ./options { Options }
@@ -36,7 +37,10 @@ pub type Layout {
   homes: List<Size?>,
 }
   claim every at in 1..@tiles.size { is_in_a_group(@tiles, at) }
+  // A group's tiles cover its content area exactly.
   claim every at in 0..@tiles.size { is_covered(@tiles, at) }
+  // A group has a title band only if its children still have room, and tiles are large enough to
+  // see.
   claim every tile in @tiles { tile.is_sound(@options) }
   claim go_deeper(@tiles) and are_extents_of(@extents, @tiles)
   claim suit_tiling(@view.cuts, @options.tiling)
@@ -59,9 +63,14 @@ pub fn Layout.new<Item: Owned>(
   claim result.has_judged(Map(), tree.hierarchy, tree.hierarchy.weights())
   claim result.recut.is_empty() and result.view.opened == Opened { group: tree.root() }
   claim not result.can_go_back()
+
+  // Each leaf that has weight has a tile of its own, or is in exactly one remainder.
   claim every leaf: Node {
     if tree.hierarchy.has_weight(leaf) { times_shown(result.tiles, tree.hierarchy, leaf) == 1 }
   }
+
+  // Strips show every child if strips that fit could, and no row fits in a squarified remainder.
+  claim result.uses_its_room(Map(), tree.hierarchy)
 
   proof root_holds_all(tree.hierarchy, tree.root())
   lay_out(tree.hierarchy, bounds, options, Opened { group: tree.root() }, Map(), [])
@@ -137,6 +146,7 @@ fn lay_out(
   claim result.view.opened == opened and identical(result.earlier, old earlier)
   claim result.shows(hierarchy, bounds) and result.options == options
   claim are_kept(old cuts, result.view.cuts, result.recut, opened)
+  claim result.uses_its_room(old cuts, hierarchy)
   claim result.has_judged(old cuts, hierarchy, hierarchy.weights())
   claim every group in result.recut {
     (old cuts).has(owner_in(group, opened)) and options.allowance < 100

@@ -270,6 +270,45 @@ proof fn judges_one_more(draft: Draft, inside: [Tile], now: Map<Owner, Cuts>, is
   }
 }
 
+proof fn uses_room_in_one_more(draft: Draft, inside: [Tile], is_recut: Bool) {
+  spec tiles = draft.tiles
+  spec at = draft.done
+  spec first = draft.first_cuts
+  spec hierarchy = draft.scene.hierarchy
+  spec opened = draft.scene.opened
+  spec options = draft.scene.options
+
+  require at < tiles.size and no_node_has_two(tiles)
+  require leaves_others_alone(tiles[..at], first, draft.cuts, draft.recut, opened)
+  require every done in 0..at {
+    uses_room_at(tiles, done, first, draft.recut, hierarchy, opened, options)
+  }
+
+  require every tile in tiles {
+    if tile.parent is some(parent) { parent < at }
+  }
+
+  require every tile in inside { tile.parent is some(parent) and parent == at }
+  require tiles[at].kind is :group(group, frame)
+    and if is_recut or (draft.cuts.get(owner_in(group, opened)) else Cuts()).rows.is_empty() {
+      use_their_room(
+        inside,
+        frame.content,
+        opened.children_of(hierarchy, group),
+        hierarchy,
+        options,
+      )
+    }
+
+  spec listed = if is_recut { draft.recut + tiles[at].nodes() } else { draft.recut }
+  claim every done in 0..at + 1 {
+    uses_room_at(tiles + inside, done, first, listed, hierarchy, opened, options)
+  }
+
+  prove tiles_of(tiles + inside, at) == inside
+  prove every done in 0..at { tiles_of(tiles + inside, done) == tiles_of(tiles, done) }
+}
+
 proof fn keeps_one_more(draft: Draft, group: Node, now: Map<Owner, Cuts>, is_recut: Bool) {
   spec opened = draft.scene.opened
   spec owner = owner_in(group, opened)

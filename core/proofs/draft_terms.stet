@@ -67,6 +67,9 @@ spec fn Draft.has_sound_cuts(self) -> Bool {
     and (every at in 0..@done {
       follows_its_cuts(@tiles, at, @cuts, hierarchy, opened, options)
     })
+    and (every at in 0..@done {
+      uses_room_at(@tiles, at, @first_cuts, @recut, hierarchy, opened, options)
+    })
     and leaves_others_alone(@tiles[..@done], @first_cuts, @cuts, @recut, opened)
     and every group in @recut {
       @first_cuts.has(owner_in(group, opened)) and options.allowance < 100
@@ -113,6 +116,30 @@ pub spec fn follows_its_cuts(
         hierarchy,
         options,
       )
+  }
+}
+
+// If this tile is a group whose cut was fresh, it gathers no child that it has room for.
+pub spec fn uses_room_at(
+  tiles: [Tile],
+  at: Int,
+  earlier: Map<Owner, Cuts>,
+  recut: [Node],
+  hierarchy: Hierarchy,
+  opened: Opened,
+  options: Options,
+) -> Bool {
+  if tiles.get(at) is some(tile) and tile.kind is :group(group, frame) {
+    had_rows = earlier.get(owner_in(group, opened)) is some(was) and not was.rows.is_empty()
+    if recut.has(group) or not had_rows {
+      use_their_room(
+        tiles_of(tiles, at),
+        frame.content,
+        opened.children_of(hierarchy, group),
+        hierarchy,
+        options,
+      )
+    }
   }
 }
 

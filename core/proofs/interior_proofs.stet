@@ -8,6 +8,10 @@ pub spec fn Interior.can_be_divided(self) -> Bool {
 
 pub spec fn Interior.weight(self) -> Int { @children.sum(child => @hierarchy.weight_of(child)) }
 
+pub spec fn Interior.has_its_room_used(self, tiles: [Tile]) -> Bool {
+  use_their_room(tiles, @content, @children, @hierarchy, @options)
+}
+
 // An area can be divided among these nodes.
 pub spec fn can_share(children: [Node], hierarchy: Hierarchy) -> Bool {
   children.size <= Size.max_items()
@@ -63,27 +67,4 @@ pub spec fn follow_rows(
   are_fair(content, weights, rows, places)
     and keep_in_proportion(content, weights, rows, places[..rows.sum(row => row.size)])
     and hide_only_slivers(content, weights, rows, places, options.tiling, options.min_side)
-}
-
-// If strips that fit could show all of the children, none is gathered. A squarified remainder has
-// its children from heaviest to lightest, and no row of the first of them fits in it.
-pub spec fn use_their_room(
-  tiles: [Tile],
-  content: Rect,
-  children: [Node],
-  hierarchy: Hierarchy,
-  options: Options,
-) -> Bool {
-  weights = children.map(child => hierarchy.weight_of(child))
-  room = Room { content, weights, min_side: options.min_side }
-  every tile in tiles {
-    if tile.kind is :remainder(nodes) {
-      gathered = nodes.map(node => hierarchy.weight_of(node))
-      match options.tiling {
-        :strips => not room.fits_strips_to(children.size)
-        :squarified => is_heaviest_first(gathered)
-          and no_row_fits(tile.rect, gathered, gathered.sum(), options.min_side)
-      }
-    }
-  }
 }

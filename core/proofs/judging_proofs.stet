@@ -16,7 +16,7 @@ fn outcome_of(was: Cuts, interior: Interior) -> Outcome? {
 
 // A group's tiles hide no more than a fresh cut would, beyond the allowance. It's cut afresh
 // exactly when the cuts that it had would hide more, and its tiles and cuts are otherwise what
-// comes of those. If it's cut afresh, or had no rows, it gathers no child that it has room for.
+// comes of those.
 pub spec fn is_judged(
   tiles: [Tile],
   now: Cuts,
@@ -26,18 +26,14 @@ pub spec fn is_judged(
 ) -> Bool {
   if not interior.can_be_divided() { return false }
 
-  Interior { children, content, hierarchy, options, .. } = interior
   kept = outcome_of(was, interior) else return false
   fresh = outcome_of(Cuts(), interior)
   fresh_hides = if fresh is some(outcome) { hidden_in(outcome.tiles) } else { 0 }
-  limit = 100 * fresh_hides + options.allowance * interior.weight()
+  limit = 100 * fresh_hides + interior.options.allowance * interior.weight()
   chosen = if is_recut { fresh } else { some(kept) }
   100 * hidden_in(tiles) <= limit
     and is_recut == (100 * hidden_in(kept.tiles) > limit)
     and chosen is some(outcome)
     and tiles == outcome.tiles
     and now == outcome.cuts
-    and if is_recut or was.rows.is_empty() {
-      use_their_room(tiles, content, children, hierarchy, options)
-    }
 }

@@ -16,6 +16,7 @@ spec fn Layout.reuses(
     and @view.opened == view.opened
     and are_kept(view.cuts, @view.cuts, @recut, @view.opened)
     and @has_judged(view.cuts, hierarchy, weights)
+    and @uses_its_room(view.cuts, hierarchy)
     and (options.allowance < 100 or @recut.is_empty())
 }
 
@@ -36,6 +37,7 @@ spec fn Layout.opens(
       from.view.hands_on(cuts, afresh)
         and are_kept(cuts, @view.cuts, @recut, @view.opened)
         and @has_judged(cuts, hierarchy, weights)
+        and @uses_its_room(cuts, hierarchy)
     })
     and (@view.opened.choice is none
       or @view.cuts.get(:group(top)) == if afresh { none } else { from.view.cuts.get(:group(top)) })

@@ -1,4 +1,4 @@
-// The terms and lemmas that tie a layout's tiles to its cuts. None of this runs.
+// The laws that say that tiles keep their order, and their lemmas. None of this runs.
 
 part of layout
 

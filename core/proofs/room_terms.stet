@@ -2,12 +2,37 @@
 
 part room_proofs
 
-import ../options { MinSide }
+import ../options { MinSide, Options }
 import ../rect { Edge, Rect }
 import ../space { Row }
 import ../squarified { is_heaviest_first }
-import ../tree { Weight }
+import ../tile { Tile }
+import ../tree { Hierarchy, Node, Weight }
 import ./shares_terms { Free, nearest }
+
+// The two rules about what a fresh cut gathers. If strips that fit could show all of the children,
+// none is gathered. A squarified remainder has its children from heaviest to lightest, and no row
+// of the first of them fits in it.
+pub spec fn use_their_room(
+  tiles: [Tile],
+  content: Rect,
+  children: [Node],
+  hierarchy: Hierarchy,
+  options: Options,
+) -> Bool {
+  weights = children.map(child => hierarchy.weight_of(child))
+  room = Room { content, weights, min_side: options.min_side }
+  every tile in tiles {
+    if tile.kind is :remainder(nodes) {
+      gathered = nodes.map(node => hierarchy.weight_of(node))
+      match options.tiling {
+        :strips => not room.fits_strips_to(children.size)
+        :squarified => is_heaviest_first(gathered)
+          and no_row_fits(tile.rect, gathered, gathered.sum(), options.min_side)
+      }
+    }
+  }
+}
 
 // A row goes right across an area that's `length` by `depth` and stands for `total`. By exact
 // shares of that, each of its positive weights gets the least side each way.
