@@ -5,12 +5,9 @@ import treemap { Allowance, Layout, Opened, Options, Rect, Tree }
 import ./checks { check_rules_but_cover, tiles_in }
 import ./model { Model, alone, check_against_model, gathered_weight, unframed }
 import ./samples {
-  any_bounds, change_at_random, drawn, flat_tree, nested_trio, random_allowance, random_options,
-  random_tree, rect,
+  any_bounds, board, card, change_at_random, drawn, flat_tree, nested_trio, plain, random_allowance,
+  random_options, random_tree, rect,
 }
-
-const plain = Options { header_height: 0 }
-const card = Rect { width: 30, height: 20 }
 
 // A is on the left, and B is above C on the right.
 fn trio(allowance: Allowance = 10) -> Layout {
@@ -69,10 +66,9 @@ test "new bounds alone can have a group cut afresh" {
 }
 
 test "what a fresh cut would gather too doesn't count" {
-  bounds = Rect { width: 60, height: 40 }
   specks = List.filled(500, 1)
   tree = flat_tree([200, 300] + specks)
-  kept = Layout(flat_tree([300, 200] + specks), bounds, plain).reuse(tree, bounds)
+  kept = Layout(flat_tree([300, 200] + specks), board, plain).reuse(tree, board)
   expect kept.recut.is_empty()
   expect drawn(tree, kept)
     == [(1, rect(0, 0, 30, 16)), (2, rect(0, 16, 30, 24)), (none, rect(30, 0, 30, 40))]

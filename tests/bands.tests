@@ -1,23 +1,10 @@
 // Title bands whose heights are listed by depth.
 
 import treemap { Frame, Layout, Options, Rect, Tiling, Tree }
-import ./samples { all_nodes, drawn, flat_tree, rect }
+import ./samples { all_nodes, drawn, flat_tree, folders, rect }
 
 const two_levels = Options { header_heights_by_depth: [30, 20] }
-const card = Rect { width: 200, height: 130 }
-
-// A leaf A, a group B of the leaves D and E, and a group C of F and G. Their items are 1 to 7.
-fn disk() -> Tree<Int> {
-  var tree = Tree<Int>.new(0)
-  _ = tree.add_leaf(tree.root(), 1, 500)
-  b = tree.add_group(tree.root(), 2)
-  c = tree.add_group(tree.root(), 3)
-  _ = tree.add_leaf(b, 4, 240)
-  _ = tree.add_leaf(b, 5, 160)
-  _ = tree.add_leaf(c, 6, 60)
-  _ = tree.add_leaf(c, 7, 40)
-  tree
-}
+const panel = Rect { width: 200, height: 130 }
 
 fn frames(layout: Layout) -> List<Frame> {
   layout.tiles.filter_map(tile => if tile.kind is :group(_, frame) { some(frame) } else { none })
@@ -26,9 +13,9 @@ fn frames(layout: Layout) -> List<Frame> {
 fn bands(layout: Layout) -> List<Rect?> { frames(layout).map(frame => frame.header) }
 
 test "each listed depth has its own height of band, even in a narrow group" {
-  layout = Layout(disk(), card, two_levels)
+  layout = Layout(folders(), panel, two_levels)
   expect bands(layout) == [rect(0, 0, 200, 30), rect(100, 30, 80, 20), rect(180, 30, 20, 20)]
-  expect drawn(disk(), layout) == [
+  expect drawn(folders(), layout) == [
     (1, rect(0, 30, 100, 100)),
     (2, rect(100, 30, 80, 100)),
     (3, rect(180, 30, 20, 100)),
@@ -40,9 +27,9 @@ test "each listed depth has its own height of band, even in a narrow group" {
 }
 
 test "groups deeper than the list follow the ordinary height and least width" {
-  layout = Layout(disk(), card, Options { header_heights_by_depth: [30] })
+  layout = Layout(folders(), panel, Options { header_heights_by_depth: [30] })
   expect bands(layout) == [rect(0, 0, 200, 30), rect(100, 30, 80, 16), none]
-  expect drawn(disk(), layout) == [
+  expect drawn(folders(), layout) == [
     (1, rect(0, 30, 100, 100)),
     (2, rect(100, 30, 80, 100)),
     (3, rect(180, 30, 20, 100)),
@@ -54,19 +41,19 @@ test "groups deeper than the list follow the ordinary height and least width" {
 }
 
 test "an ordinary height of 0 doesn't turn off the listed bands" {
-  layout = Layout(disk(), card, Options { header_heights_by_depth: [30], header_height: 0 })
+  layout = Layout(folders(), panel, Options { header_heights_by_depth: [30], header_height: 0 })
   expect bands(layout) == [rect(0, 0, 200, 30), none, none]
-  expect drawn(disk(), layout)[3] == (4, rect(100, 30, 80, 60))
+  expect drawn(folders(), layout)[3] == (4, rect(100, 30, 80, 60))
 }
 
 test "a listed height of 0 means no band at that depth" {
-  layout = Layout(disk(), rect(0, 0, 200, 100), Options { header_heights_by_depth: [0, 20] })
+  layout = Layout(folders(), rect(0, 0, 200, 100), Options { header_heights_by_depth: [0, 20] })
   expect bands(layout) == [none, rect(100, 0, 80, 20), rect(180, 0, 20, 20)]
-  expect drawn(disk(), layout)[0] == (1, rect(0, 0, 100, 100))
+  expect drawn(folders(), layout)[0] == (1, rect(0, 0, 100, 100))
 }
 
 test "padding goes below a listed band" {
-  layout = Layout(disk(), rect(0, 0, 204, 134), Options { ..two_levels, padding: 2 })
+  layout = Layout(folders(), rect(0, 0, 204, 134), Options { ..two_levels, padding: 2 })
   expect frames(layout) == [
     Frame { header: rect(0, 0, 204, 30), content: rect(2, 32, 200, 100) },
     Frame { header: rect(102, 32, 80, 20), content: rect(104, 54, 76, 76) },
@@ -75,34 +62,35 @@ test "padding goes below a listed band" {
 }
 
 test "an opened group takes the first height, until I go back" {
-  tree = disk()
-  whole = Layout(tree, card, two_levels)
-  layout = whole.open_group(tree, all_nodes(tree)[2], card)
+  tree = folders()
+  whole = Layout(tree, panel, two_levels)
+  layout = whole.open_group(tree, all_nodes(tree)[2], panel)
   expect bands(layout) == [rect(0, 0, 200, 30)] and layout.recut.is_empty()
   expect drawn(tree, layout) == [(4, rect(0, 30, 120, 100)), (5, rect(120, 30, 80, 100))]
-  expect layout.go_back(tree, card).tiles == whole.tiles
+  expect layout.go_back(tree, panel).tiles == whole.tiles
 }
 
 test "an open choice's group takes the first height, and the chosen take the second" {
-  tree = disk()
-  layout = Layout(tree, card, two_levels).open_children(tree, all_nodes(tree)[2..4], card)
+  tree = folders()
+  layout = Layout(tree, panel, two_levels).open_children(tree, all_nodes(tree)[2..4], panel)
   expect bands(layout) == [rect(0, 0, 200, 30), rect(0, 30, 160, 20), rect(160, 30, 40, 20)]
   expect drawn(tree, layout)[2] == (4, rect(0, 50, 96, 80))
   expect drawn(tree, layout)[4] == (6, rect(160, 50, 40, 48))
 }
 
 test "a reuse keeps the listed heights" {
-  tree = disk()
-  layout = Layout(tree, card, two_levels).reuse(tree, rect(0, 0, 400, 230))
+  tree = folders()
+  layout = Layout(tree, panel, two_levels).reuse(tree, rect(0, 0, 400, 230))
   expect bands(layout) == [rect(0, 0, 400, 30), rect(200, 30, 160, 20), rect(360, 30, 40, 20)]
   expect drawn(tree, layout)[3..5] == [(4, rect(200, 50, 96, 180)), (5, rect(296, 50, 64, 180))]
   expect layout.recut.is_empty()
 }
 
 test "strips have the same bands, and heights for depths that have no group do nothing" {
-  tree = disk()
-  squares = Layout(tree, card, two_levels)
-  strips = Layout(tree, card, Options { tiling: :strips, header_heights_by_depth: [30, 20, 10, 5] })
+  tree = folders()
+  squares = Layout(tree, panel, two_levels)
+  strips =
+    Layout(tree, panel, Options { tiling: :strips, header_heights_by_depth: [30, 20, 10, 5] })
   expect strips.tiles[..4] == squares.tiles[..4] and strips.tiles[6..] == squares.tiles[6..]
   expect drawn(tree, strips)[3..5] == [(4, rect(100, 50, 80, 48)), (5, rect(100, 98, 80, 32))]
 }
@@ -132,5 +120,5 @@ test "a listed band gives way to padding, and to a visible tile" {
 
 test "a group keeps its depth's height when the one around it has no room for a band" {
   options = Options { header_heights_by_depth: [each(66, Int.max_value()), 20] }
-  expect bands(Layout(disk(), card, options)) == [none, rect(100, 0, 100, 20), none]
+  expect bands(Layout(folders(), panel, options)) == [none, rect(100, 0, 100, 20), none]
 }

@@ -4,13 +4,9 @@ import random
 import treemap { Layout, OpenError, Opened, Options, Rect, ShapeChanged, Tiling }
 import ./checks { check_rules, nodes_of }
 import ./samples {
-  all_nodes, change_at_random, drawn, flat_tree, nested_trio, random_bounds, random_choice,
-  random_group, random_options, random_tree, rect,
+  all_nodes, board, card, change_at_random, drawn, flat_tree, nested_trio, plain, random_bounds,
+  random_choice, random_group, random_options, random_tree, rect,
 }
-
-const plain = Options { header_height: 0 }
-const card = Rect { width: 30, height: 20 }
-const board = Rect { width: 60, height: 40 }
 
 test "a remainder's children can be opened, and stay the same children when a sibling is added" {
   var tree = flat_tree([300, 200] + List.filled(500, 1))

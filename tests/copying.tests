@@ -1,7 +1,7 @@
 // A copy of a caller's own tree can grow as the original does.
 
 import treemap { Layout, OpenError, Opened, Options, Rect, ShapeChanged, Tree }
-import ./samples { all_nodes, rect }
+import ./samples { all_nodes, plain, rect }
 
 data Entry { name: Text, is_folder: Bool = false, bytes: Int = 0, inside: List<Entry> = [] }
 
@@ -69,7 +69,7 @@ fn scan(take p: List<Entry>, take q: List<Entry>) -> Tree<Text> {
 test "a new copy with one more file is refused, unless that's in the folder that's copied last" {
   (a, b, c, d) = (file("a", 30), file("b", 30), file("c", 60), file("d", 30))
   bounds = Rect { width: 120, height: 40 }
-  first = Layout(scan([a], [c, d]), bounds, Options { header_height: 0 })
+  first = Layout(scan([a], [c, d]), bounds, plain)
   expect first.reuse(scan([a, b], [c, d]), bounds) fails ShapeChanged {}
 
   // Nodes are known by their order, so b takes c's place, and c takes d's.

@@ -4,25 +4,21 @@ import random
 import treemap { Layout, Node, Options, Rect, Tiling, Tree }
 import ./checks { nodes_of }
 import ./samples {
-  all_nodes, drawn, flat_tree, rect, random_bounds, random_group, random_options, random_tree,
+  all_nodes, drawn, flat_tree, folders, random_bounds, random_group, random_options, random_tree,
+  rect,
 }
 
-const board = Rect { width: 100, height: 66 }
+const window = Rect { width: 100, height: 66 }
 
-// The root has a leaf A, a group B of D and E, and a group C of F, G and H, which is gathered. The
-// items of A to H are 1 to 8.
-fn folders() -> (Tree<Int>, Layout) {
-  var tree = Tree<Int>.new(0)
-  _ = tree.add_leaf(tree.root(), 1, 500)
-  b = tree.add_group(tree.root(), 2)
-  c = tree.add_group(tree.root(), 3)
-  for at, weight in [240, 160] { _ = tree.add_leaf(b, 4 + at, weight) }
-  for at, weight in [60, 40, 0] { _ = tree.add_leaf(c, 6 + at, weight) }
-  (tree, Layout(tree, board, Options { min_side: 12 }))
+// The group C is gathered. It has one more leaf here, H, whose item is 8 and which weighs nothing.
+fn laid_out_folders() -> (Tree<Int>, Layout) {
+  var tree = folders()
+  _ = tree.add_leaf(all_nodes(tree)[3], 8, 0)
+  (tree, Layout(tree, window, Options { min_side: 12 }))
 }
 
 test "a pixel finds the deepest tile that holds it, and a header belongs to its group" {
-  (tree, layout) = folders()
+  (tree, layout) = laid_out_folders()
   (x, y, item) = each((0, 0, 0), (49, 16, 1), (50, 31, 2), (50, 32, 4), (74, 65, 5))
   expect layout.tile_at(x, y) is some(at)
     and layout.tiles[at].kind is :leaf(node) | :group(node, _)
@@ -30,7 +26,7 @@ test "a pixel finds the deepest tile that holds it, and a header belongs to its 
 }
 
 test "a pixel finds a remainder, and nothing outside the bounds" {
-  (tree, layout) = folders()
+  (tree, layout) = laid_out_folders()
   expect layout.tile_at(90, 16) is some(at)
     and layout.tiles[at].kind == :remainder([all_nodes(tree)[3]])
 
@@ -39,17 +35,17 @@ test "a pixel finds a remainder, and nothing outside the bounds" {
 }
 
 test "no pixel finds a tile if there are none, or they have no pixels" {
-  expect Layout(flat_tree([0]), board).tile_at(0, 0) is none
+  expect Layout(flat_tree([0]), window).tile_at(0, 0) is none
   expect Layout(flat_tree([1]), Rect { width: 0, height: 9 }).tile_at(0, 0) is none
 }
 
 test "a node finds the remainder that holds it, until that's opened" {
-  (tree, whole) = folders()
+  (tree, whole) = laid_out_folders()
   [root, a, _, c, _, _, f, _, h] = all_nodes(tree) else panic("there are nine nodes")
   expect whole.tile_of(c) == whole.tile_at(90, 16) and whole.tile_of(f) == whole.tile_at(90, 16)
   expect whole.tile_of(h) is none and whole.tile_of(a) == whole.tile_at(49, 16)
 
-  layout = whole.open_group(tree, c, board)
+  layout = whole.open_group(tree, c, window)
   expect layout.tiles[0].kind is :group(_, frame) and frame.header == rect(0, 0, 100, 16)
   expect drawn(tree, layout) == [(6, rect(0, 16, 60, 50)), (7, rect(60, 16, 40, 50))]
   expect layout.recut.is_empty() and layout.tile_of(f) == 1
@@ -57,7 +53,7 @@ test "a node finds the remainder that holds it, until that's opened" {
 }
 
 test "a node is found as the tree was when the layout was made" {
-  (original, layout) = folders()
+  (original, layout) = laid_out_folders()
   [_, _, _, c, _, _, f, _, h] = all_nodes(original) else panic("there are nine nodes")
   var tree = copy original
   tree.set_weight(f, 0)
@@ -65,7 +61,7 @@ test "a node is found as the tree was when the layout was made" {
   added = tree.add_leaf(c, 9, 30)
   expect layout.tile_of(f) is not none and layout.tile_of(each(h, added)) is none
 
-  reused = layout.reuse(tree, board)
+  reused = layout.reuse(tree, window)
   expect reused.tile_of(f) is none and reused.tile_of(h) is not none
   expect reused.tile_of(added) == reused.tile_of(h)
 }

@@ -2,7 +2,7 @@ import random
 import treemap { Layout, Options, Rect, Tiling, Tree }
 import ./checks { check_rules, nodes_of, tiles_in }
 import ./samples {
-  drawn, flat_tree, random_bounds, random_large_bounds, random_options, random_tree, rect,
+  drawn, flat_tree, plain, random_bounds, random_large_bounds, random_options, random_tree, rect,
 }
 
 test "groups are divided in turn, and a group that's too small is gathered whole" {
@@ -123,7 +123,7 @@ test "a row leaves a line of pixels for whatever comes after it" {
   expect drawn(tree, Layout(tree, bounds, Options { header_height: 0, min_side: 1 }))
     == [(1, rect(0, 0, 9, 10)), (2, rect(9, 0, 1, 5)), (3, rect(9, 5, 1, 5))]
 
-  layout = Layout(tree, bounds, Options { header_height: 0 })
+  layout = Layout(tree, bounds, plain)
   expect drawn(tree, layout) == [(1, rect(0, 0, 9, 10)), (none, rect(9, 0, 1, 10))]
   expect nodes_of(layout.tiles[2]) == tree.children(tree.root())[1..]
 }

@@ -4,23 +4,21 @@ import random
 import treemap { Layout, NoWayBack, Node, OpenError, Opened, Options, Rect, ShapeChanged, Tree }
 import ./checks { check_rules }
 import ./samples {
-  all_nodes, change_at_random, drawn, nested_trio, random_bounds, random_group, random_options,
-  random_tree, rect,
+  all_nodes, card, change_at_random, drawn, nested_trio, plain, random_bounds, random_group,
+  random_options, random_tree, rect,
 }
 
-const plain = Options { header_height: 0 }
-const card = Rect { width: 30, height: 20 }
 const tall = Rect { width: 20, height: 40 }
 const narrow = Rect { width: 6, height: 100 }
 
 // A is on the left, and B is above C on the right. In B, D is to the left of E.
-fn disk() -> (Tree<Int>, Layout, Node) {
+fn laid_out_trio() -> (Tree<Int>, Layout, Node) {
   tree = nested_trio(50, 25, 15, 10)
   (tree, Layout(tree, card, plain), all_nodes(tree)[2])
 }
 
 test "an opened group fills the bounds, and keeps its cuts" {
-  (tree, whole, b) = disk()
+  (tree, whole, b) = laid_out_trio()
   layout = whole.open_group(tree, b, tall)
   first = layout.tiles[0]
   expect first.kind is :group(group, _) and group == b
@@ -31,7 +29,7 @@ test "an opened group fills the bounds, and keeps its cuts" {
 }
 
 test "a group that's opened afresh forgets its cuts, and isn't listed" {
-  (tree, whole, b) = disk()
+  (tree, whole, b) = laid_out_trio()
   layout = whole.open_group(tree, b, tall, afresh: true)
   expect drawn(tree, layout) == [(4, rect(0, 0, 20, 24)), (5, rect(0, 24, 20, 16))]
   expect layout.recut.is_empty()
@@ -39,7 +37,7 @@ test "a group that's opened afresh forgets its cuts, and isn't listed" {
 }
 
 test "an opened group is judged in its new area, and stays open with its new cuts" {
-  (tree, whole, b) = disk()
+  (tree, whole, b) = laid_out_trio()
   layout = whole.open_group(tree, b, narrow)
   expect layout.recut == [b]
   expect drawn(tree, layout) == [(4, rect(0, 0, 6, 60)), (5, rect(0, 60, 6, 40))]
@@ -51,7 +49,7 @@ test "an opened group is judged in its new area, and stays open with its new cut
 }
 
 test "an open group has no tiles while it weighs nothing, and comes back as it was" {
-  (tree, whole, b) = disk()
+  (tree, whole, b) = laid_out_trio()
   first = whole.open_group(tree, b, tall)
   weightless = nested_trio(50, 25, 0, 0)
   empty = first.reuse(weightless, tall)
@@ -61,7 +59,7 @@ test "an open group has no tiles while it weighs nothing, and comes back as it w
 }
 
 test "a group that was added since the layout was made can be opened" {
-  (tree, whole, b) = disk()
+  (tree, whole, b) = laid_out_trio()
   var grown = copy tree
   group = grown.add_group(b, 6)
   _ = grown.add_leaf(group, 7, 1)
@@ -79,7 +77,7 @@ test "an open group with no children may be a leaf in the next tree, as a root m
 }
 
 test "a leaf can't be opened as a group, and nor can a tree that lacks a node" {
-  (tree, whole, b) = disk()
+  (tree, whole, b) = laid_out_trio()
   afresh = each(false, true)
   expect whole.open_group(tree, all_nodes(tree)[1], card, afresh) fails OpenError.not_a_group
 
@@ -109,7 +107,7 @@ test "the rules hold in any group that's opened, and after it's reused" (seed: u
 }
 
 test "going back forgets the cuts that were made in between" {
-  (tree, whole, b) = disk()
+  (tree, whole, b) = laid_out_trio()
   layout = whole.open_group(tree, b, each(tall, narrow), afresh: each(false, true))
   back = layout.go_back(tree, card)
   expect back.tiles == whole.tiles and back.recut.is_empty() and back.opened() == whole.opened()
@@ -118,7 +116,7 @@ test "going back forgets the cuts that were made in between" {
 }
 
 test "going back with new weights judges the earlier layout's cuts" {
-  (tree, whole, b) = disk()
+  (tree, whole, b) = laid_out_trio()
   changed = nested_trio(11, 39, 20, 30)
   back = whole.open_group(tree, b, narrow).reuse(changed, narrow).go_back(changed, card)
   expect back.recut == [tree.root()]
@@ -132,7 +130,7 @@ test "going back with new weights judges the earlier layout's cuts" {
 }
 
 test "going back refuses just the trees that the earlier layout would" {
-  (tree, whole, b) = disk()
+  (tree, whole, b) = laid_out_trio()
   var grown = copy tree
   _ = grown.add_leaf(b, 6, 5)
   layout = whole.open_group(grown, b, tall)
@@ -142,7 +140,7 @@ test "going back refuses just the trees that the earlier layout would" {
 }
 
 test "each opening is a step to go back from, even of what's already open" {
-  (tree, whole, b) = disk()
+  (tree, whole, b) = laid_out_trio()
   first = whole.open_group(tree, b, tall)
   back = first.open_group(tree, b, tall, afresh: true).go_back(tree, tall)
   expect back.tiles == first.tiles and back.go_back(tree, card).tiles == whole.tiles

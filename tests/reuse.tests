@@ -2,12 +2,9 @@ import random
 import treemap { Layout, Node, Options, Rect, ShapeChanged, Tiling, Tree }
 import ./checks { check_rules, check_rules_but_cover, nodes_of }
 import ./samples {
-  change_at_random, flat_tree, random_bounds, random_large_bounds, random_options, random_tree,
-  random_weight,
+  board, change_at_random, flat_tree, plain, random_bounds, random_large_bounds, random_options,
+  random_tree, random_weight,
 }
-
-const bounds = Rect { width: 60, height: 40 }
-const plain = Options { header_height: 0 }
 
 // Returns the rectangle of each node that has a tile of its own, by its item.
 fn places(tree: Tree<Int>, layout: Layout) -> Map<Int, Rect> {
@@ -16,24 +13,24 @@ fn places(tree: Tree<Int>, layout: Layout) -> Map<Int, Rect> {
 }
 
 test "tiles stay where they are when a light one becomes the heaviest" {
-  first = Layout(flat_tree([2, 1, 1]), bounds, plain)
+  first = Layout(flat_tree([2, 1, 1]), board, plain)
   changed = flat_tree([1, 1, 4])
-  kept = places(changed, first.reuse(changed, bounds))
+  kept = places(changed, first.reuse(changed, board))
   expect kept[1] == Rect { width: 10, height: 40 }
   expect kept[2] == Rect { x: 10, width: 50, height: 8 }
   expect kept[3] == Rect { x: 10, y: 8, width: 50, height: 32 }
 
-  expect places(changed, Layout(changed, bounds, plain))[3] == Rect { width: 40, height: 40 }
+  expect places(changed, Layout(changed, board, plain))[3] == Rect { width: 40, height: 40 }
 }
 
 test "a tile that shrinks is gathered, and comes back where it was" {
   options = Options { ..plain, tiling: each(Tiling.all) }
   tree = flat_tree([600, 500, 400, 300])
-  first = Layout(tree, bounds, options)
+  first = Layout(tree, board, options)
   shrunk = flat_tree([600, each(0, 1), 400, 300])
-  second = first.reuse(shrunk, bounds)
+  second = first.reuse(shrunk, board)
   expect not places(shrunk, second).has(2)
-  expect second.reuse(tree, bounds).tiles == first.tiles
+  expect second.reuse(tree, board).tiles == first.tiles
 }
 
 test "a group that's out of sight for a while keeps its cuts" {
@@ -62,24 +59,24 @@ test "a group that's out of sight for a while keeps its cuts" {
 
 test "a leaf that was gathered, weighed nothing or is new gets a tile when it's large enough" {
   options = Options { ..plain, tiling: each(Tiling.all) }
-  first = Layout(flat_tree([900, 1, 900, 0]), bounds, options)
+  first = Layout(flat_tree([900, 1, 900, 0]), board, options)
   grown = flat_tree([900, 900, 900, 900, 900])
-  expect places(grown, first.reuse(grown, bounds)).size == 6
+  expect places(grown, first.reuse(grown, board)).size == 6
 }
 
 test "a child that had no row gets a tile, whichever others stay out of sight" {
-  first = Layout(flat_tree([900, 0, 0]), bounds, Options { ..plain, tiling: each(Tiling.all) })
+  first = Layout(flat_tree([900, 0, 0]), board, Options { ..plain, tiling: each(Tiling.all) })
   grown = flat_tree([900, 0, 900])
-  expect places(grown, first.reuse(grown, bounds))[3] == Rect { x: 30, width: 30, height: 40 }
+  expect places(grown, first.reuse(grown, board))[3] == Rect { x: 30, width: 30, height: 40 }
 
   beside_a_sliver = flat_tree([900, 1, 900])
-  expect places(beside_a_sliver, first.reuse(beside_a_sliver, bounds)).has(3)
+  expect places(beside_a_sliver, first.reuse(beside_a_sliver, board)).has(3)
 }
 
 test "children with no row that come to weigh the same keep the order that they had" {
-  first = Layout(flat_tree([900, 1, 2]), bounds, plain)
+  first = Layout(flat_tree([900, 1, 2]), board, plain)
   even = flat_tree([900, 450, 450])
-  kept = places(even, first.reuse(even, bounds))
+  kept = places(even, first.reuse(even, board))
   expect kept[3] == Rect { x: 30, width: 30, height: 20 }
   expect kept[2] == Rect { x: 30, y: 20, width: 30, height: 20 }
 }
@@ -87,19 +84,19 @@ test "children with no row that come to weigh the same keep the order that they 
 test "that's so in a group that had no rows at all, though its cut is fresh" {
   first = Layout(flat_tree([1, 2]), Rect { width: 0, height: 0 }, plain)
   even = flat_tree([1, 1])
-  reused = first.reuse(even, bounds)
+  reused = first.reuse(even, board)
   expect reused.recut.is_empty()
   expect places(even, reused)[2] == Rect { width: 30, height: 40 }
-  expect places(even, Layout(even, bounds, plain))[1] == Rect { width: 30, height: 40 }
+  expect places(even, Layout(even, board, plain))[1] == Rect { width: 30, height: 40 }
 }
 
 test "a tree of another shape is refused" {
-  first = Layout(flat_tree([1, 1]), bounds)
-  expect first.reuse(flat_tree([1]), bounds) fails ShapeChanged {}
+  first = Layout(flat_tree([1, 1]), board)
+  expect first.reuse(flat_tree([1]), board) fails ShapeChanged {}
 
   var nested = Tree<Int>.new(0)
   _ = nested.add_leaf(nested.add_group(nested.root(), 1), 2, 1)
-  expect first.reuse(nested, bounds) fails ShapeChanged {}
+  expect first.reuse(nested, board) fails ShapeChanged {}
 }
 
 // Two siblings that are seen in both layouts have a cut between them that runs the same way, unless

@@ -4,7 +4,7 @@ import random
 import treemap { Layout, Options, Rect }
 import ./checks { check_rules_but_cover, weight_of }
 import ./model { gathered_weight }
-import ./samples { drawn, flat_tree, random_weight, rect }
+import ./samples { drawn, flat_tree, plain, random_weight, rect }
 
 const touch_strips = Options { tiling: :strips, min_side: 44 }
 const touch = Options { min_side: 44 }
@@ -242,7 +242,7 @@ test "a leaf that's added after strips that were searched for goes below the las
 
 test "a squarified row goes along the longer side if none fits the shorter" {
   tree = flat_tree([1, 1, 1])
-  layout = Layout(tree, Rect { width: 6, height: 8 }, Options { header_height: 0 })
+  layout = Layout(tree, Rect { width: 6, height: 8 }, plain)
   expect drawn(tree, layout)
     == [(1, rect(0, 0, 4, 4)), (2, rect(0, 4, 4, 4)), (none, rect(4, 0, 2, 8))]
   expect layout.tiles[3].kind == :remainder(tree.children(tree.root())[2..])

@@ -4,6 +4,10 @@
 import random
 import treemap { Allowance, Layout, Node, Options, Rect, Tiling, Tree }
 
+pub const plain = Options { header_height: 0 }
+pub const card = Rect { width: 30, height: 20 }
+pub const board = Rect { width: 60, height: 40 }
+
 pub fn flat_tree(weights: [Int]) -> Tree<Int> {
   var tree = Tree<Int>.new(0)
   for at, weight in weights {
@@ -100,6 +104,19 @@ pub fn nested_trio(a: Int, c: Int, d: Int, e: Int) -> Tree<Int> {
   _ = tree.add_leaf(tree.root(), 3, c)
   _ = tree.add_leaf(b, 4, d)
   _ = tree.add_leaf(b, 5, e)
+  tree
+}
+
+// A leaf A, a group B of the leaves D and E, and a group C of F and G. Their items are 1 to 7.
+pub fn folders() -> Tree<Int> {
+  var tree = Tree<Int>.new(0)
+  _ = tree.add_leaf(tree.root(), 1, 500)
+  b = tree.add_group(tree.root(), 2)
+  c = tree.add_group(tree.root(), 3)
+  _ = tree.add_leaf(b, 4, 240)
+  _ = tree.add_leaf(b, 5, 160)
+  _ = tree.add_leaf(c, 6, 60)
+  _ = tree.add_leaf(c, 7, 40)
   tree
 }
 
