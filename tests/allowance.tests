@@ -2,11 +2,12 @@
 
 import random
 import treemap { Allowance, Layout, Opened, Options, Rect, Tree }
-import ./checks { check_rules_but_cover, tiles_in }
+import ./checks { check_rules_but_cover, check_settled, tiles_in }
+import ./histories { Step, random_reuses }
 import ./model { Model, alone, check_against_model, gathered_weight, unframed }
 import ./samples {
-  any_bounds, board, card, change_at_random, drawn, flat_tree, nested_trio, plain, random_allowance,
-  random_options, random_tree, rect,
+  any_bounds, board, card, drawn, flat_tree, nested_trio, plain, random_allowance, random_options,
+  rect,
 }
 
 // A is on the left, and B is above C on the right.
@@ -124,13 +125,9 @@ test "after any changes, no group hides more than a fresh cut would, beyond the 
   seed: u64,
 ) {
   var rng = random.new(seed)
-  var tree = random_tree(edit rng), area = any_bounds(edit rng)
   options = Options { ..random_options(edit rng), allowance: random_allowance(edit rng) }
-  var layout = Layout(tree, area, options)
-  for step in 0..6 {
-    if rng.below(4) > 0 { change_at_random(edit tree, edit rng, 100 + step) }
-    if rng.below(3) == 0 { area = any_bounds(edit rng) }
-    layout = layout.reuse(tree, area)
+  steps = random_reuses(edit rng, options, any_bounds, 6, change_percent: 75)
+  for Step { tree, layout, .. } in steps {
     for at, tile in layout.tiles {
       :group(group, frame) = tile.kind else continue
       fresh = Layout(alone(tree, tree.children(group)), frame.content, unframed(options))
@@ -144,18 +141,12 @@ test "through random changes, just the groups that need it are cut afresh, and t
   seed: u64,
 ) {
   var rng = random.new(seed)
-  var tree = random_tree(edit rng), area = any_bounds(edit rng)
   options = Options { ..random_options(edit rng), allowance: random_allowance(edit rng) }
-  var layout = Layout(tree, area, options), model = Model { opened: Opened { group: tree.root() } }
-  check_against_model(tree, options, layout, edit model)
-  for step in 0..6 {
-    if rng.below(4) > 0 { change_at_random(edit tree, edit rng, 100 + step) }
-    if rng.below(3) == 0 { area = any_bounds(edit rng) }
-    layout = layout.reuse(tree, area)
-    check_rules_but_cover(tree, area, options, layout)
+  steps = random_reuses(edit rng, options, any_bounds, 6, change_percent: 75)
+  var model = Model { opened: Opened { group: steps[0].tree.root() } }
+  for Step { tree, bounds, layout } in steps {
+    check_rules_but_cover(tree, bounds, options, layout)
     check_against_model(tree, options, layout, edit model)
-
-    again = layout.reuse(tree, area)
-    expect again.tiles == layout.tiles and again.recut.is_empty()
+    check_settled(tree, bounds, layout)
   }
 }

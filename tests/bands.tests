@@ -1,6 +1,6 @@
 // Title bands whose heights are listed by depth.
 
-import treemap { Frame, Layout, Options, Rect, Tiling, Tree }
+import treemap { Frame, Layout, Options, Rect, Tiling }
 import ./samples { all_nodes, drawn, flat_tree, folders, rect }
 
 const two_levels = Options { header_heights_by_depth: [30, 20] }

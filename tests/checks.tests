@@ -44,6 +44,12 @@ pub fn check_rules_but_cover(
   }
 }
 
+// If nothing has changed, a reuse moves no tile and lists no group.
+pub fn check_settled(tree: Tree<Int>, bounds: Rect, layout: Layout) {
+  again = layout.reuse(tree, bounds)
+  expect again.tiles == layout.tiles and again.recut.is_empty()
+}
+
 pub fn tiles_in(layout: Layout, group: Int) -> List<Tile> {
   layout.tiles.filter(tile => tile.parent == group)
 }

@@ -1,12 +1,9 @@
 // Opening some of a group's children.
 
-import random
 import treemap { Layout, OpenError, Opened, Options, Rect, ShapeChanged, Tiling }
-import ./checks { check_rules, nodes_of }
-import ./samples {
-  all_nodes, board, card, change_at_random, drawn, flat_tree, nested_trio, plain, random_bounds,
-  random_choice, random_group, random_options, random_tree, rect,
-}
+import ./checks { nodes_of }
+import ./histories { check_random_openings }
+import ./samples { all_nodes, board, card, drawn, flat_tree, nested_trio, plain, rect }
 
 test "a remainder's children can be opened, and stay the same children when a sibling is added" {
   var tree = flat_tree([300, 200] + List.filled(500, 1))
@@ -124,21 +121,5 @@ test "a choice has to be some children of one group, in a tree that a reuse woul
 }
 
 test "the rules hold in any choice that's opened, and after it's reused" (seed: u64) {
-  var rng = random.new(seed)
-  var tree = random_tree(edit rng)
-  options = random_options(edit rng)
-  var layout = Layout(tree, random_bounds(edit rng), options)
-  for step in 0..3 {
-    group = random_group(tree, edit rng)
-    named = random_choice(tree, group, edit rng)
-    if named.is_empty() { continue }
-    opened = Opened { group, choice: tree.children(group).filter(child => named.has(child)) }
-    area = random_bounds(edit rng)
-    layout = layout.open_children(tree, named, area, afresh: rng.below(3) == 0)
-    check_rules(tree, area, options, layout, opened)
-
-    change_at_random(edit tree, edit rng, 100 + step)
-    layout = layout.reuse(tree, area)
-    check_rules(tree, area, options, layout, opened)
-  }
+  check_random_openings(seed, of_choices: true)
 }

@@ -1,6 +1,6 @@
 // A copy of a caller's own tree can grow as the original does.
 
-import treemap { Layout, OpenError, Opened, Options, Rect, ShapeChanged, Tree }
+import treemap { Layout, OpenError, Opened, Rect, ShapeChanged, Tree }
 import ./samples { all_nodes, plain, rect }
 
 data Entry { name: Text, is_folder: Bool = false, bytes: Int = 0, inside: List<Entry> = [] }

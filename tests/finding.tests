@@ -1,8 +1,7 @@
 // Finding a tile by a pixel or a node. checks.tests also looks for every node of what it checks.
 
 import random
-import treemap { Layout, Node, Options, Rect, Tiling, Tree }
-import ./checks { nodes_of }
+import treemap { Layout, Options, Rect, Tiling, Tree }
 import ./samples {
   all_nodes, drawn, flat_tree, folders, random_bounds, random_group, random_options, random_tree,
   rect,

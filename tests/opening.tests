@@ -1,12 +1,8 @@
 // Opening a group, keeping it open, and going back.
 
-import random
-import treemap { Layout, NoWayBack, Node, OpenError, Opened, Options, Rect, ShapeChanged, Tree }
-import ./checks { check_rules }
-import ./samples {
-  all_nodes, card, change_at_random, drawn, nested_trio, plain, random_bounds, random_group,
-  random_options, random_tree, rect,
-}
+import treemap { Layout, NoWayBack, Node, OpenError, Opened, Rect, ShapeChanged, Tree }
+import ./histories { check_random_openings }
+import ./samples { all_nodes, card, drawn, nested_trio, plain, rect }
 
 const tall = Rect { width: 20, height: 40 }
 const narrow = Rect { width: 6, height: 100 }
@@ -90,20 +86,7 @@ test "a leaf can't be opened as a group, and nor can a tree that lacks a node" {
 }
 
 test "the rules hold in any group that's opened, and after it's reused" (seed: u64) {
-  var rng = random.new(seed)
-  var tree = random_tree(edit rng)
-  options = random_options(edit rng)
-  var layout = Layout(tree, random_bounds(edit rng), options)
-  for step in 0..3 {
-    group = random_group(tree, edit rng)
-    area = random_bounds(edit rng)
-    layout = layout.open_group(tree, group, area, afresh: rng.below(3) == 0)
-    check_rules(tree, area, options, layout, Opened { group })
-
-    change_at_random(edit tree, edit rng, 100 + step)
-    layout = layout.reuse(tree, area)
-    check_rules(tree, area, options, layout, Opened { group })
-  }
+  check_random_openings(seed, of_choices: false)
 }
 
 test "going back forgets the cuts that were made in between" {

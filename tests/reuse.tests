@@ -1,9 +1,10 @@
 import random
 import treemap { Layout, Node, Options, Rect, ShapeChanged, Tiling, Tree }
-import ./checks { check_rules, check_rules_but_cover, nodes_of }
+import ./checks { check_rules, check_rules_but_cover, check_settled, nodes_of }
+import ./histories { Step, random_reuses }
 import ./samples {
-  board, change_at_random, flat_tree, plain, random_bounds, random_large_bounds, random_options,
-  random_tree, random_weight,
+  board, flat_tree, plain, random_bounds, random_large_bounds, random_options, random_tree,
+  random_weight,
 }
 
 // Returns the rectangle of each node that has a tile of its own, by its item.
@@ -133,36 +134,23 @@ test "through random changes, the rules hold, nothing swaps, and nothing moves b
   seed: u64,
 ) {
   var rng = random.new(seed)
-  var tree = random_tree(edit rng), area = random_bounds(edit rng)
   options = Options { ..random_options(edit rng), allowance: each(10, 100) }
-  var layout = Layout(tree, area, options)
-  var history: List<Layout> = [layout]
-  for step in 0..4 {
-    again = layout.reuse(tree, area)
-    expect again.tiles == layout.tiles and again.recut.is_empty()
-
-    change_at_random(edit tree, edit rng, 100 + step)
-    if rng.below(3) == 0 { area = random_bounds(edit rng) }
-    layout = layout.reuse(tree, area)
-    check_rules(tree, area, options, layout)
-    history.push(layout)
-    for at, earlier in history[..step + 1] {
-      check_nothing_swapped(tree, earlier, layout, history[at + 1..].flat_map(later => later.recut))
+  steps = random_reuses(edit rng, options, random_bounds, 4)
+  for now, Step { tree, bounds, layout } in steps {
+    check_rules(tree, bounds, options, layout)
+    check_settled(tree, bounds, layout)
+    for at, earlier in steps[..now] {
+      recut = steps[at + 1..now + 1].flat_map(later => later.layout.recut)
+      check_nothing_swapped(tree, earlier.layout, layout, recut)
     }
   }
 }
 
 test "in large bounds, fresh and reused, areas follow weights and only slivers are gathered" {
   var rng = random.new(each(0..150))
-  var tree = random_tree(edit rng), area = random_large_bounds(edit rng)
   options = random_options(edit rng)
-  var layout = Layout(tree, area, options)
-  check_rules_but_cover(tree, area, options, layout)
-  for step in 0..4 {
-    change_at_random(edit tree, edit rng, 100 + step)
-    if rng.below(3) == 0 { area = random_large_bounds(edit rng) }
-    layout = layout.reuse(tree, area)
-    check_rules_but_cover(tree, area, options, layout)
+  for Step { tree, bounds, layout } in random_reuses(edit rng, options, random_large_bounds, 4) {
+    check_rules_but_cover(tree, bounds, options, layout)
   }
 }
 

@@ -1,8 +1,8 @@
 // A fresh cut gathers only the children that it has no room for.
 
 import random
-import treemap { Layout, Options, Rect }
-import ./checks { check_rules_but_cover, weight_of }
+import treemap { Layout, Options, Rect, Tile, Tree }
+import ./checks { check_rules_but_cover, check_settled, weight_of }
 import ./model { gathered_weight }
 import ./samples { drawn, flat_tree, plain, random_weight, rect }
 
@@ -20,9 +20,7 @@ test "ten equal leaves make two strips of five, and stay there" {
   layout = Layout(tree, banner, touch_strips)
   expect drawn(tree, layout)
     == List.filled_by(10, at => (some(at + 1), rect(at % 5 * 80, 16 + at / 5 * 50, 80, 50)))
-
-  again = layout.reuse(tree, banner)
-  expect again.tiles == layout.tiles and again.recut.is_empty()
+  check_settled(tree, banner, layout)
 }
 
 test "strips show all of a group that's nearly full" {
@@ -76,14 +74,17 @@ fn can_all_be_in_strips(weights: [Int], area: Rect, min_side: Int) -> Bool {
   ends.has(row.size)
 }
 
-// Returns how much a fresh cut of the area gathers, and checks that it keeps the other rules.
-fn gathered_in_strips(weights: [Int], area: Rect, min_side: Int) -> Int {
-  tree = flat_tree(weights)
-  options = Options { tiling: :strips, min_side, header_height: 0 }
+// Returns the tiles of a fresh layout, and checks that it keeps the other rules.
+fn checked_tiles(tree: Tree<Int>, area: Rect, options: Options) -> List<Tile> {
   layout = Layout(tree, area, options)
   check_rules_but_cover(tree, area, options, layout)
-  expect layout.reuse(tree, area).tiles == layout.tiles
-  gathered_weight(layout.tiles)
+  check_settled(tree, area, layout)
+  layout.tiles
+}
+
+fn gathered_in_strips(weights: [Int], area: Rect, min_side: Int) -> Int {
+  options = Options { ..plain, tiling: :strips, min_side }
+  gathered_weight(checked_tiles(flat_tree(weights), area, options))
 }
 
 // Some weigh nothing, and the others are alike enough that they might all be seen.
@@ -179,12 +180,7 @@ test "squarified tiles go on until no row fits" {
 // Checks that no row of a remainder's heaviest children fits along its top or its left side.
 fn check_no_row_fits(weights: [Int], area: Rect, min_side: Int) {
   tree = flat_tree(weights)
-  options = Options { min_side, header_height: 0 }
-  layout = Layout(tree, area, options)
-  check_rules_but_cover(tree, area, options, layout)
-  expect layout.reuse(tree, area).tiles == layout.tiles
-
-  for tile in layout.tiles {
+  for tile in checked_tiles(tree, area, Options { ..plain, min_side }) {
     :remainder(nodes) = tile.kind else continue
     Rect { width, height, .. } = tile.rect
     gathered = nodes.map(node => weight_of(tree, node)).sorted().reversed()

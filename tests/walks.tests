@@ -2,7 +2,8 @@
 
 import random
 import treemap { Layout, Node, Opened, Options, Rect, Tree }
-import ./checks { check_rules_but_cover, nodes_of }
+import ./checks { check_rules_but_cover, check_settled, nodes_of }
+import ./histories { open_part }
 import ./model { Model, check_against_model }
 import ./samples {
   any_bounds, change_at_random, random_allowance, random_choice, random_group, random_options,
@@ -23,12 +24,8 @@ fn open_at_random(
 ) -> (Layout, Opened) {
   group = if rng.below(2) == 0 { layout.opened().group } else { random_group(tree, edit rng) }
   named = random_choice(tree, group, edit rng)
-  if named.is_empty() or rng.below(2) == 0 {
-    return (layout.open_group(tree, group, bounds, afresh), Opened { group })
-  }
-
-  choice = tree.children(group).filter(child => named.has(child))
-  (layout.open_children(tree, named, bounds, afresh), Opened { group, choice })
+  is_whole = named.is_empty() or rng.below(2) == 0
+  open_part(layout, tree, group, if is_whole { [] } else { named }, bounds, afresh)
 }
 
 fn check_same(a: Layout, b: Layout) {
@@ -68,9 +65,7 @@ test "on any walk, the rules hold, the model agrees, and the way back shows what
     check_rules_but_cover(tree, bounds, options, layout, model.opened)
     check_against_model(tree, options, layout, edit model)
     expect layout.can_go_back() == not stops.is_empty()
-
-    again = layout.reuse(tree, bounds)
-    expect again.tiles == layout.tiles and again.recut.is_empty()
+    check_settled(tree, bounds, layout)
   }
 
   while stops.pop() is some(stop) {
