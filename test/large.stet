@@ -28,6 +28,18 @@ fn main() {
   try_band_at_every_depth()
 }
 
+fn timed<T, E>(work: fn() -> T fails E) -> (T, Duration) fails E {
+  start = Clock.monotonic()
+  answer = work()
+  (answer, Clock.monotonic() - start)
+}
+
+fn timed_layout(name: Str, tree: Tree<Int>, bounds: Rect, options: Options) -> Layout {
+  (layout, took) = timed(() => Layout(tree, bounds, options))
+  Console.print("{name}: {layout.tiles.size} tiles, {took.ms()} ms")
+  layout
+}
+
 fn flat_tree(weight: fn(Int) -> Int) -> Tree<Int> {
   var tree = Tree<Int>.new(0)
   for at in 1..node_count { _ = tree.add_leaf(tree.root(), at, weight(at)) }
@@ -48,13 +60,8 @@ fn nested_tree(fanout: Int) -> Tree<Int> {
 fn try_tree(name: Str, tree: Tree<Int>) {
   for tiling in Tiling.all {
     for bounds in [screen, poster] {
-      start = Clock.monotonic()
-      layout = Layout(tree, bounds, Options { tiling, header_height: 0 })
-      took = Clock.monotonic() - start
-      Console.print(
-        "{name}, {tiling.name}, {bounds.width} wide: {layout.tiles.size} tiles, {took.ms()} ms"
-      )
-
+      options = Options { tiling, header_height: 0 }
+      layout = timed_layout("{name}, {tiling.name}, {bounds.width} wide", tree, bounds, options)
       check_totals(tree, bounds, layout)
       check_settled(tree, bounds, layout)
       try_finding(tree, bounds, layout)
@@ -66,10 +73,8 @@ fn try_tree(name: Str, tree: Tree<Int>) {
 fn try_strip_search() {
   tree = flat_tree(at => if at == 1 { 10 } else if at == 2 { 3_000_000 } else { 1 })
   bounds = Rect { width: 1_000_000, height: 2_000_000 }
-  start = Clock.monotonic()
-  layout = Layout(tree, bounds, Options { tiling: :strips, header_height: 0 })
-  took = Clock.monotonic() - start
-  Console.print("a search for strips: {layout.tiles.size} tiles, {took.ms()} ms")
+  options = Options { tiling: :strips, header_height: 0 }
+  layout = timed_layout("a search for strips", tree, bounds, options)
 
   if layout.tiles.any(tile => tile.kind is :remainder(_)) { panic("a leaf with room was gathered") }
   check_totals(tree, bounds, layout)
@@ -80,10 +85,8 @@ fn try_strip_search() {
 fn try_nearly_full() {
   tree = flat_tree(_ => 1)
   bounds = Rect { width: 50_000, height: 38_770 }
-  start = Clock.monotonic()
-  layout = Layout(tree, bounds, Options { min_side: 44, header_height: 0 })
-  took = Clock.monotonic() - start
-  Console.print("a nearly full group: {layout.tiles.size} tiles, {took.ms()} ms")
+  options = Options { min_side: 44, header_height: 0 }
+  layout = timed_layout("a nearly full group", tree, bounds, options)
 
   // No row fits in a remainder that's thinner than the least side, and that's what these leave.
   if layout.tiles.any(
@@ -101,9 +104,7 @@ fn try_recutting(name: Str, tree: Tree<Int>) {
   bar = Rect { width: 1 << 30, height: 6 }
   for tiling in Tiling.all {
     first = Layout(tree, poster, Options { tiling, header_height: 0 })
-    start = Clock.monotonic()
-    layout = first.reuse(tree, bar)
-    took = Clock.monotonic() - start
+    (layout, took) = timed(() => first.reuse(tree, bar))
     Console.print("{name}, {tiling.name}: {layout.recut.size} cut afresh, {took.ms()} ms")
 
     if layout.recut.is_empty() { panic("no group was cut afresh") }
@@ -116,29 +117,31 @@ fn try_recutting(name: Str, tree: Tree<Int>) {
 fn try_finding(tree: Tree<Int>, bounds: Rect, layout: Layout) {
   var rng = random.new(2)
   leaves = tree.leaves(tree.root())
-  start = Clock.monotonic()
-  for _ in 0..search_count {
-    (x, y) = (rng.below(bounds.width), rng.below(bounds.height))
-    at = layout.tile_at(x, y) else panic("a pixel found no tile")
-    if not layout.tiles[at].rect.contains(x, y) or layout.tiles[at].kind is :group(..) {
-      panic("a pixel found the wrong tile")
+  (_, took) = timed(() => {
+    for _ in 0..search_count {
+      (x, y) = (rng.below(bounds.width), rng.below(bounds.height))
+      at = layout.tile_at(x, y) else panic("a pixel found no tile")
+      if not layout.tiles[at].rect.contains(x, y) or layout.tiles[at].kind is :group(..) {
+        panic("a pixel found the wrong tile")
+      }
+
+      if layout.tile_of(leaves[rng.below(leaves.size)]) is none { panic("a leaf found no tile") }
     }
+  })
 
-    if layout.tile_of(leaves[rng.below(leaves.size)]) is none { panic("a leaf found no tile") }
-  }
-
-  took = (Clock.monotonic() - start) / search_count
-  Console.print("  finding a pixel and a leaf: {took.micros()} us")
+  Console.print("  finding a pixel and a leaf: {(took / search_count).micros()} us")
 }
 
 // Opens all of the root's children, named backward, and then the root, and goes back twice.
 fn try_opening(name: Str, tree: Tree<Int>) {
   whole = Layout(tree, poster, Options { header_height: 0 })
-  start = Clock.monotonic()
-  choice = whole.open_children(tree, tree.children(tree.root()).reversed(), poster)
-  group = choice.open_group(tree, tree.root(), screen)
-  back = group.go_back(tree, poster).go_back(tree, poster)
-  took = Clock.monotonic() - start
+  ((choice, group, back), took) = timed(() => {
+    first = whole.open_children(tree, tree.children(tree.root()).reversed(), poster)
+    second = first.open_group(tree, tree.root(), screen)
+    last = second.go_back(tree, poster).go_back(tree, poster)
+    (first, second, last)
+  })
+
   Console.print("{name}: opening twice and going back twice, {took.ms()} ms")
 
   check_totals(tree, poster, choice)
@@ -163,10 +166,7 @@ fn try_band_at_every_depth() {
   tree = nested_tree(1)
   tower = Rect { width: 10, height: 4 * node_count }
   options = Options { header_heights_by_depth: List.filled_by(node_count, depth => 1 + depth % 3) }
-  start = Clock.monotonic()
-  layout = Layout(tree, tower, options)
-  took = Clock.monotonic() - start
-  Console.print("a listed band at every depth: {layout.tiles.size} tiles, {took.ms()} ms")
+  layout = timed_layout("a listed band at every depth", tree, tower, options)
 
   banded = layout.tiles.count(
     tile => tile.kind is :group(_, frame) and frame.header?.height == 1 + tile.depth % 3
