@@ -34,6 +34,7 @@ pub data Draft {
   done: Size,
   recut: List<Node>,
   cuts: Map<Owner, Cuts>,
+  // The cuts that it began with, which the claims compare it to.
   first_cuts: ProofOnly<Map<Owner, Cuts>>,
 }
 

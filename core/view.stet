@@ -33,7 +33,7 @@ pub fn owner_of(group: Node, opened: Opened) -> Owner {
   if group == opened.group and opened.choice is not none { :choice } else { :group(group) }
 }
 
-// Returns the cuts that an opening starts from. A choice's last only while it's open.
+// Returns the cuts that an opening starts from. Those of an open choice are left behind.
 pub fn View.cuts_for_opening(self, afresh: Bool) -> Map<Owner, Cuts> {
   claim @hands_on(result, afresh)
 

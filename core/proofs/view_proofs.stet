@@ -2,6 +2,7 @@
 
 part of view
 
+// Whose cuts divide a group's tile. This is what `owner_of` is checked against.
 pub spec fn owner_in(group: Node, opened: Opened) -> Owner {
   if opened.choice_of(group) is none { :group(group) } else { :choice }
 }
