@@ -111,10 +111,6 @@ fn cut_content(
   match tiling {
     // Where the squarest row is too thin, any row that fits will do, and then the method goes on.
     :squarified => while fitting_row(space, weights[space.places.size..]) is some(row) {
-      invariant is_part_way(space, content, weights, min_side)
-      invariant has_followed(space, content, weights, rows) and leaves_little_area(space, weights)
-      invariant has_passed_none(space, weights)
-
       cut_new_row(edit space, weights, edit rows, row)
       add_shapely_rows(edit space, weights, edit rows, tiling)
     }
@@ -182,12 +178,6 @@ fn add_shapely_rows(edit space: Space, weights: [Weight], edit rows: List<Row>, 
   }
 
   while shapely_row(space, weights[space.places.size..], rows.last(), tiling) is some(row) {
-    invariant is_part_way(space, content, weights, min_side)
-    invariant has_followed(space, content, weights, rows) and (old rows).is_prefix_of(rows)
-    invariant if tiling is :squarified and has_passed_none(old space, weights) {
-      has_passed_none(space, weights)
-    }
-
     cut_new_row(edit space, weights, edit rows, row)
   }
 }

@@ -15,7 +15,7 @@ import ./tile {
   no_node_has_two, place_in_either, place_of, tiles_of, times_held, times_inside, times_shown,
 }
 import ./tree { Hierarchy, Node, Weight, is_within_one_child, weighs_its_parts }
-import ./view { Owner, are_kept, are_kept_in_turn, owner_in, owner_of, suit_tiling }
+import ./view { Owner, are_kept, owner_in, owner_of, suit_tiling }
 
 // What a layout is made from, but for its bounds and its cuts.
 pub data Scene {
@@ -62,12 +62,7 @@ pub fn Draft.finish(edit self) {
   claim @is_sound() and @continues(old self) and @done == @tiles.size
   claim if (old self).has_judged() { @has_judged() }
 
-  while @done < @tiles.size {
-    invariant @is_sound() and @continues(old self)
-    invariant if (old self).has_judged() { @has_judged() }
-
-    @finish_next()
-  }
+  while @done < @tiles.size { @finish_next() }
 }
 
 // If the next tile is a group, adds the tiles that are in it.

@@ -196,7 +196,6 @@ pub fn without_slivers(weights: [Weight], row_length: Length, min_side: MinSide)
     total += weight
   }
 
-  prove every at in 0..weights.size { heaviest_first.has(at) }
   shown
 }
 

@@ -88,11 +88,7 @@ pub fn strips_for_all(content: Rect, weights: [Weight], min_side: MinSide) -> Li
         return none
       }
 
-      while lightest[front] < plans[first].prefix.end {
-        invariant 0 <= front < lightest.size and after(lightest, front) <= plans[first].prefix.end
-
-        front += 1
-      }
+      while lightest[front] < plans[first].prefix.end { front += 1 }
     }
 
     while last < plans.size

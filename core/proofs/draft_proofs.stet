@@ -320,6 +320,4 @@ proof fn keeps_one_more(draft: Draft, group: Node, now: Map<Owner, Cuts>, is_rec
     or (now.get(owner) is some(own) and own.extends(draft.cuts.get(owner) else Cuts()))
 
   claim are_kept(draft.first_cuts, now, draft.recut + listed, opened)
-
-  are_kept_in_turn(draft.first_cuts, draft.cuts, now, draft.recut, listed, opened)
 }

@@ -111,10 +111,7 @@ proof fn inherits(
         prove node != opened.group
         if hierarchy.parent(node) is some(group) {
           is_shown_in_its_group(node, group, hierarchy, opened)
-          if homes[Int(group)] is some(at) {
-            prove is_home(at, group, tiles, hierarchy, opened)
-            prove tiles[at].kind is :remainder(_)
-          }
+          if homes[Int(group)] is some(at) { prove tiles[at].kind is :remainder(_) }
         }
       }
 

@@ -131,7 +131,6 @@ pub proof fn strips_keep_order(
       prove cuts.applied_to(children) == children
       weights = children.map(child => hierarchy.weight_of(child))
       places = children.map(child => place_of(layout.tiles, child))
-      prove are_fair(content, weights, cuts.rows, places) and places[later] is not none
       lie_in_reading_order(
         content,
         weights,
